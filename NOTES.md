@@ -1,0 +1,16 @@
+# Notes
+
+## Open questions about the spec
+- **Where may a car turn round?** The spec doesn't say. Here it may only at a dead end, unless that is banned. If U-turns were allowed everywhere, most banned turns could be undone at the next junction, and the traps that they cause would be missed.
+- **What is a pocket cut off from?** The spec names no depot. Here it's the main network: the largest set of segments that a car can keep driving round.
+- **What do maps look like?** The spec gives no format. Here it's a text file with straight segments between named junctions, and coordinates in metres on a flat grid.
+- **What are "nearby", "huge" and "almost join"?** Here they're 150 m, 1,500 m and 5 m, and each has an option.
+
+## Rules that must always hold
+1. No car is ever sent the wrong way down a one-way street or through a banned turn, and no legal turn is overlooked.
+2. A segment is called trapped exactly when no car can drive along it on a trip from the main network and back.
+3. Each trapped segment is in exactly one reported pocket, and no other segment is in any.
+4. Roads on different levels are never suggested as a missing join.
+5. Every suggested repair has been tried on the map: it does what the report says, and traps nothing that was fine.
+6. If one reversed direction or one missing join would reconnect a pocket, the report names it.
+7. Two nearby pickup points are reported exactly when the shortest legal drive between them is huge.
