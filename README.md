@@ -1,0 +1,21 @@
+# Street Map Trap Finder
+
+Finds pickup points that cars can't reach or leave because of mistaken one-way streets, turn bans
+and roads that almost join.
+
+## Maps
+
+A map is a text file with one thing on each line, in any order. `#` starts a comment.
+
+    junction NAME X Y
+    segment NAME FROM TO one-way|two-way [level N]
+    ban SEGMENT onto SEGMENT at JUNCTION
+    pickup NAME X Y on SEGMENT
+
+- A name is one word. X and Y are metres on a flat grid such as UTM, up to 10,000,000 either side of
+  0, and are rounded to the centimetre.
+- A segment is a straight line between two junctions, so draw a bend as several. A one-way segment
+  runs from FROM to TO. The level is 0 unless you give one, such as 1 for a bridge or -1 for a tunnel.
+- Segments connect only where they name the same junction. Their levels may differ there, as at the
+  foot of a bridge.
+- A pickup point stands at the nearest place on its segment.

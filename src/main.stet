@@ -1,0 +1,38 @@
+// The command. It's the only module that reads or prints anything.
+import cli
+import io
+import system
+import ./map_file
+import ./report
+
+const exit_bad_input = 2
+const exit_output_lost = 3
+
+// Finds the places on a street map that cars can't reach or leave.
+data Options {
+  map: cli.FileOrDash,  // the map to check, or - for standard input
+}
+
+Options is cli.Cli { map as "MAP" }
+
+fn report_error(exit_code: u8, message: Str) -> u8 {
+  io.report(exit_code, "trapfinder: {system.unquoted_line(message)}")
+}
+
+fn main() -> u8 {
+  options = cli.read<Options>("trapfinder") catch e { return cli.report(e) }
+  bytes = io.reader_or_stdin(options.map.path()).read_all() catch e {
+    return report_error(exit_bad_input, "{e}")
+  }
+
+  map = map_file.read_map(bytes) catch e {
+    line = if e.line is some(number) { ":{number}" } else { "" }
+    return report_error(exit_bad_input, "{options.map.text()}{line}: {e.message}")
+  }
+
+  io.with_stdout(add => add(report.describe(map))) catch e {
+    return report_error(exit_output_lost, "the report is incomplete: {e}")
+  }
+
+  0
+}

@@ -1,0 +1,34 @@
+// These tests run the real main on a simulated machine.
+import server/scenarios { CommandResult, run_command }
+
+const lane = """
+  junction A 0 0
+  junction B 100 0
+  segment high A B two-way
+  pickup school 40 0 on high
+  """
+
+fn with_tool(scene: fn()) {
+  scenarios.run(main, autostart: false, files: [("lane.map", lane), ("bad.map", "\nroad")], scene)
+}
+
+test "reads a map from a file or from standard input" with scenarios {
+  clean = CommandResult { stdout: "Checked 1 segment (100 m) and 1 pickup point.\n" }
+  with_tool(() => {
+    expect run_command("lane.map") == clean
+    expect run_command("-", input: lane) == clean
+  })
+}
+
+test "a map that can't be read exits with 2, and says where" with scenarios {
+  with_tool(() => {
+    expect run_command("x")
+      == CommandResult { exit_code: 2, stderr: "trapfinder: \"x\": no such file or folder\n" }
+    expect run_command("bad.map") == CommandResult {
+      exit_code: 2,
+      stderr: "trapfinder: bad.map:2: expected junction, segment, ban or pickup, but found road\n",
+    }
+
+    expect run_command("").exit_code == 2
+  })
+}

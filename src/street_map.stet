@@ -1,0 +1,20 @@
+// A map as its author sees it: the network, with the names and positions of its parts.
+import ./geometry { Line, Point }
+import ./network { Network, Place, SegmentId }
+
+pub data Junction { name: Text, position: Point }
+
+pub data Pickup { name: Text, place: Place }
+
+// `junctions` and `segment_names` are indexed by the network's ids.
+pub data StreetMap {
+  network: Network,
+  junctions: List<Junction>,
+  segment_names: List<Text>,
+  pickups: List<Pickup>,
+}
+
+pub fn StreetMap.line(self, id: SegmentId) -> Line {
+  segment = @network.segments[id]
+  Line { start: @junctions[segment.from].position, end: @junctions[segment.to].position }
+}
