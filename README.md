@@ -19,3 +19,10 @@ A map is a text file with one thing on each line, in any order. `#` starts a com
 - Segments connect only where they name the same junction. Their levels may differ there, as at the
   foot of a bridge.
 - A pickup point stands at the nearest place on its segment.
+
+## What it finds
+
+A car obeys one-way streets and banned turns, and turns round only at a dead end, where
+`ban X onto X at J` can forbid that too. The *main network* is the largest set of segments that a
+car can keep driving round. A segment is *trapped* if no trip from the main network and back can use
+it, in either direction.

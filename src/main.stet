@@ -2,8 +2,10 @@
 import cli
 import io
 import system
+import ./access { Access }
 import ./map_file
 import ./report
+import ./roads { Roads }
 
 const exit_bad_input = 2
 const exit_output_lost = 3
@@ -30,7 +32,8 @@ fn main() -> u8 {
     return report_error(exit_bad_input, "{options.map.text()}{line}: {e.message}")
   }
 
-  io.with_stdout(add => add(report.describe(map))) catch e {
+  access = Access(Roads(map.network))
+  io.with_stdout(add => add(report.describe(map, access))) catch e {
     return report_error(exit_output_lost, "the report is incomplete: {e}")
   }
 

@@ -1,0 +1,53 @@
+// Maps for the tests.
+import random
+import ./map_file { read_map }
+import ./street_map { StreetMap }
+
+// A two-way street, and junctions around it for tests to build on.
+//
+//          D      E      F
+//
+//   A ==== B ==== C ==== G ==== H
+const high_street = """
+  junction A 0 0
+  junction B 100 0
+  junction C 200 0
+  junction G 300 0
+  junction H 400 0
+  junction D 100 100
+  junction E 200 100
+  junction F 300 100
+  segment ab A B two-way
+  segment bc B C two-way
+  segment cg C G two-way
+  segment gh G H two-way
+  """
+
+pub fn high_street_with(lines: [Str]) -> StreetMap { read_map("{high_street}\n{lines.join("\n")}") }
+
+// Makes up a small map. Its junctions are few, so that segments often meet, cross and overlap.
+pub fn random_town(seed: u64) -> StreetMap {
+  var rng = random.new(seed), text = ""
+  junction_count = 2 + rng.below(9)
+  for junction in 0..junction_count {
+    text.add("junction j{junction} {junction % 3 * 100} {junction / 3 * 100}\n")
+  }
+
+  var ends = List<[Int; 2]>()
+  for segment in 0..=rng.below(14) {
+    from = rng.below(junction_count)
+    to = (from + 1 + rng.below(junction_count - 1)) % junction_count
+    direction = if rng.below(2) == 0 { "one-way" } else { "two-way" }
+    text.add("segment s{segment} j{from} j{to} {direction} level {Int(rng.below(5) == 0)}\n")
+    ends.push([from, to])
+  }
+
+  for _ in 0..rng.below(12) {
+    from = rng.below(ends.size)
+    onto = rng.below(ends.size)
+    at = ends[from][rng.below(2)]
+    if ends[onto].has(at) { text.add("ban s{from} onto s{onto} at j{at}\n") }
+  }
+
+  read_map(text)
+}
