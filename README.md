@@ -26,3 +26,8 @@ A car obeys one-way streets and banned turns, and turns round only at a dead end
 `ban X onto X at J` can forbid that too. The *main network* is the largest set of segments that a
 car can keep driving round. A segment is *trapped* if no trip from the main network and back can use
 it, in either direction.
+
+**Pockets.** Trapped segments that meet away from the main network make one pocket. It has no exit,
+no entrance, neither, or *no way through*, which means that the cars that get in can't reach the way
+out. The report lists its segments and pickup points, each junction where it meets the main network,
+and the banned turns that touch it.

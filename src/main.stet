@@ -2,11 +2,11 @@
 import cli
 import io
 import system
-import ./access { Access }
+import ./findings
 import ./map_file
 import ./report
-import ./roads { Roads }
 
+const exit_findings = 1
 const exit_bad_input = 2
 const exit_output_lost = 3
 
@@ -32,10 +32,10 @@ fn main() -> u8 {
     return report_error(exit_bad_input, "{options.map.text()}{line}: {e.message}")
   }
 
-  access = Access(Roads(map.network))
-  io.with_stdout(add => add(report.describe(map, access))) catch e {
+  found = findings.check(map)
+  io.with_stdout(add => add(report.describe(map, found))) catch e {
     return report_error(exit_output_lost, "the report is incomplete: {e}")
   }
 
-  0
+  if found.is_empty() { 0 } else { exit_findings }
 }

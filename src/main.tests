@@ -13,7 +13,7 @@ fn with_tool(scene: fn()) {
 }
 
 test "reads a map from a file or from standard input" with scenarios {
-  clean = CommandResult { stdout: "Checked 1 segment (100 m) and 1 pickup point.\n" }
+  clean = CommandResult { stdout: "Checked 1 segment and 1 pickup point, and found 0 pockets.\n" }
   with_tool(() => {
     expect run_command("lane.map") == clean
     expect run_command("-", input: lane) == clean
@@ -30,5 +30,13 @@ test "a map that can't be read exits with 2, and says where" with scenarios {
     }
 
     expect run_command("").exit_code == 2
+  })
+}
+
+test "a map with a finding exits with 1" with scenarios {
+  with_tool(() => {
+    result = run_command("-", input: lane.replace("two-way", "one-way"))
+    expect result.exit_code == 1 and result.stderr == ""
+    expect result.stdout.starts_with("Pocket 1: no entrance or exit\n")
   })
 }

@@ -65,3 +65,27 @@ pub fn verdicts(network: Network) -> List<Text> {
     }
   })
 }
+
+// Returns the segments of each pocket.
+pub fn pockets(network: Network) -> List<List<Size>> {
+  is_fine = verdicts(network).map(verdict => verdict == "fine")
+  ids = List.filled_by(is_fine.size, id => Size(id))
+  main_junctions = ids.filter(id => is_fine[id]).flat_map(id => ends(network, id))
+  var found = List<List<Size>>()
+  for first in ids {
+    if is_fine[first] or found.any(pocket => pocket.has(first)) { continue }
+    var pocket: List<Size> = [first]
+    for _ in ids {
+      inner = pocket.flat_map(id => ends(network, id)).filter(end => not main_junctions.has(end))
+      pocket = ids.filter(id => id == first or ends(network, id).any(end => inner.has(end)))
+    }
+
+    found.push(pocket)
+  }
+
+  found
+}
+
+fn ends(network: Network, id: Size) -> List<Size> {
+  [network.segments[id].from, network.segments[id].to]
+}

@@ -1,16 +1,69 @@
 // Puts what was found into words.
-import ./access { Access }
-import ./geometry { metres_text }
+import ./findings { Findings }
+import ./network { Ban, SegmentId }
+import ./pockets { Pocket }
 import ./street_map { StreetMap }
 
-pub fn describe(map: StreetMap, access: Access) -> Text {
-  var text = ""
-  for segment, name in map.segment_names {
-    if access.is_trapped(segment) { text.add("{name}: {access.trap([segment]).label}\n") }
+pub fn describe(map: StreetMap, found: Findings) -> Text {
+  var paragraphs = List<Text>()
+  for index, pocket in found.pockets {
+    title = "Pocket {index + 1}: {pocket.trap.label}"
+    paragraphs.push(paragraph(title, pocket_lines(map, found, pocket)))
   }
 
+  paragraphs.push(summary(map, found))
+  paragraphs.join("\n")
+}
+
+fn paragraph(title: Str, lines: [Text]) -> Text { "{title}\n  {lines.join("\n  ")}\n" }
+
+fn pocket_lines(map: StreetMap, found: Findings, pocket: Pocket) -> List<Text> {
+  members = Set.of(pocket.segments)
+  var lines: List<Text> = ["segments: {segment_list(map, pocket.segments)}"]
+  for pickup in map.pickups {
+    segment = pickup.place.segment
+    if members.has(segment) {
+      trap = found.access.trap([segment])
+      lines.push("pickup point: {pickup.name}, on {map.segment_names[segment]} ({trap.label})")
+    }
+  }
+
+  if pocket.boundary.is_empty() {
+    lines.push("boundary: none, as it meets the main network nowhere")
+  }
+
+  for boundary in pocket.boundary {
+    inside = segment_list(map, boundary.inside)
+    outside = segment_list(map, boundary.outside)
+    lines.push("boundary at {map.junctions[boundary.at].name}: inside {inside}; outside {outside}")
+  }
+
+  for ban in map.network.bans {
+    if members.has(ban.from) or members.has(ban.onto) {
+      lines.push("banned turn: {ban_text(map, ban)}")
+    }
+  }
+
+  lines
+}
+
+fn summary(map: StreetMap, found: Findings) -> Text {
   segments = map.network.segments.size.with_noun("segment", "segments")
-  length = metres_text(map.network.segments.sum(segment => segment.length))
   pickups = map.pickups.size.with_noun("pickup point", "pickup points")
-  "{text}Checked {segments} ({length}) and {pickups}.\n"
+  pockets = found.pockets.size.with_noun("pocket", "pockets")
+  var text = "Checked {segments} and {pickups}, and found {pockets}.\n"
+  if not found.access.is_main.has(true) {
+    text.add("The map has no main network, as no car can drive in a circuit on it.\n")
+  }
+
+  text
+}
+
+fn segment_list(map: StreetMap, segments: [SegmentId]) -> Text {
+  segments.map(segment => map.segment_names[segment]).join(", ")
+}
+
+fn ban_text(map: StreetMap, ban: Ban) -> Text {
+  names = map.segment_names
+  "{names[ban.from]} onto {names[ban.onto]} at {map.junctions[ban.at].name}"
 }

@@ -41,6 +41,10 @@ pub fn Roads.lanes_from(self, junction: JunctionId) -> List<Lane> {
   @starting.successors(junction).map(lane => Int(lane))
 }
 
+pub fn Roads.segments_at(self, junction: JunctionId) -> List<SegmentId> {
+  @starting.successors(junction).map(lane => segment_of(lane))
+}
+
 pub fn is_open(network: Network, lane: Lane) -> Bool {
   is_forward(lane) or not network.segments[segment_of(lane)].is_one_way
 }

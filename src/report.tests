@@ -1,0 +1,39 @@
+import ./findings { check }
+import ./map_file { read_map }
+import ./samples { high_street_with }
+
+fn report_on(lines: [Str]) -> Text {
+  map = high_street_with(lines)
+  describe(map, check(map)).trim_end()
+}
+
+test "a pocket names its segments, pickup points, boundary and banned turns" {
+  expect report_on([
+    "segment bd B D two-way",
+    "segment ef E F two-way",
+    "ban bd onto ab at B",
+    "ban bd onto bc at B",
+    "ban gh onto gh at G",
+    "pickup clinic 100 50 on bd",
+    "pickup school 50 0 on ab",
+  ]) == """
+    Pocket 1: no exit
+      segments: bd
+      pickup point: clinic, on bd (no exit)
+      boundary at B: inside bd; outside ab, bc
+      banned turn: bd onto ab at B
+      banned turn: bd onto bc at B
+
+    Pocket 2: no entrance or exit
+      segments: ef
+      boundary: none, as it meets the main network nowhere
+
+    Checked 6 segments and 2 pickup points, and found 2 pockets.
+    """
+}
+
+test "says when there's no main network" {
+  map = read_map("junction A 0 0\njunction B 9 0\nsegment ab A B one-way")
+  expect describe(map, check(map))
+    .ends_with("The map has no main network, as no car can drive in a circuit on it.\n")
+}
