@@ -31,3 +31,8 @@ it, in either direction.
 no entrance, neither, or *no way through*, which means that the cars that get in can't reach the way
 out. The report lists its segments and pickup points, each junction where it meets the main network,
 and the banned turns that touch it.
+
+**Repairs.** Each one is made on a copy of the map, which is then checked afresh. It's suggested only
+if it works and traps nothing that was fine. If no single change frees a whole pocket, those that
+free the most of it are listed as *partial repairs*. Repairs are tested one at a time, so make one and
+run the check again.

@@ -1,5 +1,6 @@
 // A slow, plain model of README.md's rules, to compare the program with. It uses the program's
 // records, and none of its functions.
+import ./changes { Change }
 import ./network { Ban, Network }
 
 // A car that's driving along a segment from one junction to another.
@@ -88,4 +89,35 @@ pub fn pockets(network: Network) -> List<List<Size>> {
 
 fn ends(network: Network, id: Size) -> List<Size> {
   [network.segments[id].from, network.segments[id].to]
+}
+
+// Returns the network as its author would leave it after making the change.
+pub fn changed(network: Network, change: Change) -> Network {
+  var after = copy network
+  match change {
+    :reverse(id) => {
+      after.segments[id].from = network.segments[id].to
+      after.segments[id].to = network.segments[id].from
+    }
+  }
+
+  after
+}
+
+// Returns the segments that a change frees, or none if it traps one.
+pub fn freed_by(network: Network, change: Change) -> List<Size>? {
+  was_fine = verdicts(network).map(verdict => verdict == "fine")
+  is_fine = verdicts(changed(network, change)).map(verdict => verdict == "fine")
+  ids = List.filled_by(was_fine.size, id => Size(id))
+  if ids.any(id => was_fine[id] and not is_fine[id]) { return none }
+  ids.filter(id => is_fine[id] and not was_fine[id])
+}
+
+// Tries every change, and returns those that free the most of each pocket, and how much.
+pub fn pocket_repairs(network: Network, changes: [Change]) -> List<List<(Change, Int)>> {
+  outcomes = changes.map(change => (change, freed_by(network, change) else []))
+  pockets(network).map(pocket => {
+    counts = outcomes.map(((change, freed)) => (change, Int(pocket.count(id => freed.has(id)))))
+    counts.filter(((_, count)) => count > 0 and counts.all(other => other.1 <= count))
+  })
 }

@@ -1,14 +1,19 @@
 // Puts what was found into words.
+import ./changes { Change }
 import ./findings { Findings }
 import ./network { Ban, SegmentId }
+import ./pocket_repairs { Repair }
 import ./pockets { Pocket }
 import ./street_map { StreetMap }
+
+const no_repair = "no single reversed direction or missing join mends it"
 
 pub fn describe(map: StreetMap, found: Findings) -> Text {
   var paragraphs = List<Text>()
   for index, pocket in found.pockets {
     title = "Pocket {index + 1}: {pocket.trap.label}"
-    paragraphs.push(paragraph(title, pocket_lines(map, found, pocket)))
+    repairs = pocket_repair_lines(map, pocket, found.pocket_repairs[index])
+    paragraphs.push(paragraph(title, pocket_lines(map, found, pocket) + repairs))
   }
 
   paragraphs.push(summary(map, found))
@@ -45,6 +50,27 @@ fn pocket_lines(map: StreetMap, found: Findings, pocket: Pocket) -> List<Text> {
   }
 
   lines
+}
+
+fn pocket_repair_lines(map: StreetMap, pocket: Pocket, repairs: [Repair]) -> List<Text> {
+  if repairs.is_empty() { return [no_repair] }
+  total = pocket.segments.size
+  repairs.map(repair => {
+    change = change_text(map, repair.change)
+    if repair.freed_count == total { return "repair: {change}" }
+    "partial repair: {change} (frees {repair.freed_count} of {total} segments)"
+  })
+}
+
+fn change_text(map: StreetMap, change: Change) -> Text {
+  match change {
+    :reverse(id) => {
+      segment = map.network.segments[id]
+      new_start = map.junctions[segment.to].name
+      new_end = map.junctions[segment.from].name
+      "reverse {map.segment_names[id]}, to run from {new_start} to {new_end}"
+    }
+  }
 }
 
 fn summary(map: StreetMap, found: Findings) -> Text {

@@ -23,13 +23,22 @@ test "a pocket names its segments, pickup points, boundary and banned turns" {
       boundary at B: inside bd; outside ab, bc
       banned turn: bd onto ab at B
       banned turn: bd onto bc at B
+      no single reversed direction or missing join mends it
 
     Pocket 2: no entrance or exit
       segments: ef
       boundary: none, as it meets the main network nowhere
+      no single reversed direction or missing join mends it
 
     Checked 6 segments and 2 pickup points, and found 2 pockets.
     """
+}
+
+test "names a repair, and says if it frees only part of the pocket" {
+  street: List<Str> = ["segment bd B D one-way", "segment ed E D one-way", "segment ec E C one-way"]
+  expect report_on(street).contains("\n  repair: reverse ed, to run from D to E\n\n")
+  expect report_on(street + ["segment ef E F one-way"])
+    .contains("\n  partial repair: reverse ed, to run from D to E (frees 3 of 4 segments)\n\n")
 }
 
 test "says when there's no main network" {
