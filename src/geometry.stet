@@ -28,13 +28,45 @@ pub fn Line.nearest_offset(self, point: Point) -> Int {
   (dot / length).clamp(0, length)
 }
 
+pub fn Line.point_at(self, offset: Int) -> Point {
+  length = @length()
+  if length == 0 { return @start }
+  Point {
+    x: @start.x + share(@end.x - @start.x, offset, length),
+    y: @start.y + share(@end.y - @start.y, offset, length),
+  }
+}
+
+// Returns how far along this line the other crosses it. Lines that only touch don't cross.
+pub fn Line.crossing_offset(self, other: Line) -> Int? {
+  before = other.side_of(@start)
+  after = other.side_of(@end)
+  if before.sign() * after.sign() >= 0 { return none }
+  if @side_of(other.start).sign() * @side_of(other.end).sign() >= 0 { return none }
+  share(@length(), before.abs(), before.abs() + after.abs())
+}
+
+// Positive for a point to the left of the line and negative to the right, in proportion to its
+// distance.
+fn Line.side_of(self, point: Point) -> Int {
+  (@end.x - @start.x) * (point.y - @start.y) - (@end.y - @start.y) * (point.x - @start.x)
+}
+
+fn share(amount: Int, part: Int, whole: Int) -> Int {
+  amount.mul_div(part, whole, :half_even) else panic("a part is no more than the whole")
+}
+
 // Rounds to whole metres, as in "1,250 m".
 pub fn metres_text(centimetres: Int) -> Text { "{((centimetres + 50) / 100).with_commas()} m" }
 
 test "the farthest corners of the grid can be measured" {
   low = Point { x: -max_coordinate, y: -max_coordinate }
   high = Point { x: max_coordinate, y: max_coordinate }
-  expect Line { start: low, end: high }.nearest_offset(high) == 2_828_427_124
+  diagonal = Line { start: low, end: high }
+  expect diagonal.nearest_offset(high) == 2_828_427_124
+  expect diagonal.point_at(2_828_427_124) == high
+  other = Line { start: Point { ..low, y: high.y }, end: Point { ..high, y: low.y } }
+  expect diagonal.crossing_offset(other) == 1_414_213_562
 }
 
 test "the nearest place on a line is beside the point, or else at an end" {
@@ -43,4 +75,13 @@ test "the nearest place on a line is beside the point, or else at an end" {
   expect line.nearest_offset(Point { x: 290, y: 270 }) == 250
   expect line.nearest_offset(Point { x: 0, y: 0 }) == 0
   expect line.nearest_offset(Point { x: 900, y: 900 }) == 500
+}
+
+test "lines that touch, run together or stop short don't cross" {
+  line = Line { start: Point { x: 0, y: 0 }, end: Point { x: 400, y: 0 } }
+  above = Point { x: 100, y: 100 }
+  expect line.crossing_offset(Line { start: above, end: Point { x: 500, y: -300 } }) == 200
+  expect line.crossing_offset(Line { start: above, end: Point { x: 100, y: each(0, 1) } }) is none
+  expect line.crossing_offset(Line { start: above, end: Point { x: 900, y: -100 } }) is none
+  expect line.crossing_offset(line) is none
 }

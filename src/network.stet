@@ -14,6 +14,8 @@ pub data Ban { from: SegmentId, onto: SegmentId, at: JunctionId }
 // A place on a segment, `offset` centimetres from its `from` end.
 pub data Place { segment: SegmentId, offset: Int }
 
+pub type Spot = junction(JunctionId) | along(Place)
+
 pub data Network { junction_count: Size, segments: List<Segment>, bans: Set<Ban> }
 
 pub fn Segment.ends_at(self, junction: JunctionId) -> Bool { @from == junction or @to == junction }

@@ -1,6 +1,6 @@
 // A map as its author sees it: the network, with the names and positions of its parts.
 import ./geometry { Line, Point }
-import ./network { Network, Place, SegmentId }
+import ./network { Network, Place, SegmentId, Spot }
 
 pub data Junction { name: Text, position: Point }
 
@@ -17,4 +17,11 @@ pub data StreetMap {
 pub fn StreetMap.line(self, id: SegmentId) -> Line {
   segment = @network.segments[id]
   Line { start: @junctions[segment.from].position, end: @junctions[segment.to].position }
+}
+
+pub fn StreetMap.position(self, spot: Spot) -> Point {
+  match spot {
+    :junction(id) => @junctions[id].position
+    :along(place) => @line(place.segment).point_at(place.offset)
+  }
 }
