@@ -14,3 +14,8 @@
 5. Every suggested repair has been tried on the map: it does what the report says, and traps nothing that was fine.
 6. If one reversed direction or one missing join would reconnect a pocket, the report names it.
 7. Two nearby pickup points are reported exactly when the shortest legal drive between them is huge.
+
+## Other rules
+- A junction where the level changes is never part of a suggested join. A road under a short bridge can pass close to its foot.
+- A gap is suggested once: between two junctions if they're within `--gap`, else from a junction to the side of a segment, else at a crossing. Junctions that a segment already links aren't joined.
+- A segment that a join cuts in two counts as freed only if both parts are.

@@ -1,8 +1,8 @@
 // The single changes to a map that might repair it.
-import ./network { Network, Segment, SegmentId }
-import ./roads { Lane, Roads, opposite }
+import ./joins { Join }
+import ./network { Ban, JunctionId, Network, Place, Segment, SegmentId, Spot }
 
-pub type Change = reverse(SegmentId)
+pub type Change = reverse(SegmentId) | join(Join)
 
 pub fn reversals(network: Network) -> List<Change> {
   var found = List<Change>()
@@ -13,16 +13,26 @@ pub fn reversals(network: Network) -> List<Change> {
   found
 }
 
-// A copy of a network, with one change made.
-pub type Changed { pub readonly network: Network }
+// A copy of a network, with one change made. Its segments keep their ids, and new ones come last.
+pub type Changed {
+  pub readonly network: Network,
+  first_new: SegmentId,
+  cuts: List<Place> = [],  // Each cut added a segment, for the part that lies beyond it.
+}
 
 pub fn Changed.new(take network: Network, change: Change) -> Changed {
-  var changed = Changed { network }
+  var changed = Changed { first_new: network.segments.size, network }
   match change {
     :reverse(id) => changed.reverse(id)
+    :join(join) => changed.add_link(join)
   }
 
   changed
+}
+
+// Returns the segment of the original network that this one is all or part of. A link has none.
+pub fn Changed.origin(self, id: SegmentId) -> SegmentId? {
+  if id < @first_new { id } else { @cuts.get(id - @first_new)?.segment }
 }
 
 fn Changed.reverse(edit self, id: SegmentId) {
@@ -30,16 +40,56 @@ fn Changed.reverse(edit self, id: SegmentId) {
   @network.segments[id] = Segment { ..segment, from: segment.to, to: segment.from }
 }
 
-// The lanes that could bring a car to the new way that a change opens.
-pub fn Change.entries(self, roads: Roads) -> List<Lane> {
-  match self {
-    :reverse(id) => roads.lanes_from(roads.network.segments[id].to).map(opposite)
+fn Changed.add_link(edit self, join: Join) {
+  from = @junction_at(join.first)
+  to = @junction_at(join.second)
+  link = Segment { from, to, is_one_way: false, level: join.level, length: join.gap }
+  @network.segments.push(link)
+}
+
+fn Changed.junction_at(edit self, spot: Spot) -> JunctionId {
+  match spot {
+    :junction(id) => id
+    :along(place) => @cut(place)
   }
 }
 
-// The lanes that could take a car on from that new way.
-pub fn Change.exits(self, roads: Roads) -> List<Lane> {
+// Cuts a segment in two at a new junction. The bans at its far end move to the new second part.
+fn Changed.cut(edit self, place: Place) -> JunctionId {
+  whole = @network.segments[place.segment]
+  junction = @network.junction_count
+  second_part = @network.segments.size
+  @network.junction_count += 1
+  @network.segments[place.segment] = Segment { ..whole, to: junction, length: place.offset }
+  @network.segments.push(Segment { ..whole, from: junction, length: whole.length - place.offset })
+  @network.bans = Set.of(@network.bans.map(ban => {
+    if ban.at == whole.to { renumbered(ban, place.segment, second_part) } else { ban }
+  }))
+
+  @cuts.push(place)
+  junction
+}
+
+fn renumbered(ban: Ban, was: SegmentId, now: SegmentId) -> Ban {
+  Ban {
+    from: if ban.from == was { now } else { ban.from },
+    onto: if ban.onto == was { now } else { ban.onto },
+    at: ban.at,
+  }
+}
+
+// The spots from which a car could take the new way that a change opens.
+pub fn Change.entries(self, network: Network) -> List<Spot> {
   match self {
-    :reverse(id) => roads.lanes_from(roads.network.segments[id].from)
+    :reverse(id) => [:junction(network.segments[id].to)]
+    :join(join) => [join.first, join.second]
+  }
+}
+
+// The spots at which it could come off that way.
+pub fn Change.exits(self, network: Network) -> List<Spot> {
+  match self {
+    :reverse(id) => [:junction(network.segments[id].from)]
+    :join(join) => [join.first, join.second]
   }
 }

@@ -1,12 +1,17 @@
 // Runs every check on a map.
 import ./access { Access }
-import ./changes { reversals }
+import ./changes { Change, reversals }
+import ./joins { find_joins }
 import ./pocket_repairs { Repair, repair_pockets }
 import ./pockets { Pocket, find_pockets }
 import ./roads { Roads }
 import ./street_map { StreetMap }
 
+// What counts as close, in centimetres.
+pub data Limits { max_gap: Int }
+
 pub data Findings {
+  roads: Roads,
   access: Access,
   pockets: List<Pocket>,
   pocket_repairs: List<List<Repair>>,  // one list for each pocket
@@ -14,11 +19,12 @@ pub data Findings {
 
 pub fn Findings.is_empty(self) -> Bool { @pockets.is_empty() }
 
-pub fn check(map: StreetMap) -> Findings {
+pub fn check(map: StreetMap, limits: Limits) -> Findings {
   roads = Roads(map.network)
   access = Access(roads)
-  changes = reversals(map.network)
+  joins = find_joins(map, roads, limits.max_gap)
+  changes = reversals(map.network) + joins.map(join => Change.join(join))
   pockets = find_pockets(roads, access)
   pocket_repairs = repair_pockets(roads, access, pockets, changes)
-  Findings { access, pockets, pocket_repairs }
+  Findings { roads, access, pockets, pocket_repairs }
 }

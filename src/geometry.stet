@@ -6,6 +6,8 @@ pub const max_coordinate = 1_000_000_000
 
 pub type Coordinate = Int where -max_coordinate <= it <= max_coordinate
 
+pub type Metres = Decimal(2)
+
 pub data Point { x: Coordinate, y: Coordinate }
 
 pub data Line { start: Point, end: Point }
@@ -54,6 +56,11 @@ fn Line.side_of(self, point: Point) -> Int {
 
 fn share(amount: Int, part: Int, whole: Int) -> Int {
   amount.mul_div(part, whole, :half_even) else panic("a part is no more than the whole")
+}
+
+// Writes a length exactly, as in "12.5".
+pub fn exact_metres(centimetres: Int) -> Text {
+  Metres.units(centimetres).text().without_trailing_zeros()
 }
 
 // Rounds to whole metres, as in "1,250 m".

@@ -6,18 +6,22 @@ import ./roads { Roads }
 import ./street_map { StreetMap }
 
 // A missing two-way link, `gap` centimetres long.
-pub data Join { first: Spot, second: Spot, gap: Int }
+pub data Join { first: Spot, second: Spot, gap: Int, level: Int }
+
+// Two spots that are close together when seen from above.
+data NearMiss { first: Spot, second: Spot, gap: Int }
 
 pub fn find_joins(map: StreetMap, roads: Roads, max_gap: Int) -> List<Join> {
-  near_misses(map, roads, max_gap).filter(join => is_on_one_level(roads, join))
+  near_misses(map, roads, max_gap).filter_map(miss => join_on_one_level(roads, miss))
 }
 
 // A junction where the level changes is never joined. The road that passes under a short bridge may
 // come close to its foot, and a join there would lead straight onto the bridge.
-fn is_on_one_level(roads: Roads, join: Join) -> Bool {
-  segments = segments_on(roads, join.first) + segments_on(roads, join.second)
+fn join_on_one_level(roads: Roads, miss: NearMiss) -> Join? {
+  segments = segments_on(roads, miss.first) + segments_on(roads, miss.second)
   level = roads.network.segments[segments[0]].level
-  segments.all(segment => roads.network.segments[segment].level == level)
+  if segments.any(segment => roads.network.segments[segment].level != level) { return none }
+  Join { first: miss.first, second: miss.second, gap: miss.gap, level }
 }
 
 pub fn segments_on(roads: Roads, spot: Spot) -> List<SegmentId> {
@@ -27,36 +31,36 @@ pub fn segments_on(roads: Roads, spot: Spot) -> List<SegmentId> {
   }
 }
 
-// Returns the joins on any levels. One gap is listed once, between junctions if there are any close
+// One gap is listed once, between junctions if there are any close
 // enough, so that a join doesn't leave a tiny piece of a segment behind.
-fn near_misses(map: StreetMap, roads: Roads, max_gap: Int) -> List<Join> {
+fn near_misses(map: StreetMap, roads: Roads, max_gap: Int) -> List<NearMiss> {
   lines = List.filled_by(map.network.segments.size, id => map.line(id))
   index = LineIndex(lines)
-  var joins = List<Join>()
+  var misses = List<NearMiss>()
   for id, junction in map.junctions {
     if roads.segments_at(id).is_empty() { continue }
     nearby = index.near(Line { start: junction.position, end: junction.position }, max_gap)
-    joins.append(joins_to_junctions(map, roads, id, nearby, max_gap))
-    joins.append(nearby.filter_map(segment => join_to_side(map, id, segment, max_gap)))
+    misses.append(misses_of_junctions(map, roads, id, nearby, max_gap))
+    misses.append(nearby.filter_map(segment => miss_of_side(map, id, segment, max_gap)))
   }
 
   for id, line in lines {
     later = index.near(line, 0).filter(other => other > id)
-    joins.append(later.filter_map(other => join_at_crossing(map, id, other, max_gap)))
+    misses.append(later.filter_map(other => miss_at_crossing(map, id, other, max_gap)))
   }
 
-  joins
+  misses
 }
 
-// Returns the joins from a junction to the later junctions at the ends of the `nearby` segments,
+// Pairs a junction with the later junctions at the ends of the `nearby` segments,
 // unless a segment already runs between the two.
-fn joins_to_junctions(
+fn misses_of_junctions(
   map: StreetMap,
   roads: Roads,
   id: JunctionId,
   nearby: [SegmentId],
   max_gap: Int,
-) -> List<Join> {
+) -> List<NearMiss> {
   var ends = Set<JunctionId>()
   for segment in nearby {
     ends.extend([map.network.segments[segment].from, map.network.segments[segment].to])
@@ -66,27 +70,27 @@ fn joins_to_junctions(
     gap = map.junctions[id].position.distance_to(map.junctions[other].position)
     if other <= id or gap > max_gap { return none }
     if roads.segments_at(id).any(own => map.network.segments[own].ends_at(other)) { return none }
-    Join { first: :junction(id), second: :junction(other), gap }
+    NearMiss { first: :junction(id), second: :junction(other), gap }
   })
 }
 
-fn join_to_side(map: StreetMap, id: JunctionId, segment: SegmentId, max_gap: Int) -> Join? {
+fn miss_of_side(map: StreetMap, id: JunctionId, segment: SegmentId, max_gap: Int) -> NearMiss? {
   position = map.junctions[id].position
   line = map.line(segment)
   if has_end_near(line, position, max_gap) { return none }
   offset = line.nearest_offset(position)
   gap = line.point_at(offset).distance_to(position)
   if gap > max_gap { return none }
-  Join { first: :junction(id), second: :along(Place { segment, offset }), gap }
+  NearMiss { first: :junction(id), second: :along(Place { segment, offset }), gap }
 }
 
-fn join_at_crossing(map: StreetMap, one: SegmentId, other: SegmentId, max_gap: Int) -> Join? {
+fn miss_at_crossing(map: StreetMap, one: SegmentId, other: SegmentId, max_gap: Int) -> NearMiss? {
   (line, other_line) = (map.line(one), map.line(other))
   first = Place { segment: one, offset: try line.crossing_offset(other_line) }
   second = Place { segment: other, offset: try other_line.crossing_offset(line) }
   point = line.point_at(first.offset)
   if has_end_near(line, point, max_gap) or has_end_near(other_line, point, max_gap) { return none }
-  Join { first: :along(first), second: :along(second), gap: 0 }
+  NearMiss { first: :along(first), second: :along(second), gap: 0 }
 }
 
 fn has_end_near(line: Line, point: Point, distance: Int) -> Bool {

@@ -3,6 +3,7 @@ import cli
 import io
 import system
 import ./findings
+import ./geometry { Metres }
 import ./map_file
 import ./report
 
@@ -10,12 +11,15 @@ const exit_findings = 1
 const exit_bad_input = 2
 const exit_output_lost = 3
 
+type Distance = Metres where 0 <= it <= 20_000_000  // The whole grid is that wide.
+
 // Finds the places on a street map that cars can't reach or leave.
 data Options {
   map: cli.FileOrDash,  // the map to check, or - for standard input
+  gap: Distance = 5,    // roads this close almost join
 }
 
-Options is cli.Cli { map as "MAP" }
+Options is cli.Cli { map as "MAP", gap as "--gap METRES" }
 
 fn report_error(exit_code: u8, message: Str) -> u8 {
   io.report(exit_code, "trapfinder: {system.unquoted_line(message)}")
@@ -32,7 +36,7 @@ fn main() -> u8 {
     return report_error(exit_bad_input, "{options.map.text()}{line}: {e.message}")
   }
 
-  found = findings.check(map)
+  found = findings.check(map, findings.Limits { max_gap: options.gap.units })
   io.with_stdout(add => add(report.describe(map, found))) catch e {
     return report_error(exit_output_lost, "the report is incomplete: {e}")
   }

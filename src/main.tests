@@ -40,3 +40,13 @@ test "a map with a finding exits with 1" with scenarios {
     expect result.stdout.starts_with("Pocket 1: no entrance or exit\n")
   })
 }
+
+test "--gap says how far apart roads may be and still almost join" with scenarios {
+  input = "{lane}\njunction C 50 7.5\njunction D 50 90\nsegment side C D two-way"
+  repair = "repair: join side at C to high at (50, 0), 7.5 m away"
+  with_tool(() => {
+    expect not run_command("-", input: input).stdout.contains(repair)
+    expect run_command("--gap 7.5 -", input: input).stdout.contains(repair)
+    expect run_command("--gap -1 lane.map").exit_code == 2
+  })
+}

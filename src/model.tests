@@ -1,7 +1,7 @@
 // A slow, plain model of README.md's rules, to compare the program with. It uses the program's
 // records, and none of its functions.
 import ./changes { Change }
-import ./network { Ban, Network }
+import ./network { Ban, Network, Segment, Spot }
 
 // A car that's driving along a segment from one junction to another.
 pub data Move { segment: Size, from: Size, to: Size }
@@ -91,26 +91,77 @@ fn ends(network: Network, id: Size) -> List<Size> {
   [network.segments[id].from, network.segments[id].to]
 }
 
+// A network that's being edited. `origins` says which of the first segments each is part of.
+pub data Draft { network: Network, origins: List<Size?> }
+
 // Returns the network as its author would leave it after making the change.
-pub fn changed(network: Network, change: Change) -> Network {
-  var after = copy network
+pub fn changed(network: Network, change: Change) -> Draft {
+  var draft = Draft {
+    network,
+    origins: List.filled_by(network.segments.size, id => some(Size(id))),
+  }
+
   match change {
     :reverse(id) => {
-      after.segments[id].from = network.segments[id].to
-      after.segments[id].to = network.segments[id].from
+      draft.network.segments[id].from = network.segments[id].to
+      draft.network.segments[id].to = network.segments[id].from
+    }
+    :join(join) => {
+      from = draft.make_junction(join.first)
+      to = draft.make_junction(join.second)
+      draft.network.segments.push(Segment {
+        from,
+        to,
+        is_one_way: false,
+        level: 0,
+        length: join.gap,
+      })
+
+      draft.origins.push(none)
     }
   }
 
-  after
+  draft
 }
 
-// Returns the segments that a change frees, or none if it traps one.
+fn Draft.make_junction(edit self, spot: Spot) -> Size {
+  place = match spot {
+    :junction(id) => return id
+    :along(place) => place
+  }
+
+  (middle, added) = (@network.junction_count, @network.segments.size)
+  var rest = @network.segments[place.segment], bans = Set<Ban>()
+  for original in @network.bans {
+    var ban = copy original
+    if ban.at == rest.to and ban.from == place.segment { ban.from = added }
+    if ban.at == rest.to and ban.onto == place.segment { ban.onto = added }
+    bans.add(ban)
+  }
+
+  rest.from = middle
+  rest.length -= place.offset
+  @network.segments[place.segment].to = middle
+  @network.segments[place.segment].length = place.offset
+  @network = Network { junction_count: middle + 1, segments: @network.segments + [rest], bans }
+  @origins.push(place.segment)
+  middle
+}
+
+// Returns the segments that a change frees, or none if it traps anything new.
 pub fn freed_by(network: Network, change: Change) -> List<Size>? {
-  was_fine = verdicts(network).map(verdict => verdict == "fine")
-  is_fine = verdicts(changed(network, change)).map(verdict => verdict == "fine")
-  ids = List.filled_by(was_fine.size, id => Size(id))
-  if ids.any(id => was_fine[id] and not is_fine[id]) { return none }
-  ids.filter(id => is_fine[id] and not was_fine[id])
+  before = verdicts(network)
+  was_trapped = List.filled_by(before.size, id => Size(id)).filter(id => before[id] != "fine")
+  draft = changed(network, change)
+  var freed = copy was_trapped
+  for id, verdict in verdicts(draft.network) {
+    if verdict == "fine" { continue }
+    origin = try draft.origins[id]
+    if not was_trapped.has(origin) { return none }
+    freed.retain(other => other != origin)
+  }
+
+  freed
 }
 
 // Tries every change, and returns those that free the most of each pocket, and how much.

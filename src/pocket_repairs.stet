@@ -66,8 +66,8 @@ fn shortlist(roads: Roads, access: Access, changes: [Change]) -> List<Change> {
   can_enter = roads.turns.descendants(is_fine)
   can_leave = roads.turns.ancestors(is_fine)
   changes.filter(change => {
-    entries = change.entries(roads)
-    exits = change.exits(roads)
+    entries = change.entries(roads.network).flat_map(spot => roads.lanes_to(spot))
+    exits = change.exits(roads.network).flat_map(spot => roads.lanes_from(spot))
     entries.any(lane => can_enter[lane])
       and exits.any(lane => can_leave[lane])
       and (entries + exits).any(lane => is_open(roads.network, lane) and not access.is_main[lane])

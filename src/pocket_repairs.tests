@@ -1,12 +1,14 @@
 import ./changes { reversals }
 import ./findings { check }
+import ./joins { find_joins }
 import ./map_file { read_map }
 import ./model
-import ./samples { high_street_with, random_town }
+import ./samples { high_street_with, random_town, usual_limits }
 import ./street_map { StreetMap }
 
 fn repairs_in(map: StreetMap) -> List<List<(Change, Int)>> {
-  check(map).pocket_repairs.map(repairs => repairs.map(each => (each.change, each.freed_count)))
+  check(map, usual_limits).pocket_repairs
+    .map(repairs => repairs.map(each => (each.change, each.freed_count)))
 }
 
 test "either of two one-way streets that meet head on can be reversed" {
@@ -32,7 +34,8 @@ test "a reversal isn't suggested if it would trap another street" {
     "ban bd onto db at D",
   ])
   expect repairs_in(map) == [[(Change.reverse(6), 1)]]
-  expect model.verdicts(model.changed(map.network, :reverse(5)))[4..] == ["no exit", "fine", "fine"]
+  expect model.verdicts(model.changed(map.network, :reverse(5)).network)[4..]
+    == ["no exit", "fine", "fine"]
 }
 
 test "a repair can make a map's first circuit" {
@@ -47,7 +50,41 @@ test "a repair can make a map's first circuit" {
   expect repairs_in(map) == [[(Change.reverse(2), 3)]]
 }
 
+fn freed_counts(lines: [Str]) -> List<List<Int>> {
+  repairs_in(high_street_with(lines)).map(repairs => repairs.map(repair => repair.1))
+}
+
+test "a crossing is a repair on the same level, and never on another" {
+  (top, bottom) = ("junction X 150 100", "junction Y 150 -100")
+  expect freed_counts([top, bottom, "segment xy X Y two-way"]) == [[1]]
+  expect freed_counts([top, bottom, "segment xy X Y two-way level 1"]) == [[]]
+  expect freed_counts([top, bottom, "segment xy X Y two-way level -1"]) == [[]]
+}
+
+test "a join isn't suggested if the street would still have no exit" {
+  expect freed_counts(["junction X 150 2", "segment xe X E one-way"]) == [[]]
+}
+
+test "a join isn't suggested if it takes away a turning place that cars need" {
+  // Once H isn't a dead end, a car that reaches it could only go on to the banned U-turn at F.
+  expect freed_counts(["junction X 402 0", "segment xf X F two-way"]) == [[1]]
+  expect freed_counts(["junction X 402 0", "segment xf X F two-way", "ban xf onto xf at F"]) == [[]]
+}
+
+test "a ban still holds on a segment that a join cuts" {
+  lines: List<Str> = ["junction X 250 102", "junction Y 250 200", "segment xy X Y two-way"]
+  loop_road: List<Str> = [
+    "segment ce C E one-way",
+    "segment ef E F one-way",
+    "segment fg F G one-way",
+  ]
+  expect freed_counts(lines + loop_road) == [[1]]
+  expect freed_counts(lines + loop_road + ["ban ef onto fg at F"]) == [[], []]
+}
+
 test "finds all that the model does by trying every change" (seed: u64) {
   map = random_town(seed)
-  expect repairs_in(map) == model.pocket_repairs(map.network, reversals(map.network))
+  joins = find_joins(map, Roads(map.network), usual_limits.max_gap)
+  changes = reversals(map.network) + joins.map(join => Change.join(join))
+  expect repairs_in(map) == model.pocket_repairs(map.network, changes)
 }

@@ -1,9 +1,12 @@
 // Puts what was found into words.
 import ./changes { Change }
 import ./findings { Findings }
-import ./network { Ban, SegmentId }
+import ./geometry { exact_metres }
+import ./joins { segments_on }
+import ./network { Ban, SegmentId, Spot }
 import ./pocket_repairs { Repair }
 import ./pockets { Pocket }
+import ./roads { Roads }
 import ./street_map { StreetMap }
 
 const no_repair = "no single reversed direction or missing join mends it"
@@ -12,7 +15,7 @@ pub fn describe(map: StreetMap, found: Findings) -> Text {
   var paragraphs = List<Text>()
   for index, pocket in found.pockets {
     title = "Pocket {index + 1}: {pocket.trap.label}"
-    repairs = pocket_repair_lines(map, pocket, found.pocket_repairs[index])
+    repairs = pocket_repair_lines(map, found.roads, pocket, found.pocket_repairs[index])
     paragraphs.push(paragraph(title, pocket_lines(map, found, pocket) + repairs))
   }
 
@@ -52,17 +55,22 @@ fn pocket_lines(map: StreetMap, found: Findings, pocket: Pocket) -> List<Text> {
   lines
 }
 
-fn pocket_repair_lines(map: StreetMap, pocket: Pocket, repairs: [Repair]) -> List<Text> {
+fn pocket_repair_lines(
+  map: StreetMap,
+  roads: Roads,
+  pocket: Pocket,
+  repairs: [Repair],
+) -> List<Text> {
   if repairs.is_empty() { return [no_repair] }
   total = pocket.segments.size
   repairs.map(repair => {
-    change = change_text(map, repair.change)
+    change = change_text(map, roads, repair.change)
     if repair.freed_count == total { return "repair: {change}" }
     "partial repair: {change} (frees {repair.freed_count} of {total} segments)"
   })
 }
 
-fn change_text(map: StreetMap, change: Change) -> Text {
+fn change_text(map: StreetMap, roads: Roads, change: Change) -> Text {
   match change {
     :reverse(id) => {
       segment = map.network.segments[id]
@@ -70,7 +78,22 @@ fn change_text(map: StreetMap, change: Change) -> Text {
       new_end = map.junctions[segment.from].name
       "reverse {map.segment_names[id]}, to run from {new_start} to {new_end}"
     }
+    :join(join) => {
+      first = spot_text(map, roads, join.first)
+      second = spot_text(map, roads, join.second)
+      "join {first} to {second}, {exact_metres(join.gap)} m away"
+    }
   }
+}
+
+fn spot_text(map: StreetMap, roads: Roads, spot: Spot) -> Text {
+  position = map.position(spot)
+  location = match spot {
+    :junction(id) => map.junctions[id].name
+    :along(_) => "({exact_metres(position.x)}, {exact_metres(position.y)})"
+  }
+
+  "{segment_list(map, segments_on(roads, spot), "/")} at {location}"
 }
 
 fn summary(map: StreetMap, found: Findings) -> Text {
@@ -85,8 +108,8 @@ fn summary(map: StreetMap, found: Findings) -> Text {
   text
 }
 
-fn segment_list(map: StreetMap, segments: [SegmentId]) -> Text {
-  segments.map(segment => map.segment_names[segment]).join(", ")
+fn segment_list(map: StreetMap, segments: [SegmentId], separator: Str = ", ") -> Text {
+  segments.map(segment => map.segment_names[segment]).join(separator)
 }
 
 fn ban_text(map: StreetMap, ban: Ban) -> Text {

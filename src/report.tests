@@ -1,10 +1,10 @@
 import ./findings { check }
 import ./map_file { read_map }
-import ./samples { high_street_with }
+import ./samples { high_street_with, usual_limits }
 
 fn report_on(lines: [Str]) -> Text {
   map = high_street_with(lines)
-  describe(map, check(map)).trim_end()
+  describe(map, check(map, usual_limits)).trim_end()
 }
 
 test "a pocket names its segments, pickup points, boundary and banned turns" {
@@ -41,8 +41,15 @@ test "names a repair, and says if it frees only part of the pocket" {
     .contains("\n  partial repair: reverse ed, to run from D to E (frees 3 of 4 segments)\n\n")
 }
 
+test "says where to make a join" {
+  expect report_on(["junction X 200.3 0.4", "segment ex E X two-way"])
+    .contains("\n  repair: join bc/cg at C to ex at X, 0.5 m away\n\n")
+  expect report_on(["junction X 150.25 -100", "junction Y 150.25 100", "segment xy X Y two-way"])
+    .contains("\n  repair: join bc at (150.25, 0) to xy at (150.25, 0), 0 m away\n\n")
+}
+
 test "says when there's no main network" {
   map = read_map("junction A 0 0\njunction B 9 0\nsegment ab A B one-way")
-  expect describe(map, check(map))
+  expect describe(map, check(map, usual_limits))
     .ends_with("The map has no main network, as no car can drive in a circuit on it.\n")
 }

@@ -1,6 +1,6 @@
 // The rules of the road: which lanes a car may drive, and which it may turn into from each.
 import graph { Graph }
-import ./network { Ban, JunctionId, Network, SegmentId }
+import ./network { Ban, JunctionId, Network, SegmentId, Spot }
 
 // A lane is a segment in one direction. Reachability is worked out on lanes and not on junctions,
 // because where a car may go next depends on how it arrived. Every segment has two, and the
@@ -36,10 +36,15 @@ pub fn Roads.new(take network: Network) -> Roads {
   Roads { network, turns, starting }
 }
 
-// The lanes that start at a junction, including the closed ones.
-pub fn Roads.lanes_from(self, junction: JunctionId) -> List<Lane> {
-  @starting.successors(junction).map(lane => Int(lane))
+// The lanes that lead away from a spot, including the closed ones.
+pub fn Roads.lanes_from(self, spot: Spot) -> List<Lane> {
+  match spot {
+    :junction(id) => @starting.successors(id).map(lane => Int(lane))
+    :along(place) => copy lanes_of(place.segment)[..]
+  }
 }
+
+pub fn Roads.lanes_to(self, spot: Spot) -> List<Lane> { @lanes_from(spot).map(opposite) }
 
 pub fn Roads.segments_at(self, junction: JunctionId) -> List<SegmentId> {
   @starting.successors(junction).map(lane => segment_of(lane))

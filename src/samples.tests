@@ -1,7 +1,10 @@
 // Maps for the tests.
 import random
+import ./findings { Limits }
 import ./map_file { read_map }
 import ./street_map { StreetMap }
+
+pub const usual_limits = Limits { max_gap: 5_00 }
 
 // A two-way street, and junctions around it for tests to build on.
 //
@@ -30,7 +33,9 @@ pub fn random_town(seed: u64) -> StreetMap {
   var rng = random.new(seed), text = ""
   junction_count = 2 + rng.below(9)
   for junction in 0..junction_count {
-    text.add("junction j{junction} {junction % 3 * 100} {junction / 3 * 100}\n")
+    // Junctions at the same corner of the grid stand a few metres apart.
+    (x, y) = (100 * rng.below(4) + junction % 4, 100 * rng.below(3) + junction / 4)
+    text.add("junction j{junction} {x} {y}\n")
   }
 
   var ends = List<[Int; 2]>()

@@ -10,14 +10,21 @@ pub type Trial {
   pub readonly freed: List<SegmentId>,  // the segments that were trapped, and no longer are
 }
 
-// Returns none if the change traps a segment that was fine.
+// Returns none if the change traps any part of a segment that was fine, or adds a link that's
+// trapped. A segment that a join cuts in two is freed only if both parts are.
 pub fn try_change(network: Network, before: Access, change: Change) -> Trial? {
   changed = Changed(network, change)
   is_main = main_lanes(Roads(changed.network).turns)
+  var is_still_trapped = List.filled(network.segments.size, false)
+  for segment in 0..changed.network.segments.size {
+    if not is_outside(is_main, segment) { continue }
+    origin = try changed.origin(segment)
+    if not before.is_trapped(origin) { return none }
+    is_still_trapped[origin] = true
+  }
+
   var freed = List<SegmentId>()
-  for segment in 0..network.segments.size {
-    is_trapped = is_outside(is_main, segment)
-    if is_trapped and not before.is_trapped(segment) { return none }
+  for segment, is_trapped in is_still_trapped {
     if before.is_trapped(segment) and not is_trapped { freed.push(segment) }
   }
 
