@@ -1,7 +1,7 @@
 // A slow, plain model of README.md's rules, to compare the program with. It uses the program's
 // records, and none of its functions.
 import ./changes { Change }
-import ./network { Ban, Network, Segment, Spot }
+import ./network { Ban, Network, Place, Segment, Spot }
 
 // A car that's driving along a segment from one junction to another.
 pub data Move { segment: Size, from: Size, to: Size }
@@ -171,4 +171,38 @@ pub fn pocket_repairs(network: Network, changes: [Change]) -> List<List<(Change,
     counts = outcomes.map(((change, freed)) => (change, Int(pocket.count(id => freed.has(id)))))
     counts.filter(((_, count)) => count > 0 and counts.all(other => other.1 <= count))
   })
+}
+
+// Returns the length of the shortest legal drive, by improving each move's distance until none can
+// be.
+pub fn drive(network: Network, from: Place, to: Place) -> Int? {
+  all = moves(network)
+  var lengths = List<Int>(), to_end = Map<Move, Int>()
+  for move in all.filter(move => move.segment == from.segment) {
+    to_end[move] = network.segments[from.segment].length - passed(network, move, from)
+    ahead = passed(network, move, to) - passed(network, move, from)
+    if to.segment == from.segment and ahead >= 0 { lengths.push(ahead) }
+  }
+
+  var is_settled = false
+  while not is_settled {
+    is_settled = true
+    for first, so_far in copy to_end {
+      for next in all.filter(next => may_follow(network, first, next)) {
+        if next.segment == to.segment { lengths.push(so_far + passed(network, next, to)) }
+        total = so_far + network.segments[next.segment].length
+        if to_end.get(next) is some(known) and known <= total { continue }
+        to_end[next] = total
+        is_settled = false
+      }
+    }
+  }
+
+  lengths.min()
+}
+
+// How far a move has gone when it reaches a place.
+fn passed(network: Network, move: Move, place: Place) -> Int {
+  segment = network.segments[move.segment]
+  if move.from == segment.from { place.offset } else { segment.length - place.offset }
 }

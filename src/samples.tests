@@ -54,5 +54,10 @@ pub fn random_town(seed: u64) -> StreetMap {
     if ends[onto].has(at) { text.add("ban s{from} onto s{onto} at j{at}\n") }
   }
 
+  for pickup in 0..rng.below(5) {
+    position = "{rng.below(300)} {rng.below(200)}"
+    text.add("pickup p{pickup} {position} on s{rng.below(ends.size)}\n")
+  }
+
   read_map(text)
 }

@@ -1,0 +1,78 @@
+// Finds the shortest legal drive between two places.
+import graph { Search, Step }
+import ./network { Network, Place }
+import ./roads { Lane, Roads, is_forward, is_open, lanes_of, segment_of }
+
+// `lanes` begins with the one that the car sets off in, and ends with the one that it stops in.
+pub data Route { length: Int, lanes: List<Lane> }
+
+// It keeps its memory between searches, so that a short one is quick on a large map. A lane's cost
+// in the search is the distance to its start.
+pub type Router { roads: read Roads, search: Search }
+
+pub fn Router.new(roads: Roads) -> Router {
+  Router { roads, search: Search(roads.turns.node_count) }
+}
+
+// The car may set off and arrive in any direction that's open.
+pub fn Router.shortest(edit self, from: Place, to: Place) -> Route? {
+  network = @roads.network
+  for lane in open_lanes(network, from) {
+    length = distance_into(network, lane, to) - distance_into(network, lane, from)
+    if from.segment == to.segment and length >= 0 { return Route { length, lanes: [lane] } }
+  }
+
+  @set_off(from)
+  var last_lane: Lane? = none, length = Int.max_value()
+  while @search.next() is some((lane, cost)) and cost < length {
+    if segment_of(lane) == to.segment and cost + distance_into(network, lane, to) < length {
+      length = cost + distance_into(network, lane, to)
+      last_lane = lane
+    }
+
+    @drive_along(lane)
+  }
+
+  path = @search.paths.path(try last_lane) else panic("the search has reached that lane")
+  lanes = path.nodes.map(lane => Int(lane))
+  Route { length, lanes: [@first_lane(from, lanes[0])] + lanes }
+}
+
+fn Router.set_off(edit self, from: Place) {
+  var starts = List<Step>()
+  for lane in open_lanes(@roads.network, from) {
+    cost = u32(distance_left(@roads.network, lane, from))
+    for next in @roads.turns.successors(lane) { starts.push(Step { to: next, cost }) }
+  }
+
+  @search.start(starts)
+}
+
+fn Router.drive_along(edit self, lane: Lane) {
+  cost = u32(@roads.network.segments[segment_of(lane)].length)
+  for next in @roads.turns.successors(lane) { _ = @search.relax(Step { to: next, cost }) }
+}
+
+// A segment's two lanes end at different junctions, so only one of them leads to `second`.
+fn Router.first_lane(self, from: Place, second: Lane) -> Lane {
+  lanes_of(from.segment).first_where(lane => @roads.turns.successors(lane).has(u32(second)))
+    else panic("a route starts with a turn from its first segment")
+}
+
+fn open_lanes(network: Network, place: Place) -> List<Lane> {
+  lanes_of(place.segment).filter(lane => is_open(network, lane))
+}
+
+// The distance from a lane's start to a place on it.
+fn distance_into(network: Network, lane: Lane, place: Place) -> Int {
+  if is_forward(lane) {
+    place.offset
+  } else {
+    network.segments[place.segment].length - place.offset
+  }
+}
+
+// The distance from a place on a lane to its end.
+fn distance_left(network: Network, lane: Lane, place: Place) -> Int {
+  network.segments[place.segment].length - distance_into(network, lane, place)
+}

@@ -1,0 +1,57 @@
+import ./model { Move }
+import ./roads { end_of, start_of }
+import ./samples { high_street_with, random_town }
+
+// Returns the drive from pickup point p to pickup point q.
+fn drive(lines: [Str]) -> Text {
+  map = high_street_with(lines)
+  roads = Roads(map.network)
+  var router = Router(roads)
+  route = router.shortest(map.pickups[0].place, map.pickups[1].place) else return "none"
+  "{route.length / 100} {route.lanes.map(lane => map.segment_names[segment_of(lane)]).join(" ")}"
+}
+
+test "a car sets off in whichever direction is shorter" {
+  expect drive(["pickup p 170 0 on bc", "pickup q 120 0 on bc"]) == "50 bc"
+  expect drive(["pickup p 170 0 on bc", "pickup q 20 0 on ab"]) == "150 bc ab"
+}
+
+test "a car goes round the block to get behind itself on a one-way street" {
+  expect drive([
+    "segment bd B D one-way",
+    "segment de D E one-way",
+    "segment ec E C one-way",
+    "pickup p 160 100 on de",
+    "pickup q 150 100 on de",
+  ]) == "390 de ec bc bd de"
+}
+
+test "a car drives on to a dead end to get round a banned turn" {
+  lines: List<Str> = ["segment bd B D two-way", "pickup p 110 0 on bc", "pickup q 100 10 on bd"]
+  expect drive(lines) == "20 bc bd"
+  expect drive(lines + ["ban bc onto bd at B"]) == "220 bc ab ab bd"
+  expect drive(lines + ["ban bc onto bd at B", "ban ab onto bd at B"]) == "none"
+}
+
+test "every route is legal, and as short as the model's" (seed: u64) {
+  map = random_town(seed)
+  network = map.network
+  roads = Roads(network)
+  var router = Router(roads)
+  for from in map.pickups {
+    for to in map.pickups {
+      found = router.shortest(from.place, to.place)
+      expect found?.length == model.drive(network, from.place, to.place)
+      route = found else continue
+      moves = route.lanes.map(lane => {
+        Move { segment: segment_of(lane), from: start_of(network, lane), to: end_of(network, lane) }
+      })
+
+      expect moves[0].segment == from.place.segment and moves.last()?.segment == to.place.segment
+      for index, move in moves {
+        expect model.moves(network).has(move)
+        expect index == 0 or model.may_follow(network, moves[index - 1], move)
+      }
+    }
+  }
+}
