@@ -32,6 +32,11 @@ no entrance, neither, or *no way through*, which means that the cars that get in
 out. The report lists its segments and pickup points, each junction where it meets the main network,
 and the banned turns that touch it.
 
+**Detours.** Two pickup points make a detour if they're within `--near` metres of each other, but the
+shortest legal drive in either direction is over `--detour` metres. The report gives the route, and
+the one-way streets and banned turns that close the short way. A trapped point is only listed in its
+pocket.
+
 **Repairs.** Each one is made on a copy of the map, which is then checked afresh. It's suggested only
 if it works and traps nothing that was fine. If no single change frees a whole pocket, those that
 free the most of it are listed as *partial repairs*. Repairs are tested one at a time, so make one and

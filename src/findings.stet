@@ -1,23 +1,29 @@
 // Runs every check on a map.
 import ./access { Access }
 import ./changes { Change, reversals }
+import ./detours { Detour, find_detours }
 import ./joins { find_joins }
 import ./pocket_repairs { Repair, repair_pockets }
 import ./pockets { Pocket, find_pockets }
 import ./roads { Roads }
 import ./street_map { StreetMap }
 
-// What counts as close, in centimetres.
-pub data Limits { max_gap: Int }
+// In centimetres.
+pub data Limits {
+  max_gap: Int,       // Roads this close almost join.
+  max_distance: Int,  // Pickup points this close are nearby.
+  max_drive: Int,     // A longer drive between nearby points is a detour.
+}
 
 pub data Findings {
   roads: Roads,
   access: Access,
   pockets: List<Pocket>,
   pocket_repairs: List<List<Repair>>,  // one list for each pocket
+  detours: List<Detour>,
 }
 
-pub fn Findings.is_empty(self) -> Bool { @pockets.is_empty() }
+pub fn Findings.is_empty(self) -> Bool { @pockets.is_empty() and @detours.is_empty() }
 
 pub fn check(map: StreetMap, limits: Limits) -> Findings {
   roads = Roads(map.network)
@@ -26,5 +32,6 @@ pub fn check(map: StreetMap, limits: Limits) -> Findings {
   changes = reversals(map.network) + joins.map(join => Change.join(join))
   pockets = find_pockets(roads, access)
   pocket_repairs = repair_pockets(roads, access, pockets, changes)
-  Findings { roads, access, pockets, pocket_repairs }
+  detours = find_detours(map, roads, access, limits.max_distance, limits.max_drive)
+  Findings { roads, access, pockets, pocket_repairs, detours }
 }

@@ -15,11 +15,19 @@ type Distance = Metres where 0 <= it <= 20_000_000  // The whole grid is that wi
 
 // Finds the places on a street map that cars can't reach or leave.
 data Options {
-  map: cli.FileOrDash,  // the map to check, or - for standard input
-  gap: Distance = 5,    // roads this close almost join
+  map: cli.FileOrDash,      // the map to check, or - for standard input
+  gap: Distance = 5,        // roads this close almost join
+  near: Distance = 150,     // pickup points this close are nearby
+  detour: Distance = 1500,  // a longer drive between nearby points is a detour
 }
 
-Options is cli.Cli { map as "MAP", gap as "--gap METRES" }
+Options is cli.Cli {
+  map as "MAP", gap as "--gap METRES", near as "--near METRES", detour as "--detour METRES"
+}
+
+fn Options.limits(self) -> findings.Limits {
+  findings.Limits { max_gap: @gap.units, max_distance: @near.units, max_drive: @detour.units }
+}
 
 fn report_error(exit_code: u8, message: Str) -> u8 {
   io.report(exit_code, "trapfinder: {system.unquoted_line(message)}")
@@ -36,7 +44,7 @@ fn main() -> u8 {
     return report_error(exit_bad_input, "{options.map.text()}{line}: {e.message}")
   }
 
-  found = findings.check(map, findings.Limits { max_gap: options.gap.units })
+  found = findings.check(map, options.limits())
   io.with_stdout(add => add(report.describe(map, found))) catch e {
     return report_error(exit_output_lost, "the report is incomplete: {e}")
   }

@@ -1,5 +1,6 @@
 // These tests run the real main on a simulated machine.
 import server/scenarios { CommandResult, run_command }
+import ./samples { hairpin }
 
 const lane = """
   junction A 0 0
@@ -13,7 +14,10 @@ fn with_tool(scene: fn()) {
 }
 
 test "reads a map from a file or from standard input" with scenarios {
-  clean = CommandResult { stdout: "Checked 1 segment and 1 pickup point, and found 0 pockets.\n" }
+  clean = CommandResult {
+    stdout: "Checked 1 segment and 1 pickup point, and found 0 pockets and 0 detours.\n",
+  }
+
   with_tool(() => {
     expect run_command("lane.map") == clean
     expect run_command("-", input: lane) == clean
@@ -48,5 +52,14 @@ test "--gap says how far apart roads may be and still almost join" with scenario
     expect not run_command("-", input: input).stdout.contains(repair)
     expect run_command("--gap 7.5 -", input: input).stdout.contains(repair)
     expect run_command("--gap -1 lane.map").exit_code == 2
+  })
+}
+
+test "--near and --detour say what counts as a detour" with scenarios {
+  with_tool(() => {
+    expect run_command("-", input: hairpin).exit_code == 1
+    expect run_command("--near 100 --detour 2079.99 -", input: hairpin).exit_code == 1
+    expect run_command("--near 99.99 -", input: hairpin).exit_code == 0
+    expect run_command("--detour 2080 -", input: hairpin).exit_code == 0
   })
 }

@@ -1,12 +1,13 @@
 // Puts what was found into words.
 import ./changes { Change }
+import ./detours { Detour }
 import ./findings { Findings }
-import ./geometry { exact_metres }
+import ./geometry { exact_metres, metres_text }
 import ./joins { segments_on }
 import ./network { Ban, SegmentId, Spot }
 import ./pocket_repairs { Repair }
 import ./pockets { Pocket }
-import ./roads { Roads }
+import ./roads { Roads, segment_of }
 import ./street_map { StreetMap }
 
 const no_repair = "no single reversed direction or missing join mends it"
@@ -17,6 +18,11 @@ pub fn describe(map: StreetMap, found: Findings) -> Text {
     title = "Pocket {index + 1}: {pocket.trap.label}"
     repairs = pocket_repair_lines(map, found.roads, pocket, found.pocket_repairs[index])
     paragraphs.push(paragraph(title, pocket_lines(map, found, pocket) + repairs))
+  }
+
+  for index, detour in found.detours {
+    title = "Detour {index + 1}: {detour.from.name} to {detour.to.name}"
+    paragraphs.push(paragraph(title, detour_lines(map, detour)))
   }
 
   paragraphs.push(summary(map, found))
@@ -70,6 +76,27 @@ fn pocket_repair_lines(
   })
 }
 
+fn detour_lines(map: StreetMap, detour: Detour) -> List<Text> {
+  (there, back) = (metres_text(detour.route.length), metres_text(detour.return_length))
+  var lines: List<Text> = [
+    "{metres_text(detour.distance)} apart, but {there} by road, and {back} back",
+    "route: {segment_list(map, detour.route.lanes.map(lane => segment_of(lane)))}",
+  ]
+  for obstacle in detour.obstacles {
+    lines.push(match obstacle {
+      :one_way(id) => "boundary: the short way goes against one-way {map.segment_names[id]}"
+      :banned(ban) => "boundary: the short way takes the banned turn {ban_text(map, ban)}"
+    })
+  }
+
+  if detour.obstacles.is_empty() {
+    ends = [detour.from, detour.to].map(pickup => map.segment_names[pickup.place.segment])
+    lines.push("boundary: no short road links {ends.join(" to ")}")
+  }
+
+  lines
+}
+
 fn change_text(map: StreetMap, roads: Roads, change: Change) -> Text {
   match change {
     :reverse(id) => {
@@ -100,7 +127,8 @@ fn summary(map: StreetMap, found: Findings) -> Text {
   segments = map.network.segments.size.with_noun("segment", "segments")
   pickups = map.pickups.size.with_noun("pickup point", "pickup points")
   pockets = found.pockets.size.with_noun("pocket", "pockets")
-  var text = "Checked {segments} and {pickups}, and found {pockets}.\n"
+  detours = found.detours.size.with_noun("detour", "detours")
+  var text = "Checked {segments} and {pickups}, and found {pockets} and {detours}.\n"
   if not found.access.is_main.has(true) {
     text.add("The map has no main network, as no car can drive in a circuit on it.\n")
   }

@@ -1,6 +1,6 @@
 import ./findings { check }
 import ./map_file { read_map }
-import ./samples { high_street_with, usual_limits }
+import ./samples { hairpin_with, high_street_with, usual_limits }
 
 fn report_on(lines: [Str]) -> Text {
   map = high_street_with(lines)
@@ -30,7 +30,7 @@ test "a pocket names its segments, pickup points, boundary and banned turns" {
       boundary: none, as it meets the main network nowhere
       no single reversed direction or missing join mends it
 
-    Checked 6 segments and 2 pickup points, and found 2 pockets.
+    Checked 6 segments and 2 pickup points, and found 2 pockets and 0 detours.
     """
 }
 
@@ -52,4 +52,21 @@ test "says when there's no main network" {
   map = read_map("junction A 0 0\njunction B 9 0\nsegment ab A B one-way")
   expect describe(map, check(map, usual_limits))
     .ends_with("The map has no main network, as no car can drive in a circuit on it.\n")
+}
+
+test "a detour names its route, and what closes the short way" {
+  map = hairpin_with(["segment bridge S N one-way", "ban north onto bridge at N"])
+  expect describe(map, check(map, usual_limits)) == """
+    Detour 1: clinic to school
+      100 m apart, but 2,080 m by road, and 120 m back
+      route: north, bend, south
+      boundary: the short way takes the banned turn north onto bridge at N
+      boundary: the short way goes against one-way bridge
+
+    Checked 4 segments and 2 pickup points, and found 0 pockets and 1 detour.
+
+    """
+  bare = hairpin_with([])
+  expect describe(bare, check(bare, usual_limits))
+    .contains("\n  boundary: no short road links south to north\n")
 }

@@ -4,7 +4,7 @@ import ./findings { Limits }
 import ./map_file { read_map }
 import ./street_map { StreetMap }
 
-pub const usual_limits = Limits { max_gap: 5_00 }
+pub const usual_limits = Limits { max_gap: 5_00, max_distance: 150_00, max_drive: 1500_00 }
 
 // A two-way street, and junctions around it for tests to build on.
 //
@@ -27,6 +27,25 @@ const high_street = """
   """
 
 pub fn high_street_with(lines: [Str]) -> StreetMap { read_map("{high_street}\n{lines.join("\n")}") }
+
+// Two pickup points that face each other across a river, a kilometre from its only crossing.
+//
+//   N == clinic ========== NE
+//                          ||
+//   S == school ========== SE
+pub const hairpin = """
+  junction S 0 0
+  junction SE 1000 0
+  junction NE 1000 100
+  junction N 0 100
+  segment south S SE two-way
+  segment bend SE NE two-way
+  segment north N NE two-way
+  pickup school 10 0 on south
+  pickup clinic 10 100 on north
+  """
+
+pub fn hairpin_with(lines: [Str]) -> StreetMap { read_map("{hairpin}\n{lines.join("\n")}") }
 
 // Makes up a small map. Its junctions are few, so that segments often meet, cross and overlap.
 pub fn random_town(seed: u64) -> StreetMap {

@@ -1,0 +1,53 @@
+import ./model
+import ./samples { hairpin_with, random_town }
+
+fn detours_in(
+  map: StreetMap,
+  max_distance: Int = 150_00,
+  max_drive: Int = 1500_00,
+) -> List<Detour> {
+  roads = Roads(map.network)
+  find_detours(map, roads, Access(roads), max_distance, max_drive)
+}
+
+fn pairs_in(lines: [Str]) -> Text {
+  detours_in(hairpin_with(lines)).map(detour => "{detour.from.name} {detour.to.name}").join(", ")
+}
+
+test "a pair is reported once, in its longer direction" {
+  expect pairs_in([]) == "school clinic"
+  expect pairs_in(["segment bridge S N one-way"]) == "clinic school"
+  expect pairs_in(["segment bridge N S one-way"]) == "school clinic"
+  expect pairs_in(["segment bridge N S two-way"]) == ""
+}
+
+test "the longest detour comes first" {
+  expect pairs_in(["pickup farm 0 100 on north"]) == "school farm, school clinic"
+}
+
+test "a trapped pickup point isn't part of a detour" {
+  expect pairs_in(["junction X 0 -50", "segment stub S X one-way", "pickup farm 0 -5 on stub"])
+    == ""
+}
+
+test "reports the same pairs as trying them all in the model" (seed: u64) {
+  map = random_town(seed)
+  verdicts = model.verdicts(map.network)
+  fine = map.pickups.filter(pickup => verdicts[pickup.place.segment] == "fine")
+  var expected = Set<(Text, Text, Int)>()
+  for index, one in fine {
+    for other in fine[index + 1..] {
+      there = model.drive(map.network, one.place, other.place) else panic("both are fine")
+      back = model.drive(map.network, other.place, one.place) else panic("both are fine")
+      distance = map.position(:along(one.place)).distance_to(map.position(:along(other.place)))
+      if distance > 150_00 or max(there, back) <= 200_00 { continue }
+      expected.add(
+        if back > there { (other.name, one.name, back) } else { (one.name, other.name, there) }
+      )
+    }
+  }
+
+  found = detours_in(map, max_drive: 200_00)
+    .map(each => (each.from.name, each.to.name, each.route.length))
+  expect Set.of(found) == expected and found.size == expected.size
+}
