@@ -39,8 +39,9 @@ pocket.
 
 **Repairs.** Each one is made on a copy of the map, which is then checked afresh. It's suggested only
 if it works and traps nothing that was fine. If no single change frees a whole pocket, those that
-free the most of it are listed as *partial repairs*. Repairs are tested one at a time, so make one and
-run the check again.
+free the most of it are listed as *partial repairs*. A detour's repair brings both drives within
+`--detour`, and to half of the longer one or less. Repairs are tested one at a time, so make one and run
+the check again.
 
 A repair either reverses a one-way segment or makes a *missing join*: a short two-way link between
 roads on the same level that cross, or come within `--gap` metres of each other.

@@ -16,14 +16,15 @@ pub fn reversals(network: Network) -> List<Change> {
 // A copy of a network, with one change made. Its segments keep their ids, and new ones come last.
 pub type Changed {
   pub readonly network: Network,
+  change: Change,
   first_new: SegmentId,
   cuts: List<Place> = [],  // Each cut added a segment, for the part that lies beyond it.
 }
 
 pub fn Changed.new(take network: Network, change: Change) -> Changed {
-  var changed = Changed { first_new: network.segments.size, network }
+  var changed = Changed { first_new: network.segments.size, network, change }
   match change {
-    :reverse(id) => changed.reverse(id)
+    :reverse(id) => changed.network.segments[id] = changed.network.segments[id].reversed()
     :join(join) => changed.add_link(join)
   }
 
@@ -35,9 +36,16 @@ pub fn Changed.origin(self, id: SegmentId) -> SegmentId? {
   if id < @first_new { id } else { @cuts.get(id - @first_new)?.segment }
 }
 
-fn Changed.reverse(edit self, id: SegmentId) {
-  segment = @network.segments[id]
-  @network.segments[id] = Segment { ..segment, from: segment.to, to: segment.from }
+// Returns where a place of the original network is now.
+pub fn Changed.moved(self, place: Place) -> Place {
+  if @change == :reverse(place.segment) { return @network.flipped(place) }
+  for index, cut in @cuts {
+    if cut.segment == place.segment and place.offset > cut.offset {
+      return Place { segment: @first_new + index, offset: place.offset - cut.offset }
+    }
+  }
+
+  place
 }
 
 fn Changed.add_link(edit self, join: Join) {
@@ -91,5 +99,13 @@ pub fn Change.exits(self, network: Network) -> List<Spot> {
   match self {
     :reverse(id) => [:junction(network.segments[id].from)]
     :join(join) => [join.first, join.second]
+  }
+}
+
+// The length of that way.
+pub fn Change.length(self, network: Network) -> Int {
+  match self {
+    :reverse(id) => network.segments[id].length
+    :join(join) => join.gap
   }
 }

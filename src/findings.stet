@@ -1,6 +1,7 @@
 // Runs every check on a map.
 import ./access { Access }
 import ./changes { Change, reversals }
+import ./detour_repairs { Shortcut, repair_detours }
 import ./detours { Detour, find_detours }
 import ./joins { find_joins }
 import ./pocket_repairs { Repair, repair_pockets }
@@ -21,6 +22,7 @@ pub data Findings {
   pockets: List<Pocket>,
   pocket_repairs: List<List<Repair>>,  // one list for each pocket
   detours: List<Detour>,
+  detour_repairs: List<List<Shortcut>>,  // one list for each detour
 }
 
 pub fn Findings.is_empty(self) -> Bool { @pockets.is_empty() and @detours.is_empty() }
@@ -33,5 +35,6 @@ pub fn check(map: StreetMap, limits: Limits) -> Findings {
   pockets = find_pockets(roads, access)
   pocket_repairs = repair_pockets(roads, access, pockets, changes)
   detours = find_detours(map, roads, access, limits.max_distance, limits.max_drive)
-  Findings { roads, access, pockets, pocket_repairs, detours }
+  detour_repairs = repair_detours(roads, access, detours, changes, limits.max_drive)
+  Findings { roads, access, pockets, pocket_repairs, detours, detour_repairs }
 }

@@ -206,3 +206,19 @@ fn passed(network: Network, move: Move, place: Place) -> Int {
   segment = network.segments[move.segment]
   if move.from == segment.from { place.offset } else { segment.length - place.offset }
 }
+
+// Returns the longer of the drives between two places after a change, or none if it traps anything
+// new.
+pub fn drive_after(network: Network, change: Change, one: Place, other: Place) -> Int? {
+  _ = try freed_by(network, change)
+  draft = changed(network, change)
+  [from, to] = [one, other].map(place => {
+    length = draft.network.segments[place.segment].length
+    if change == :reverse(place.segment) { return Place { ..place, offset: length - place.offset } }
+    if place.offset <= length { return place }
+    rest = draft.origins.find_last_where(origin => origin == place.segment) else panic("it's there")
+    Place { segment: rest, offset: place.offset - length }
+  }) else panic("there are two")
+
+  max(try drive(draft.network, from, to), try drive(draft.network, to, from))
+}

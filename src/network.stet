@@ -19,3 +19,10 @@ pub type Spot = junction(JunctionId) | along(Place)
 pub data Network { junction_count: Size, segments: List<Segment>, bans: Set<Ban> }
 
 pub fn Segment.ends_at(self, junction: JunctionId) -> Bool { @from == junction or @to == junction }
+
+pub fn Segment.reversed(self) -> Segment { Segment { ..self, from: @to, to: @from } }
+
+// Returns the same place, measured from the other end of its segment.
+pub fn Network.flipped(self, place: Place) -> Place {
+  Place { ..place, offset: @segments[place.segment].length - place.offset }
+}

@@ -1,5 +1,6 @@
 // Puts what was found into words.
 import ./changes { Change }
+import ./detour_repairs { Shortcut }
 import ./detours { Detour }
 import ./findings { Findings }
 import ./geometry { exact_metres, metres_text }
@@ -22,7 +23,8 @@ pub fn describe(map: StreetMap, found: Findings) -> Text {
 
   for index, detour in found.detours {
     title = "Detour {index + 1}: {detour.from.name} to {detour.to.name}"
-    paragraphs.push(paragraph(title, detour_lines(map, detour)))
+    repairs = detour_repair_lines(map, found.roads, found.detour_repairs[index])
+    paragraphs.push(paragraph(title, detour_lines(map, detour) + repairs))
   }
 
   paragraphs.push(summary(map, found))
@@ -95,6 +97,14 @@ fn detour_lines(map: StreetMap, detour: Detour) -> List<Text> {
   }
 
   lines
+}
+
+fn detour_repair_lines(map: StreetMap, roads: Roads, shortcuts: [Shortcut]) -> List<Text> {
+  if shortcuts.is_empty() { return [no_repair] }
+  shortcuts.map(shortcut => {
+    change = change_text(map, roads, shortcut.change)
+    "repair: {change} (the longer drive becomes {metres_text(shortcut.length)})"
+  })
 }
 
 fn change_text(map: StreetMap, roads: Roads, change: Change) -> Text {

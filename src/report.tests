@@ -62,6 +62,7 @@ test "a detour names its route, and what closes the short way" {
       route: north, bend, south
       boundary: the short way takes the banned turn north onto bridge at N
       boundary: the short way goes against one-way bridge
+      no single reversed direction or missing join mends it
 
     Checked 4 segments and 2 pickup points, and found 0 pockets and 1 detour.
 
@@ -69,4 +70,11 @@ test "a detour names its route, and what closes the short way" {
   bare = hairpin_with([])
   expect describe(bare, check(bare, usual_limits))
     .contains("\n  boundary: no short road links south to north\n")
+}
+
+test "a detour's repair says how long the drive becomes" {
+  map = hairpin_with(["junction X 0 97", "segment bridge S X two-way"])
+  expect describe(map, check(map, usual_limits)).contains(
+    "\n  repair: join north at N to bridge at X, 3 m away (the longer drive becomes 120 m)\n\n"
+  )
 }

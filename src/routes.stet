@@ -1,7 +1,7 @@
 // Finds the shortest legal drive between two places.
 import graph { Search, Step }
-import ./network { Network, Place }
-import ./roads { Lane, Roads, is_forward, is_open, lanes_of, segment_of }
+import ./network { JunctionId, Network, Place }
+import ./roads { Lane, Roads, end_of, is_forward, is_open, lanes_of, segment_of }
 
 // `lanes` begins with the one that the car sets off in, and ends with the one that it stops in.
 pub data Route { length: Int, lanes: List<Lane> }
@@ -36,6 +36,26 @@ pub fn Router.shortest(edit self, from: Place, to: Place) -> Route? {
   path = @search.paths.path(try last_lane) else panic("the search has reached that lane")
   lanes = path.nodes.map(lane => Int(lane))
   Route { length, lanes: [@first_lane(from, lanes[0])] + lanes }
+}
+
+// Returns the length of the shortest drive to each junction that's no further than `limit`.
+pub fn Router.junctions_within(edit self, from: Place, limit: Int) -> Map<JunctionId, Int> {
+  network = @roads.network
+  var arrivals = open_lanes(network, from).map(lane => (lane, distance_left(network, lane, from)))
+  @set_off(from)
+  while @search.next() is some((lane, cost)) and cost <= limit {
+    arrivals.push((lane, cost + network.segments[segment_of(lane)].length))
+    @drive_along(lane)
+  }
+
+  var distances = Map<JunctionId, Int>()
+  for (lane, distance) in arrivals {
+    if distance > limit { continue }
+    edit shortest = distances.get_or_insert(end_of(network, lane), distance)
+    shortest = min(shortest, distance)
+  }
+
+  distances
 }
 
 fn Router.set_off(edit self, from: Place) {

@@ -1,12 +1,13 @@
 // Tests a change, by making it on a copy of the network and checking the whole of that afresh.
 import ./access { Access, is_outside, main_lanes }
 import ./changes { Change, Changed }
-import ./network { Network, SegmentId }
+import ./network { Network, Place, SegmentId }
 import ./roads { Roads }
 
 // A change that has been made, and trapped nothing. Only this module can build one.
 pub type Trial {
-  pub readonly change: Change,
+  changed: Changed,
+  pub readonly roads: Roads,            // with the change made
   pub readonly freed: List<SegmentId>,  // the segments that were trapped, and no longer are
 }
 
@@ -14,7 +15,8 @@ pub type Trial {
 // trapped. A segment that a join cuts in two is freed only if both parts are.
 pub fn try_change(network: Network, before: Access, change: Change) -> Trial? {
   changed = Changed(network, change)
-  is_main = main_lanes(Roads(changed.network).turns)
+  roads = Roads(changed.network)
+  is_main = main_lanes(roads.turns)
   var is_still_trapped = List.filled(network.segments.size, false)
   for segment in 0..changed.network.segments.size {
     if not is_outside(is_main, segment) { continue }
@@ -28,5 +30,8 @@ pub fn try_change(network: Network, before: Access, change: Change) -> Trial? {
     if before.is_trapped(segment) and not is_trapped { freed.push(segment) }
   }
 
-  Trial { change, freed }
+  Trial { changed, roads, freed }
 }
+
+// Returns where a place of the original network is on the trial's roads.
+pub fn Trial.moved(self, place: Place) -> Place { @changed.moved(place) }

@@ -1,0 +1,47 @@
+import ./changes { reversals }
+import ./findings { Limits, check }
+import ./joins { find_joins }
+import ./model
+import ./samples { hairpin_with, random_town, usual_limits }
+
+// Returns the length of the drive, in metres, after each repair of the one detour.
+fn lengths_after(lines: [Str]) -> List<Int> {
+  [shortcuts] = check(hairpin_with(lines), usual_limits).detour_repairs else panic("one detour")
+  shortcuts.map(shortcut => shortcut.length / 100)
+}
+
+test "reversing one of two bridges that run the same way removes the detour" {
+  expect lengths_after(["segment east S N one-way", "segment west S N one-way"]) == [120, 120]
+}
+
+test "reversing the only bridge would just move the detour to the way back" {
+  expect lengths_after(["segment bridge S N one-way"]) == []
+}
+
+test "a road that crosses on another level doesn't remove a detour" {
+  expect lengths_after(["junction X 100 200", "segment cut S X two-way"]) == [161]
+  expect lengths_after(["junction X 100 200", "segment cut S X two-way level 1"]) == []
+}
+
+test "a shortcut that doesn't halve the drive isn't a repair" {
+  // The drive would go from 2,080 m to about 1,300 m, which is within the limit.
+  expect lengths_after(["junction X 1200 200", "segment cut S X two-way"]) == []
+}
+
+test "finds all that the model does by trying every change" (seed: u64) {
+  map = random_town(seed)
+  network = map.network
+  limits = Limits { max_gap: 5_00, max_distance: 300_00, max_drive: 250_00 }
+  joins = find_joins(map, Roads(network), limits.max_gap)
+  changes = reversals(network) + joins.map(join => Change.join(join))
+  found = check(map, limits)
+  for index, detour in found.detours {
+    expected = changes.filter_map(change => {
+      length = try model.drive_after(network, change, detour.from.place, detour.to.place)
+      if length > 250_00 or 2 * length > detour.route.length { return none }
+      Shortcut { change, length }
+    })
+
+    expect found.detour_repairs[index] == expected.sorted_by(shortcut => shortcut.length)
+  }
+}
