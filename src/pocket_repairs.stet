@@ -52,24 +52,36 @@ fn freeing_most(repairs: [Repair]) -> List<Repair> {
 
 // A trial checks the whole map, so this leaves out the changes that can't free anything. To free a
 // segment, a change has to open a way that cars can get to from a segment that's fine, and back
-// from, and that isn't just a shortcut between lanes of the main network.
+// from. That way must also lead to the trapped segment, or on from it, without passing through the
+// main network, or the segment wouldn't have needed it.
 fn shortlist(roads: Roads, access: Access, changes: [Change]) -> List<Change> {
   // With no main network, any change may be the one that makes the first circuit.
   if not access.is_main.has(true) { return copy changes }
 
   // Both lanes of a fine segment count, as a repair may move the main network to the other one. On
   // a plain ring road, the two directions are separate circuits.
-  is_fine = List.filled_by(access.is_main.size, lane => {
-    is_open(roads.network, lane) and not access.is_trapped(segment_of(lane))
-  })
-
+  is_fine = open_lanes_where(roads, segment => not access.is_trapped(segment))
   can_enter = roads.turns.descendants(is_fine)
   can_leave = roads.turns.ancestors(is_fine)
+
+  is_trapped = open_lanes_where(roads, segment => access.is_trapped(segment))
+  side_turns = roads.turns.filter_edges((lane, turn) => {
+    not access.is_main[lane] and not access.is_main[turn.target]
+  })
+
+  follows_trap = side_turns.descendants(is_trapped)
+  leads_to_trap = side_turns.ancestors(is_trapped)
   changes.filter(change => {
     entries = change.entries(roads.network).flat_map(spot => roads.lanes_to(spot))
     exits = change.exits(roads.network).flat_map(spot => roads.lanes_from(spot))
     entries.any(lane => can_enter[lane])
       and exits.any(lane => can_leave[lane])
-      and (entries + exits).any(lane => is_open(roads.network, lane) and not access.is_main[lane])
+      and (entries.any(lane => follows_trap[lane]) or exits.any(lane => leads_to_trap[lane]))
+  })
+}
+
+fn open_lanes_where(roads: Roads, is_wanted: fn(SegmentId) -> Bool) -> List<Bool> {
+  List.filled_by(roads.turns.node_count, lane => {
+    is_open(roads.network, lane) and is_wanted(segment_of(lane))
   })
 }

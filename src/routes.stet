@@ -65,6 +65,7 @@ fn Router.set_off(edit self, from: Place) {
     for next in @roads.turns.successors(lane) { starts.push(Step { to: next, cost }) }
   }
 
+  // allow(slow-guard): There are only as many starts as turns from one segment.
   @search.start(starts)
 }
 
