@@ -23,6 +23,20 @@ test "a road that crosses on another level doesn't remove a detour" {
   expect lengths_after(["junction X 100 200", "segment cut S X two-way level 1"]) == []
 }
 
+test "a pickup point stays where it is when its segment is cut or reversed" {
+  // This crosses north 6 m from N, so the clinic is on the second part.
+  expect lengths_after(["junction X 12 200", "segment cut S X two-way"]) == [114]
+
+  // The stop is 90 m along the bridge, and 10 m along it once it's reversed.
+  map = hairpin_with([
+    "segment up S N one-way",
+    "segment bridge S N one-way",
+    "pickup stop 0 90 on bridge",
+  ])
+  trial = try_change(map.network, Access(Roads(map.network)), :reverse(4)) else panic("up is left")
+  expect trial.moved(map.pickups[2].place) == Place { segment: 4, offset: 10_00 }
+}
+
 test "a shortcut that doesn't halve the drive isn't a repair" {
   // The drive would go from 2,080 m to about 1,300 m, which is within the limit.
   expect lengths_after(["junction X 1200 200", "segment cut S X two-way"]) == []

@@ -92,3 +92,9 @@ test "lines that touch, run together or stop short don't cross" {
   expect line.crossing_offset(Line { start: above, end: Point { x: 900, y: -100 } }) is none
   expect line.crossing_offset(line) is none
 }
+
+test "a line of no length is just its start" {
+  point = Point { x: 3, y: 4 }
+  dot = Line { start: point, end: point }
+  expect dot.point_at(dot.nearest_offset(Point { x: 50, y: 50 })) == point
+}

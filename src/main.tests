@@ -33,6 +33,8 @@ test "a map that can't be read exits with 2, and says where" with scenarios {
       stderr: "trapfinder: bad.map:2: expected junction, segment, ban or pickup, but found road\n",
     }
 
+    expect run_command("-", input: "")
+      == CommandResult { exit_code: 2, stderr: "trapfinder: -: the map has no segments\n" }
     expect run_command("").exit_code == 2
   })
 }

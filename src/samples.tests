@@ -52,15 +52,16 @@ pub fn random_town(seed: u64) -> StreetMap {
   var rng = random.new(seed), text = ""
   junction_count = 2 + rng.below(9)
   for junction in 0..junction_count {
-    // Junctions at the same corner of the grid stand a few metres apart.
-    (x, y) = (100 * rng.below(4) + junction % 4, 100 * rng.below(3) + junction / 4)
+    // Junctions at the same corner of the grid stand a few metres apart, or in the same place.
+    (x, y) = (100 * rng.below(4) + junction % 3, 100 * rng.below(3) + junction / 3 % 2)
     text.add("junction j{junction} {x} {y}\n")
   }
 
   var ends = List<[Int; 2]>()
   for segment in 0..=rng.below(14) {
-    from = rng.below(junction_count)
-    to = (from + 1 + rng.below(junction_count - 1)) % junction_count
+    // The first segment is at least a metre long, as one in every map has to be.
+    from = if segment == 0 { 0 } else { rng.below(junction_count) }
+    to = if segment == 0 { 1 } else { (from + 1 + rng.below(junction_count - 1)) % junction_count }
     direction = if rng.below(2) == 0 { "one-way" } else { "two-way" }
     text.add("segment s{segment} j{from} j{to} {direction} level {Int(rng.below(5) == 0)}\n")
     ends.push([from, to])
@@ -73,7 +74,7 @@ pub fn random_town(seed: u64) -> StreetMap {
     if ends[onto].has(at) { text.add("ban s{from} onto s{onto} at j{at}\n") }
   }
 
-  for pickup in 0..rng.below(5) {
+  for pickup in 0..rng.below(9) {
     position = "{rng.below(300)} {rng.below(200)}"
     text.add("pickup p{pickup} {position} on s{rng.below(ends.size)}\n")
   }

@@ -31,3 +31,8 @@ expect_text err 'no such file or folder'
 
 expect_exit 0 "$PROGRAM" --help
 expect_text out usage
+
+# A report that can't be written mustn't look like a clean map.
+code=0
+"$PROGRAM" lane.map > /dev/full 2> err || code=$?
+[ "$code" = 3 ] || { echo "expected exit code 3 for lost output, but got $code"; exit 1; }
