@@ -11,6 +11,11 @@ pub data Boundary { at: JunctionId, inside: List<SegmentId>, outside: List<Segme
 
 // Returns the pockets in the order of their first segments.
 pub fn find_pockets(roads: Roads, access: Access) -> List<Pocket> {
+  // Each trapped segment is in exactly one pocket, once, and no other segment is in any.
+  claim every segment in 0..roads.network.segments.size {
+    result.sum(pocket => pocket.segments.count_of(segment)) == Int(access.is_trapped(segment))
+  }
+
   group_trapped(access, pocket_labels(roads, access)).map(segments => Pocket {
     trap: access.trap(segments),
     segments,
@@ -34,8 +39,16 @@ fn pocket_labels(roads: Roads, access: Access) -> List<Size> {
 }
 
 fn group_trapped(access: Access, labels: [Size]) -> List<List<SegmentId>> {
+  claim every segment in 0..labels.size {
+    result.sum(group => group.count_of(segment)) == Int(access.is_trapped(segment))
+  }
+
   var groups = List<List<SegmentId>>(), group_of_label = Map<Size, Size>()
   for segment, label in labels {
+    invariant every other in 0..labels.size {
+      groups.sum(group => group.count_of(other)) == Int(other < segment and access.is_trapped(other))
+    }
+
     if not access.is_trapped(segment) { continue }
     if group_of_label.get(label) is some(group) {
       groups[group].push(segment)
