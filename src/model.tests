@@ -103,8 +103,8 @@ pub fn changed(network: Network, change: Change) -> Draft {
 
   match change {
     :reverse(id) => {
-      draft.network.segments[id].from = network.segments[id].to
-      draft.network.segments[id].to = network.segments[id].from
+      was = network.segments[id]
+      draft.network.segments[id] = Segment { ..was, from: was.to, to: was.from }
     }
     :join(join) => {
       from = draft.make_junction(join.first)

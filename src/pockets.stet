@@ -46,7 +46,8 @@ fn group_trapped(access: Access, labels: [Size]) -> List<List<SegmentId>> {
   var groups = List<List<SegmentId>>(), group_of_label = Map<Size, Size>()
   for segment, label in labels {
     invariant every other in 0..labels.size {
-      groups.sum(group => group.count_of(other)) == Int(other < segment and access.is_trapped(other))
+      groups.sum(group => group.count_of(other))
+        == Int(other < segment and access.is_trapped(other))
     }
 
     if not access.is_trapped(segment) { continue }

@@ -23,8 +23,52 @@ pub type Roads {
   pub readonly turns: Graph,  // from each lane to those that may follow it
   starting: Graph,            // from each junction to the lanes that start there, open or closed
 }
+  claim lists_starts(@starting, @network)
+  claim @turns.node_count == 2 * @network.segments.size
+
+  // A car can make every legal turn, and no other.
+  claim every lane in 0..@turns.node_count {
+    every next in @turns.successors(lane) { is_legal_turn(@network, lane, next) }
+  }
+  claim every lane in 0..@turns.node_count {
+    every next in 0..@turns.node_count {
+      if is_legal_turn(@network, lane, next) { @turns.successors(lane).has(u32.wrap(next)) }
+    }
+  }
+
+// Whether a car may drive one lane and then the other. It's written from the rules, and shares no
+// helper with the code.
+pub spec fn is_legal_turn(network: Network, lane: Int, next: Int) -> Bool {
+  first = network.segments.get(lane / 2) else return false
+  second = network.segments.get(next / 2) else return false
+  at = if lane % 2 == 0 { first.to } else { first.from }
+  meets = at == if next % 2 == 0 { second.from } else { second.to }
+  is_wrong_way = (first.is_one_way and lane % 2 == 1) or (second.is_one_way and next % 2 == 1)
+  is_banned = network.bans.has(Ban { from: lane / 2, onto: next / 2, at })
+  is_only_road = every id, other in network.segments {
+    id == lane / 2 or (other.from != at and other.to != at)
+  }
+
+  meets and not is_wrong_way and not is_banned and (lane / 2 != next / 2 or is_only_road)
+}
+
+// Whether `starting` leads from each junction to just the lanes that start there.
+spec fn lists_starts(starting: Graph, network: Network) -> Bool {
+  2 * network.segments.size <= starting.node_count
+    and every lane in 0..2 * network.segments.size {
+      start_of(network, lane) < starting.node_count
+        and starting.successors(start_of(network, lane)).has(u32.wrap(lane))
+    }
+    and every at in 0..starting.node_count {
+      every lane in starting.successors(at) {
+        Int(lane) < 2 * network.segments.size and start_of(network, lane) == at
+      }
+    }
+}
 
 pub fn Roads.new(take network: Network) -> Roads {
+  claim identical(result.network, old network)
+
   lane_count = 2 * network.segments.size
   starts = List.filled_by(lane_count, lane => (Int(start_of(network, lane)), lane))
 
@@ -62,20 +106,83 @@ pub fn start_of(network: Network, lane: Lane) -> JunctionId {
 pub fn end_of(network: Network, lane: Lane) -> JunctionId { start_of(network, opposite(lane)) }
 
 fn legal_turns(network: Network, starting: Graph) -> List<(Lane, Lane)> {
-  var turns = List<(Lane, Lane)>()
-  for lane in 0..2 * network.segments.size {
-    if not is_open(network, lane) { continue }
-    at = end_of(network, lane)
-    choices = starting.successors(at)
-    is_dead_end = choices.all(next => Int(next) == opposite(lane))
-    for choice in choices {
-      next = Int(choice)
-      if not is_open(network, next) { continue }
-      if next == opposite(lane) and not is_dead_end { continue }
-      if network.bans.has(Ban { from: segment_of(lane), onto: segment_of(next), at }) { continue }
-      turns.push((lane, next))
+  proved require lists_starts(starting, network)
+  claim every turn in result { is_legal_turn(network, turn.0, turn.1) }
+  claim every lane in 0..2 * network.segments.size {
+    every next in 0..2 * network.segments.size {
+      if is_legal_turn(network, lane, next) { result.has((lane, next)) }
     }
   }
 
+  var turns = List<(Lane, Lane)>()
+  for lane in 0..2 * network.segments.size {
+    invariant every turn in turns { is_legal_turn(network, turn.0, turn.1) }
+    invariant every done in 0..lane {
+      every next in 0..2 * network.segments.size {
+        if is_legal_turn(network, done, next) { turns.has((done, next)) }
+      }
+    }
+
+    add_turns_from(edit turns, network, starting, lane)
+  }
+
   turns
+}
+
+fn add_turns_from(edit turns: List<(Lane, Lane)>, network: Network, starting: Graph, lane: Lane) {
+  proved require lists_starts(starting, network), 0 <= lane < 2 * network.segments.size
+  claim every turn in old turns { turns.has(turn) }
+  claim every turn in turns {
+    (old turns).has(turn) or is_legal_turn(network, turn.0, turn.1)
+  }
+
+  claim every next in 0..2 * network.segments.size {
+    if is_legal_turn(network, lane, next) { turns.has((lane, next)) }
+  }
+
+  choices = starting.successors(end_of(network, lane))
+  prove every next in 0..2 * network.segments.size {
+    if is_legal_turn(network, lane, next) { choices.has(u32.wrap(next)) }
+  } by {
+    prove start_of(network, next) == end_of(network, lane)
+  }
+
+  for index, next in choices {
+    invariant every done in choices[..index] {
+      if is_legal_turn(network, lane, done) { turns.has((lane, Int(done))) }
+    }
+
+    if may_turn(network, starting, lane, next) { turns.push((lane, next)) }
+  }
+}
+
+// `next` starts where `lane` ends.
+fn may_turn(network: Network, starting: Graph, lane: Lane, next: Lane) -> Bool {
+  proved require lists_starts(starting, network)
+  proved require 0 <= lane < 2 * network.segments.size, 0 <= next < 2 * network.segments.size
+  proved require start_of(network, next) == end_of(network, lane)
+  claim result == is_legal_turn(network, lane, next)
+
+  at = end_of(network, lane)
+  if not is_open(network, lane) or not is_open(network, next) { return false }
+  if next == opposite(lane) and not is_dead_end(network, starting, at, segment_of(lane)) {
+    return false
+  }
+
+  not network.bans.has(Ban { from: segment_of(lane), onto: segment_of(next), at })
+}
+
+fn is_dead_end(network: Network, starting: Graph, at: JunctionId, own: SegmentId) -> Bool {
+  proved require lists_starts(starting, network), at < starting.node_count
+  claim result
+    == every id, other in network.segments { id == own or (other.from != at and other.to != at) }
+
+  prove every id, other in network.segments {
+    (other.from != at or starting.successors(at).has(u32.wrap(2 * id)))
+      and (other.to != at or starting.successors(at).has(u32.wrap(2 * id + 1)))
+  } by {
+    prove start_of(network, 2 * id) == other.from and start_of(network, 2 * id + 1) == other.to
+  }
+
+  starting.successors(at).all(lane => segment_of(lane) == own)
 }
