@@ -5,6 +5,8 @@ import ./network { Ban, JunctionId, Network, Place, Segment, SegmentId, Spot }
 pub type Change = reverse(SegmentId) | join(Join)
 
 pub fn reversals(network: Network) -> List<Change> {
+  claim every change in result { change is :reverse(_) }
+
   var found = List<Change>()
   for id, segment in network.segments {
     if segment.is_one_way { found.push(:reverse(id)) }

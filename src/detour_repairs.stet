@@ -19,6 +19,10 @@ pub fn repair_detours(
   changes: [Change],
   max_drive: Int,
 ) -> List<List<Shortcut>> {
+  claim every shortcuts in result {
+    every shortcut in shortcuts { changes.has(shortcut.change) }
+  }
+
   // Neighbouring detours often have one cause, so each change is made once, for all of them.
   hopeful = shortlist(roads, detours, changes, max_drive)
   outcomes = cores.map(hopeful, ((change, indexes)) => {
@@ -59,6 +63,8 @@ fn shortlist(
   changes: [Change],
   max_drive: Int,
 ) -> List<(Change, List<Int>)> {
+  claim every entry in result { changes.has(entry.0) }
+
   network = roads.network
   mirror = Roads(mirrored(network))
   var forward = Router(roads), backward = Router(mirror)

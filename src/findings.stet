@@ -3,7 +3,8 @@ import ./access { Access }
 import ./changes { Change, reversals }
 import ./detour_repairs { Shortcut, repair_detours }
 import ./detours { Detour, find_detours }
-import ./joins { find_joins }
+import ./joins { find_joins, keeps_to_one_level }
+import ./network { Network }
 import ./pocket_repairs { Repair, repair_pockets }
 import ./pockets { Pocket, find_pockets }
 import ./roads { Roads }
@@ -27,7 +28,26 @@ pub data Findings {
 
 pub fn Findings.is_empty(self) -> Bool { @pockets.is_empty() and @detours.is_empty() }
 
+spec fn respects_levels(network: Network, change: Change) -> Bool {
+  if change is :join(join) { keeps_to_one_level(network, join) } else { true }
+}
+
 pub fn check(map: StreetMap, limits: Limits) -> Findings {
+  // No repair joins roads on different levels.
+  claim every repairs in result.pocket_repairs {
+    every repair in repairs { respects_levels(map.network, repair.change) }
+  }
+
+  claim every shortcuts in result.detour_repairs {
+    every shortcut in shortcuts { respects_levels(map.network, shortcut.change) }
+  }
+
+  // Each trapped segment is in exactly one pocket, and no other segment is in any.
+  claim every segment in 0..map.network.segments.size {
+    result.pockets.sum(pocket => pocket.segments.count_of(segment))
+      == Int(result.access.is_trapped(segment))
+  }
+
   roads = Roads(map.network)
   access = Access(roads)
   joins = find_joins(map, roads, limits.max_gap)

@@ -1,7 +1,7 @@
 // Finds the roads that almost join, or that cross without joining, on the same level.
 import ./geometry { Line, Point }
 import ./line_index { LineIndex }
-import ./network { JunctionId, Place, SegmentId, Spot }
+import ./network { JunctionId, Network, Place, Segment, SegmentId, Spot }
 import ./roads { Roads }
 import ./street_map { StreetMap }
 
@@ -11,13 +11,33 @@ pub data Join { first: Spot, second: Spot, gap: Int, level: Int }
 // Two spots that are close together when seen from above.
 data NearMiss { first: Spot, second: Spot, gap: Int }
 
+// Whether every segment that the join would link, at either end, is on the join's level.
+pub spec fn keeps_to_one_level(network: Network, join: Join) -> Bool {
+  every id, segment in network.segments {
+    if is_on(id, segment, join.first) or is_on(id, segment, join.second) {
+      segment.level == join.level
+    }
+  }
+}
+
+spec fn is_on(id: Int, segment: Segment, spot: Spot) -> Bool {
+  match spot {
+    :junction(at) => segment.from == at or segment.to == at
+    :along(place) => place.segment == id
+  }
+}
+
 pub fn find_joins(map: StreetMap, roads: Roads, max_gap: Int) -> List<Join> {
+  claim every join in result { keeps_to_one_level(roads.network, join) }
+
   near_misses(map, roads, max_gap).filter_map(miss => join_on_one_level(roads, miss))
 }
 
 // A junction where the level changes is never joined. The road that passes under a short bridge may
 // come close to its foot, and a join there would lead straight onto the bridge.
 fn join_on_one_level(roads: Roads, miss: NearMiss) -> Join? {
+  claim if result is some(join) { keeps_to_one_level(roads.network, join) }
+
   segments = segments_on(roads, miss.first) + segments_on(roads, miss.second)
   level = roads.network.segments[segments[0]].level
   if segments.any(segment => roads.network.segments[segment].level != level) { return none }

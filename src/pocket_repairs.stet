@@ -18,6 +18,10 @@ pub fn repair_pockets(
   pockets: [Pocket],
   changes: [Change],
 ) -> List<List<Repair>> {
+  claim every repairs in result {
+    every repair in repairs { changes.has(repair.change) }
+  }
+
   var pocket_of = Map<SegmentId, Int>()
   for index, pocket in pockets {
     for segment in pocket.segments { pocket_of[segment] = index }
@@ -55,6 +59,8 @@ fn freeing_most(repairs: [Repair]) -> List<Repair> {
 // from. That way must also lead to the trapped segment, or on from it, without passing through the
 // main network, or the segment wouldn't have needed it.
 fn shortlist(roads: Roads, access: Access, changes: [Change]) -> List<Change> {
+  claim every change in result { changes.has(change) }
+
   // With no main network, any change may be the one that makes the first circuit.
   if not access.is_main.has(true) { return copy changes }
 

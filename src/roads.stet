@@ -91,7 +91,13 @@ pub fn Roads.lanes_from(self, spot: Spot) -> List<Lane> {
 pub fn Roads.lanes_to(self, spot: Spot) -> List<Lane> { @lanes_from(spot).map(opposite) }
 
 pub fn Roads.segments_at(self, junction: JunctionId) -> List<SegmentId> {
-  @starting.successors(junction).map(lane => segment_of(lane))
+  claim every id, segment in @network.segments {
+    if segment.ends_at(junction) { result.has(id) }
+  }
+
+  lanes = @starting.successors(junction)
+  proof finds_both_ends(@starting, @network, junction)
+  lanes.map(lane => segment_of(lane))
 }
 
 pub fn is_open(network: Network, lane: Lane) -> Bool {
@@ -177,12 +183,16 @@ fn is_dead_end(network: Network, starting: Graph, at: JunctionId, own: SegmentId
   claim result
     == every id, other in network.segments { id == own or (other.from != at and other.to != at) }
 
-  prove every id, other in network.segments {
-    (other.from != at or starting.successors(at).has(u32.wrap(2 * id)))
-      and (other.to != at or starting.successors(at).has(u32.wrap(2 * id + 1)))
-  } by {
-    prove start_of(network, 2 * id) == other.from and start_of(network, 2 * id + 1) == other.to
-  }
-
+  proof finds_both_ends(starting, network, at)
   starting.successors(at).all(lane => segment_of(lane) == own)
+}
+
+proof fn finds_both_ends(starting: Graph, network: Network, at: JunctionId) {
+  require lists_starts(starting, network), at < starting.node_count
+  claim every id, segment in network.segments {
+    (segment.from != at or starting.successors(at).has(u32.wrap(2 * id)))
+      and (segment.to != at or starting.successors(at).has(u32.wrap(2 * id + 1)))
+  } by {
+    prove start_of(network, 2 * id) == segment.from and start_of(network, 2 * id + 1) == segment.to
+  }
 }
