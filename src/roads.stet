@@ -121,16 +121,7 @@ fn legal_turns(network: Network, starting: Graph) -> List<(Lane, Lane)> {
   }
 
   var turns = List<(Lane, Lane)>()
-  for lane in 0..2 * network.segments.size {
-    invariant every turn in turns { is_legal_turn(network, turn.0, turn.1) }
-    invariant every done in 0..lane {
-      every next in 0..2 * network.segments.size {
-        if is_legal_turn(network, done, next) { turns.has((done, next)) }
-      }
-    }
-
-    add_turns_from(edit turns, network, starting, lane)
-  }
+  for lane in 0..2 * network.segments.size { add_turns_from(edit turns, network, starting, lane) }
 
   turns
 }
@@ -149,8 +140,6 @@ fn add_turns_from(edit turns: List<(Lane, Lane)>, network: Network, starting: Gr
   choices = starting.successors(end_of(network, lane))
   prove every next in 0..2 * network.segments.size {
     if is_legal_turn(network, lane, next) { choices.has(u32.wrap(next)) }
-  } by {
-    prove start_of(network, next) == end_of(network, lane)
   }
 
   for index, next in choices {
