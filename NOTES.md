@@ -19,3 +19,10 @@
 - A junction where the level changes is never part of a suggested join. A road under a short bridge can pass close to its foot.
 - A gap is suggested once: between two junctions if they're within `--gap`, else from a junction to the side of a segment, else at a crossing. Junctions that a segment already links aren't joined.
 - A segment that a join cuts in two counts as freed only if both parts are.
+- A segment is fine if either of its directions is in the main network, and a pickup point can be served from either side of a two-way street.
+- The main network's size is its number of segments. In a tie, the one that comes first in the file wins. If no car can drive in a circuit, there's none, and every segment is trapped.
+- A ban that a one-way street makes pointless is accepted, since that street may be the mistake.
+- A pickup point may be any distance from its segment. Distances are measured from its place on the segment, and as seen from above, whatever the levels.
+- A repair isn't checked for causing a new detour between other points.
+- Pockets are listed in the order of the file, and detours with the longest first.
+- A map is refused at its first mistake, and also if it has no segments, or none of a metre or more, as when its coordinates are degrees.

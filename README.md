@@ -3,6 +3,52 @@
 Finds pickup points that cars can't reach or leave because of mistaken one-way streets, turn bans
 and roads that almost join.
 
+## Running it
+
+    stet build -o tmp/trapfinder
+    tmp/trapfinder examples/riverside.map
+
+That prints:
+
+    Pocket 1: no way through
+      segments: mill-1, mill-2, mill-3
+      pickup point: clinic, on mill-2 (no entrance or exit)
+      boundary at market: inside mill-1; outside high-1, high-2
+      boundary at church: inside mill-3; outside high-2, high-3
+      repair: reverse mill-2, to run from mill to forge
+
+    Pocket 2: no entrance or exit
+      segments: orchard
+      pickup point: care-home, on orchard (no entrance or exit)
+      boundary: none, as it meets the main network nowhere
+      repair: join orchard at orchard-top to high-3 at (600, 0), 1.5 m away
+
+    Pocket 3: no entrance or exit
+      segments: flyover
+      boundary: none, as it meets the main network nowhere
+      no single reversed direction or missing join mends it
+
+    Detour 1: station to ferry
+      120 m apart, but 2,080 m by road, and 160 m back
+      route: quay, new-bridge, high-3, high-2, high-1
+      boundary: the short way goes against one-way old-bridge-1
+      repair: reverse old-bridge-1, to run from quay-west to west (the longer drive becomes 160 m)
+      repair: reverse old-bridge-2, to run from quay-west to west (the longer drive becomes 160 m)
+
+    Checked 12 segments and 4 pickup points, and found 3 pockets and 1 detour.
+
+Give `-` as the map to read standard input. It exits with 0 if the map is clean, 1 if it found
+something, 2 for a bad map or option, and 3 if the report couldn't be written.
+
+| Option | Default | Meaning |
+|-|-|-|
+| `--gap METRES` | 5 | Roads this close almost join. |
+| `--near METRES` | 150 | Pickup points this close are nearby. |
+| `--detour METRES` | 1500 | A longer drive between nearby points is a detour. |
+
+A clean map of 100,000 segments takes about half a second. Each repair that's tried checks the whole
+map again, so on four cores that map takes about 1 s with 30 pockets, and 15 s with 900.
+
 ## Maps
 
 A map is a text file with one thing on each line, in any order. `#` starts a comment.
@@ -45,3 +91,21 @@ the check again.
 
 A repair either reverses a one-way segment or makes a *missing join*: a short two-way link between
 roads on the same level that cross, or come within `--gap` metres of each other.
+
+## What's proved, and what isn't
+
+**Proved,** for every map:
+- The turns that every search follows are exactly the legal ones: none goes against a one-way street,
+  is banned or is a U-turn away from a dead end, and no other is left out.
+- Each segment that's found to be trapped is in exactly one pocket, and no other segment is in any.
+- No suggested repair joins segments that are on different levels.
+
+**Checked on every run:** each suggested repair, as described above.
+
+**Only tested:**
+- Which segments are trapped, how they're grouped, the shortest drives, which pairs are detours, and
+  that no working repair is missed among the reversals and the gaps that were found. These are
+  compared with a slow, plain model on generated maps.
+- Reading the map, finding the gaps and crossings, the boundaries, and the report's wording. These
+  have example tests, and a script plants mistakes in a city-sized map, makes the suggested repairs
+  and checks that it comes out clean.

@@ -9,6 +9,9 @@ const lane = """
   pickup school 40 0 on high
   """
 
+const riverside: [u8] = embed "../examples/riverside.map"
+const riverside_report: [u8] = embed "../examples/riverside.txt"
+
 fn with_tool(scene: fn()) {
   scenarios.run(main, autostart: false, files: [("lane.map", lane), ("bad.map", "\nroad")], scene)
 }
@@ -63,5 +66,12 @@ test "--near and --detour say what counts as a detour" with scenarios {
     expect run_command("--near 100 --detour 2079.99 -", input: hairpin).exit_code == 1
     expect run_command("--near 99.99 -", input: hairpin).exit_code == 0
     expect run_command("--detour 2080 -", input: hairpin).exit_code == 0
+  })
+}
+
+test "the example in README.md" with scenarios {
+  with_tool(() => {
+    result = run_command("-", input: riverside.utf8_lossy())
+    expect result == CommandResult { exit_code: 1, stdout: riverside_report.utf8_lossy() }
   })
 }
