@@ -37,6 +37,16 @@ test "a pickup point stays where it is when its segment is cut or reversed" {
   expect trial.moved(map.pickups[2].place) == Place { segment: 4, offset: 10_00 }
 }
 
+test "a ban on the opposite turn doesn't hide a repair" {
+  expect lengths_after([
+    "junction W -20 0",
+    "segment approach W S two-way",
+    "segment down W N one-way",
+    "segment up S N one-way",
+    "ban south onto approach at S",
+  ]) == [141]
+}
+
 test "a shortcut that doesn't halve the drive isn't a repair" {
   // The drive would go from 2,080 m to about 1,300 m, which is within the limit.
   expect lengths_after(["junction X 1200 200", "segment cut S X two-way"]) == []

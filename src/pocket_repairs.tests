@@ -50,6 +50,23 @@ test "a repair can make a map's first circuit" {
   expect repairs_in(map) == [[(Change.reverse(2), 3)]]
 }
 
+test "a repair is found even if it only serves the other direction of a ring road" {
+  map = read_map("""
+    junction A 0 0
+    junction B 100 0
+    junction C 50 100
+    junction D 50 -100
+    segment ab A B two-way
+    segment bc B C two-way
+    segment ca C A two-way
+    segment ad A D one-way
+    segment bd B D one-way
+    ban ca onto ad at A
+    ban bd onto bc at B
+    """)
+  expect repairs_in(map) == [[(Change.reverse(3), 2), (Change.reverse(4), 2)]]
+}
+
 fn freed_counts(lines: [Str]) -> List<List<Int>> {
   repairs_in(high_street_with(lines)).map(repairs => repairs.map(repair => repair.1))
 }
