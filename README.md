@@ -95,8 +95,8 @@ roads on the same level that cross, or come within `--gap` metres of each other.
 ## What's proved, and what isn't
 
 **Proved,** for every map:
-- The turns that every search follows are exactly the legal ones: none goes against a one-way street,
-  is banned or is a U-turn away from a dead end, and no other is left out.
+- The table of turns that traps and drives are worked out from holds exactly the legal ones: none goes
+  against a one-way street, is banned or is a U-turn away from a dead end, and no other is left out.
 - Each segment that's found to be trapped is in exactly one pocket, and no other segment is in any.
 - No suggested repair joins segments that are on different levels.
 

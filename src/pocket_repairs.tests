@@ -62,6 +62,7 @@ test "a repair is found even if it only serves the other direction of a ring roa
     segment ad A D one-way
     segment bd B D one-way
     ban ca onto ad at A
+    ban ab onto bd at B
     ban bd onto bc at B
     """)
   expect repairs_in(map) == [[(Change.reverse(3), 2), (Change.reverse(4), 2)]]
