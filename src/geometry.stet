@@ -24,10 +24,19 @@ pub fn Line.length(self) -> Int { @start.distance_to(@end) }
 pub fn Line.nearest_offset(self, point: Point) -> Int {
   length = @length()
   if length == 0 { return 0 }
-  dot = (point.x - @start.x) * (@end.x - @start.x) + (point.y - @start.y) * (@end.y - @start.y)
 
   // A point that lies beyond an end is closest to that end.
-  (dot / length).clamp(0, length)
+  (@progress_of(point) / length).clamp(0, length)
+}
+
+// Returns how far `point` is from the side of the line, or none if it's closest to an end. It isn't
+// measured to `point_at`, whose rounding can move a slanting line away from a point that's on it.
+pub fn Line.distance_beside(self, point: Point) -> Int? {
+  length_squared = @progress_of(@end)
+  if not (0 < @progress_of(point) < length_squared) { return none }
+  side = @side_of(point)
+  squared = side.mul_div(side, length_squared, :floor) else panic("it's within the grid")
+  squared.isqrt()
 }
 
 pub fn Line.point_at(self, offset: Int) -> Point {
@@ -46,6 +55,11 @@ pub fn Line.crossing_offset(self, other: Line) -> Int? {
   if before.sign() * after.sign() >= 0 { return none }
   if @side_of(other.start).sign() * @side_of(other.end).sign() >= 0 { return none }
   share(@length(), before.abs(), before.abs() + after.abs())
+}
+
+// How far a point is past the line's start, in the line's direction, times the line's length.
+fn Line.progress_of(self, point: Point) -> Int {
+  (point.x - @start.x) * (@end.x - @start.x) + (point.y - @start.y) * (@end.y - @start.y)
 }
 
 // Positive for a point to the left of the line and negative to the right, in proportion to its
@@ -74,6 +88,7 @@ test "the farthest corners of the grid can be measured" {
   expect diagonal.point_at(2_828_427_124) == high
   other = Line { start: Point { ..low, y: high.y }, end: Point { ..high, y: low.y } }
   expect diagonal.crossing_offset(other) == 1_414_213_562
+  expect diagonal.distance_beside(other.start) == 1_414_213_562
 }
 
 test "the nearest place on a line is beside the point, or else at an end" {

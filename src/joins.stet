@@ -97,10 +97,9 @@ fn misses_of_junctions(
 fn miss_of_side(map: StreetMap, id: JunctionId, segment: SegmentId, max_gap: Int) -> NearMiss? {
   position = map.junctions[id].position
   line = map.line(segment)
-  if has_end_near(line, position, max_gap) { return none }
+  gap = try line.distance_beside(position)
+  if gap > max_gap or has_end_near(line, position, max_gap) { return none }
   offset = line.nearest_offset(position)
-  gap = line.point_at(offset).distance_to(position)
-  if gap > max_gap { return none }
   NearMiss { first: :junction(id), second: :along(Place { segment, offset }), gap }
 }
 

@@ -31,6 +31,18 @@ test "a street that stops short of another, or overshoots it, is joined at its e
   expect joins_with_end_at("150 5.01") == ""
 }
 
+test "a street that touches a slanting one is joined to it even with no gap allowed" {
+  step = each(1..10)
+  map = high_street_with([
+    "junction Y 110 -70",
+    "segment slant A Y two-way",
+    "junction X {11 * step} {-7 * step}",
+    "junction Z 0 -200",
+    "segment xz X Z two-way",
+  ])
+  expect find_joins(map, Roads(map.network), 0).map(join => join.gap) == [0]
+}
+
 test "streets that cross are joined where they cross" {
   expect joins_with_end_at("50 -100") == "bc+2500 ex+12500 0"
 }
