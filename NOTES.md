@@ -16,8 +16,8 @@
 7. Two nearby pickup points are reported exactly when the shortest legal drive between them is huge.
 
 ## Other rules
-- A junction where the level changes is never part of a suggested join. A road under a short bridge can pass close to its foot.
-- A gap is suggested once: between two junctions if they're within `--gap`, else from a junction to the side of a segment, else at a crossing. Junctions that a segment already links aren't joined.
+- A junction where the level changes is never part of a suggested join. A road under a short bridge can pass close to its foot. Two roads on one level are still joined if they meet or cross just short of such a junction.
+- A gap is suggested once: between two junctions if they're within `--gap` and the level changes at neither, else from a junction to the side of a segment, else at a crossing. Junctions that a segment already links aren't joined.
 - A segment that a join cuts in two counts as freed only if both parts are.
 - A segment is fine if either of its directions is in the main network, and a pickup point can be served from either side of a two-way street.
 - The main network's size is its number of segments. In a tie, the one that comes first in the file wins. If no car can drive in a circuit, there's none, and every segment is trapped.

@@ -51,8 +51,8 @@ pub fn segments_on(roads: Roads, spot: Spot) -> List<SegmentId> {
   }
 }
 
-// One gap is listed once, between junctions if there are any close
-// enough, so that a join doesn't leave a tiny piece of a segment behind.
+// One gap is listed once, between junctions if there are any close enough, so that a join doesn't
+// leave a tiny piece of a segment behind.
 fn near_misses(map: StreetMap, roads: Roads, max_gap: Int) -> List<NearMiss> {
   lines = List.filled_by(map.network.segments.size, id => map.line(id))
   index = LineIndex(lines)
@@ -61,12 +61,12 @@ fn near_misses(map: StreetMap, roads: Roads, max_gap: Int) -> List<NearMiss> {
     if roads.segments_at(id).is_empty() { continue }
     nearby = index.near(Line { start: junction.position, end: junction.position }, max_gap)
     misses.append(misses_of_junctions(map, roads, id, nearby, max_gap))
-    misses.append(nearby.filter_map(segment => miss_of_side(map, id, segment, max_gap)))
+    misses.append(nearby.filter_map(segment => miss_of_side(map, roads, id, segment, max_gap)))
   }
 
   for id, line in lines {
     later = index.near(line, 0).filter(other => other > id)
-    misses.append(later.filter_map(other => miss_at_crossing(map, id, other, max_gap)))
+    misses.append(later.filter_map(other => miss_at_crossing(map, roads, id, other, max_gap)))
   }
 
   misses
@@ -94,24 +94,71 @@ fn misses_of_junctions(
   })
 }
 
-fn miss_of_side(map: StreetMap, id: JunctionId, segment: SegmentId, max_gap: Int) -> NearMiss? {
+fn miss_of_side(
+  map: StreetMap,
+  roads: Roads,
+  id: JunctionId,
+  segment: SegmentId,
+  max_gap: Int,
+) -> NearMiss? {
   position = map.junctions[id].position
   line = map.line(segment)
   gap = try line.distance_beside(position)
-  if gap > max_gap or has_end_near(line, position, max_gap) { return none }
+  if gap > max_gap or has_flat_end_near(map, roads, segment, position, max_gap) { return none }
   offset = line.nearest_offset(position)
   NearMiss { first: :junction(id), second: :along(Place { segment, offset }), gap }
 }
 
-fn miss_at_crossing(map: StreetMap, one: SegmentId, other: SegmentId, max_gap: Int) -> NearMiss? {
+fn miss_at_crossing(
+  map: StreetMap,
+  roads: Roads,
+  one: SegmentId,
+  other: SegmentId,
+  max_gap: Int,
+) -> NearMiss? {
   (line, other_line) = (map.line(one), map.line(other))
   first = Place { segment: one, offset: try line.crossing_offset(other_line) }
   second = Place { segment: other, offset: try other_line.crossing_offset(line) }
-  point = line.point_at(first.offset)
-  if has_end_near(line, point, max_gap) or has_end_near(other_line, point, max_gap) { return none }
+  if is_overshoot(map, roads, first, other, max_gap) { return none }
+  if is_overshoot(map, roads, second, one, max_gap) { return none }
   NearMiss { first: :along(first), second: :along(second), gap: 0 }
 }
 
-fn has_end_near(line: Line, point: Point, distance: Int) -> Bool {
-  line.start.distance_to(point) <= distance or line.end.distance_to(point) <= distance
+// Whether a segment ends just beyond the place where it crosses `other`, at a junction that can be
+// joined to `other` instead.
+fn is_overshoot(
+  map: StreetMap,
+  roads: Roads,
+  place: Place,
+  other: SegmentId,
+  max_gap: Int,
+) -> Bool {
+  segment = map.network.segments[place.segment]
+  ends = [(segment.from, place.offset), (segment.to, segment.length - place.offset)]
+  ends.any(((end, distance)) => {
+    if distance > max_gap or not is_flat(roads, end) { return false }
+    position = map.junctions[end].position
+    has_flat_end_near(map, roads, other, position, max_gap)
+      or miss_of_side(map, roads, end, other, max_gap) is not none
+  })
+}
+
+// An end where the level changes is never joined, so it can't stand in for the rest of its segment.
+fn has_flat_end_near(
+  map: StreetMap,
+  roads: Roads,
+  id: SegmentId,
+  point: Point,
+  distance: Int,
+) -> Bool {
+  segment = map.network.segments[id]
+  [segment.from, segment.to].any(end => {
+    map.junctions[end].position.distance_to(point) <= distance and is_flat(roads, end)
+  })
+}
+
+// Whether the segments at a junction are all on one level.
+fn is_flat(roads: Roads, junction: JunctionId) -> Bool {
+  levels = roads.segments_at(junction).map(id => roads.network.segments[id].level)
+  levels.min() == levels.max()
 }

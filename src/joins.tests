@@ -55,6 +55,14 @@ test "nothing is joined to a road on another level, or to where the level change
   expect joins_with_end_at("0 100", ["segment ford D Y two-way", "junction Y 50 -100"]) != ""
 }
 
+test "streets on one level are joined even if they meet just short of a bridge" {
+  bridge: List<Str> = ["segment bridge B D two-way level 1"]
+  expect joins_with_end_at("103 0", bridge) == "X bc+300 0"
+  expect joins_with_end_at("6 -100", bridge) == "bc+300 ex+13932 0"
+  expect joins_with_end_at("150 -2", ["segment ramp X Y two-way level -1", "junction Y 150 -90"])
+    == "bc+5098 ex+11136 0"
+}
+
 test "junctions that are already linked, or have no roads, aren't joined" {
   expect joins_with_end_at("200 3", ["segment xc X C one-way"]) == ""
   expect joins_with_end_at("200 50", ["junction spare 150 1"]) == ""
