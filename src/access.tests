@@ -1,6 +1,6 @@
 import ./model
 import ./network { Network }
-import ./samples { high_street_with, random_town }
+import ./samples { Layout, high_street_with, random_town }
 
 fn verdicts(network: Network) -> List<Text> {
   access = Access(Roads(network))
@@ -42,6 +42,6 @@ test "the main network is the largest circuit, or else the first, and there may 
 }
 
 test "agrees with the model" (seed: u64) {
-  network = random_town(seed).network
+  network = random_town(seed, each(Layout.all)).network
   expect verdicts(network) == model.verdicts(network)
 }

@@ -1,8 +1,8 @@
 import ./changes { reversals }
-import ./findings { Limits, check }
+import ./findings { check }
 import ./joins { find_joins }
 import ./model
-import ./samples { hairpin_with, random_town, usual_limits }
+import ./samples { Layout, hairpin_with, random_town, usual_limits }
 
 // Returns the length of the drive, in metres, after each repair of the one detour.
 fn lengths_after(lines: [Str]) -> List<Int> {
@@ -53,16 +53,17 @@ test "a shortcut that doesn't halve the drive isn't a repair" {
 }
 
 test "finds all that the model does by trying every change" (seed: u64) {
-  map = random_town(seed)
+  layout = each(Layout.all)
+  map = random_town(seed, layout)
   network = map.network
-  limits = Limits { max_gap: 5_00, max_distance: 300_00, max_drive: 250_00 }
+  limits = layout.limits
   joins = find_joins(map, Roads(network), limits.max_gap)
   changes = reversals(network) + joins.map(join => Change.join(join))
   found = check(map, limits)
   for index, detour in found.detours {
     expected = changes.filter_map(change => {
       length = try model.drive_after(network, change, detour.from.place, detour.to.place)
-      if length > 250_00 or 2 * length > detour.route.length { return none }
+      if length > limits.max_drive or 2 * length > detour.route.length { return none }
       Shortcut { change, length }
     })
 

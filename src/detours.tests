@@ -1,5 +1,5 @@
 import ./model
-import ./samples { hairpin_with, random_town }
+import ./samples { Layout, hairpin_with, random_town }
 
 fn detours_in(
   map: StreetMap,
@@ -31,7 +31,14 @@ test "a trapped pickup point isn't part of a detour" {
 }
 
 test "reports the same pairs as trying them all in the model" (seed: u64) {
-  map = random_town(seed)
+  layout = each(Layout.all)
+  map = random_town(seed, layout)
+  (max_distance, max_drive) = if layout is :blocks {
+    (150_00, 200_00)
+  } else {
+    (layout.limits.max_distance, layout.limits.max_drive)
+  }
+
   verdicts = model.verdicts(map.network)
   fine = map.pickups.filter(pickup => verdicts[pickup.place.segment] == "fine")
   var expected = Set<(Text, Text, Int)>()
@@ -40,14 +47,14 @@ test "reports the same pairs as trying them all in the model" (seed: u64) {
       there = model.drive(map.network, one.place, other.place) else panic("both are fine")
       back = model.drive(map.network, other.place, one.place) else panic("both are fine")
       distance = map.position(:along(one.place)).distance_to(map.position(:along(other.place)))
-      if distance > 150_00 or max(there, back) <= 200_00 { continue }
+      if distance > max_distance or max(there, back) <= max_drive { continue }
       expected.add(
         if back > there { (other.name, one.name, back) } else { (one.name, other.name, there) }
       )
     }
   }
 
-  found = detours_in(map, max_drive: 200_00)
+  found = detours_in(map, max_distance, max_drive)
     .map(each => (each.from.name, each.to.name, each.route.length))
   expect Set.of(found) == expected and found.size == expected.size
 }

@@ -3,7 +3,7 @@ import ./findings { check }
 import ./joins { find_joins }
 import ./map_file { read_map }
 import ./model
-import ./samples { high_street_with, random_town, usual_limits }
+import ./samples { Layout, high_street_with, random_town, usual_limits }
 import ./street_map { StreetMap }
 
 fn repairs_in(map: StreetMap) -> List<List<(Change, Int)>> {
@@ -101,7 +101,8 @@ test "a ban still holds on a segment that a join cuts" {
 }
 
 test "finds all that the model does by trying every change" (seed: u64) {
-  map = random_town(seed)
+  layout = each(Layout.all)
+  map = random_town(seed, layout)
   joins = find_joins(map, Roads(map.network), usual_limits.max_gap)
   changes = reversals(map.network) + joins.map(join => Change.join(join))
   expect repairs_in(map) == model.pocket_repairs(map.network, changes)

@@ -1,6 +1,6 @@
 import ./model
 import ./network { Network }
-import ./samples { high_street_with, random_town }
+import ./samples { Layout, high_street_with, random_town }
 
 fn pockets_in(network: Network) -> List<Pocket> {
   roads = Roads(network)
@@ -27,6 +27,6 @@ test "traps that meet only on the main network are separate pockets" {
 }
 
 test "agrees with the model" (seed: u64) {
-  network = random_town(seed).network
+  network = random_town(seed, each(Layout.all)).network
   expect pockets_in(network).map(pocket => pocket.segments) == model.pockets(network)
 }

@@ -1,6 +1,6 @@
 import ./model { Move }
 import ./roads { end_of, start_of }
-import ./samples { high_street_with, random_town }
+import ./samples { Layout, high_street_with, random_town }
 
 // Returns the drive from pickup point p to pickup point q.
 fn drive(lines: [Str]) -> Text {
@@ -34,7 +34,7 @@ test "a car drives on to a dead end to get round a banned turn" {
 }
 
 test "every route is legal, and as short as the model's" (seed: u64) {
-  map = random_town(seed)
+  map = random_town(seed, each(Layout.all))
   network = map.network
   roads = Roads(network)
   var router = Router(roads)

@@ -47,14 +47,44 @@ pub const hairpin = """
 
 pub fn hairpin_with(lines: [Str]) -> StreetMap { read_map("{hairpin}\n{lines.join("\n")}") }
 
-// Makes up a small map. Its junctions are few, so that segments often meet, cross and overlap.
-pub fn random_town(seed: u64) -> StreetMap {
+// Where a made-up town's junctions stand, and limits at which it has gaps and detours.
+pub table Layout | limits: Limits {
+  blocks         | Limits { max_gap: 5_00, max_distance: 300_00, max_drive: 250_00 }
+  crowded        | Limits { max_gap: 5_00, max_distance: 20_00, max_drive: 20_00 }
+  lattice        | Limits { max_gap: 1_00, max_distance: 5_00, max_drive: 5_00 }
+}
+
+fn Layout.junction_position(self, edit rng: random.Rng, junction: Int) -> Text {
+  // The first two junctions are at least a metre apart.
+  match self {
+    // Junctions at the same corner of the grid stand a few metres apart, or in the same place.
+    :blocks => "{100 * rng.below(4) + junction % 3} {100 * rng.below(3) + junction / 3 % 2}"
+    :crowded | :lattice if junction == 0 => "-1 {rng.below(6)}"
+    :crowded | :lattice => @any_position(edit rng)
+  }
+}
+
+fn Layout.any_position(self, edit rng: random.Rng) -> Text {
+  match self {
+    :blocks => "{rng.below(300)} {rng.below(200)}"
+    // Streets run at any angle, and often pass close to junctions.
+    :crowded => "{F64(rng.below(30_00)) / 100.0} {F64(rng.below(30_00) - 15_00) / 100.0}"
+    // Streets often touch, and distances are often exactly at a limit.
+    :lattice => "{rng.below(6)} {rng.below(6)}"
+  }
+}
+
+// Makes up a small map.
+pub fn random_town(seed: u64, layout: Layout) -> StreetMap {
+  read_map(random_town_text(seed, layout))
+}
+
+// Its junctions are few, so that segments often meet, cross and overlap.
+pub fn random_town_text(seed: u64, layout: Layout) -> Text {
   var rng = random.new(seed), text = ""
   junction_count = 2 + rng.below(9)
   for junction in 0..junction_count {
-    // Junctions at the same corner of the grid stand a few metres apart, or in the same place.
-    (x, y) = (100 * rng.below(4) + junction % 3, 100 * rng.below(3) + junction / 3 % 2)
-    text.add("junction j{junction} {x} {y}\n")
+    text.add("junction j{junction} {layout.junction_position(edit rng, junction)}\n")
   }
 
   var ends = List<[Int; 2]>()
@@ -75,9 +105,9 @@ pub fn random_town(seed: u64) -> StreetMap {
   }
 
   for pickup in 0..rng.below(9) {
-    position = "{rng.below(300)} {rng.below(200)}"
+    position = layout.any_position(edit rng)
     text.add("pickup p{pickup} {position} on s{rng.below(ends.size)}\n")
   }
 
-  read_map(text)
+  text
 }
