@@ -1,6 +1,4 @@
-import ./changes { reversals }
 import ./findings { check }
-import ./joins { find_joins }
 import ./model
 import ./samples { Layout, hairpin_with, random_town, usual_limits }
 
@@ -57,8 +55,7 @@ test "finds all that the model does by trying every change" (seed: u64) {
   map = random_town(seed, layout)
   network = map.network
   limits = layout.limits
-  joins = find_joins(map, Roads(network), limits.max_gap)
-  changes = reversals(network) + joins.map(join => Change.join(join))
+  changes = model.changes(map, limits.max_gap)
   found = check(map, limits)
   for index, detour in found.detours {
     expected = changes.filter_map(change => {

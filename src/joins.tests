@@ -1,4 +1,5 @@
-import ./samples { high_street_with }
+import ./model
+import ./samples { Layout, high_street_with, random_town }
 
 // Lists the joins of up to 5 m when a street runs from E to a junction X at the given position.
 fn joins_with_end_at(position: Str, more: [Str] = []) -> Text {
@@ -66,4 +67,97 @@ test "streets on one level are joined even if they meet just short of a bridge" 
 test "junctions that are already linked, or have no roads, aren't joined" {
   expect joins_with_end_at("200 3", ["segment xc X C one-way"]) == ""
   expect joins_with_end_at("200 50", ["junction spare 150 1"]) == ""
+}
+
+test "finds the same joins as the model, in the same places" (seed: u64) {
+  map = random_town(seed, each(Layout.all))
+  max_gap = each(0, 1_00, 5_00)
+  expect find_joins(map, Roads(map.network), max_gap) == model.joins(map, max_gap)
+}
+
+// The model follows the rules for listing a gap once, and would share a hole in them. The tests
+// below know none of those rules, and measure with floats.
+data Vector { x: F64, y: F64 }
+
+fn Vector.distance_to(self, other: Vector) -> F64 { (@x - other.x).hypot(@y - other.y) }
+
+fn junction_vector(map: StreetMap, id: JunctionId) -> Vector {
+  Vector { x: F64(map.junctions[id].position.x), y: F64(map.junctions[id].position.y) }
+}
+
+fn part_way(map: StreetMap, segment: Segment, fraction: F64) -> Vector {
+  (start, end) = (junction_vector(map, segment.from), junction_vector(map, segment.to))
+  Vector { x: start.x + fraction * (end.x - start.x), y: start.y + fraction * (end.y - start.y) }
+}
+
+fn spot_vector(map: StreetMap, spot: Spot) -> Vector {
+  match spot {
+    :junction(id) => junction_vector(map, id)
+    :along(place) => {
+      segment = map.network.segments[place.segment]
+      part_way(map, segment, F64(place.offset) / F64(segment.length))
+    }
+  }
+}
+
+// The least that `measure` gives between 0 and 1. It has to fall and then rise, as a distance does.
+fn least(measure: fn(F64) -> F64) -> F64 {
+  var low = 0.0, high = 1.0
+  for _ in 0..32 {
+    third = (high - low) / 3.0
+    if measure(low + third) < measure(high - third) { high -= third } else { low += third }
+  }
+
+  measure(low)
+}
+
+fn space_between(map: StreetMap, one: Segment, other: Segment) -> F64 {
+  least(along_one => {
+    point = part_way(map, one, along_one)
+    least(along_other => part_way(map, other, along_other).distance_to(point))
+  })
+}
+
+fn touches(network: Network, spot: Spot, id: SegmentId) -> Bool {
+  match spot {
+    :junction(at) => network.segments[id].ends_at(at)
+    :along(place) => place.segment == id
+  }
+}
+
+test "a join is as long as it says, and never over the limit" (seed: u64) {
+  map = random_town(seed, each(Layout.all))
+  for join in find_joins(map, Roads(map.network), 5_00) {
+    length = spot_vector(map, join.first).distance_to(spot_vector(map, join.second))
+    expect 0 <= join.gap <= 5_00 and (length - F64(join.gap)).abs() < 3.0
+  }
+}
+
+test "two roads on one level that come close are joined, or have a reason not to be" (seed: u64) {
+  map = random_town(seed, each(Layout.all))
+  network = map.network
+  joins = find_joins(map, Roads(network), 2_00)
+  for id, one in network.segments {
+    for other_id, other in network.segments[..id] {
+      is_joined = joins.any(join => {
+        [id, other_id].all(own => [join.first, join.second].any(at => touches(network, at, own)))
+      })
+
+      is_linked = network.segments.any(link => {
+        [one, other].all(own => own.ends_at(link.from) or own.ends_at(link.to))
+      })
+
+      if is_joined or is_linked or one.level != other.level { continue }
+
+      // All that's left is that they're far apart, or closest where the level changes.
+      space = space_between(map, one, other)
+      expect space > 200.0 or [(one, other), (other, one)].any(((own, facing)) => {
+        [own.from, own.to].any(end => {
+          point = junction_vector(map, end)
+          model.level_at(network, end) is none
+            and least(along => part_way(map, facing, along).distance_to(point)) < space + 1.0
+        })
+      })
+    }
+  }
 }

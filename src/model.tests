@@ -1,7 +1,10 @@
 // A slow, plain model of README.md's rules, to compare the program with. It uses the program's
 // records, and none of its functions.
 import ./changes { Change }
+import ./geometry { Point }
+import ./joins { Join }
 import ./network { Ban, Network, Place, Segment, Spot }
+import ./street_map { StreetMap }
 
 // A car that's driving along a segment from one junction to another.
 pub data Move { segment: Size, from: Size, to: Size }
@@ -90,6 +93,105 @@ pub fn pockets(network: Network) -> List<List<Size>> {
 fn ends(network: Network, id: Size) -> List<Size> {
   [network.segments[id].from, network.segments[id].to]
 }
+
+// Returns every single change that's worth trying.
+pub fn changes(map: StreetMap, max_gap: Int) -> List<Change> {
+  segments = map.network.segments
+  one_ways = ids_below(segments.size).filter(id => segments[id].is_one_way)
+  one_ways.map(id => Change.reverse(id)) + joins(map, max_gap).map(join => Change.join(join))
+}
+
+// Returns the missing joins that NOTES.md describes, by comparing everything with everything else.
+// Its numbers only suit maps a few kilometres wide.
+pub fn joins(map: StreetMap, max_gap: Int) -> List<Join> {
+  segments = map.network.segments
+  var found = List<Join>()
+  for id, junction in map.junctions {
+    level = level_at(map.network, id) else continue
+    for other in id + 1..map.junctions.size {
+      gap = distance(junction.position, map.junctions[other].position)
+      is_linked = segments.any(each => [each.from, each.to].sorted() == [id, other])
+      if gap <= max_gap and level_at(map.network, other) == level and not is_linked {
+        found.push(Join { first: :junction(id), second: :junction(other), gap, level })
+      }
+    }
+
+    for other, segment in segments {
+      (offset, gap) = beside(map, id, segment) else continue
+      if gap <= max_gap and segment.level == level and not is_by_an_end(map, id, segment, max_gap) {
+        second = Spot.along(Place { segment: other, offset })
+        found.push(Join { first: :junction(id), second, gap, level })
+      }
+    }
+  }
+
+  for id, segment in segments {
+    for other in id + 1..segments.size {
+      if segments[other].level != segment.level { continue }
+      offset = crossing(map, segment, segments[other], max_gap) else continue
+      other_offset = crossing(map, segments[other], segment, max_gap) else continue
+      first = Spot.along(Place { segment: id, offset })
+      second = Spot.along(Place { segment: other, offset: other_offset })
+      found.push(Join { first, second, gap: 0, level: segment.level })
+    }
+  }
+
+  found
+}
+
+// Returns none for a junction that has no roads, or where the level changes.
+pub fn level_at(network: Network, junction: Size) -> Int? {
+  here = network.segments.filter(segment => segment.from == junction or segment.to == junction)
+  [level] = Set.of(here.map(segment => segment.level)).keys() else return none
+  level
+}
+
+// Whether a junction is close to an end of the segment that could be joined.
+fn is_by_an_end(map: StreetMap, junction: Size, segment: Segment, max_gap: Int) -> Bool {
+  [segment.from, segment.to].any(end => {
+    distance(map.junctions[junction].position, map.junctions[end].position) <= max_gap
+      and level_at(map.network, end) is not none
+  })
+}
+
+// Returns how far along the segment a junction stands, and how far to its side. They come from the
+// sides of the triangle that it makes with the segment's ends.
+fn beside(map: StreetMap, junction: Size, segment: Segment) -> (Int, Int)? {
+  [point, start, end] = [junction, segment.from, segment.to].map(id => map.junctions[id].position)
+    else panic("there are three")
+  (base, near, far) = (squared(start, end), squared(start, point), squared(end, point))
+  if far >= base + near or near >= base + far { return none }
+  along = (base + near - far) / 2
+  along_squared = along.mul_div(along, base, :ceiling) else panic("the base has a length")
+  (min(along / segment.length, segment.length), (near - along_squared).isqrt())
+}
+
+// Returns how far along the segment the other crosses it, unless it's joined at its end instead.
+fn crossing(map: StreetMap, segment: Segment, other: Segment, max_gap: Int) -> Int? {
+  [a, b, c, d] = [segment.from, segment.to, other.from, other.to].map(
+    id => map.junctions[id].position
+  ) else panic("there are four")
+
+  // This solves a + t (b - a) = c + u (d - c), where t and u are fractions of `whole`.
+  whole = (b.x - a.x) * (d.y - c.y) - (b.y - a.y) * (d.x - c.x)
+  t = whole.sign() * ((c.x - a.x) * (d.y - c.y) - (c.y - a.y) * (d.x - c.x))
+  u = whole.sign() * ((c.x - a.x) * (b.y - a.y) - (c.y - a.y) * (b.x - a.x))
+  if not (0 < t < whole.abs() and 0 < u < whole.abs()) { return none }
+  offset = segment.length.mul_div(t, whole.abs(), :half_even) else panic("t is a fraction")
+  for (end, overshoot) in [(segment.from, offset), (segment.to, segment.length - offset)] {
+    is_near = is_by_an_end(map, end, other, max_gap)
+      or (beside(map, end, other) is some((_, gap)) and gap <= max_gap)
+    if overshoot <= max_gap and is_near and level_at(map.network, end) is not none { return none }
+  }
+
+  offset
+}
+
+fn squared(a: Point, b: Point) -> Int { (a.x - b.x).pow(2) + (a.y - b.y).pow(2) }
+
+pub fn distance(a: Point, b: Point) -> Int { squared(a, b).isqrt() }
+
+fn ids_below(count: Size) -> List<Size> { List.filled_by(count, id => Size(id)) }
 
 // A network that's being edited. `origins` says which of the first segments each is part of.
 pub data Draft { network: Network, origins: List<Size?> }

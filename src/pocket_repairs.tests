@@ -1,13 +1,11 @@
-import ./changes { reversals }
-import ./findings { check }
-import ./joins { find_joins }
+import ./findings { Limits, check }
 import ./map_file { read_map }
 import ./model
 import ./samples { Layout, high_street_with, random_town, usual_limits }
 import ./street_map { StreetMap }
 
-fn repairs_in(map: StreetMap) -> List<List<(Change, Int)>> {
-  check(map, usual_limits).pocket_repairs
+fn repairs_in(map: StreetMap, limits: Limits = usual_limits) -> List<List<(Change, Int)>> {
+  check(map, limits).pocket_repairs
     .map(repairs => repairs.map(each => (each.change, each.freed_count)))
 }
 
@@ -103,7 +101,6 @@ test "a ban still holds on a segment that a join cuts" {
 test "finds all that the model does by trying every change" (seed: u64) {
   layout = each(Layout.all)
   map = random_town(seed, layout)
-  joins = find_joins(map, Roads(map.network), usual_limits.max_gap)
-  changes = reversals(map.network) + joins.map(join => Change.join(join))
-  expect repairs_in(map) == model.pocket_repairs(map.network, changes)
+  changes = model.changes(map, layout.limits.max_gap)
+  expect repairs_in(map, layout.limits) == model.pocket_repairs(map.network, changes)
 }
