@@ -58,3 +58,18 @@ test "reports the same pairs as trying them all in the model" (seed: u64) {
     .map(each => (each.from.name, each.to.name, each.route.length))
   expect Set.of(found) == expected and found.size == expected.size
 }
+
+test "the signs that are named are all that close a shortest way" (seed: u64) {
+  layout = each(Layout.all)
+  map = random_town(seed, layout)
+  max_drive = layout.limits.max_drive
+  for detour in detours_in(map, layout.limits.max_distance, max_drive) {
+    (from, to) = (detour.from.place, detour.to.place)
+    shortest = model.drive(model.without_signs(map.network), from, to) else panic("there's a way")
+    if shortest > max_drive {
+      expect detour.obstacles.is_empty()
+    } else {
+      expect model.drive_breaking(map.network, from, to, detour.obstacles) == shortest
+    }
+  }
+}

@@ -1,9 +1,11 @@
 // A slow, plain model of README.md's rules, to compare the program with. It uses the program's
 // records, and none of its functions.
 import ./changes { Change }
+import ./detours { Obstacle }
 import ./geometry { Point }
 import ./joins { Join }
 import ./network { Ban, Network, Place, Segment, Spot }
+import ./pockets { Boundary }
 import ./street_map { StreetMap }
 
 // A car that's driving along a segment from one junction to another.
@@ -88,6 +90,17 @@ pub fn pockets(network: Network) -> List<List<Size>> {
   }
 
   found
+}
+
+// Returns the junctions where a pocket meets segments that are fine.
+pub fn boundary(network: Network, pocket: [Size]) -> List<Boundary> {
+  all_verdicts = verdicts(network)
+  fine = ids_below(all_verdicts.size).filter(id => all_verdicts[id] == "fine")
+  Set.of(pocket.flat_map(id => ends(network, id))).filter_map(at => {
+    inside = pocket.filter(id => ends(network, id).has(at))
+    outside = fine.filter(id => ends(network, id).has(at))
+    if outside.is_empty() { none } else { Boundary { at, inside, outside } }
+  })
 }
 
 fn ends(network: Network, id: Size) -> List<Size> {
@@ -273,6 +286,63 @@ pub fn pocket_repairs(network: Network, changes: [Change]) -> List<List<(Change,
     counts = outcomes.map(((change, freed)) => (change, Int(pocket.count(id => freed.has(id)))))
     counts.filter(((_, count)) => count > 0 and counts.all(other => other.1 <= count))
   })
+}
+
+// Returns the network with every one-way sign and ban taken away.
+pub fn without_signs(network: Network) -> Network {
+  var bare = Network { ..network, bans: Set() }
+  for edit segment in bare.segments { segment.is_one_way = false }
+  bare
+}
+
+// The signs that a car breaks by making a move, after the one that it made before.
+fn broken_by(network: Network, previous: Move?, move: Move) -> List<Obstacle> {
+  var broken = List<Obstacle>()
+  if previous is some(first) {
+    turn = Ban { from: first.segment, onto: move.segment, at: move.from }
+    if network.bans.has(turn) { broken.push(:banned(turn)) }
+  }
+
+  segment = network.segments[move.segment]
+  if segment.is_one_way and move.from == segment.to { broken.push(:one_way(move.segment)) }
+  broken
+}
+
+// Returns the length of the shortest drive that breaks just these signs, in this order. It improves
+// the distance to each move's end, for each number of signs broken, until none can be.
+pub fn drive_breaking(network: Network, from: Place, to: Place, signs: [Obstacle]) -> Int? {
+  bare = without_signs(network)
+  all = moves(bare)
+  var lengths = List<Int>(), to_end = Map<(Move, Size), Int>()
+  for move in all.filter(move => move.segment == from.segment) {
+    broken = broken_by(network, none, move)
+    if signs.first_items(broken.size) != broken { continue }
+    to_end[(move, broken.size)] = network.segments[from.segment].length - passed(bare, move, from)
+    ahead = passed(bare, move, to) - passed(bare, move, from)
+    if to.segment == from.segment and ahead >= 0 and broken == signs { lengths.push(ahead) }
+  }
+
+  var is_settled = false
+  while not is_settled {
+    is_settled = true
+    for (first, count), so_far in copy to_end {
+      for next in all.filter(next => may_follow(bare, first, next)) {
+        broken = broken_by(network, first, next)
+        if signs[count..].first_items(broken.size) != broken { continue }
+        state = (next, Size(count + broken.size))
+        if next.segment == to.segment and state.1 == signs.size {
+          lengths.push(so_far + passed(bare, next, to))
+        }
+
+        total = so_far + network.segments[next.segment].length
+        if to_end.get(state) is some(known) and known <= total { continue }
+        to_end[state] = total
+        is_settled = false
+      }
+    }
+  }
+
+  lengths.min()
 }
 
 // Returns the length of the shortest legal drive, by improving each move's distance until none can

@@ -28,5 +28,6 @@ test "traps that meet only on the main network are separate pockets" {
 
 test "agrees with the model" (seed: u64) {
   network = random_town(seed, each(Layout.all)).network
-  expect pockets_in(network).map(pocket => pocket.segments) == model.pockets(network)
+  expect pockets_in(network).map(pocket => (pocket.segments, pocket.boundary))
+    == model.pockets(network).map(segments => (segments, model.boundary(network, segments)))
 }
