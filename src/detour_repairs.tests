@@ -53,17 +53,9 @@ test "a shortcut that doesn't halve the drive isn't a repair" {
 test "finds all that the model does by trying every change" (seed: u64) {
   layout = each(Layout.all)
   map = random_town(seed, layout)
-  network = map.network
   limits = layout.limits
-  changes = model.changes(map, limits.max_gap)
-  found = check(map, limits)
-  for index, detour in found.detours {
-    expected = changes.filter_map(change => {
-      length = try model.drive_after(network, change, detour.from.place, detour.to.place)
-      if length > limits.max_drive or 2 * length > detour.route.length { return none }
-      Shortcut { change, length }
-    })
-
-    expect found.detour_repairs[index] == expected.sorted_by(shortcut => shortcut.length)
-  }
+  found = check(map, limits).detour_repairs
+    .map(shortcuts => shortcuts.map(shortcut => (shortcut.change, shortcut.length)))
+  pairs = model.detours(map, limits.max_distance, limits.max_drive)
+  expect found == pairs.map(pair => model.detour_repairs(map, limits, pair))
 }

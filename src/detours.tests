@@ -39,24 +39,15 @@ test "reports the same pairs as trying them all in the model" (seed: u64) {
     (layout.limits.max_distance, layout.limits.max_drive)
   }
 
-  verdicts = model.verdicts(map.network)
-  fine = map.pickups.filter(pickup => verdicts[pickup.place.segment] == "fine")
-  var expected = Set<(Text, Text, Int)>()
-  for index, one in fine {
-    for other in fine[index + 1..] {
-      there = model.drive(map.network, one.place, other.place) else panic("both are fine")
-      back = model.drive(map.network, other.place, one.place) else panic("both are fine")
-      distance = map.position(:along(one.place)).distance_to(map.position(:along(other.place)))
-      if distance > max_distance or max(there, back) <= max_drive { continue }
-      expected.add(
-        if back > there { (other.name, one.name, back) } else { (one.name, other.name, there) }
-      )
-    }
-  }
+  found = detours_in(map, max_distance, max_drive).map(detour => model.Pair {
+    from: detour.from,
+    to: detour.to,
+    distance: detour.distance,
+    there: detour.route.length,
+    back: detour.return_length,
+  })
 
-  found = detours_in(map, max_distance, max_drive)
-    .map(each => (each.from.name, each.to.name, each.route.length))
-  expect Set.of(found) == expected and found.size == expected.size
+  expect found == model.detours(map, max_distance, max_drive)
 }
 
 test "the signs that are named are all that close a shortest way" (seed: u64) {

@@ -1,6 +1,7 @@
 // These tests run the real main on a simulated machine.
 import server/scenarios { CommandResult, run_command }
-import ./samples { hairpin }
+import ./model_report { expected_report, metres }
+import ./samples { Layout, hairpin, random_town_text }
 
 const lane = """
   junction A 0 0
@@ -73,5 +74,18 @@ test "the example in README.md" with scenarios {
   with_tool(() => {
     result = run_command("-", input: riverside.utf8_lossy())
     expect result == CommandResult { exit_code: 1, stdout: riverside_report.utf8_lossy() }
+  })
+}
+
+test "prints the model's whole report, and exits by it" (seed: u64) with scenarios {
+  layout = each(Layout.all)
+  (input, limits) = (random_town_text(seed, layout), layout.limits)
+  map = map_file.read_map(input)
+  stdout = expected_report(map, limits, findings.check(map, limits).detours)
+  exit_code: u8 = if stdout.starts_with("Checked") { 0 } else { 1 }
+  (gap, near) = (metres(limits.max_gap), metres(limits.max_distance))
+  arguments = "--gap {gap} --near {near} --detour {metres(limits.max_drive)} -"
+  with_tool(() => {
+    expect run_command(arguments, input: input) == CommandResult { exit_code, stdout }
   })
 }

@@ -2,11 +2,12 @@
 // records, and none of its functions.
 import ./changes { Change }
 import ./detours { Obstacle }
+import ./findings { Limits }
 import ./geometry { Point }
 import ./joins { Join }
 import ./network { Ban, Network, Place, Segment, Spot }
 import ./pockets { Boundary }
-import ./street_map { StreetMap }
+import ./street_map { Pickup, StreetMap }
 
 // A car that's driving along a segment from one junction to another.
 pub data Move { segment: Size, from: Size, to: Size }
@@ -393,4 +394,52 @@ pub fn drive_after(network: Network, change: Change, one: Place, other: Place) -
   }) else panic("there are two")
 
   max(try drive(draft.network, from, to), try drive(draft.network, to, from))
+}
+
+// Two pickup points that make a detour, and the lengths of the drives between them.
+pub data Pair { from: Pickup, to: Pickup, distance: Int, there: Int, back: Int }
+
+// Tries every pair of pickup points.
+pub fn detours(map: StreetMap, max_distance: Int, max_drive: Int) -> List<Pair> {
+  all_verdicts = verdicts(map.network)
+  fine = map.pickups.filter(pickup => all_verdicts[pickup.place.segment] == "fine")
+  var pairs = List<Pair>()
+  for index, one in fine {
+    for other in fine[index + 1..] {
+      there = drive(map.network, one.place, other.place) else panic("both are fine")
+      back = drive(map.network, other.place, one.place) else panic("both are fine")
+      apart = distance(position(map, one.place), position(map, other.place))
+      if apart > max_distance or max(there, back) <= max_drive { continue }
+      pairs.push(
+        if back > there {
+          Pair { from: other, to: one, distance: apart, there: back, back: there }
+        } else {
+          Pair { from: one, to: other, distance: apart, there, back }
+        }
+      )
+    }
+  }
+
+  pairs.sorted_by(pair => -pair.there)
+}
+
+pub fn position(map: StreetMap, place: Place) -> Point {
+  segment = map.network.segments[place.segment]
+  (start, end) = (map.junctions[segment.from].position, map.junctions[segment.to].position)
+  if segment.length == 0 { return start }
+  [dx, dy] = [end.x - start.x, end.y - start.y].map(whole => {
+    whole.mul_div(place.offset, segment.length, :half_even) else panic("it's a fraction")
+  }) else panic("there are two")
+
+  Point { x: start.x + dx, y: start.y + dy }
+}
+
+// Tries every change, and returns those that remove the detour, and the longer drive after each.
+pub fn detour_repairs(map: StreetMap, limits: Limits, pair: Pair) -> List<(Change, Int)> {
+  found = changes(map, limits.max_gap).filter_map(change => {
+    length = try drive_after(map.network, change, pair.from.place, pair.to.place)
+    if length > limits.max_drive or 2 * length > pair.there { none } else { (change, length) }
+  })
+
+  found.sorted_by(((_, length)) => length)
 }

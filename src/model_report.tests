@@ -1,0 +1,156 @@
+// The report that README.md describes, written from the model's findings.
+import ./changes { Change }
+import ./detours { Detour }
+import ./findings { Limits }
+import ./model { Pair }
+import ./network { Ban, Spot }
+import ./street_map { StreetMap }
+
+const no_repair = "  no single reversed direction or missing join mends it\n"
+
+// Several routes may tie for the shortest, so each detour's route and signs come from `chosen`.
+// routes.tests and detours.tests check those.
+pub fn expected_report(map: StreetMap, limits: Limits, chosen: [Detour]) -> Text {
+  network = map.network
+  pockets = model.pockets(network)
+  repairs = model.pocket_repairs(network, model.changes(map, limits.max_gap))
+  pairs = model.detours(map, limits.max_distance, limits.max_drive)
+  var text = ""
+  for index, pocket in pockets {
+    text.add("Pocket {index + 1}: {pocket_text(map, pocket, repairs[index])}\n")
+  }
+
+  for index, pair in pairs {
+    text.add("Detour {index + 1}: {detour_text(map, limits, pair, chosen[index])}\n")
+  }
+
+  text.add("Checked {counted(network.segments.size, "segment")}")
+  text.add(" and {counted(map.pickups.size, "pickup point")},")
+  text.add(" and found {counted(pockets.size, "pocket")} and {counted(pairs.size, "detour")}.\n")
+  if model.verdicts(network).all(verdict => verdict != "fine") {
+    text.add("The map has no main network, as no car can drive in a circuit on it.\n")
+  }
+
+  text
+}
+
+fn pocket_text(map: StreetMap, pocket: [Size], repairs: [(Change, Int)]) -> Text {
+  verdicts = model.verdicts(map.network)
+  has_entrance = pocket.any(id => not verdicts[id].contains("entrance"))
+  has_exit = pocket.any(id => not verdicts[id].contains("exit"))
+  var text: Text = match (has_entrance, has_exit) {
+    (true, true) => "no way through"
+    (true, false) => "no exit"
+    (false, true) => "no entrance"
+    (false, false) => "no entrance or exit"
+  }
+
+  text.add("\n  segments: {names(map, pocket).join(", ")}\n")
+  for pickup in map.pickups.filter(pickup => pocket.has(pickup.place.segment)) {
+    id = pickup.place.segment
+    text.add("  pickup point: {pickup.name}, on {map.segment_names[id]} ({verdicts[id]})\n")
+  }
+
+  boundary = model.boundary(map.network, pocket)
+  if boundary.is_empty() {
+    text.add("  boundary: none, as it meets the main network nowhere\n")
+  }
+
+  for meeting in boundary {
+    text.add("  boundary at {map.junctions[meeting.at].name}: ")
+    text.add("inside {names(map, meeting.inside).join(", ")}; ")
+    text.add("outside {names(map, meeting.outside).join(", ")}\n")
+  }
+
+  for ban in map.network.bans {
+    if pocket.has(ban.from) or pocket.has(ban.onto) {
+      text.add("  banned turn: {ban_words(map, ban)}\n")
+    }
+  }
+
+  for (change, count) in repairs {
+    words = change_words(map, change)
+    text.add(
+      if count == pocket.size {
+        "  repair: {words}\n"
+      } else {
+        "  partial repair: {words} (frees {count} of {pocket.size} segments)\n"
+      }
+    )
+  }
+
+  if repairs.is_empty() { text.add(no_repair) }
+  text
+}
+
+fn detour_text(map: StreetMap, limits: Limits, pair: Pair, chosen: Detour) -> Text {
+  var text = "{pair.from.name} to {pair.to.name}\n  {rounded(pair.distance)} apart, "
+  text.add("but {rounded(pair.there)} by road, and {rounded(pair.back)} back\n")
+  text.add("  route: {names(map, chosen.route.lanes.map(lane => Size(lane / 2))).join(", ")}\n")
+  for sign in chosen.obstacles {
+    text.add("  boundary: the short way ")
+    text.add(match sign {
+      :one_way(id) => "goes against one-way {map.segment_names[id]}\n"
+      :banned(ban) => "takes the banned turn {ban_words(map, ban)}\n"
+    })
+  }
+
+  if chosen.obstacles.is_empty() {
+    ends = names(map, [pair.from.place.segment, pair.to.place.segment])
+    text.add("  boundary: no short road links {ends[0]} to {ends[1]}\n")
+  }
+
+  repairs = model.detour_repairs(map, limits, pair)
+  for (change, length) in repairs {
+    text.add("  repair: {change_words(map, change)} (the longer drive becomes {rounded(length)})\n")
+  }
+
+  if repairs.is_empty() { text.add(no_repair) }
+  text
+}
+
+fn change_words(map: StreetMap, change: Change) -> Text {
+  match change {
+    :reverse(id) => {
+      made = model.changed(map.network, change).network.segments[id]
+      (start, end) = (map.junctions[made.from].name, map.junctions[made.to].name)
+      "reverse {map.segment_names[id]}, to run from {start} to {end}"
+    }
+    :join(join) => {
+      (first, second) = (spot_words(map, join.first), spot_words(map, join.second))
+      "join {first} to {second}, {metres(join.gap)} m away"
+    }
+  }
+}
+
+fn spot_words(map: StreetMap, spot: Spot) -> Text {
+  match spot {
+    :junction(at) => {
+      var here = List<Size>()
+      for id, segment in map.network.segments {
+        if segment.from == at or segment.to == at { here.push(id) }
+      }
+
+      "{names(map, here).join("/")} at {map.junctions[at].name}"
+    }
+    :along(place) => {
+      point = model.position(map, place)
+      "{map.segment_names[place.segment]} at ({metres(point.x)}, {metres(point.y)})"
+    }
+  }
+}
+
+fn ban_words(map: StreetMap, ban: Ban) -> Text {
+  "{names(map, [ban.from, ban.onto]).join(" onto ")} at {map.junctions[ban.at].name}"
+}
+
+fn names(map: StreetMap, ids: [Size]) -> List<Text> { ids.map(id => map.segment_names[id]) }
+
+fn counted(count: Int, noun: Str) -> Text { "{count} {noun}{if count == 1 { "" } else { "s" }}" }
+
+pub fn metres(centimetres: Int) -> F64 { F64(centimetres) / 100.0 }
+
+fn rounded(centimetres: Int) -> Text {
+  whole = metres(centimetres).round().to_int() else panic("it's a length")
+  "{whole.with_commas()} m"
+}
