@@ -1,6 +1,7 @@
 // Finds the main network, and how each segment stands to it.
 import graph { Graph }
 import ./network { SegmentId }
+import ./reach { lanes_after, lanes_before }
 import ./roads { Roads, lanes_of, segment_of }
 
 pub table Trap   | label: Str {
@@ -26,9 +27,8 @@ pub type Access {
 
 pub fn Access.new(roads: Roads) -> Access {
   is_main = main_lanes(roads.turns)
-  can_enter = roads.turns.descendants(is_main)
-  can_leave = roads.turns.ancestors(is_main)
-  Access { is_main, can_enter, can_leave }
+  first = is_main.find(true) else return Access { is_main, can_enter: is_main, can_leave: is_main }
+  Access { is_main, can_enter: lanes_after(roads, first), can_leave: lanes_before(roads, first) }
 }
 
 pub fn Access.is_trapped(self, segment: SegmentId) -> Bool { is_outside(@is_main, segment) }

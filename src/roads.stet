@@ -90,6 +90,17 @@ pub fn Roads.lanes_from(self, spot: Spot) -> List<Lane> {
 
 pub fn Roads.lanes_to(self, spot: Spot) -> List<Lane> { @lanes_from(spot).map(opposite) }
 
+// The lanes that start where this one does. Only their opposites can turn into it.
+pub fn Roads.lanes_beside(self, lane: Lane) -> [u32] {
+  proved require 0 <= lane < @turns.node_count
+  claim every other in result { other < @turns.node_count }
+  claim every earlier in 0..@turns.node_count {
+    if is_legal_turn(@network, earlier, lane) { result.has(u32.wrap(opposite(earlier))) }
+  }
+
+  @starting.successors(start_of(@network, lane))
+}
+
 pub fn Roads.segments_at(self, junction: JunctionId) -> List<SegmentId> {
   claim every id, segment in @network.segments {
     if segment.ends_at(junction) { result.has(id) }
