@@ -1,8 +1,8 @@
-// Finds the main network, and how each segment stands to it.
-import graph { Graph }
-import ./network { SegmentId }
+// Finds how each segment stands to the main network.
+import ./circuits { MainNetwork, find_main, is_trapped_in }
+import ./network { Network, SegmentId }
 import ./reach { lanes_after, lanes_before }
-import ./roads { Roads, lanes_of, segment_of }
+import ./roads { Roads, lanes_of }
 
 pub table Trap   | label: Str {
   no_exit        | "no exit"
@@ -25,10 +25,19 @@ pub type Access {
   can_leave: List<Bool>,  // A car can get from the lane to the main network.
 }
 
+// Whether it calls just those segments trapped that the rules do.
+pub spec fn Access.is_right_for(self, network: Network) -> Bool {
+  @is_main.size == 2 * network.segments.size and every segment in 0..network.segments.size {
+    @is_trapped(segment) == is_trapped_in(network, segment)
+  }
+}
+
 pub fn Access.new(roads: Roads) -> Access {
-  is_main = main_lanes(roads.turns)
-  first = is_main.find(true) else return Access { is_main, can_enter: is_main, can_leave: is_main }
-  Access { is_main, can_enter: lanes_after(roads, first), can_leave: lanes_before(roads, first) }
+  claim result.is_right_for(roads.network)
+
+  MainNetwork { first, is_main } = find_main(roads)
+  start = first else return Access { is_main, can_enter: is_main, can_leave: is_main }
+  Access { is_main, can_enter: lanes_after(roads, start), can_leave: lanes_before(roads, start) }
 }
 
 pub fn Access.is_trapped(self, segment: SegmentId) -> Bool { is_outside(@is_main, segment) }
@@ -43,28 +52,6 @@ pub fn Access.trap(self, segments: [SegmentId]) -> Trap {
 
 // One lane in the main network is enough, since a car can stop on either side of a street.
 pub fn is_outside(is_main: [Bool], segment: SegmentId) -> Bool {
-  not lanes_of(segment).any(lane => is_main[lane])
-}
-
-// Flags the lanes of the main network. Of the groups of lanes that all lead to each other, that's
-// the one with the most segments, or in a tie, with the earliest lane. If a car can't drive in a
-// circuit anywhere, no lane is flagged.
-pub fn main_lanes(turns: Graph) -> List<Bool> {
-  groups = turns.strongly_connected_components()
-  var segment_counts = List.filled(groups.count, 0)
-  for lane, group in groups.labels {
-    first_lane = lanes_of(segment_of(lane))[0]
-    if lane == first_lane or groups.labels[first_lane] != group { segment_counts[group] += 1 }
-  }
-
-  // A lane never turns into itself, so a group of one isn't a circuit.
-  var main: u32? = none, most_segments = 0
-  for group in groups.labels {
-    if groups.members(group).size > 1 and segment_counts[group] > most_segments {
-      main = group
-      most_segments = segment_counts[group]
-    }
-  }
-
-  groups.labels.map(group => group == main)
+  [forward, backward] = lanes_of(segment)
+  not (is_main[forward] or is_main[backward])
 }

@@ -1,6 +1,7 @@
 // Runs every check on a map.
 import ./access { Access }
 import ./changes { Change, reversals }
+import ./circuits { is_trapped_in }
 import ./detour_repairs { Shortcut, repair_detours }
 import ./detours { Detour, find_detours }
 import ./joins { find_joins, keeps_to_one_level }
@@ -33,6 +34,9 @@ spec fn respects_levels(network: Network, change: Change) -> Bool {
 }
 
 pub fn check(map: StreetMap, limits: Limits) -> Findings {
+  // The roads and the access are those of this map.
+  claim identical(result.roads.network, map.network) and result.access.is_right_for(map.network)
+
   // No repair joins roads on different levels.
   claim every repairs in result.pocket_repairs {
     every repair in repairs { respects_levels(map.network, repair.change) }
@@ -45,7 +49,7 @@ pub fn check(map: StreetMap, limits: Limits) -> Findings {
   // Each trapped segment is in exactly one pocket, and no other segment is in any.
   claim every segment in 0..map.network.segments.size {
     result.pockets.sum(pocket => pocket.segments.count_of(segment))
-      == Int(result.access.is_trapped(segment))
+      == Int(is_trapped_in(map.network, segment))
   }
 
   roads = Roads(map.network)

@@ -1,6 +1,7 @@
 // Groups the trapped segments into pockets, and finds where each meets the main network.
 import graph { UnionFind }
 import ./access { Access, Trap }
+import ./circuits { is_trapped_in }
 import ./network { JunctionId, SegmentId }
 import ./roads { Roads }
 
@@ -11,9 +12,12 @@ pub data Boundary { at: JunctionId, inside: List<SegmentId>, outside: List<Segme
 
 // Returns the pockets in the order of their first segments.
 pub fn find_pockets(roads: Roads, access: Access) -> List<Pocket> {
+  proved require access.is_right_for(roads.network)
+
   // Each trapped segment is in exactly one pocket, once, and no other segment is in any.
   claim every segment in 0..roads.network.segments.size {
-    result.sum(pocket => pocket.segments.count_of(segment)) == Int(access.is_trapped(segment))
+    result.sum(pocket => pocket.segments.count_of(segment))
+      == Int(is_trapped_in(roads.network, segment))
   }
 
   group_trapped(access, pocket_labels(roads, access)).map(segments => Pocket {
@@ -39,6 +43,7 @@ fn pocket_labels(roads: Roads, access: Access) -> List<Size> {
 }
 
 fn group_trapped(access: Access, labels: [Size]) -> List<List<SegmentId>> {
+  proved require access.is_main.size == 2 * labels.size
   claim every segment in 0..labels.size {
     result.sum(group => group.count_of(segment)) == Int(access.is_trapped(segment))
   }

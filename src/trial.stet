@@ -1,6 +1,7 @@
 // Tests a change, by making it on a copy of the network and checking the whole of that afresh.
-import ./access { Access, is_outside, main_lanes }
+import ./access { Access, is_outside }
 import ./changes { Change, Changed }
+import ./circuits { find_main }
 import ./network { Network, Place, SegmentId }
 import ./roads { Roads }
 
@@ -16,7 +17,7 @@ pub type Trial {
 pub fn try_change(network: Network, before: Access, change: Change) -> Trial? {
   changed = Changed(network, change)
   roads = Roads(changed.network)
-  is_main = main_lanes(roads.turns)
+  is_main = find_main(roads).is_main
   var is_still_trapped = List.filled(network.segments.size, false)
   for segment in 0..changed.network.segments.size {
     if not is_outside(is_main, segment) { continue }
