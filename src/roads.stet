@@ -131,14 +131,27 @@ fn legal_turns(network: Network, starting: Graph) -> List<(Lane, Lane)> {
     }
   }
 
+  // Few segments have a ban, and looking one up for every turn would slow each trial down.
+  var has_bans = List.filled(network.segments.size, false)
+  for ban in network.bans { has_bans[ban.from] = true }
+
   var turns = List<(Lane, Lane)>()
-  for lane in 0..2 * network.segments.size { add_turns_from(edit turns, network, starting, lane) }
+  for lane in 0..2 * network.segments.size {
+    add_turns_from(edit turns, network, starting, lane, has_bans[segment_of(lane)])
+  }
 
   turns
 }
 
-fn add_turns_from(edit turns: List<(Lane, Lane)>, network: Network, starting: Graph, lane: Lane) {
+fn add_turns_from(
+  edit turns: List<(Lane, Lane)>,
+  network: Network,
+  starting: Graph,
+  lane: Lane,
+  has_bans: Bool,
+) {
   proved require lists_starts(starting, network), 0 <= lane < 2 * network.segments.size
+  proved require has_bans or every ban in network.bans { ban.from != lane / 2 }
   claim every turn in old turns { turns.has(turn) }
   claim every turn in turns {
     (old turns).has(turn) or is_legal_turn(network, turn.0, turn.1)
@@ -158,15 +171,16 @@ fn add_turns_from(edit turns: List<(Lane, Lane)>, network: Network, starting: Gr
       if is_legal_turn(network, lane, done) { turns.has((lane, Int(done))) }
     }
 
-    if may_turn(network, starting, lane, next) { turns.push((lane, next)) }
+    if may_turn(network, starting, lane, next, has_bans) { turns.push((lane, next)) }
   }
 }
 
 // `next` starts where `lane` ends.
-fn may_turn(network: Network, starting: Graph, lane: Lane, next: Lane) -> Bool {
+fn may_turn(network: Network, starting: Graph, lane: Lane, next: Lane, has_bans: Bool) -> Bool {
   proved require lists_starts(starting, network)
   proved require 0 <= lane < 2 * network.segments.size, 0 <= next < 2 * network.segments.size
   proved require start_of(network, next) == end_of(network, lane)
+  proved require has_bans or every ban in network.bans { ban.from != lane / 2 }
   claim result == is_legal_turn(network, lane, next)
 
   at = end_of(network, lane)
@@ -175,7 +189,7 @@ fn may_turn(network: Network, starting: Graph, lane: Lane, next: Lane) -> Bool {
     return false
   }
 
-  not network.bans.has(Ban { from: segment_of(lane), onto: segment_of(next), at })
+  not (has_bans and network.bans.has(Ban { from: segment_of(lane), onto: segment_of(next), at }))
 }
 
 fn is_dead_end(network: Network, starting: Graph, at: JunctionId, own: SegmentId) -> Bool {
