@@ -1,4 +1,5 @@
 // The single changes to a map that might repair it.
+import ./edits { cut_at, cuts_of, is_cut, is_joined, is_made, makes_junction }
 import ./joins { Join }
 import ./network { Ban, JunctionId, Network, Place, Segment, SegmentId, Spot }
 
@@ -6,6 +7,7 @@ pub type Change = reverse(SegmentId) | join(Join)
 
 pub fn reversals(network: Network) -> List<Change> {
   claim every change in result { change is :reverse(_) }
+  claim every id, segment in network.segments { result.has(:reverse(id)) == segment.is_one_way }
 
   var found = List<Change>()
   for id, segment in network.segments {
@@ -23,7 +25,16 @@ pub type Changed {
   cuts: List<Place> = [],  // Each cut added a segment, for the part that lies beyond it.
 }
 
+pub spec fn Changed.comes_from(self, network: Network, change: Change) -> Bool {
+  is_made(network, change, @network)
+    and @change == change
+    and @first_new == network.segments.size
+    and @cuts == cuts_of(change)
+}
+
 pub fn Changed.new(take network: Network, change: Change) -> Changed {
+  claim result.comes_from(old network, change)
+
   var changed = Changed { first_new: network.segments.size, network, change }
   match change {
     :reverse(id) => changed.network.segments[id] = changed.network.segments[id].reversed()
@@ -51,13 +62,22 @@ pub fn Changed.moved(self, place: Place) -> Place {
 }
 
 fn Changed.add_link(edit self, join: Join) {
+  claim is_made(old @network, :join(join), @network)
+  claim @cuts == old @cuts + cuts_of(:join(join))
+
   from = @junction_at(join.first)
+  spec middle = @network
   to = @junction_at(join.second)
+  spec last = @network
   link = Segment { from, to, is_one_way: false, level: join.level, length: join.gap }
   @network.segments.push(link)
+  prove is_joined(old @network, join, middle, last, @network)
 }
 
 fn Changed.junction_at(edit self, spot: Spot) -> JunctionId {
+  claim makes_junction(old @network, spot, result, @network)
+  claim @cuts == old @cuts + cut_at(spot)
+
   match spot {
     :junction(id) => id
     :along(place) => @cut(place)
@@ -66,6 +86,8 @@ fn Changed.junction_at(edit self, spot: Spot) -> JunctionId {
 
 // Cuts a segment in two at a new junction. The bans at its far end move to the new second part.
 fn Changed.cut(edit self, place: Place) -> JunctionId {
+  claim is_cut(old @network, place, @network)
+
   whole = @network.segments[place.segment]
   junction = @network.junction_count
   second_part = @network.segments.size
