@@ -19,6 +19,7 @@ pub fn repair_detours(
   changes: [Change],
   max_drive: Int,
 ) -> List<List<Shortcut>> {
+  proved require access.is_right_for(roads.network)
   claim every shortcuts in result {
     every shortcut in shortcuts { changes.has(shortcut.change) }
   }

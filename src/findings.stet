@@ -6,7 +6,7 @@ import ./detour_repairs { Shortcut, repair_detours }
 import ./detours { Detour, find_detours }
 import ./joins { find_joins, keeps_to_one_level }
 import ./network { Network }
-import ./pocket_repairs { Repair, repair_pockets }
+import ./pocket_repairs { Repair, mends_pocket, repair_pockets }
 import ./pockets { Pocket, find_pockets }
 import ./roads { Roads }
 import ./street_map { StreetMap }
@@ -50,6 +50,12 @@ pub fn check(map: StreetMap, limits: Limits) -> Findings {
   claim every segment in 0..map.network.segments.size {
     result.pockets.sum(pocket => pocket.segments.count_of(segment))
       == Int(is_trapped_in(map.network, segment))
+  }
+
+  // Each of a pocket's repairs frees what it says of that pocket, and traps nothing.
+  claim result.pocket_repairs.size == result.pockets.size
+  claim every index, repairs in result.pocket_repairs {
+    every repair in repairs { mends_pocket(map.network, result.pockets[index], repair) }
   }
 
   roads = Roads(map.network)

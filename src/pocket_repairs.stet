@@ -2,13 +2,27 @@
 import cores
 import ./access { Access }
 import ./changes { Change }
-import ./network { SegmentId }
+import ./edits { is_made }
+import ./network { Network, SegmentId }
 import ./pockets { Pocket }
 import ./roads { Roads, is_open, segment_of }
-import ./trial { try_change }
+import ./trial { frees, traps_nothing, try_change }
 
 // A tested change, and how many of one pocket's segments it frees.
 pub data Repair { change: Change, freed_count: Int }
+
+// Whether making the repair traps nothing, and frees as many of the pocket's segments as it says,
+// which is at least one.
+pub spec fn mends_pocket(network: Network, pocket: Pocket, repair: Repair) -> Bool {
+  opaque
+  any after: Network {
+    is_made(network, repair.change, after)
+      and traps_nothing(network, repair.change, after)
+      and repair.freed_count
+        == pocket.segments.count(id => frees(network, repair.change, after, id))
+      and repair.freed_count > 0
+  }
+}
 
 // Returns, for each pocket, the changes that free the most of it. Those reconnect all of it, unless
 // it has a second mistake that no single change can mend as well.
@@ -18,38 +32,51 @@ pub fn repair_pockets(
   pockets: [Pocket],
   changes: [Change],
 ) -> List<List<Repair>> {
-  claim every repairs in result {
-    every repair in repairs { changes.has(repair.change) }
-  }
-
-  var pocket_of = Map<SegmentId, Int>()
-  for index, pocket in pockets {
-    for segment in pocket.segments { pocket_of[segment] = index }
+  proved require access.is_right_for(roads.network)
+  claim result.size == pockets.size
+  claim every index, repairs in result {
+    every repair in repairs {
+      changes.has(repair.change) and mends_pocket(roads.network, pockets[index], repair)
+    }
   }
 
   hopeful = if pockets.is_empty() { [] } else { shortlist(roads, access, changes) }
-  outcomes = cores.map(hopeful, change => {
-    var freed_counts = Map<Int, Int>()
-    if try_change(roads.network, access, change) is some(trial) {
-      for segment in trial.freed {
-        freed_counts.increment(pocket_of.get(segment) else panic("a trapped segment has a pocket"))
-      }
-    }
-
-    freed_counts
-  })
-
+  outcomes = cores.map(hopeful, change => try_on_pockets(roads.network, access, pockets, change))
   var repairs = List.filled(pockets.size, List<Repair>())
-  for index, change in hopeful {
-    for pocket, freed_count in outcomes[index] {
-      repairs[pocket].push(Repair { change, freed_count })
-    }
+  for outcome in outcomes {
+    for (index, repair) in outcome { repairs[index].push(repair) }
   }
 
   repairs.map(freeing_most)
 }
 
+// Returns the index of each pocket that the change frees any of, and the repair that it makes.
+fn try_on_pockets(
+  network: Network,
+  access: Access,
+  pockets: [Pocket],
+  change: Change,
+) -> List<(Size, Repair)> {
+  proved require access.is_right_for(network)
+  claim every (index, repair) in result {
+    index < pockets.size
+      and repair.change == change
+      and mends_pocket(network, pockets[index], repair)
+  }
+
+  trial = try_change(network, access, change) else return []
+  var repairs = List<(Size, Repair)>()
+  for index, pocket in pockets {
+    freed_count = pocket.segments.count(segment => trial.is_freed[segment])
+    if freed_count > 0 { repairs.push((index, Repair { change, freed_count })) }
+  }
+
+  repairs
+}
+
 fn freeing_most(repairs: [Repair]) -> List<Repair> {
+  claim every repair in result { repairs.has(repair) }
+
   most = repairs.map(repair => repair.freed_count).max()
   repairs.filter(repair => repair.freed_count == most)
 }
