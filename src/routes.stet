@@ -16,14 +16,25 @@ pub fn Router.new(roads: Roads) -> Router {
 
 // The car may set off and arrive in any direction that's open.
 pub fn Router.shortest(edit self, from: Place, to: Place) -> Route? {
-  network = @roads.network
+  // Lengths are rounded down, so a way round can be a few centimetres shorter than a straight one.
+  straight = straight_route(@roads.network, from, to)
+  @turning_route(from, to, straight?.length else Int.max_value()) else straight
+}
+
+fn straight_route(network: Network, from: Place, to: Place) -> Route? {
   for lane in open_lanes(network, from) {
     length = distance_into(network, lane, to) - distance_into(network, lane, from)
     if from.segment == to.segment and length >= 0 { return Route { length, lanes: [lane] } }
   }
 
+  none
+}
+
+// Returns the shortest route that makes a turn, if it's shorter than `limit`.
+fn Router.turning_route(edit self, from: Place, to: Place, limit: Int) -> Route? {
+  network = @roads.network
   @set_off(from)
-  var last_lane: Lane? = none, length = Int.max_value()
+  var last_lane: Lane? = none, length = limit
   while @search.next() is some((lane, cost)) and cost < length {
     if segment_of(lane) == to.segment and cost + distance_into(network, lane, to) < length {
       length = cost + distance_into(network, lane, to)

@@ -33,6 +33,22 @@ test "a car drives on to a dead end to get round a banned turn" {
   expect drive(lines + ["ban bc onto bd at B", "ban ab onto bd at B"]) == "none"
 }
 
+test "a way round is taken if rounding makes it shorter than the straight way" {
+  map = high_street_with([
+    "junction X 2 2",
+    "junction Y 5 5",
+    "segment straight A Y two-way",
+    "segment first A X two-way",
+    "segment second X Y two-way",
+    "pickup p 0 0 on straight",
+    "pickup q 5 5 on straight",
+  ])
+  (roads, from, to) = (Roads(map.network), map.pickups[0].place, map.pickups[1].place)
+  var router = Router(roads)
+  expect router.shortest(from, to)?.length == model.drive(map.network, from, to)
+  expect router.shortest(from, to)?.length == 7_06
+}
+
 test "every route is legal, and as short as the model's" (seed: u64) {
   map = random_town(seed, each(Layout.all))
   network = map.network
