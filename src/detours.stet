@@ -3,8 +3,8 @@ import ./access { Access }
 import ./geometry { Line }
 import ./line_index { LineIndex }
 import ./network { Ban, Network, Segment, SegmentId }
-import ./roads { Roads, end_of, is_open, segment_of }
-import ./routes { Route, Router }
+import ./roads { Lane, Roads, end_of, is_open, segment_of }
+import ./routes { Route, Router, is_drive }
 import ./street_map { Pickup, StreetMap }
 
 // `route` is the longer of the drives between the two points, and `return_length` is the other.
@@ -20,6 +20,31 @@ pub data Detour {
 // A sign that closes the short way.
 pub type Obstacle = one_way(SegmentId) | banned(Ban)
 
+// Whether it's between two of the map's pickup points, by a legal drive that's over `max_drive`.
+pub spec fn is_detour(map: StreetMap, detour: Detour, max_distance: Int, max_drive: Int) -> Bool {
+  map.pickups.has(detour.from)
+    and map.pickups.has(detour.to)
+    and is_drive(map.network, detour.from.place, detour.to.place, detour.route)
+    and detour.distance <= max_distance
+    and detour.route.length > max_drive
+}
+
+// Whether a car that drives these lanes breaks the sign.
+spec fn breaks(network: Network, lanes: [Lane], sign: Obstacle) -> Bool {
+  match sign {
+    :one_way(id) => network.segments.get(id)?.is_one_way == true and lanes.has(2 * id + 1)
+    :banned(ban) => network.bans.has(ban)
+      and any index in 1..lanes.size { is_turn(network, lanes[index - 1], lanes[index], ban) }
+  }
+}
+
+spec fn is_turn(network: Network, lane: Lane, next: Lane, turn: Ban) -> Bool {
+  segment = network.segments.get(lane / 2) else return false
+  turn.from == lane / 2
+    and turn.onto == next / 2
+    and turn.at == if lane % 2 == 0 { segment.to } else { segment.from }
+}
+
 // Returns one detour for each pair of points that are within `max_distance`, and whose drive in
 // either direction is over `max_drive`. The longest come first. A trapped point is left to its
 // pocket.
@@ -30,6 +55,9 @@ pub fn find_detours(
   max_distance: Int,
   max_drive: Int,
 ) -> List<Detour> {
+  proved require identical(roads.network, map.network)
+  claim every detour in result { is_detour(map, detour, max_distance, max_drive) }
+
   pickups = map.pickups.filter(pickup => not access.is_trapped(pickup.place.segment))
   points = pickups.map(pickup => map.position(:along(pickup.place)))
   dots = points.map(point => Line { start: point, end: point })
@@ -50,6 +78,10 @@ pub fn find_detours(
 }
 
 fn longer_drive(edit router: Router, one: Pickup, other: Pickup, distance: Int) -> Detour {
+  claim identical(router.roads, old router.roads) and result.distance == distance
+  claim (result.from, result.to) == (one, other) or (result.from, result.to) == (other, one)
+  claim is_drive(router.roads.network, result.from.place, result.to.place, result.route)
+
   there = router.shortest(one.place, other.place) else panic("the main network links them")
   back = router.shortest(other.place, one.place) else panic("the main network links them")
   if back.length > there.length {
@@ -61,6 +93,10 @@ fn longer_drive(edit router: Router, one: Pickup, other: Pickup, distance: Int) 
 
 // Finds the route that a car would take if there were no signs, and the signs that it would break.
 fn add_obstacles(edit detours: [Detour], network: Network, max_drive: Int) {
+  claim every index, detour in detours {
+    detour == Detour { ..(old detours)[index], obstacles: detour.obstacles }
+  }
+
   segments = network.segments.map(segment => Segment { ..segment, is_one_way: false })
   unsigned = Roads(Network { ..network, segments, bans: Set() })
   var router = Router(unsigned)
@@ -72,6 +108,9 @@ fn add_obstacles(edit detours: [Detour], network: Network, max_drive: Int) {
 }
 
 fn obstacles_on(network: Network, route: Route) -> List<Obstacle> {
+  proved require every lane in route.lanes { 0 <= lane < 2 * network.segments.size }
+  claim every sign: Obstacle { result.has(sign) == breaks(network, route.lanes, sign) }
+
   var obstacles = List<Obstacle>()
   for index, lane in route.lanes {
     if not is_open(network, lane) { obstacles.push(:one_way(segment_of(lane))) }

@@ -3,7 +3,7 @@ import ./access { Access }
 import ./changes { Change, reversals }
 import ./circuits { is_trapped_in }
 import ./detour_repairs { Shortcut, repair_detours }
-import ./detours { Detour, find_detours }
+import ./detours { Detour, find_detours, is_detour }
 import ./joins { find_joins, keeps_to_one_level }
 import ./network { Network }
 import ./pocket_repairs { Repair, mends_pocket, repair_pockets }
@@ -56,6 +56,11 @@ pub fn check(map: StreetMap, limits: Limits) -> Findings {
   claim result.pocket_repairs.size == result.pockets.size
   claim every index, repairs in result.pocket_repairs {
     every repair in repairs { mends_pocket(map.network, result.pockets[index], repair) }
+  }
+
+  // Each detour's route is legal, and over the limit.
+  claim every detour in result.detours {
+    is_detour(map, detour, limits.max_distance, limits.max_drive)
   }
 
   roads = Roads(map.network)

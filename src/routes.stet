@@ -1,14 +1,36 @@
 // Finds the shortest legal drive between two places.
 import graph { Search, Step }
 import ./network { JunctionId, Network, Place }
-import ./roads { Lane, Roads, end_of, is_forward, is_open, lanes_of, segment_of }
+import ./roads { Lane, Roads, end_of, is_forward, is_legal_turn, is_open, lanes_of, segment_of }
 
 // `lanes` begins with the one that the car sets off in, and ends with the one that it stops in.
 pub data Route { length: Int, lanes: List<Lane> }
 
+// Whether a car may drive the route from one place to the other, and it's as long as it says.
+pub spec fn is_drive(network: Network, from: Place, to: Place, route: Route) -> Bool {
+  opaque
+  lanes = route.lanes
+  first = lanes.first() else return false
+  last = lanes.last() else return false
+  start = network.segments.get(from.segment) else return false
+  end = network.segments.get(to.segment) else return false
+  behind = if first % 2 == 0 { from.offset } else { start.length - from.offset }
+  beyond = if last % 2 == 0 { end.length - to.offset } else { to.offset }
+  (every lane in lanes { 0 <= lane < 2 * network.segments.size })
+    and (first / 2, last / 2) == (from.segment, to.segment)
+    and not (start.is_one_way and first % 2 == 1)
+    and (every index in 1..lanes.size { is_legal_turn(network, lanes[index - 1], lanes[index]) })
+    and route.length == lanes.sum(lane => length_of(network, lane)) - behind - beyond
+    and route.length >= 0
+}
+
+spec fn length_of(network: Network, lane: Lane) -> Int {
+  network.segments.get(lane / 2)?.length else 0
+}
+
 // It keeps its memory between searches, so that a short one is quick on a large map. A lane's cost
 // in the search is the distance to its start.
-pub type Router { roads: read Roads, search: Search }
+pub type Router { pub readonly roads: read Roads, search: Search }
 
 pub fn Router.new(roads: Roads) -> Router {
   Router { roads, search: Search(roads.turns.node_count) }
@@ -16,9 +38,36 @@ pub fn Router.new(roads: Roads) -> Router {
 
 // The car may set off and arrive in any direction that's open.
 pub fn Router.shortest(edit self, from: Place, to: Place) -> Route? {
+  claim identical(@roads, old @roads)
+  claim if result is some(route) { is_drive(@roads.network, from, to, route) }
+
   // Lengths are rounded down, so a way round can be a few centimetres shorter than a straight one.
   straight = straight_route(@roads.network, from, to)
-  @turning_route(from, to, straight?.length else Int.max_value()) else straight
+  route = try (@turning_route(from, to, straight?.length else Int.max_value()) else straight)
+
+  // The library's search isn't proved.
+  if not can_drive(@roads, from, to, route) { panic("a route only makes legal turns") }
+  route
+}
+
+fn can_drive(roads: Roads, from: Place, to: Place, route: Route) -> Bool {
+  claim if result { is_drive(roads.network, from, to, route) }
+
+  (network, lanes) = (roads.network, route.lanes)
+  if lanes.is_empty() or lanes.any(lane => not (0 <= lane < roads.turns.node_count)) {
+    return false
+  }
+
+  (first, last) = (lanes[0], lanes[lanes.size - 1])
+  if segment_of(first) != from.segment or segment_of(last) != to.segment { return false }
+  whole = lanes.sum(lane => network.segments[segment_of(lane)].length)
+  length = whole - distance_into(network, first, from) - distance_left(network, last, to)
+  is_open(network, first)
+    and route.length == length
+    and length >= 0
+    and every index in 1..lanes.size {
+      roads.turns.successors(lanes[index - 1]).any(next => next == lanes[index])
+    }
 }
 
 fn straight_route(network: Network, from: Place, to: Place) -> Route? {

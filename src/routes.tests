@@ -71,3 +71,16 @@ test "every route is legal, and as short as the model's" (seed: u64) {
     }
   }
 }
+
+test "the check on a route refuses one that breaks a sign, or has the wrong ends or length" {
+  map = high_street_with(["segment db D B one-way", "ban ab onto bc at B"])
+  roads = Roads(map.network)
+  [on_ab, on_bc, on_db] =
+    [0, 1, 4].map(segment => Place { segment, offset: 10_00 }) else panic("there are three")
+  expect can_drive(roads, on_bc, on_ab, Route { length: 100_00, lanes: [3, 1] })
+  expect not can_drive(roads, on_bc, on_ab, Route { length: 99_99, lanes: [3, 1] })
+  expect not can_drive(roads, on_bc, on_db, Route { length: 100_00, lanes: [3, 1] })
+  expect not can_drive(roads, on_ab, on_bc, Route { length: 100_00, lanes: [0, 2] })
+  expect not can_drive(roads, on_ab, on_db, Route { length: 180_00, lanes: [0, 9] })
+  expect not can_drive(roads, on_db, on_db, Route { length: 0, lanes: [9] })
+}
