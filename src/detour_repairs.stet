@@ -3,13 +3,47 @@ import cores
 import ./access { Access }
 import ./changes { Change }
 import ./detours { Detour }
+import ./edits { is_made, is_same_place }
 import ./network { Ban, JunctionId, Network, Place, Spot }
 import ./roads { Roads }
-import ./routes { Router }
-import ./trial { Trial, try_change }
+import ./routes { Route, Router, is_drive }
+import ./trial { traps_nothing, try_change }
 
 // A tested change, and the longer of the two drives once it's made.
 pub data Shortcut { change: Change, length: Int }
+
+// Whether making the change traps nothing, and lets a car drive between the detour's points, each
+// way, in no more than the length that the shortcut gives.
+spec fn shortens(network: Network, detour: Detour, shortcut: Shortcut) -> Bool {
+  opaque
+  change = shortcut.change
+  any after: Network {
+    is_made(network, change, after) and traps_nothing(network, change, after) and any from: Place {
+      any to: Place {
+        is_same_place(network, change, after, detour.from.place, from)
+          and is_same_place(network, change, after, detour.to.place, to)
+          and has_drive_within(after, from, to, shortcut.length)
+          and has_drive_within(after, to, from, shortcut.length)
+      }
+    }
+  }
+}
+
+spec fn has_drive_within(network: Network, from: Place, to: Place, limit: Int) -> Bool {
+  any route: Route { is_drive(network, from, to, route) and route.length <= limit }
+}
+
+// Whether the shortcut works, and brings both drives within the limit and to half or less.
+pub spec fn mends_detour(
+  network: Network,
+  detour: Detour,
+  shortcut: Shortcut,
+  max_drive: Int,
+) -> Bool {
+  shortens(network, detour, shortcut)
+    and shortcut.length <= max_drive
+    and shortcut.length <= detour.route.length / 2
+}
 
 // Returns, for each detour, the changes that bring both of its drives within its target.
 pub fn repair_detours(
@@ -20,24 +54,24 @@ pub fn repair_detours(
   max_drive: Int,
 ) -> List<List<Shortcut>> {
   proved require access.is_right_for(roads.network)
-  claim every shortcuts in result {
-    every shortcut in shortcuts { changes.has(shortcut.change) }
+  claim result.size == detours.size
+  claim every index, shortcuts in result {
+    every shortcut in shortcuts {
+      changes.has(shortcut.change)
+        and mends_detour(roads.network, detours[index], shortcut, max_drive)
+    }
   }
 
   // Neighbouring detours often have one cause, so each change is made once, for all of them.
   hopeful = shortlist(roads, detours, changes, max_drive)
   outcomes = cores.map(hopeful, ((change, indexes)) => {
-    trial = try_change(roads.network, access, change) else return List<(Int, Int)>()
-    var router = Router(trial.roads)
-    indexes.map(index => (index, longer_drive(edit router, trial, detours[index])))
+    try_on_detours(roads.network, access, detours, indexes, change)
   })
 
   var repairs = List.filled(detours.size, List<Shortcut>())
-  for position, (change, _) in hopeful {
-    for (index, length) in outcomes[position] {
-      if length <= target(detours[index], max_drive) {
-        repairs[index].push(Shortcut { change, length })
-      }
+  for outcome in outcomes {
+    for (index, shortcut) in outcome {
+      if shortcut.length <= target(detours[index], max_drive) { repairs[index].push(shortcut) }
     }
   }
 
@@ -45,12 +79,40 @@ pub fn repair_detours(
   repairs
 }
 
+// Returns what the change does to each of the detours at `indexes`, unless it traps something.
+fn try_on_detours(
+  network: Network,
+  access: Access,
+  detours: [Detour],
+  indexes: [Int],
+  change: Change,
+) -> List<(Int, Shortcut)> {
+  proved require access.is_right_for(network)
+  claim every (index, shortcut) in result {
+    0 <= index < detours.size
+      and shortcut.change == change
+      and shortens(network, detours[index], shortcut)
+  }
+
+  trial = try_change(network, access, change) else return []
+  var router = Router(trial.roads), shortcuts = List<(Int, Shortcut)>()
+  for index in indexes {
+    (from, to) = (trial.moved(detours[index].from.place), trial.moved(detours[index].to.place))
+    shortcuts.push((index, Shortcut { change, length: longer_drive(edit router, from, to) }))
+  }
+
+  shortcuts
+}
+
 // A repair has to halve the drive too, or any small shortcut would mend one that's just over the
 // limit.
 fn target(detour: Detour, max_drive: Int) -> Int { min(max_drive, detour.route.length / 2) }
 
-fn longer_drive(edit router: Router, trial: Trial, detour: Detour) -> Int {
-  (from, to) = (trial.moved(detour.from.place), trial.moved(detour.to.place))
+fn longer_drive(edit router: Router, from: Place, to: Place) -> Int {
+  claim identical(router.roads, old router.roads)
+  claim has_drive_within(router.roads.network, from, to, result)
+  claim has_drive_within(router.roads.network, to, from, result)
+
   there = router.shortest(from, to) else panic("a trial traps nothing")
   back = router.shortest(to, from) else panic("a trial traps nothing")
   max(there.length, back.length)

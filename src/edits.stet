@@ -103,3 +103,23 @@ pub spec fn origin_of(before: Network, change: Change, part: Size) -> Size? {
     cuts_of(change).get(part - before.segments.size)?.segment
   }
 }
+
+// Whether `now` is where the place `was` is to be found, once the change has made `after`.
+pub spec fn is_same_place(
+  before: Network,
+  change: Change,
+  after: Network,
+  was: Place,
+  now: Place,
+) -> Bool {
+  opaque
+  if change == :reverse(was.segment) {
+    return now.segment == was.segment
+      and after.segments.get(was.segment)?.length == was.offset + now.offset
+  }
+
+  cuts = cuts_of(change)
+  index = cuts.find_where(cut => cut.segment == was.segment and cut.offset < was.offset)
+    else return now == was
+  now.segment == before.segments.size + index and now.offset == was.offset - cuts[index].offset
+}

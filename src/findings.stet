@@ -2,7 +2,7 @@
 import ./access { Access }
 import ./changes { Change, reversals }
 import ./circuits { is_trapped_in }
-import ./detour_repairs { Shortcut, repair_detours }
+import ./detour_repairs { Shortcut, mends_detour, repair_detours }
 import ./detours { Detour, find_detours, is_detour }
 import ./joins { find_joins, keeps_to_one_level }
 import ./network { Network }
@@ -61,6 +61,14 @@ pub fn check(map: StreetMap, limits: Limits) -> Findings {
   // Each detour's route is legal, and over the limit.
   claim every detour in result.detours {
     is_detour(map, detour, limits.max_distance, limits.max_drive)
+  }
+
+  // Each of a detour's repairs shortens that detour as much as it says, and traps nothing.
+  claim result.detour_repairs.size == result.detours.size
+  claim every index, shortcuts in result.detour_repairs {
+    every shortcut in shortcuts {
+      mends_detour(map.network, result.detours[index], shortcut, limits.max_drive)
+    }
   }
 
   roads = Roads(map.network)

@@ -2,7 +2,7 @@
 import ./access { Access, is_outside }
 import ./changes { Change, Changed }
 import ./circuits { find_main, is_trapped_in }
-import ./edits { is_made, origin_of }
+import ./edits { is_made, is_same_place, origin_of }
 import ./network { Network, Place, SegmentId }
 import ./roads { Roads }
 
@@ -12,6 +12,10 @@ pub type Trial {
   pub readonly roads: Roads,  // with the change made
   // A flag for each segment of the original network.
   pub readonly is_freed: List<Bool>,
+}
+
+pub spec fn Trial.comes_from(self, network: Network, change: Change) -> Bool {
+  @changed.comes_from(network, change) and identical(@roads.network, @changed.network)
 }
 
 // Whether all that's trapped after a change is part of a segment that was trapped before it.
@@ -37,8 +41,7 @@ pub spec fn frees(before: Network, change: Change, after: Network, segment: Int)
 pub fn try_change(network: Network, before: Access, change: Change) -> Trial? {
   proved require before.is_right_for(network)
   claim if result is some(trial) {
-    is_made(network, change, trial.roads.network)
-      and traps_nothing(network, change, trial.roads.network)
+    trial.comes_from(network, change) and traps_nothing(network, change, trial.roads.network)
   }
 
   claim if result is some(trial) {
@@ -83,4 +86,14 @@ pub fn try_change(network: Network, before: Access, change: Change) -> Trial? {
 }
 
 // Returns where a place of the original network is on the trial's roads.
-pub fn Trial.moved(self, place: Place) -> Place { @changed.moved(place) }
+pub fn Trial.moved(self, place: Place) -> Place {
+  claim every network: Network {
+    every change: Change {
+      if @comes_from(network, change) {
+        is_same_place(network, change, @roads.network, place, result)
+      }
+    }
+  }
+
+  @changed.moved(place)
+}
