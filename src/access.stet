@@ -1,5 +1,5 @@
 // Finds how each segment stands to the main network.
-import ./circuits { MainNetwork, find_main, is_trapped_in }
+import ./circuits { MainNetwork, find_main, has_entrance, has_exit, is_trapped_in }
 import ./network { Network, SegmentId }
 import ./reach { lanes_after, lanes_before }
 import ./roads { Roads, lanes_of }
@@ -25,11 +25,24 @@ pub type Access {
   can_leave: List<Bool>,  // A car can get from the lane to the main network.
 }
 
-// Whether it calls just those segments trapped that the rules do.
+// Whether it says of each segment just what the rules do.
 pub spec fn Access.is_right_for(self, network: Network) -> Bool {
-  @is_main.size == 2 * network.segments.size and every segment in 0..network.segments.size {
-    @is_trapped(segment) == is_trapped_in(network, segment)
-  }
+  @is_main.size == 2 * network.segments.size
+    and @can_enter.size == @is_main.size
+    and @can_leave.size == @is_main.size
+    and (every segment in 0..network.segments.size {
+      @is_trapped(segment) == is_trapped_in(network, segment)
+    })
+    and every segment in 0..network.segments.size {
+      has_lane_in(@can_enter, segment) == has_entrance(network, segment)
+        and has_lane_in(@can_leave, segment) == has_exit(network, segment)
+    }
+}
+
+// Whether the trap's label is true of these segments, taken together.
+pub spec fn is_trap_of(network: Network, segments: [SegmentId], trap: Trap) -> Bool {
+  (trap is :no_entrance | :cut_off) == (every id in segments { not has_entrance(network, id) })
+    and (trap is :no_exit | :cut_off) == every id in segments { not has_exit(network, id) }
 }
 
 pub fn Access.new(roads: Roads) -> Access {
@@ -44,14 +57,22 @@ pub fn Access.is_trapped(self, segment: SegmentId) -> Bool { is_outside(@is_main
 
 // What's wrong with a group of trapped segments, taken together.
 pub fn Access.trap(self, segments: [SegmentId]) -> Trap {
+  claim every network: Network {
+    if @is_right_for(network) and segments.all(id => id < network.segments.size) {
+      is_trap_of(network, segments, result)
+    }
+  }
+
   trap_of(
-    segments.any(segment => lanes_of(segment).any(lane => @can_enter[lane])),
-    segments.any(segment => lanes_of(segment).any(lane => @can_leave[lane])),
+    segments.any(segment => has_lane_in(@can_enter, segment)),
+    segments.any(segment => has_lane_in(@can_leave, segment)),
   )
 }
 
 // One lane in the main network is enough, since a car can stop on either side of a street.
-pub fn is_outside(is_main: [Bool], segment: SegmentId) -> Bool {
+pub fn is_outside(is_main: [Bool], segment: SegmentId) -> Bool { not has_lane_in(is_main, segment) }
+
+fn has_lane_in(flags: [Bool], segment: SegmentId) -> Bool {
   [forward, backward] = lanes_of(segment)
-  not (is_main[forward] or is_main[backward])
+  flags[forward] or flags[backward]
 }

@@ -13,6 +13,24 @@ pub spec fn is_trapped_in(network: Network, segment: Int) -> Bool {
   }
 }
 
+// Whether a car can get to the segment from the main network.
+pub spec fn has_entrance(network: Network, segment: Size) -> Bool {
+  opaque
+  any first in 0..2 * network.segments.size {
+    begins_main_network(network, first)
+      and (leads_to(network, first, 2 * segment) or leads_to(network, first, 2 * segment + 1))
+  }
+}
+
+// Whether a car can get from the segment to the main network.
+pub spec fn has_exit(network: Network, segment: Size) -> Bool {
+  opaque
+  any first in 0..2 * network.segments.size {
+    begins_main_network(network, first)
+      and (leads_to(network, 2 * segment, first) or leads_to(network, 2 * segment + 1, first))
+  }
+}
+
 // Whether this is the first lane of the circuit that has the most segments.
 pub spec fn begins_main_network(network: Network, first: Int) -> Bool {
   is_on_circuit(network, first) and every other in 0..2 * network.segments.size {
@@ -54,6 +72,7 @@ pub fn find_main(roads: Roads) -> MainNetwork {
     begins_main_network(roads.network, lane) == (result.first == lane)
   }
 
+  claim result.first is not none or not result.is_main.has(true)
   claim every segment in 0..roads.network.segments.size {
     is_trapped_in(roads.network, segment)
       == not (result.is_main[2 * segment] or result.is_main[2 * segment + 1])

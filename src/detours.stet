@@ -29,6 +29,30 @@ pub spec fn is_detour(map: StreetMap, detour: Detour, max_distance: Int, max_dri
     and detour.route.length > max_drive
 }
 
+// Whether any signs that it names are just those that a car would break on one drive between its
+// points that's within `max_drive`.
+pub spec fn names_real_signs(network: Network, detour: Detour, max_drive: Int) -> Bool {
+  opaque
+  detour.obstacles.is_empty() or any unsigned: Network {
+    any way: Route {
+      is_without_signs(network, unsigned)
+        and is_drive(unsigned, detour.from.place, detour.to.place, way)
+        and way.length <= max_drive
+        and every sign: Obstacle {
+          detour.obstacles.has(sign) == breaks(network, way.lanes, sign)
+        }
+    }
+  }
+}
+
+spec fn is_without_signs(network: Network, unsigned: Network) -> Bool {
+  unsigned.bans.is_empty()
+    and unsigned.segments.size == network.segments.size
+    and every id, segment in network.segments {
+      unsigned.segments[id] == Segment { ..segment, is_one_way: false }
+    }
+}
+
 // Whether a car that drives these lanes breaks the sign.
 spec fn breaks(network: Network, lanes: [Lane], sign: Obstacle) -> Bool {
   match sign {
@@ -57,6 +81,7 @@ pub fn find_detours(
 ) -> List<Detour> {
   proved require identical(roads.network, map.network)
   claim every detour in result { is_detour(map, detour, max_distance, max_drive) }
+  claim every detour in result { names_real_signs(map.network, detour, max_drive) }
 
   pickups = map.pickups.filter(pickup => not access.is_trapped(pickup.place.segment))
   points = pickups.map(pickup => map.position(:along(pickup.place)))
@@ -79,6 +104,7 @@ pub fn find_detours(
 
 fn longer_drive(edit router: Router, one: Pickup, other: Pickup, distance: Int) -> Detour {
   claim identical(router.roads, old router.roads) and result.distance == distance
+  claim result.obstacles.is_empty()
   claim (result.from, result.to) == (one, other) or (result.from, result.to) == (other, one)
   claim is_drive(router.roads.network, result.from.place, result.to.place, result.route)
 
@@ -93,6 +119,8 @@ fn longer_drive(edit router: Router, one: Pickup, other: Pickup, distance: Int) 
 
 // Finds the route that a car would take if there were no signs, and the signs that it would break.
 fn add_obstacles(edit detours: [Detour], network: Network, max_drive: Int) {
+  proved require every detour in detours { detour.obstacles.is_empty() }
+  claim every detour in detours { names_real_signs(network, detour, max_drive) }
   claim every index, detour in detours {
     detour == Detour { ..(old detours)[index], obstacles: detour.obstacles }
   }

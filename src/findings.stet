@@ -3,11 +3,11 @@ import ./access { Access }
 import ./changes { Change, reversals }
 import ./circuits { is_trapped_in }
 import ./detour_repairs { Shortcut, mends_detour, repair_detours }
-import ./detours { Detour, find_detours, is_detour }
+import ./detours { Detour, find_detours, is_detour, names_real_signs }
 import ./joins { find_joins, keeps_to_one_level }
 import ./network { Network }
 import ./pocket_repairs { Repair, mends_pocket, repair_pockets }
-import ./pockets { Pocket, find_pockets }
+import ./pockets { Pocket, find_pockets, is_well_described }
 import ./roads { Roads }
 import ./street_map { StreetMap }
 
@@ -52,15 +52,19 @@ pub fn check(map: StreetMap, limits: Limits) -> Findings {
       == Int(is_trapped_in(map.network, segment))
   }
 
+  // Each pocket has the right label and the right boundary.
+  claim every pocket in result.pockets { is_well_described(map.network, pocket) }
+
   // Each of a pocket's repairs frees what it says of that pocket, and traps nothing.
   claim result.pocket_repairs.size == result.pockets.size
   claim every index, repairs in result.pocket_repairs {
     every repair in repairs { mends_pocket(map.network, result.pockets[index], repair) }
   }
 
-  // Each detour's route is legal, and over the limit.
+  // Each detour's route is legal and over the limit, and the signs that it names close a short way.
   claim every detour in result.detours {
     is_detour(map, detour, limits.max_distance, limits.max_drive)
+      and names_real_signs(map.network, detour, limits.max_drive)
   }
 
   // Each of a detour's repairs shortens that detour as much as it says, and traps nothing.

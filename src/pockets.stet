@@ -1,14 +1,49 @@
 // Groups the trapped segments into pockets, and finds where each meets the main network.
 import graph { UnionFind }
-import ./access { Access, Trap }
+import ./access { Access, Trap, is_trap_of }
 import ./circuits { is_trapped_in }
-import ./network { JunctionId, SegmentId }
+import ./network { JunctionId, Network, SegmentId }
 import ./roads { Roads }
 
 pub data Pocket { trap: Trap, segments: List<SegmentId>, boundary: List<Boundary> }
 
 // A junction where segments of a pocket meet segments of the main network.
 pub data Boundary { at: JunctionId, inside: List<SegmentId>, outside: List<SegmentId> }
+
+// Whether the pocket's segments are on the map, and its trap and its boundary are right for them.
+pub spec fn is_well_described(network: Network, pocket: Pocket) -> Bool {
+  pocket.segments.all(id => id < network.segments.size)
+    and is_trap_of(network, pocket.segments, pocket.trap)
+    and is_boundary_of(network, pocket.segments, pocket.boundary)
+}
+
+// Whether it lists just the junctions where one of `segments` meets a segment that's fine, each
+// with all of both kinds that end there.
+spec fn is_boundary_of(network: Network, segments: [SegmentId], boundary: [Boundary]) -> Bool {
+  opaque
+  (every meeting in boundary { is_meeting(network, segments, meeting) })
+    and every inside in segments {
+      every outside, segment in network.segments {
+        every at in [segment.from, segment.to] {
+          if ends_at(network, inside, at) and not is_trapped_in(network, outside) {
+            any meeting in boundary { meeting.at == at }
+          }
+        }
+      }
+    }
+}
+
+spec fn is_meeting(network: Network, segments: [SegmentId], meeting: Boundary) -> Bool {
+  not meeting.inside.is_empty() and not meeting.outside.is_empty() and every id: SegmentId {
+    is_here = ends_at(network, id, meeting.at)
+    meeting.inside.has(id) == (is_here and segments.has(id))
+      and meeting.outside.has(id) == (is_here and not is_trapped_in(network, id))
+  }
+}
+
+spec fn ends_at(network: Network, id: SegmentId, at: JunctionId) -> Bool {
+  network.segments.get(id) is some(segment) and (segment.from == at or segment.to == at)
+}
 
 // Returns the pockets in the order of their first segments.
 pub fn find_pockets(roads: Roads, access: Access) -> List<Pocket> {
@@ -19,6 +54,8 @@ pub fn find_pockets(roads: Roads, access: Access) -> List<Pocket> {
     result.sum(pocket => pocket.segments.count_of(segment))
       == Int(is_trapped_in(roads.network, segment))
   }
+
+  claim every pocket in result { is_well_described(roads.network, pocket) }
 
   group_trapped(access, pocket_labels(roads, access)).map(segments => Pocket {
     trap: access.trap(segments),
@@ -48,6 +85,8 @@ fn group_trapped(access: Access, labels: [Size]) -> List<List<SegmentId>> {
     result.sum(group => group.count_of(segment)) == Int(access.is_trapped(segment))
   }
 
+  claim every group in result { group.all(segment => segment < labels.size) }
+
   var groups = List<List<SegmentId>>(), group_of_label = Map<Size, Size>()
   for segment, label in labels {
     invariant every other in 0..labels.size {
@@ -68,14 +107,78 @@ fn group_trapped(access: Access, labels: [Size]) -> List<List<SegmentId>> {
 }
 
 fn boundary_of(roads: Roads, access: Access, segments: [SegmentId]) -> List<Boundary> {
-  var inside_at = Map<JunctionId, List<SegmentId>>()
-  for id in segments {
-    segment = roads.network.segments[id]
-    for end in [segment.from, segment.to] { inside_at.get_or_insert(end, []).push(id) }
+  proved require access.is_right_for(roads.network)
+  claim is_boundary_of(roads.network, segments, result)
+
+  inside_at = group_by_end(roads.network, segments)
+  var boundary = List<Boundary>()
+  for at, inside in inside_at {
+    invariant every meeting in boundary { is_meeting(roads.network, segments, meeting) }
+    invariant every done, _ in inside_at {
+      every id: SegmentId {
+        if not _rest.has(done)
+            and ends_at(roads.network, id, done)
+            and not is_trapped_in(roads.network, id) {
+          any meeting in boundary { meeting.at == done }
+        }
+      }
+    }
+
+    if meeting_at(roads, access, at, inside) is some(meeting) { boundary.push(meeting) }
   }
 
-  inside_at.filter_map((at, inside) => {
-    outside = roads.segments_at(at).filter(segment => not access.is_trapped(segment))
-    if outside.is_empty() { none } else { Boundary { at, inside, outside } }
-  })
+  prove every id in segments {
+    every at: JunctionId {
+      if ends_at(roads.network, id, at) { inside_at.has(at) }
+    }
+  }
+
+  prove every id, segment in roads.network.segments {
+    ends_at(roads.network, id, segment.from) and ends_at(roads.network, id, segment.to)
+  }
+
+  boundary
+}
+
+fn meeting_at(roads: Roads, access: Access, at: JunctionId, inside: [SegmentId]) -> Boundary? {
+  proved require access.is_right_for(roads.network)
+  claim if result is some(meeting) {
+    meeting.at == at and meeting.inside == inside and not meeting.outside.is_empty()
+  }
+
+  claim every id: SegmentId {
+    (result is some(meeting) and meeting.outside.has(id))
+      == (ends_at(roads.network, id, at) and not is_trapped_in(roads.network, id))
+  }
+
+  outside = roads.segments_at(at).filter(segment => not access.is_trapped(segment))
+  if outside.is_empty() { none } else { Boundary { at, inside, outside } }
+}
+
+fn group_by_end(network: Network, segments: [SegmentId]) -> Map<JunctionId, List<SegmentId>> {
+  claim are_grouped_by_end(network, segments, result)
+
+  var groups = Map<JunctionId, List<SegmentId>>()
+  for index, id in segments {
+    invariant are_grouped_by_end(network, segments[..index], groups)
+
+    segment = network.segments[id]
+    groups.get_or_insert(segment.from, []).push(id)
+    groups.get_or_insert(segment.to, []).push(id)
+  }
+
+  groups
+}
+
+spec fn are_grouped_by_end(
+  network: Network,
+  segments: [SegmentId],
+  groups: Map<JunctionId, List<SegmentId>>,
+) -> Bool {
+  (every _, group in groups { not group.is_empty() }) and every at: JunctionId {
+    every id: SegmentId {
+      (groups.get(at) is some(group) and group.has(id))
+        == (segments.has(id) and ends_at(network, id, at))
+    }
+  }
 }

@@ -106,6 +106,10 @@ pub fn Roads.segments_at(self, junction: JunctionId) -> List<SegmentId> {
     if segment.ends_at(junction) { result.has(id) }
   }
 
+  claim every id in result {
+    id < @network.segments.size and @network.segments[id].ends_at(junction)
+  }
+
   lanes = @starting.successors(junction)
   proof finds_both_ends(@starting, @network, junction)
   lanes.map(lane => segment_of(lane))
