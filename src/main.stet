@@ -34,6 +34,18 @@ fn report_error(exit_code: u8, message: Str) -> u8 {
 }
 
 fn main() -> u8 {
+  // It exits with 0 or 1 only after printing the whole report on the map that it read, and with 0
+  // only if nothing was found.
+  claim if result <= exit_findings {
+    any map_file.read_map(_) returned map {
+      any findings.check(checked, _) returned found {
+        identical(checked, map)
+          and io.printed() == report.describe(map, found).bytes
+          and (result == 0) == (found.pockets.is_empty() and found.detours.is_empty())
+      }
+    }
+  }
+
   options = cli.read<Options>("trapfinder") catch e { return cli.report(e) }
   bytes = io.reader_or_stdin(options.map.path()).read_all() catch e {
     return report_error(exit_bad_input, "{e}")

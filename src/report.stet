@@ -13,27 +13,87 @@ import ./street_map { StreetMap }
 
 const no_repair = "no single reversed direction or missing join mends it"
 
-pub fn describe(map: StreetMap, found: Findings) -> Text {
-  var paragraphs = List<Text>()
-  for index, pocket in found.pockets {
-    title = "Pocket {index + 1}: {pocket.trap.label}"
-    repairs = pocket_repair_lines(map, found.roads, pocket, found.pocket_repairs[index])
-    paragraphs.push(paragraph(title, pocket_lines(map, found, pocket) + repairs))
-  }
+// What's printed about one finding.
+data Paragraph { title: Text, details: List<Text>, repairs: List<Text> }
 
-  for index, detour in found.detours {
-    title = "Detour {index + 1}: {detour.from.name} to {detour.to.name}"
-    repairs = detour_repair_lines(map, found.roads, found.detour_repairs[index])
-    paragraphs.push(paragraph(title, detour_lines(map, detour) + repairs))
-  }
-
-  paragraphs.push(summary(map, found))
-  paragraphs.join("\n")
+spec fn spelled_out(paragraph: Paragraph) -> [u8] {
+  lines = paragraph.details + paragraph.repairs
+  "{paragraph.title}\n".bytes + lines.flat_map(line => "  {line}\n".bytes) + "\n".bytes
 }
 
-fn paragraph(title: Str, lines: [Text]) -> Text { "{title}\n  {lines.join("\n  ")}\n" }
+pub fn describe(map: StreetMap, found: Findings) -> Text {
+  // It's every line of every paragraph, in order, and then the summary.
+  claim result.bytes == paragraphs(map, found).flat_map(spelled_out) + summary(map, found).bytes
+
+  var text = ""
+  for paragraph in paragraphs(map, found) { text.add(paragraph.text()) }
+  text + summary(map, found)
+}
+
+fn Paragraph.text(self) -> Text {
+  claim result.bytes == spelled_out(self)
+
+  var text = "{@title}\n"
+  for line in @details + @repairs { text.add("  {line}\n") }
+  text + "\n"
+}
+
+fn paragraphs(map: StreetMap, found: Findings) -> List<Paragraph> {
+  // Each finding has one paragraph, the pockets first.
+  claim result.size == found.pockets.size + found.detours.size
+
+  // A pocket's names all of its segments, and has a line for each of its own repairs, and no other.
+  claim every index, pocket in found.pockets {
+    (paragraph, repairs) = (result[index], found.pocket_repairs[index])
+    paragraph.title == "Pocket {index + 1}: {pocket.trap.label}"
+      and paragraph.details.first() == "segments: {segment_list(map, pocket.segments)}"
+      and (repairs.is_empty() or paragraph.repairs.size == repairs.size)
+      and (not repairs.is_empty() or paragraph.repairs == [no_repair])
+      and every line, repair in repairs {
+        paragraph.repairs[line] == pocket_repair_line(map, found.roads, pocket, repair)
+      }
+  }
+
+  // So does a detour's.
+  claim every index, detour in found.detours {
+    (paragraph, repairs) = (result[found.pockets.size + index], found.detour_repairs[index])
+    paragraph.title == "Detour {index + 1}: {detour.from.name} to {detour.to.name}"
+      and (repairs.is_empty() or paragraph.repairs.size == repairs.size)
+      and (not repairs.is_empty() or paragraph.repairs == [no_repair])
+      and every line, repair in repairs {
+        paragraph.repairs[line] == detour_repair_line(map, found.roads, repair)
+      }
+  }
+
+  pockets = List.filled_by(found.pockets.size, index => pocket_paragraph(map, found, index))
+  detours = List.filled_by(found.detours.size, index => detour_paragraph(map, found, index))
+  pockets + detours
+}
+
+fn pocket_paragraph(map: StreetMap, found: Findings, index: Size) -> Paragraph {
+  pocket = found.pockets[index]
+  repairs =
+    found.pocket_repairs[index].map(each => pocket_repair_line(map, found.roads, pocket, each))
+  Paragraph {
+    title: "Pocket {index + 1}: {pocket.trap.label}",
+    details: pocket_lines(map, found, pocket),
+    repairs: if repairs.is_empty() { [no_repair] } else { repairs },
+  }
+}
+
+fn detour_paragraph(map: StreetMap, found: Findings, index: Size) -> Paragraph {
+  detour = found.detours[index]
+  repairs = found.detour_repairs[index].map(each => detour_repair_line(map, found.roads, each))
+  Paragraph {
+    title: "Detour {index + 1}: {detour.from.name} to {detour.to.name}",
+    details: detour_lines(map, detour),
+    repairs: if repairs.is_empty() { [no_repair] } else { repairs },
+  }
+}
 
 fn pocket_lines(map: StreetMap, found: Findings, pocket: Pocket) -> List<Text> {
+  claim result.first() == "segments: {segment_list(map, pocket.segments)}"
+
   members = Set.of(pocket.segments)
   var lines: List<Text> = ["segments: {segment_list(map, pocket.segments)}"]
   for pickup in map.pickups {
@@ -63,19 +123,14 @@ fn pocket_lines(map: StreetMap, found: Findings, pocket: Pocket) -> List<Text> {
   lines
 }
 
-fn pocket_repair_lines(
-  map: StreetMap,
-  roads: Roads,
-  pocket: Pocket,
-  repairs: [Repair],
-) -> List<Text> {
-  if repairs.is_empty() { return [no_repair] }
+fn pocket_repair_line(map: StreetMap, roads: Roads, pocket: Pocket, repair: Repair) -> Text {
+  // A repair that leaves any of the pocket trapped says so.
+  claim result.starts_with("repair: ") == (repair.freed_count == pocket.segments.size)
+
   total = pocket.segments.size
-  repairs.map(repair => {
-    change = change_text(map, roads, repair.change)
-    if repair.freed_count == total { return "repair: {change}" }
-    "partial repair: {change} (frees {repair.freed_count} of {total} segments)"
-  })
+  change = change_text(map, roads, repair.change)
+  if repair.freed_count == total { return "repair: {change}" }
+  "partial repair: {change} (frees {repair.freed_count} of {total} segments)"
 }
 
 fn detour_lines(map: StreetMap, detour: Detour) -> List<Text> {
@@ -99,12 +154,9 @@ fn detour_lines(map: StreetMap, detour: Detour) -> List<Text> {
   lines
 }
 
-fn detour_repair_lines(map: StreetMap, roads: Roads, shortcuts: [Shortcut]) -> List<Text> {
-  if shortcuts.is_empty() { return [no_repair] }
-  shortcuts.map(shortcut => {
-    change = change_text(map, roads, shortcut.change)
-    "repair: {change} (the longer drive becomes {metres_text(shortcut.length)})"
-  })
+fn detour_repair_line(map: StreetMap, roads: Roads, shortcut: Shortcut) -> Text {
+  change = change_text(map, roads, shortcut.change)
+  "repair: {change} (the longer drive becomes {metres_text(shortcut.length)})"
 }
 
 fn change_text(map: StreetMap, roads: Roads, change: Change) -> Text {
@@ -147,6 +199,8 @@ fn summary(map: StreetMap, found: Findings) -> Text {
 }
 
 fn segment_list(map: StreetMap, segments: [SegmentId], separator: Str = ", ") -> Text {
+  claim result == segments.map(segment => map.segment_names.get(segment) else "").join(separator)
+
   segments.map(segment => map.segment_names[segment]).join(separator)
 }
 
