@@ -66,12 +66,9 @@ fn Changed.add_link(edit self, join: Join) {
   claim @cuts == old @cuts + cuts_of(:join(join))
 
   from = @junction_at(join.first)
-  spec middle = @network
   to = @junction_at(join.second)
-  spec last = @network
   link = Segment { from, to, is_one_way: false, level: join.level, length: join.gap }
   @network.segments.push(link)
-  prove is_joined(old @network, join, middle, last, @network)
 }
 
 fn Changed.junction_at(edit self, spot: Spot) -> JunctionId {

@@ -80,19 +80,19 @@ pub fn find_main(roads: Roads) -> MainNetwork {
 
   labels = group_lanes(roads)
   first = first_of_largest(roads, labels)
-  prove every lane in 0..labels.size { begins_main_network(roads.network, lane) == (first == lane) }
   main_label = first.map(lane => labels[lane])
   MainNetwork { first, is_main: labels.map(label => label == main_label) }
 }
 
 fn first_of_largest(roads: Roads, labels: [u32]) -> Lane? {
   proved require labels_groups(roads.network, labels)
-  claim leads_before(roads.network, result, labels.size)
+  claim is_best_before(roads.network, result, labels.size)
 
   sizes = group_sizes(labels)
   var first: Lane? = none, most_segments = 0
   for lane, label in labels {
-    invariant leads_before(roads.network, first, lane)
+    // `first` is the best of the lanes so far.
+    invariant is_best_before(roads.network, first, lane)
     invariant if first is some(best) { most_segments == circuit_size(roads.network, best) }
 
     proof counts_its_circuit(roads.network, labels, lane)
@@ -104,7 +104,7 @@ fn first_of_largest(roads: Roads, labels: [u32]) -> Lane? {
 }
 
 // Whether `first` would begin the main network if there were only the lanes before `end`.
-spec fn leads_before(network: Network, first: Lane?, end: Size) -> Bool {
+spec fn is_best_before(network: Network, first: Lane?, end: Size) -> Bool {
   best = first else return every lane in 0..end { not is_on_circuit(network, lane) }
   0 <= best < end and is_on_circuit(network, best) and every lane in 0..end {
     if is_on_circuit(network, lane) { wins(network, best, lane) }
@@ -115,7 +115,6 @@ fn stays_in_group(roads: Roads, labels: [u32], lane: Lane) -> Bool {
   proved require labels_groups(roads.network, labels), 0 <= lane < labels.size
   claim result == is_on_circuit(roads.network, lane)
 
-  proof is_there_already(roads.network, lane)
   prove every next in 0..labels.size {
     if is_legal_turn(roads.network, lane, next) { leads_to(roads.network, lane, next) }
   } by {
@@ -155,8 +154,4 @@ spec fn is_in_group(labels: [u32], segment: Int, label: Int) -> Bool {
 proof fn counts_its_circuit(network: Network, labels: [u32], lane: Lane) {
   require labels_groups(network, labels), 0 <= lane < labels.size
   claim circuit_size(network, lane) == group_size(labels, labels[lane])
-
-  prove every segment in 0..network.segments.size {
-    is_on_round_trip(network, lane, segment) == is_in_group(labels, segment, labels[lane])
-  }
 }

@@ -24,13 +24,11 @@ pub fn group_lanes(roads: Roads) -> List<u32> {
 
   var search = Search { roads, marks: List.filled(roads.turns.node_count, Mark.unseen) }
   for lane in 0..roads.turns.node_count {
-    invariant identical(search.roads, roads) and search.runs.is_empty()
     invariant every earlier in 0..lane { search.marks[earlier] is not :unseen }
 
     if search.marks[lane] is :unseen { search.enter(u32(lane)) }
     while not search.runs.is_empty() {
       invariant identical(search.roads, roads)
-      invariant every earlier in 0..lane + 1 { search.marks[earlier] is not :unseen }
 
       search.step()
     }
@@ -181,12 +179,6 @@ fn Search.enter(edit self, lane: u32) {
     goes_on(network, lane, lane, next)
   }
 
-  prove every run in @runs {
-    every next in @roads.turns.successors(lane) { leads_to(network, run.root, next) }
-  } by {
-    joins_up(network, run.root, lane, next)
-  }
-
   @runs.push(Run { root: lane, start: @open.size, ahead_start: @ahead.size })
   @marks[lane] = :open(u32(@open.size))
   @open.push(lane)
@@ -204,6 +196,8 @@ fn Search.merge_runs(edit self) {
   spec last = @runs[@runs.size - 1]
   spec before = @runs[@runs.size - 2]
   proof joins_up(network, last.root, @ahead[@ahead.size - 1], before.root)
+
+  // Every open lane leads to the last root, and so through the lane ahead to the root before it.
   prove every lane in @open { leads_to(network, lane, before.root) } by {
     joins_up(network, lane, last.root, before.root)
   }

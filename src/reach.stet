@@ -26,7 +26,6 @@ pub fn lanes_after(roads: Roads, start: Lane) -> List<Bool> {
   var found = Found(roads.turns.node_count, start), done = 0
   proof is_there_already(roads.network, start)
   while done < found.lanes.size {
-    invariant 0 <= done <= found.lanes.size
     invariant found.flags.size == roads.turns.node_count and found.flags[start]
     invariant every lane in found.lanes { leads_to(roads.network, start, lane) }
     invariant every lane in found.lanes[..done] {
@@ -60,7 +59,6 @@ pub fn lanes_before(roads: Roads, goal: Lane) -> List<Bool> {
   var found = Found(roads.turns.node_count, goal), done = 0
   proof is_there_already(roads.network, goal)
   while done < found.lanes.size {
-    invariant 0 <= done <= found.lanes.size
     invariant found.flags.size == roads.turns.node_count and found.flags[goal]
     invariant every lane in found.lanes { leads_to(roads.network, lane, goal) }
     invariant every lane in found.lanes[..done] {
@@ -145,7 +143,6 @@ fn Found.add_predecessors(edit self, roads: Roads, lane: u32) {
 
   others = roads.lanes_beside(lane)
   for index, other in others {
-    invariant @flags.size == roads.turns.node_count
     invariant every earlier in 0..@flags.size {
       if is_legal_turn(roads.network, earlier, lane)
           and others[..index].has(u32.wrap(opposite(earlier))) {
@@ -158,11 +155,7 @@ fn Found.add_predecessors(edit self, roads: Roads, lane: u32) {
   }
 }
 
-pub proof fn is_there_already(network: Network, lane: Int) {
-  claim leads_to(network, lane, lane)
-
-  in_turns(network, lane, lane, Turns { count: 0 })
-}
+pub proof fn is_there_already(network: Network, lane: Int) { claim leads_to(network, lane, lane) }
 
 proof fn in_turns(network: Network, lane: Int, goal: Int, turns: Turns) {
   require leads_in(network, lane, goal, turns.count)
