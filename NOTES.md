@@ -5,6 +5,7 @@
 - **What is a pocket cut off from?** The spec names no depot. Here it's the main network: the largest set of segments that a car can keep driving round.
 - **What do maps look like?** The spec gives no format. Here it's a text file with straight segments between named junctions, and coordinates in metres on a flat grid.
 - **What are "nearby", "huge" and "almost join"?** Here they're 150 m, 1,500 m and 5 m, and each has an option.
+- **May roads be joined right beside the foot of a bridge?** Here they may, if both are on one level and the join is to the road itself and not to the junction where the level changes. So an underpass that's drawn at the same level as the approach, and comes within `--gap` of its side, can be offered as a join.
 
 ## Rules that must always hold
 1. No car is ever sent the wrong way down a one-way street or through a banned turn, and no legal turn is overlooked.
@@ -16,13 +17,14 @@
 7. Two nearby pickup points are reported exactly when the shortest legal drive between them is huge.
 
 ## Other rules
-- A junction where the level changes is never part of a suggested join. A road under a short bridge can pass close to its foot. Two roads on one level are still joined if they meet or cross just short of such a junction.
+- A junction where the level changes is never part of a suggested join. A road under a short bridge can pass close to its foot.
 - A gap is suggested once: between two junctions if they're within `--gap` and the level changes at neither, else from a junction to the side of a segment, else at a crossing. Junctions that a segment already links aren't joined.
 - A segment that a join cuts in two counts as freed only if both parts are.
 - A segment is fine if either of its directions is in the main network, and a pickup point can be served from either side of a two-way street.
 - The main network's size is its number of segments. In a tie, the one that comes first in the file wins. If no car can drive in a circuit, there's none, and every segment is trapped.
 - A ban that a one-way street makes pointless is accepted, since that street may be the mistake.
 - A pickup point may be any distance from its segment. Distances are measured from its place on the segment, and as seen from above, whatever the levels.
+- Lengths and gaps are rounded down to the centimetre, each segment by itself.
 - A repair isn't checked for causing a new detour between other points.
 - Pockets are listed in the order of the file, and detours with the longest first.
 - A map is refused at its first mistake, and also if it has no segments, or none of a metre or more, as when its coordinates are degrees.

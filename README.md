@@ -94,18 +94,42 @@ roads on the same level that cross, or come within `--gap` metres of each other.
 
 ## What's proved, and what isn't
 
-**Proved,** for every map:
-- The table of turns that traps and drives are worked out from holds exactly the legal ones: none goes
-  against a one-way street, is banned or is a U-turn away from a dead end, and no other is left out.
-- Each segment that's found to be trapped is in exactly one pocket, and no other segment is in any.
-- No suggested repair joins segments that are on different levels.
+**Proved,** for every map once it has been read:
+- *Turns.* The table of turns holds exactly the legal ones: none goes against a one-way street, is
+  banned or is a U-turn away from a dead end, and no other is left out.
+- *Pockets.* Each trapped segment is in exactly one pocket, and no other segment is in any. "Trapped"
+  and "main network" mean what they do above, and are defined from the legal turns alone.
+- *Boundaries.* A pocket has the right label for its entrances and exits. Its boundary is just the
+  junctions where it meets a segment that's fine, with all the segments inside and outside at each.
+- *A pocket's repairs.* Making one, and no other change, traps nothing that was fine, and frees just
+  as many of that pocket's segments as it says.
+- *Levels.* No suggested repair joins segments that are on different levels.
+- *The report.* Each finding has one paragraph. A pocket's names all of its segments. Each paragraph
+  has one line for each of that finding's repairs, and none for any other repair, and one that leaves
+  part of a pocket trapped isn't called a plain `repair`.
+- *The exit code.* It's 0 or 1 only after that whole report has been printed, and 0 only if nothing
+  was found.
 
-**Checked on every run:** each suggested repair, as described above.
+The proofs are about runs that finish. They don't rule out a panic, and they trust the claims of
+Stet's own libraries.
 
-**Only tested:**
-- Which segments are trapped, how they're grouped, the shortest drives, which pairs are detours, and
-  that no working repair is missed among the reversals and the gaps that were found. These are
-  compared with a slow, plain model on generated maps.
-- Reading the map, finding the gaps and crossings, the boundaries, and the report's wording. These
-  have example tests, and a script plants mistakes in a city-sized map, makes the suggested repairs
-  and checks that it comes out clean.
+**Checked on every run:** each route that the search finds is legal and as long as it says, or else
+the program stops. Given that, these are proved too:
+- A detour's route is a legal drive between its two pickup points, and is over `--detour`.
+- The signs that a detour names are just those broken by one drive that's within `--detour`.
+- A detour's repair traps nothing, and lets a car drive each way in no more than the length that it
+  gives. That's within `--detour`, and at most half of the detour's route.
+
+**Only tested,** against a slow, plain model on generated maps of up to 14 segments:
+- That no repair is missed, and that the partial repairs are the best ones.
+- Which gaps and crossings there are, where they are and how wide. These are also compared with
+  plain measurements.
+- Which trapped segments share a pocket.
+- That a route is the shortest, so which pairs are detours, how far apart they are and the length of
+  the drive back. Also that a detour names signs whenever there's a short way.
+- The wording of the report, and its lines on pickup points, boundaries, banned turns and routes, and
+  that the options reach the checks. The whole output is compared with the model's.
+
+**Only tested,** by examples: reading the map, and where a pickup point stands on its segment. A script
+also plants mistakes in a city-sized map, makes the suggested repairs and checks that it comes out
+clean.
