@@ -64,6 +64,34 @@ test "streets on one level are joined even if they meet just short of a bridge" 
     == "bc+5098 ex+11136 0"
 }
 
+// Lists the joins when the high street goes on from H over a 6 m bridge, to a junction I.
+fn joins_by_bridge(lines: [Str]) -> Text {
+  bridge: List<Str> = [
+    "junction foot 406 0",
+    "junction P 407.5 0",
+    "junction I 600 0",
+    "segment bridge H foot two-way level 1",
+    "segment ramp foot P two-way",
+    "segment far P I two-way",
+  ]
+  joins_with_end_at("200 50", bridge + lines)
+}
+
+test "a road that passes under a bridge isn't joined to the bridge's approach" {
+  // It crosses at a slant, and has a junction 3.5 m from the approach.
+  expect joins_by_bridge([
+    "junction S 284 -70",
+    "junction K 398 -3.5",
+    "junction N 524 70",
+    "segment sk S K two-way",
+    "segment kn K N two-way",
+  ]) == ""
+
+  // It crosses at a right angle, and the approach has a junction 4.5 m from it.
+  expect joins_by_bridge(["junction S 403 -70", "junction N 403 70", "segment sn S N two-way"])
+    == ""
+}
+
 test "junctions that are already linked, or have no roads, aren't joined" {
   expect joins_with_end_at("200 3", ["segment xc X C one-way"]) == ""
   expect joins_with_end_at("200 50", ["junction spare 150 1"]) == ""
