@@ -1,3 +1,5 @@
+import random
+import ./map_file { read_map }
 import ./model
 import ./samples { Layout, high_street_with, random_town }
 
@@ -188,4 +190,46 @@ test "two roads on one level that come close are joined, or have a reason not to
       })
     }
   }
+}
+
+// Draws a straight road through (0, 0), with junctions at uneven steps, and sometimes one at (0,
+// 0). Its names begin with `name`. A stretch of it that includes (0, 0) is on `level`, and the rest
+// on 0.
+fn road_through_centre(edit rng: random.Rng, name: Str, step: (Int, Int), level: Int) -> Text {
+  var stops = Set.of([-500, 500])
+  for _ in 0..rng.below(12) {
+    reach = rng.choice([3, 30, 300]) else panic("there are three")
+    stops.add(rng.below(2 * reach + 1) - reach)
+  }
+
+  (first, last) = (-rng.below(30), rng.below(30))
+  ordered = stops.keys().sorted()
+  var text = ""
+  for index, stop in ordered {
+    (x, y) = (F64(stop * step.0) / 100.0, F64(stop * step.1) / 100.0)
+    text.add("junction {name}{index} {x} {y}\n")
+    next = ordered.get(index + 1) else break
+    own_level = if stop <= last and next >= first { level } else { 0 }
+    text.add("segment {name}{index} {name}{index} {name}{index + 1} two-way level {own_level}\n")
+  }
+
+  text
+}
+
+test "roads that cross are joined only if they cross on one level, however drawn" (seed: u64) {
+  var rng = random.new(seed)
+  (level, other_level) = each((0, 0), (1, 0), (0, -1), (1, -1), (2, 1))
+  (east, north) = (1 + rng.below(30), 1 + rng.below(30))
+  map = read_map(
+    road_through_centre(edit rng, "a", (east, north), level)
+      + road_through_centre(edit rng, "b", (east - 1 - rng.below(60), north), other_level)
+  )
+
+  roads = Roads(map.network)
+  is_joined = find_joins(map, roads, each(0, 5_00, 20_00)).any(join => {
+    ids = segments_on(roads, join.first) + segments_on(roads, join.second)
+    ["a", "b"].all(road => ids.any(id => map.segment_names[id].starts_with(road)))
+  })
+
+  expect is_joined == (level == other_level)
 }
