@@ -5,19 +5,20 @@
 - **What is a pocket cut off from?** The spec names no depot. Here it's the main network: the largest set of segments that a car can keep driving round.
 - **What do maps look like?** The spec gives no format. Here it's a text file with straight segments between named junctions, and coordinates in metres on a flat grid.
 - **What are "nearby", "huge" and "almost join"?** Here they're 150 m, 1,500 m and 5 m, and each has an option.
-- **May roads be joined right beside the foot of a bridge?** Here they may, if both are on one level and the join is to the road itself and not to the junction where the level changes. So an underpass that's drawn at the same level as the approach, and comes within `--gap` of its side, can be offered as a join.
+- **May roads be joined right beside the foot of a bridge?** Here they may, if both are on one level, neither passes over the other there, and the join is to the road itself and not to the junction where the level changes. So a side street that ends exactly at the foot gets no repair.
 
 ## Rules that must always hold
 1. No car is ever sent the wrong way down a one-way street or through a banned turn, and no legal turn is overlooked.
 2. A segment is called trapped exactly when no car can drive along it on a trip from the main network and back.
 3. Each trapped segment is in exactly one reported pocket, and no other segment is in any.
-4. Roads on different levels are never suggested as a missing join.
+4. Roads on different levels are never suggested as a missing join, and nor is a bridge's approach with the road that passes under it.
 5. Every suggested repair has been tried on the map: it does what the report says, and traps nothing that was fine.
 6. If one reversed direction or one missing join would reconnect a pocket, the report names it.
 7. Two nearby pickup points are reported exactly when the shortest legal drive between them is huge.
 
 ## Other rules
 - A junction where the level changes is never part of a suggested join. A road under a short bridge can pass close to its foot.
+- Roads that cross or touch on different levels aren't joined anywhere on the stretch where they stay within `--gap` of each other, even if it's long and both are on one level for part of it.
 - A gap is suggested once: between two junctions if they're within `--gap` and the level changes at neither, else from a junction to the side of a segment, else at a crossing. Junctions that a segment already links aren't joined.
 - A segment that a join cuts in two counts as freed only if both parts are.
 - A segment is fine if either of its directions is in the main network, and a pickup point can be served from either side of a two-way street.

@@ -90,7 +90,8 @@ free the most of it are listed as *partial repairs*. A detour's repair brings bo
 the check again.
 
 A repair either reverses a one-way segment or makes a *missing join*: a short two-way link between
-roads on the same level that cross, or come within `--gap` metres of each other.
+roads on the same level that cross, or come within `--gap` metres of each other. A road that passes
+under a bridge isn't joined to the bridge's approach, however close it comes on the way.
 
 ## What's proved, and what isn't
 
@@ -103,7 +104,8 @@ roads on the same level that cross, or come within `--gap` metres of each other.
   junctions where it meets a segment that's fine, with all the segments inside and outside at each.
 - *A pocket's repairs.* Making one, and no other change, traps nothing that was fine, and frees just
   as many of that pocket's segments as it says.
-- *Levels.* No suggested repair joins segments that are on different levels.
+- *Levels.* No suggested repair joins segments that are on different levels. Keeping a bridge's
+  approach apart from the road below, when both are on one level, is only tested.
 - *The report.* Each finding has one paragraph. A pocket's names all of its segments. Each paragraph
   has one line for each of that finding's repairs, and none for any other repair, and one that leaves
   part of a pocket trapped isn't called a plain `repair`.

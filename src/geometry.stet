@@ -39,6 +39,17 @@ pub fn Line.distance_beside(self, point: Point) -> Int? {
   squared.isqrt()
 }
 
+pub fn Line.distance_to(self, point: Point) -> Int {
+  @distance_beside(point) else min(@start.distance_to(point), @end.distance_to(point))
+}
+
+// Whether the lines cross or touch.
+pub fn Line.meets(self, other: Line) -> Bool {
+  @crossing_offset(other) is not none
+    or [other.start, other.end].any(end => @distance_to(end) == 0)
+    or [@start, @end].any(end => other.distance_to(end) == 0)
+}
+
 pub fn Line.point_at(self, offset: Int) -> Point {
   length = @length()
   if length == 0 { return @start }

@@ -2,6 +2,7 @@
 import ./geometry { Line, Point }
 import ./line_index { LineIndex }
 import ./network { JunctionId, Network, Place, Segment, SegmentId, Spot }
+import ./overpasses { Overpasses }
 import ./roads { Roads }
 import ./street_map { StreetMap }
 
@@ -30,7 +31,13 @@ spec fn is_on(id: Int, segment: Segment, spot: Spot) -> Bool {
 pub fn find_joins(map: StreetMap, roads: Roads, max_gap: Int) -> List<Join> {
   claim every join in result { keeps_to_one_level(roads.network, join) }
 
-  near_misses(map, roads, max_gap).filter_map(miss => join_on_one_level(roads, miss))
+  lines = List.filled_by(map.network.segments.size, id => map.line(id))
+  index = LineIndex(lines)
+  overpasses = Overpasses(map, roads, index, max_gap)
+  near_misses(map, roads, index, max_gap).filter_map(miss => {
+    (first, second) = (segments_on(roads, miss.first), segments_on(roads, miss.second))
+    if overpasses.separate(first, second) { none } else { join_on_one_level(roads, miss) }
+  })
 }
 
 // A junction where the level changes is never joined. The road that passes under a short bridge may
@@ -53,9 +60,7 @@ pub fn segments_on(roads: Roads, spot: Spot) -> List<SegmentId> {
 
 // One gap is listed once, between junctions if there are any close enough, so that a join doesn't
 // leave a tiny piece of a segment behind.
-fn near_misses(map: StreetMap, roads: Roads, max_gap: Int) -> List<NearMiss> {
-  lines = List.filled_by(map.network.segments.size, id => map.line(id))
-  index = LineIndex(lines)
+fn near_misses(map: StreetMap, roads: Roads, index: LineIndex, max_gap: Int) -> List<NearMiss> {
   var misses = List<NearMiss>()
   for id, junction in map.junctions {
     if roads.segments_at(id).is_empty() { continue }
@@ -64,8 +69,8 @@ fn near_misses(map: StreetMap, roads: Roads, max_gap: Int) -> List<NearMiss> {
     misses.append(nearby.filter_map(segment => miss_of_side(map, roads, id, segment, max_gap)))
   }
 
-  for id, line in lines {
-    later = index.near(line, 0).filter(other => other > id)
+  for id in 0..map.network.segments.size {
+    later = index.near(map.line(id), 0).filter(other => other > id)
     misses.append(later.filter_map(other => miss_at_crossing(map, roads, id, other, max_gap)))
   }
 

@@ -1,6 +1,6 @@
 import random
 import ./map_file { read_map }
-import ./model
+import ./model { touches }
 import ./samples { Layout, high_street_with, random_town }
 
 // Lists the joins of up to 5 m when a street runs from E to a junction X at the given position.
@@ -94,6 +94,16 @@ test "a road that passes under a bridge isn't joined to the bridge's approach" {
     == ""
 }
 
+test "a road that passes under a bridge is still joined where it comes back to the high street" {
+  expect joins_by_bridge([
+    "junction S 403 -70",
+    "junction N 403 70",
+    "junction Y 350 2",
+    "segment sn S N two-way",
+    "segment ny N Y two-way",
+  ]) == "Y gh+5000 200"
+}
+
 test "junctions that are already linked, or have no roads, aren't joined" {
   expect joins_with_end_at("200 3", ["segment xc X C one-way"]) == ""
   expect joins_with_end_at("200 50", ["junction spare 150 1"]) == ""
@@ -148,13 +158,6 @@ fn space_between(map: StreetMap, one: Segment, other: Segment) -> F64 {
   })
 }
 
-fn touches(network: Network, spot: Spot, id: SegmentId) -> Bool {
-  match spot {
-    :junction(at) => network.segments[id].ends_at(at)
-    :along(place) => place.segment == id
-  }
-}
-
 test "a join is as long as it says, and never over the limit" (seed: u64) {
   map = random_town(seed, each(Layout.all))
   for join in find_joins(map, Roads(map.network), 5_00) {
@@ -167,6 +170,7 @@ test "two roads on one level that come close are joined, or have a reason not to
   map = random_town(seed, each(Layout.all))
   network = map.network
   joins = find_joins(map, Roads(network), 2_00)
+  passing = model.overpasses(map, 2_00)
   for id, one in network.segments {
     for other_id, other in network.segments[..id] {
       is_joined = joins.any(join => {
@@ -178,6 +182,7 @@ test "two roads on one level that come close are joined, or have a reason not to
       })
 
       if is_joined or is_linked or one.level != other.level { continue }
+      if passing.has((id, other_id)) { continue }
 
       // All that's left is that they're far apart, or closest where the level changes.
       space = space_between(map, one, other)

@@ -150,7 +150,57 @@ pub fn joins(map: StreetMap, max_gap: Int) -> List<Join> {
     }
   }
 
+  passing = overpasses(map, max_gap)
+  found.filter(join => not passing.any(((one, other)) => {
+    touches(map.network, join.first, one) and touches(map.network, join.second, other)
+  }))
+}
+
+pub fn touches(network: Network, spot: Spot, id: Size) -> Bool {
+  match spot {
+    :junction(at) => ends(network, id).has(at)
+    :along(place) => place.segment == id
+  }
+}
+
+// Returns, both ways round, each two segments of roads that stay within `max_gap` of each other all
+// the way from a place where one passes over the other.
+pub fn overpasses(map: StreetMap, max_gap: Int) -> Set<(Size, Size)> {
+  (network, segments) = (map.network, map.network.segments)
+  ids = ids_below(segments.size)
+  apart = ids
+    .flat_map(one => ids.map(other => (one, other)))
+    .filter(((one, other)) => not ends(network, one).any(end => ends(network, other).has(end)))
+  var found = Set<(Size, Size)>(), is_settled = false
+  for (one, other) in apart {
+    // With a gap of -1, no crossing is left to a junction.
+    meets = crossing(map, segments[one], segments[other], -1) is not none
+      or ends(network, one).any(end => is_within(map, end, segments[other], 0))
+    if meets and segments[one].level != segments[other].level {
+      found.extend([(one, other), (other, one)])
+    }
+  }
+
+  while not is_settled {
+    size_before = found.size
+    for (one, other) in apart.filter(pair => found.has(pair)) {
+      for end in ends(network, one).filter(end => is_within(map, end, segments[other], max_gap)) {
+        for next in ids.filter(next => ends(network, next).has(end)) {
+          found.extend([(next, other), (other, next)])
+        }
+      }
+    }
+
+    is_settled = found.size == size_before
+  }
+
   found
+}
+
+fn is_within(map: StreetMap, junction: Size, segment: Segment, limit: Int) -> Bool {
+  point = map.junctions[junction].position
+  (beside(map, junction, segment) is some((_, gap)) and gap <= limit)
+    or [segment.from, segment.to].any(end => distance(point, map.junctions[end].position) <= limit)
 }
 
 // Returns none for a junction that has no roads, or where the level changes.
