@@ -1,23 +1,65 @@
 #!/usr/bin/env python3
-"""Checks that the built program, $PROGRAM, takes only seconds on a city that was exported wrongly."""
+"""Checks that the built program, $PROGRAM, takes only seconds on a city that was exported wrongly.
+
+Such a mistake is in every line of the map. So work that's done on the whole map for each street,
+each gap or each pocket takes minutes here, though city.py wouldn't notice it.
+"""
 import os
 import subprocess
 import time
 
-SIDE = 225
+SIDE = 224
 TIME_LIMIT = 60
 
-# Every street is one-way, and has junctions of its own, so that none meets another.
-with open("city.map", "w") as out:
-    for x in range(SIDE):
-        for y in range(SIDE):
-            for name, (to_x, to_y) in [(f"e{x}_{y}", (x + 1, y)), (f"n{x}_{y}", (x, y + 1))]:
-                out.write(f"junction {name}a {100 * x} {100 * y}\n")
-                out.write(f"junction {name}b {100 * to_x} {100 * to_y}\n")
-                out.write(f"segment {name} {name}a {name}b one-way\n")
 
-started = time.time()
-command = [os.environ["PROGRAM"], "city.map"]
-result = subprocess.run(command, capture_output=True, text=True, timeout=TIME_LIMIT)
-assert result.returncode == 1 and "found 101,250 pockets" in result.stdout, result.stderr
-print(f"{time.time() - started:.1f} s")
+def streets(blocks):
+    """Yields the name and the ends of each segment of a grid, cut every `blocks` blocks of 100 m."""
+    for row in range(SIDE + 1):
+        for start in range(0, SIDE, blocks):
+            across, low, high = 100 * row, 100 * start, 100 * (start + blocks)
+            yield f"e{row}_{start}", (low, across), (high, across)
+            yield f"n{row}_{start}", (across, low), (across, high)
+
+
+def export(direction, blocks, is_joined, addresses):
+    """Returns the map's lines, and how many segments it has."""
+    junctions, segments, pickups = {}, [], []
+    for name, start, end in streets(blocks):
+        ends = ["j%d_%d" % start, "j%d_%d" % end] if is_joined else [f"{name}a", f"{name}b"]
+        junctions.update(zip(ends, [start, end]))
+        segments.append(f"segment {name} {ends[0]} {ends[1]} {direction}")
+        pickups += [f"pickup {name}_{number} {end[0]} {end[1]} on {name}" for number in range(addresses)]
+    lines = [f"junction {name} {x} {y}" for name, (x, y) in junctions.items()]
+    return lines + segments + pickups, len(segments)
+
+
+def check(mistake, direction, blocks=1, is_joined=False, addresses=0):
+    lines, count = export(direction, blocks, is_joined, addresses)
+    started = time.time()
+    try:
+        result = subprocess.run(
+            [os.environ["PROGRAM"], "-"],
+            input="\n".join(lines), capture_output=True, text=True, timeout=TIME_LIMIT,
+        )
+    except subprocess.TimeoutExpired:
+        print(f"no answer in {TIME_LIMIT} s: {mistake}")
+        return False
+
+    print(f"{time.time() - started:.1f} s: {mistake}")
+    assert result.returncode == 1, result.stderr
+
+    # A two-way street that meets no other is a circuit, and the first one is the main network.
+    trapped = count - (direction == "two-way")
+    assert result.stdout.count("\n  segments: ") == (1 if is_joined else trapped)
+    assert result.stdout.count("\n  pickup point: ") == addresses * trapped
+    return True
+
+
+assert all([
+    check("no street meets another", "two-way"),
+    check("no street meets another, and each has many addresses", "two-way", addresses=4),
+    check("long streets cross without meeting", "two-way", blocks=2),
+    check("every street runs east or north", "one-way", is_joined=True),
+    check("every street is one-way, and meets no other", "one-way"),
+    check("long one-way streets cross without meeting", "one-way", blocks=2),
+])
