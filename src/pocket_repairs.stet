@@ -3,6 +3,7 @@ import cores
 import ./access { Access }
 import ./changes { Change }
 import ./edits { is_made }
+import ./first_circuit { might_make_circuit }
 import ./network { Network, SegmentId }
 import ./pockets { Pocket }
 import ./roads { Roads, is_open, segment_of }
@@ -88,8 +89,7 @@ fn freeing_most(repairs: [Repair]) -> List<Repair> {
 fn shortlist(roads: Roads, access: Access, changes: [Change]) -> List<Change> {
   claim every change in result { changes.has(change) }
 
-  // With no main network, any change may be the one that makes the first circuit.
-  if not access.is_main.has(true) { return copy changes }
+  if not access.is_main.has(true) { return might_make_circuit(roads, changes) }
 
   // Both lanes of a fine segment count, as a repair may move the main network to the other one. On
   // a plain ring road, the two directions are separate circuits.

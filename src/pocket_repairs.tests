@@ -1,7 +1,7 @@
 import ./findings { Limits, check }
 import ./map_file { read_map }
 import ./model
-import ./samples { Layout, high_street_with, random_town, usual_limits }
+import ./samples { Layout, high_street_with, random_town, random_town_text, usual_limits }
 import ./street_map { StreetMap }
 
 fn repairs_in(map: StreetMap, limits: Limits = usual_limits) -> List<List<(Change, Int)>> {
@@ -101,6 +101,14 @@ test "a ban still holds on a segment that a join cuts" {
 test "finds all that the model does by trying every change" (seed: u64) {
   layout = each(Layout.all)
   map = random_town(seed, layout)
+  changes = model.changes(map, layout.limits.max_gap)
+  expect repairs_in(map, layout.limits) == model.pocket_repairs(map.network, changes)
+}
+
+test "finds all that the model does when every street is one-way" (seed: u64) {
+  // Many of these maps have no main network.
+  layout = each(Layout.all)
+  map = read_map(random_town_text(seed, layout).replace("two-way", "one-way"))
   changes = model.changes(map, layout.limits.max_gap)
   expect repairs_in(map, layout.limits) == model.pocket_repairs(map.network, changes)
 }
