@@ -9,12 +9,15 @@ import ./network { Ban, SegmentId, Spot }
 import ./pocket_repairs { Repair }
 import ./pockets { Pocket }
 import ./roads { Roads, segment_of }
-import ./street_map { StreetMap }
+import ./street_map { Pickup, StreetMap }
 
 const no_repair = "no single reversed direction or missing join mends it"
 
 // What's printed about one finding.
 data Paragraph { title: Text, details: List<Text>, repairs: List<Text> }
+
+// The pickup points in one pocket, and the banned turns that touch it, in the order of the map.
+data Contents { pickups: List<Pickup> = [], bans: List<Ban> = [] }
 
 spec fn spelled_out(paragraph: Paragraph) -> [u8] {
   lines = paragraph.details + paragraph.repairs
@@ -65,18 +68,42 @@ fn paragraphs(map: StreetMap, found: Findings) -> List<Paragraph> {
       }
   }
 
-  pockets = List.filled_by(found.pockets.size, index => pocket_paragraph(map, found, index))
+  contents = contents_of(map, found.pockets)
+  pockets = List.filled_by(
+    found.pockets.size,
+    index => pocket_paragraph(map, found, index, contents[index]),
+  )
   detours = List.filled_by(found.detours.size, index => detour_paragraph(map, found, index))
   pockets + detours
 }
 
-fn pocket_paragraph(map: StreetMap, found: Findings, index: Size) -> Paragraph {
+// It goes through the map once for all the pockets, as there can be one for every segment.
+fn contents_of(map: StreetMap, pockets: [Pocket]) -> List<Contents> {
+  var pocket_of = Map<SegmentId, Size>()
+  for index, pocket in pockets {
+    for segment in pocket.segments { pocket_of[segment] = index }
+  }
+
+  var contents = List.filled(pockets.size, Contents {})
+  for pickup in map.pickups {
+    if pocket_of.get(pickup.place.segment) is some(index) { contents[index].pickups.push(pickup) }
+  }
+
+  for ban in map.network.bans {
+    touched = Set.of([ban.from, ban.onto].filter_map(segment => pocket_of.get(segment)))
+    for index in touched { contents[index].bans.push(ban) }
+  }
+
+  contents
+}
+
+fn pocket_paragraph(map: StreetMap, found: Findings, index: Size, contents: Contents) -> Paragraph {
   pocket = found.pockets[index]
   repairs =
     found.pocket_repairs[index].map(each => pocket_repair_line(map, found.roads, pocket, each))
   Paragraph {
     title: "Pocket {index + 1}: {pocket.trap.label}",
-    details: pocket_lines(map, found, pocket),
+    details: pocket_lines(map, found, pocket, contents),
     repairs: if repairs.is_empty() { [no_repair] } else { repairs },
   }
 }
@@ -91,17 +118,14 @@ fn detour_paragraph(map: StreetMap, found: Findings, index: Size) -> Paragraph {
   }
 }
 
-fn pocket_lines(map: StreetMap, found: Findings, pocket: Pocket) -> List<Text> {
+fn pocket_lines(map: StreetMap, found: Findings, pocket: Pocket, contents: Contents) -> List<Text> {
   claim result.first() == "segments: {segment_list(map, pocket.segments)}"
 
-  members = Set.of(pocket.segments)
   var lines: List<Text> = ["segments: {segment_list(map, pocket.segments)}"]
-  for pickup in map.pickups {
+  for pickup in contents.pickups {
     segment = pickup.place.segment
-    if members.has(segment) {
-      trap = found.access.trap([segment])
-      lines.push("pickup point: {pickup.name}, on {map.segment_names[segment]} ({trap.label})")
-    }
+    trap = found.access.trap([segment])
+    lines.push("pickup point: {pickup.name}, on {map.segment_names[segment]} ({trap.label})")
   }
 
   if pocket.boundary.is_empty() {
@@ -114,11 +138,7 @@ fn pocket_lines(map: StreetMap, found: Findings, pocket: Pocket) -> List<Text> {
     lines.push("boundary at {map.junctions[boundary.at].name}: inside {inside}; outside {outside}")
   }
 
-  for ban in map.network.bans {
-    if members.has(ban.from) or members.has(ban.onto) {
-      lines.push("banned turn: {ban_text(map, ban)}")
-    }
-  }
+  for ban in contents.bans { lines.push("banned turn: {ban_text(map, ban)}") }
 
   lines
 }
