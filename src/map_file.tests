@@ -36,6 +36,11 @@ test "reads a file from Windows" {
   expect read_map("\u{feff}" + sample.replace("\n", "\r\n")) == read_map(sample)
 }
 
+test "a comment that ends with a bare carriage return doesn't hide the next line" {
+  map = read_map("{sample}\n# No turning round.\rban high onto high at A")
+  expect map.network.bans.has(Ban { from: 0, onto: 0, at: 0 })
+}
+
 test error_in {
   "road x A B"                        => "expected junction, segment, ban or pickup, but found road"
   "junction D 1"                      => "expected junction NAME X Y"
