@@ -41,6 +41,23 @@ test "a comment that ends with a bare carriage return doesn't hide the next line
   expect map.network.bans.has(Ban { from: 0, onto: 0, at: 0 })
 }
 
+type Ending = lf | cr_lf | cr
+
+test "line endings change neither the map nor a mistake's line number" (endings: [Ending; 9]) {
+  var text = ""
+  for index, line in sample.lines() {
+    // The space keeps a CR apart from the LF of an empty line.
+    text.add(match endings[index] {
+      :lf => " {line}\n"
+      :cr_lf => " {line}\r\n"
+      :cr => " {line}\r"
+    })
+  }
+
+  expect read_map(text) == read_map(sample)
+  expect read_map("{text}road") fails MapError { line: 10, .. }
+}
+
 test error_in {
   "road x A B"                        => "expected junction, segment, ban or pickup, but found road"
   "junction D 1"                      => "expected junction NAME X Y"
