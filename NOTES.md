@@ -28,4 +28,5 @@
 - Lengths and gaps are rounded down to the centimetre, each segment by itself.
 - A repair isn't checked for causing a new detour between other points.
 - Pockets are listed in the order of the file, and detours with the longest first.
+- A line ends with LF, CR LF or a bare CR.
 - A map is refused at its first mistake, and also if it has no segments, or none of a metre or more, as when its coordinates are degrees.

@@ -41,7 +41,10 @@ type Reader {
 
 pub fn read_map(bytes: [u8]) -> StreetMap {
   text = bytes.utf8() else fail MapError { line: none, message: "the map isn't UTF-8 text" }
-  lines = text.trim_prefix("\u{feff}").lines()
+
+  // A bare CR ends a line too, or a comment would run on and hide the next one.
+  plain = text.trim_prefix("\u{feff}").replace("\r\n", "\n").replace("\r", "\n")
+  lines = plain.lines()
   network = Network { junction_count: 0, segments: [], bans: Set() }
   var reader = Reader { map: StreetMap { network, junctions: [], segment_names: [], pickups: [] } }
   for kind in Kind.all {
