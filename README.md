@@ -38,7 +38,8 @@ That prints:
     Checked 12 segments and 4 pickup points, and found 3 pockets and 1 detour.
 
 Give `-` as the map to read standard input. It exits with 0 if the map is clean, 1 if it found
-something, 2 for a bad map or option, and 3 if the report couldn't be written.
+something, 2 for a bad map or option, and 3 if the report couldn't be written. A closed pipe, as
+with `| head`, ends it with 141.
 
 | Option | Default | Meaning |
 |-|-|-|
@@ -47,7 +48,8 @@ something, 2 for a bad map or option, and 3 if the report couldn't be written.
 | `--detour METRES` | 1500 | A longer drive between nearby points is a detour. |
 
 A clean map of 100,000 segments takes about half a second. Each repair that's tried checks the whole
-map again, so on four cores that map takes about 1 s with 30 pockets, and 15 s with 900.
+map again, so on four cores that map takes about 1 s with 30 pockets, and 15 s with 900. Each detour
+is searched for by itself, and 10,000 of them along a river take about half a minute.
 
 ## Maps
 
@@ -71,7 +73,8 @@ A map is a text file with one thing on each line, in any order. `#` starts a com
 A car obeys one-way streets and banned turns, and turns round only at a dead end, where
 `ban X onto X at J` can forbid that too. The *main network* is the largest set of segments that a
 car can keep driving round. A segment is *trapped* if no trip from the main network and back can use
-it, in either direction.
+it, in either direction. If a car can't turn round anywhere on a ring road, its two directions are
+separate circuits, and only one is the main network.
 
 **Pockets.** Trapped segments that meet away from the main network make one pocket. It has no exit,
 no entrance, neither, or *no way through*, which means that the cars that get in can't reach the way
@@ -109,8 +112,8 @@ under a bridge isn't joined to the bridge's approach, however close it comes on 
 - *The report.* Each finding has one paragraph. A pocket's names all of its segments. Each paragraph
   has one line for each of that finding's repairs, and none for any other repair, and one that leaves
   part of a pocket trapped isn't called a plain `repair`.
-- *The exit code.* It's 0 or 1 only after that whole report has been printed, and 0 only if nothing
-  was found.
+- *The exit code.* Apart from `--help`, it's 0 or 1 only after that whole report has been printed,
+  and 0 only if nothing was found. That no detour is overlooked is only tested.
 
 The proofs are about runs that finish. They don't rule out a panic, and they trust the claims of
 Stet's own libraries.
@@ -129,9 +132,10 @@ the program stops. Given that, these are proved too:
 - Which trapped segments share a pocket.
 - That a route is the shortest, so which pairs are detours, how far apart they are and the length of
   the drive back. Also that a detour names signs whenever there's a short way.
-- The wording of the report, and its lines on pickup points, boundaries, banned turns and routes, and
-  that the options reach the checks. The whole output is compared with the model's.
+- The wording of the report, including the streets and places that a repair's line names, and its
+  lines on pickup points, boundaries, banned turns and routes. Also that the options reach the
+  checks. The whole output is compared with the model's.
 
 **Only tested,** by examples: reading the map, and where a pickup point stands on its segment. A script
 also plants mistakes in a city-sized map, makes the suggested repairs and checks that it comes out
-clean.
+clean. Another times cities that were exported wrongly, with no street joined or all of them one-way.
