@@ -1,10 +1,25 @@
-// Maps for the tests.
+// Maps for the tests, and the reports on them.
 import random
-import ./findings { Limits }
+import ./findings { Limits, check }
 import ./map_file { read_map }
+import ./report { describe }
 import ./street_map { StreetMap }
 
 pub const usual_limits = Limits { max_gap: 5_00, max_distance: 150_00, max_drive: 1500_00 }
+
+pub const no_repair = "no single reversed direction or missing join mends it"
+
+pub fn report_of(map_text: Str, max_gap: Int = usual_limits.max_gap) -> Text {
+  map = read_map(map_text)
+  describe(map, check(map, Limits { ..usual_limits, max_gap }))
+}
+
+// Returns the lines of the report that name a repair, or say that there's none.
+pub fn repair_lines(map_text: Str, max_gap: Int = usual_limits.max_gap) -> List<Text> {
+  report = report_of(map_text, max_gap)
+  lines: List<Text> = report.lines().map(line => Text(line.trim()))
+  lines.filter(line => line.contains("repair: ") or line == no_repair)
+}
 
 // A two-way street, and junctions around it for tests to build on.
 //
