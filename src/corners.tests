@@ -1,3 +1,4 @@
+import random
 import ./samples { no_repair, repair_lines, report_of }
 
 // A close that can't be turned into. It and the high street each have a junction 3 m from the
@@ -138,4 +139,44 @@ test "a tiny stub isn't joined back to its own street" {
     ban close-2 onto close-2 at tip
     """)
     == [no_repair]
+}
+
+// Draws a straight road away from the junction `corner` at (0, 0), with junctions at uneven steps.
+// Its first segment is `name` followed by 0, and its far end is the junction `name`.
+fn road_from_corner(edit rng: random.Rng, name: Str, degrees: Int) -> Text {
+  var stops = Set.of([100_00])
+  for _ in 0..rng.below(6) {
+    reach = rng.choice([3_00, 8_00, 30_00]) else panic("there are three")
+    stops.add(50 + rng.below(reach))
+  }
+
+  angle = F64(degrees).to_radians()
+  var text = "", previous: Text = "corner"
+  for index, stop in stops.keys().sorted() {
+    junction: Text = if stop == 100_00 { name } else { "{name}{index}" }
+    metres = F64(stop) / 100.0
+    text.add("junction {junction} {metres * angle.cos()} {metres * angle.sin()}\n")
+    text.add("segment {name}{index} {previous} {junction} two-way\n")
+    previous = junction
+  }
+
+  text
+}
+
+// This knows nothing of how a corner is measured.
+test "no join gets round the banned turns at a corner, however it's drawn" (seed: u64) {
+  var rng = random.new(seed)
+  corner = "junction corner 0 0\nban east0 onto side0 at corner\nban west0 onto side0 at corner\n"
+    + road_from_corner(edit rng, "east", 0)
+    + road_from_corner(edit rng, "west", 180)
+    + road_from_corner(edit rng, "side", 15 + rng.below(151))
+
+  // The high street goes on, so that the side street is the pocket.
+  pocket = corner + "junction far 2000 0\nsegment high east far two-way\n"
+  expect repair_lines(pocket) == [no_repair]
+
+  // With a long way round to its other end, it's a detour.
+  detour =
+    pocket + "segment ring far side two-way\npickup shop 0 0 on west0\npickup school 0 1 on side0"
+  expect repair_lines(detour) == [no_repair]
 }

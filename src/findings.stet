@@ -2,6 +2,7 @@
 import ./access { Access }
 import ./changes { Change, reversals }
 import ./circuits { is_trapped_in }
+import ./corners { is_corner_cut }
 import ./detour_repairs { Shortcut, mends_detour, repair_detours }
 import ./detours { Detour, find_detours, is_detour, names_real_signs }
 import ./joins { find_joins, keeps_to_one_level }
@@ -44,6 +45,19 @@ pub fn check(map: StreetMap, limits: Limits) -> Findings {
 
   claim every shortcuts in result.detour_repairs {
     every shortcut in shortcuts { respects_levels(map.network, shortcut.change) }
+  }
+
+  // No repair only cuts a corner between roads that already meet.
+  claim every repairs in result.pocket_repairs {
+    every repair in repairs {
+      not is_corner_cut(map.network, repair.change, limits.max_gap)
+    }
+  }
+
+  claim every shortcuts in result.detour_repairs {
+    every shortcut in shortcuts {
+      not is_corner_cut(map.network, shortcut.change, limits.max_gap)
+    }
   }
 
   // Each trapped segment is in exactly one pocket, and no other segment is in any.
