@@ -1,7 +1,7 @@
 # Notes
 
 ## Open questions about the spec
-- **Can roads that already meet have a missing join?** Here they can, unless one segment links the two junctions. So if two streets each have a junction 3 m from their corner, a join between those is offered, though it only cuts the corner and gets round a turn that's banned there. Ruling that out would also hide a real gap at the far end of a lay-by that stays within `--gap` of its road.
+None.
 
 ## Rules that must always hold
 1. No car is ever sent the wrong way down a one-way street or through a banned turn, and no legal turn is overlooked.
@@ -11,6 +11,7 @@
 5. Every suggested repair has been tried on the map: it does what the report says, and traps nothing that was fine.
 6. If one reversed direction or one missing join would reconnect a pocket and trap nothing else, the report names it. The rules below say which joins count.
 7. Two nearby pickup points are reported exactly when the shortest legal drive between them is huge.
+8. No suggested join merely cuts a corner between roads that already meet. README.md gives the limits.
 
 ## Other rules
 - A map is a text file of straight segments between named junctions, in metres on a flat grid.
@@ -23,7 +24,7 @@
 - A pickup point stands on the segment that it names, however far away that is, and is never refused for it.
 - A junction where the level changes is never part of a suggested join, since a road under a short bridge can pass close to its foot. Roads on one level may be joined right beside the foot, if neither passes over the other there. So a side street that ends exactly at the foot gets no repair.
 - Roads that cross or touch on different levels aren't joined anywhere on the stretch where they stay within `--gap` of each other, even if it's long and both are on one level for part of it. With a `--gap` as wide as a block, that stretch can take in all the streets that are connected to them.
-- A gap is suggested once: between two junctions if they're within `--gap` and the level changes at neither, else from a junction to the side of a segment, else at a crossing. Only that join is tried, even where it would take away a dead end that cars need and the next kind wouldn't. Junctions that a segment already links aren't joined.
+- A gap is suggested once: between two junctions if they're within `--gap` and the level changes at neither, else from a junction to the side of a segment, else at a crossing. Only that join is tried, even where it would take away a dead end that cars need and the next kind wouldn't. Junctions that a segment already links aren't joined, even if they're 0 m apart.
 - A segment that a join cuts in two counts as freed only if both parts are.
 - A segment is fine if either of its directions is in the main network, and a pickup point can be served from either side of a two-way street.
 - The main network's size is its number of segments. In a tie, the one that comes first in the file wins. If no car can drive in a circuit, there's none, and every segment is trapped.

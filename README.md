@@ -96,6 +96,17 @@ A repair either reverses a one-way segment or makes a *missing join*: a short tw
 roads on the same level that cross, or come within `--gap` metres of each other. A road that passes
 under a bridge isn't joined to the bridge's approach, however close it comes on the way.
 
+Nor are two places joined if the roads already link them closely, since that would only cut a corner,
+and perhaps get round a banned turn. The way between them is measured along the segments, on any
+level, ignoring one-way signs and bans. These limits are a guess at what the map's author meant:
+
+| The join | Isn't suggested if the way is at most | By default |
+|-|-|-|
+| has a dead end, which is a junction that just one segment names, at either end | 2 times `--gap` | 10 m |
+| has no dead end | 20 times `--gap` | 100 m |
+
+A join that's 0 m long, as where roads cross, is exempt.
+
 ## What's proved, and what isn't
 
 **Proved,** for every map once it has been read:
@@ -109,6 +120,8 @@ under a bridge isn't joined to the bridge's approach, however close it comes on 
   as many of that pocket's segments as it says.
 - *Levels.* No suggested repair joins segments that are on different levels. Keeping a bridge's
   approach apart from the road below, when both are on one level, is only tested.
+- *Corners.* No suggested join that's over 0 m long is between places that the roads link within the
+  limits above. That no other join is mistaken for a corner is only tested.
 - *The report.* Each finding has one paragraph. A pocket's names all of its segments. Each paragraph
   has one line for each of that finding's repairs, and none for any other repair, and one that leaves
   part of a pocket trapped isn't called a plain `repair`.

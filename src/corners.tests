@@ -1,5 +1,6 @@
 import random
-import ./samples { no_repair, repair_lines, report_of }
+import ./model
+import ./samples { Layout, no_repair, random_town, repair_lines, report_of }
 
 // A close that can't be turned into. It and the high street each have a junction 3 m from the
 // corner.
@@ -139,6 +140,16 @@ test "a tiny stub isn't joined back to its own street" {
     ban close-2 onto close-2 at tip
     """)
     == [no_repair]
+}
+
+test "takes the same joins for corners as the model does" (seed: u64) {
+  map = random_town(seed, each(Layout.all))
+  roads = Roads(map.network)
+  max_gap = each(0, 25, 1_00, 5_00)
+  for join in model.joins(map, 5_00) {
+    expect cuts_corner(roads, :join(join), max_gap)
+      == model.is_closely_linked(map.network, join, max_gap)
+  }
 }
 
 // Draws a straight road away from the junction `corner` at (0, 0), with junctions at uneven steps.

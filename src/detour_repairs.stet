@@ -2,6 +2,7 @@
 import cores
 import ./access { Access }
 import ./changes { Change }
+import ./corners { cuts_corner, is_corner_cut }
 import ./detours { Detour }
 import ./edits { is_made, is_same_place }
 import ./network { Ban, JunctionId, Network, Place, Spot }
@@ -51,6 +52,7 @@ pub fn repair_detours(
   access: Access,
   detours: [Detour],
   changes: [Change],
+  max_gap: Int,
   max_drive: Int,
 ) -> List<List<Shortcut>> {
   proved require access.is_right_for(roads.network)
@@ -58,12 +60,14 @@ pub fn repair_detours(
   claim every index, shortcuts in result {
     every shortcut in shortcuts {
       changes.has(shortcut.change)
+        and not is_corner_cut(roads.network, shortcut.change, max_gap)
         and mends_detour(roads.network, detours[index], shortcut, max_drive)
     }
   }
 
   // Neighbouring detours often have one cause, so each change is made once, for all of them.
   hopeful = shortlist(roads, detours, changes, max_drive)
+    .filter(((change, _)) => not cuts_corner(roads, change, max_gap))
   outcomes = cores.map(hopeful, ((change, indexes)) => {
     try_on_detours(roads.network, access, detours, indexes, change)
   })

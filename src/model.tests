@@ -112,11 +112,35 @@ fn ends(network: Network, id: Size) -> List<Size> {
 pub fn changes(map: StreetMap, max_gap: Int) -> List<Change> {
   segments = map.network.segments
   one_ways = ids_below(segments.size).filter(id => segments[id].is_one_way)
-  one_ways.map(id => Change.reverse(id)) + joins(map, max_gap).map(join => Change.join(join))
+  missing = joins(map, max_gap).filter(join => not is_closely_linked(map.network, join, max_gap))
+  one_ways.map(id => Change.reverse(id)) + missing.map(join => Change.join(join))
 }
 
-// Returns the missing joins that NOTES.md describes, by comparing everything with everything else.
-// Its numbers only suit maps a few kilometres wide.
+// Whether the roads already link a join's two places closely. It makes a junction at each, and
+// improves every junction's distance from the first until none can be.
+pub fn is_closely_linked(network: Network, join: Join, max_gap: Int) -> Bool {
+  var segments = changed(network, :join(join)).network.segments
+  link = segments.pop() else panic("the link comes last")
+  var distances = Map.of_pairs([(link.from, 0)])
+  for _ in segments {
+    for segment in segments {
+      for (near, far) in [(segment.from, segment.to), (segment.to, segment.from)] {
+        total = (distances.get(near) else continue) + segment.length
+        distances[far] = min(total, distances.get(far) else total)
+      }
+    }
+  }
+
+  has_dead_end = [link.from, link.to].any(end => {
+    segments.count(segment => segment.from == end or segment.to == end) == 1
+  })
+
+  way = distances.get(link.to) else return false
+  join.gap > 0 and way <= max_gap * if has_dead_end { 2 } else { 20 }
+}
+
+// Returns the join that NOTES.md gives each gap, by comparing everything with everything else. Its
+// numbers only suit maps a few kilometres wide.
 pub fn joins(map: StreetMap, max_gap: Int) -> List<Join> {
   segments = map.network.segments
   var found = List<Join>()

@@ -7,7 +7,7 @@ pub type SegmentId = Size
 
 // A one-way segment runs from `from` to `to`. Lengths are in centimetres.
 pub data Segment { from: JunctionId, to: JunctionId, is_one_way: Bool, level: Int, length: Int }
-  where from != to
+  where from != to and length >= 0
 
 // A car that reaches the junction `at` on the segment `from` may not leave it on `onto`.
 pub data Ban { from: SegmentId, onto: SegmentId, at: JunctionId }

@@ -2,6 +2,7 @@
 import cores
 import ./access { Access }
 import ./changes { Change }
+import ./corners { cuts_corner, is_corner_cut }
 import ./edits { is_made }
 import ./first_circuit { might_make_circuit }
 import ./network { Network, SegmentId }
@@ -32,16 +33,21 @@ pub fn repair_pockets(
   access: Access,
   pockets: [Pocket],
   changes: [Change],
+  max_gap: Int,
 ) -> List<List<Repair>> {
   proved require access.is_right_for(roads.network)
   claim result.size == pockets.size
   claim every index, repairs in result {
     every repair in repairs {
-      changes.has(repair.change) and mends_pocket(roads.network, pockets[index], repair)
+      changes.has(repair.change)
+        and not is_corner_cut(roads.network, repair.change, max_gap)
+        and mends_pocket(roads.network, pockets[index], repair)
     }
   }
 
-  hopeful = if pockets.is_empty() { [] } else { shortlist(roads, access, changes) }
+  if pockets.is_empty() { return [] }
+  hopeful =
+    shortlist(roads, access, changes).filter(change => not cuts_corner(roads, change, max_gap))
   outcomes = cores.map(hopeful, change => try_on_pockets(roads.network, access, pockets, change))
   var repairs = List.filled(pockets.size, List<Repair>())
   for outcome in outcomes {
