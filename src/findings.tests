@@ -1,5 +1,6 @@
 // Tests of the joins that are tried only for a finding that has no other repair.
-import ./samples { no_repair, repair_lines, report_of }
+import ./model
+import ./samples { no_repair, random_side_road, repair_lines, report_of, side_road_limits }
 
 // A one-way lane begins 1 m from the high street, 3 m before the dead end where cars turn round.
 // Joining it to that dead end would trap high-1.
@@ -100,4 +101,31 @@ test "it isn't made between levels" {
     == [no_repair]
   expect repair_lines(crossing_close.replace("kerb end two-way", "kerb end two-way level 1"))
     == [no_repair]
+}
+
+// The two tests below know nothing of which kind of join is preferred, or tried first.
+test "if any one change frees a whole pocket, a repair that does is named" (seed: u64) {
+  (map, limits) = (random_side_road(seed), side_road_limits)
+  found = check(map, limits)
+  for change in model.all_changes(map, limits.max_gap) {
+    freed = model.freed_by(map.network, change) else continue
+    for index, pocket in found.pockets {
+      if not pocket.segments.all(id => freed.has(id)) { continue }
+      expect found.pocket_repairs[index].any(repair => repair.freed_count == pocket.segments.size)
+    }
+  }
+}
+
+test "if any one change mends a detour, a repair is named" (seed: u64) {
+  (map, limits) = (random_side_road(seed), side_road_limits)
+  found = check(map, limits)
+  changes = model.all_changes(map, limits.max_gap)
+  for index, detour in found.detours {
+    if not found.detour_repairs[index].is_empty() { continue }
+    for change in changes {
+      length =
+        model.drive_after(map.network, change, detour.from.place, detour.to.place) else continue
+      expect length > limits.max_drive or 2 * length > detour.route.length
+    }
+  }
 }

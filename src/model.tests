@@ -108,12 +108,25 @@ fn ends(network: Network, id: Size) -> List<Size> {
   [network.segments[id].from, network.segments[id].to]
 }
 
-// Returns every single change that's worth trying.
+// Returns the single changes that are tried for every finding.
 pub fn changes(map: StreetMap, max_gap: Int) -> List<Change> {
-  segments = map.network.segments
-  one_ways = ids_below(segments.size).filter(id => segments[id].is_one_way)
-  missing = joins(map, max_gap).filter(join => not is_closely_linked(map.network, join, max_gap))
-  one_ways.map(id => Change.reverse(id)) + missing.map(join => Change.join(join))
+  reversals(map.network) + missing(map.network, joins(map, max_gap), max_gap)
+}
+
+// Returns every reversal and every missing join, however many kinds of join one gap has.
+pub fn all_changes(map: StreetMap, max_gap: Int) -> List<Change> {
+  reversals(map.network) + missing(map.network, all_joins(map, max_gap), max_gap)
+}
+
+fn reversals(network: Network) -> List<Change> {
+  one_ways = ids_below(network.segments.size).filter(id => network.segments[id].is_one_way)
+  one_ways.map(id => Change.reverse(id))
+}
+
+fn missing(network: Network, candidates: [Join], max_gap: Int) -> List<Change> {
+  candidates
+    .filter(join => not is_closely_linked(network, join, max_gap))
+    .map(join => Change.join(join))
 }
 
 // Whether the roads already link a join's two places closely. It makes a junction at each, and
@@ -139,9 +152,32 @@ pub fn is_closely_linked(network: Network, join: Join, max_gap: Int) -> Bool {
   join.gap > 0 and way <= max_gap * if has_dead_end { 2 } else { 20 }
 }
 
-// Returns the join that NOTES.md gives each gap, by comparing everything with everything else. Its
-// numbers only suit maps a few kilometres wide.
+// Returns the one join that NOTES.md prefers for each gap.
 pub fn joins(map: StreetMap, max_gap: Int) -> List<Join> {
+  all_joins(map, max_gap).filter(join => match (join.first, join.second) {
+    (_, :junction(_)) => true
+    (:junction(id), :along(place)) =>
+      not is_by_an_end(map, id, map.network.segments[place.segment], max_gap)
+    (:along(one), :along(other)) => not ends_just_beyond(map, one, other, max_gap)
+      and not ends_just_beyond(map, other, one, max_gap)
+  })
+}
+
+// Whether a segment ends just beyond a crossing, at a junction that's joined instead.
+fn ends_just_beyond(map: StreetMap, place: Place, crossed: Place, max_gap: Int) -> Bool {
+  (segment, other) = (map.network.segments[place.segment], map.network.segments[crossed.segment])
+  [(segment.from, place.offset), (segment.to, segment.length - place.offset)].any(
+    ((end, overshoot)) => {
+      is_near = is_by_an_end(map, end, other, max_gap)
+        or (beside(map, end, other) is some((_, gap)) and gap <= max_gap)
+      overshoot <= max_gap and is_near and level_at(map.network, end) is not none
+    }
+  )
+}
+
+// Returns the joins of every kind, by comparing everything with everything else. Its numbers only
+// suit maps a few kilometres wide.
+pub fn all_joins(map: StreetMap, max_gap: Int) -> List<Join> {
   segments = map.network.segments
   var found = List<Join>()
   for id, junction in map.junctions {
@@ -156,7 +192,7 @@ pub fn joins(map: StreetMap, max_gap: Int) -> List<Join> {
 
     for other, segment in segments {
       (offset, gap) = beside(map, id, segment) else continue
-      if gap <= max_gap and segment.level == level and not is_by_an_end(map, id, segment, max_gap) {
+      if gap <= max_gap and segment.level == level {
         second = Spot.along(Place { segment: other, offset })
         found.push(Join { first: :junction(id), second, gap, level })
       }
@@ -166,8 +202,8 @@ pub fn joins(map: StreetMap, max_gap: Int) -> List<Join> {
   for id, segment in segments {
     for other in id + 1..segments.size {
       if segments[other].level != segment.level { continue }
-      offset = crossing(map, segment, segments[other], max_gap) else continue
-      other_offset = crossing(map, segments[other], segment, max_gap) else continue
+      offset = crossing(map, segment, segments[other]) else continue
+      other_offset = crossing(map, segments[other], segment) else continue
       first = Spot.along(Place { segment: id, offset })
       second = Spot.along(Place { segment: other, offset: other_offset })
       found.push(Join { first, second, gap: 0, level: segment.level })
@@ -197,8 +233,7 @@ pub fn overpasses(map: StreetMap, max_gap: Int) -> Set<(Size, Size)> {
     .filter(((one, other)) => not ends(network, one).any(end => ends(network, other).has(end)))
   var found = Set<(Size, Size)>(), is_settled = false
   for (one, other) in apart {
-    // With a gap of -1, no crossing is left to a junction.
-    meets = crossing(map, segments[one], segments[other], -1) is not none
+    meets = crossing(map, segments[one], segments[other]) is not none
       or ends(network, one).any(end => is_within(map, end, segments[other], 0))
     if meets and segments[one].level != segments[other].level {
       found.extend([(one, other), (other, one)])
@@ -254,8 +289,8 @@ fn beside(map: StreetMap, junction: Size, segment: Segment) -> (Int, Int)? {
   (min(along / segment.length, segment.length), (near - along_squared).isqrt())
 }
 
-// Returns how far along the segment the other crosses it, unless it's joined at its end instead.
-fn crossing(map: StreetMap, segment: Segment, other: Segment, max_gap: Int) -> Int? {
+// Returns how far along the segment the other crosses it.
+fn crossing(map: StreetMap, segment: Segment, other: Segment) -> Int? {
   [a, b, c, d] = [segment.from, segment.to, other.from, other.to].map(
     id => map.junctions[id].position
   ) else panic("there are four")
@@ -265,14 +300,7 @@ fn crossing(map: StreetMap, segment: Segment, other: Segment, max_gap: Int) -> I
   t = whole.sign() * ((c.x - a.x) * (d.y - c.y) - (c.y - a.y) * (d.x - c.x))
   u = whole.sign() * ((c.x - a.x) * (b.y - a.y) - (c.y - a.y) * (b.x - a.x))
   if not (0 < t < whole.abs() and 0 < u < whole.abs()) { return none }
-  offset = segment.length.mul_div(t, whole.abs(), :half_even) else panic("t is a fraction")
-  for (end, overshoot) in [(segment.from, offset), (segment.to, segment.length - offset)] {
-    is_near = is_by_an_end(map, end, other, max_gap)
-      or (beside(map, end, other) is some((_, gap)) and gap <= max_gap)
-    if overshoot <= max_gap and is_near and level_at(map.network, end) is not none { return none }
-  }
-
-  offset
+  segment.length.mul_div(t, whole.abs(), :half_even) else panic("t is a fraction")
 }
 
 fn squared(a: Point, b: Point) -> Int { (a.x - b.x).pow(2) + (a.y - b.y).pow(2) }

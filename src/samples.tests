@@ -126,3 +126,57 @@ pub fn random_town_text(seed: u64, layout: Layout) -> Text {
 
   text
 }
+
+pub const side_road_limits = Limits { max_gap: 5_00, max_distance: 400_00, max_drive: 400_00 }
+
+// Where a side road's junctions stand, give or take 3 m. The high street runs along y = 0.
+const side_road_courses: List<List<(Int, Int)>> = [
+  [(120, 0), (120, 60)],
+  [(120, -20), (120, 0), (120, 60)],
+  [(150, -60), (197, 0)],
+  [(150, -60), (197, 0), (197, 60)],
+]
+
+// Makes up a high street, and a side road from its middle that comes back to it, close to the
+// turning, or to the dead end. So one gap often has several kinds of join, and only some of them
+// work.
+pub fn random_side_road(seed: u64) -> StreetMap {
+  var rng = random.new(seed)
+  var text = """
+    junction west 0 0
+    junction j0 100 0
+    junction east 200 0
+    segment high-1 west j0 two-way
+    segment high-2 j0 east two-way
+    pickup shop 90 0 on high-1
+
+    """
+  course = rng.choice(side_road_courses) else panic("there are four")
+  for index, (x, y) in course {
+    junction = index + 1
+    (dx, dy) = (F64(rng.below(6_00) - 3_00) / 100.0, F64(rng.below(6_00) - 3_00) / 100.0)
+    text.add("junction j{junction} {F64(x) + dx} {F64(y) + dy}\n")
+    (near, far) = ("j{junction - 1}", "j{junction}")
+    way = match rng.below(6) {
+      0 => "{near} {far} one-way"
+      1 => "{far} {near} one-way"
+      else => "{near} {far} two-way"
+    }
+
+    text.add("segment s{junction} {way} level {Int(rng.below(12) == 0)}\n")
+  }
+
+  last = course.size
+  text.add("pickup school 120 30 on s{last}\n")
+  for turn in ["high-1 onto s1", "high-2 onto s1", "s1 onto high-1", "s1 onto high-2"] {
+    if rng.below(3) > 0 { text.add("ban {turn} at j0\n") }
+  }
+
+  // A long way round turns many of the pockets into detours.
+  if rng.below(2) == 0 {
+    text.add("junction far 100 900\n")
+    text.add("segment ring-1 east far two-way\nsegment ring-2 far j{last} two-way\n")
+  }
+
+  read_map(text)
+}
