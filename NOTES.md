@@ -9,7 +9,7 @@ None.
 3. Each trapped segment is in exactly one reported pocket, and no other segment is in any.
 4. Roads on different levels are never suggested as a missing join, and nor is a bridge's approach with the road that passes under it.
 5. Every suggested repair has been tried on the map: it does what the report says, and traps nothing that was fine.
-6. If one reversed direction or one missing join would reconnect a pocket and trap nothing else, the report names it. The rules below say which joins count.
+6. If one reversed direction or one missing join would free a whole pocket and trap nothing else, the report names a repair that frees all of it.
 7. Two nearby pickup points are reported exactly when the shortest legal drive between them is huge.
 8. No suggested join merely cuts a corner between roads that already meet. README.md gives the limits.
 
@@ -24,7 +24,9 @@ None.
 - A pickup point stands on the segment that it names, however far away that is, and is never refused for it.
 - A junction where the level changes is never part of a suggested join, since a road under a short bridge can pass close to its foot. Roads on one level may be joined right beside the foot, if neither passes over the other there. So a side street that ends exactly at the foot gets no repair.
 - Roads that cross or touch on different levels aren't joined anywhere on the stretch where they stay within `--gap` of each other, even if it's long and both are on one level for part of it. With a `--gap` as wide as a block, that stretch can take in all the streets that are connected to them.
-- A gap is suggested once: between two junctions if they're within `--gap` and the level changes at neither, else from a junction to the side of a segment, else at a crossing. Only that join is tried, even where it would take away a dead end that cars need and the next kind wouldn't. Junctions that a segment already links aren't joined, even if they're 0 m apart.
+- A gap's preferred join is between two junctions if they're within `--gap` and the level changes at neither, else from a junction to the side of a segment, else at a crossing. Its other joins of those kinds are fallbacks, even if the preferred one would only cut a corner.
+- Fallbacks are tried only for a pocket or a detour that would get no plain `repair`. Each that frees the whole pocket or mends the detour is named, in the usual order and in place of any partial repairs. A fallback is never a partial repair.
+- Junctions that a segment already links aren't joined, even if they're 0 m apart.
 - A segment that a join cuts in two counts as freed only if both parts are.
 - A segment is fine if either of its directions is in the main network, and a pickup point can be served from either side of a two-way street.
 - The main network's size is its number of segments. In a tie, the one that comes first in the file wins. If no car can drive in a circuit, there's none, and every segment is trapped.

@@ -107,6 +107,10 @@ level, ignoring one-way signs and bans. These limits are a guess at what the map
 
 A join that's 0 m long, as where roads cross, is exempt.
 
+A gap is usually suggested once: between two junctions if it can be, else from a junction to the side
+of a segment, else at a crossing. If that leaves a finding with no plain `repair`, the gap's other
+joins are tried too, and each one that frees the whole pocket or mends the detour is named.
+
 ## What's proved, and what isn't
 
 **Proved,** for every map once it has been read:

@@ -146,7 +146,7 @@ test "takes the same joins for corners as the model does" (seed: u64) {
   map = random_town(seed, each(Layout.all))
   roads = Roads(map.network)
   max_gap = each(0, 25, 1_00, 5_00)
-  for join in model.joins(map, 5_00) {
+  for join in model.all_joins(map, 5_00) {
     expect cuts_corner(roads, :join(join), max_gap)
       == model.is_closely_linked(map.network, join, max_gap)
   }

@@ -46,8 +46,42 @@ pub spec fn mends_detour(
     and shortcut.length <= detour.route.length / 2
 }
 
-// Returns, for each detour, the changes that bring both of its drives within its target.
+// Returns, for each detour, the changes that mend it, or if there are none, the fallbacks that do.
 pub fn repair_detours(
+  roads: Roads,
+  access: Access,
+  detours: [Detour],
+  changes: [Change],
+  fallbacks: [Change],
+  max_gap: Int,
+  max_drive: Int,
+) -> List<List<Shortcut>> {
+  proved require access.is_right_for(roads.network)
+  claim result.size == detours.size
+  claim every index, shortcuts in result {
+    every shortcut in shortcuts {
+      (changes.has(shortcut.change) or fallbacks.has(shortcut.change))
+        and not is_corner_cut(roads.network, shortcut.change, max_gap)
+        and mends_detour(roads.network, detours[index], shortcut, max_drive)
+    }
+  }
+
+  var repairs = find_shortcuts(roads, access, detours, changes, max_gap, max_drive)
+  unmended = List.filled_by(detours.size, index => index).filter(index => repairs[index].is_empty())
+  retried = find_shortcuts(
+    roads,
+    access,
+    unmended.map(index => detours[index]),
+    fallbacks,
+    max_gap,
+    max_drive,
+  )
+  for position, index in unmended { repairs[index] = retried[position] }
+  repairs
+}
+
+// Returns, for each detour, the changes that bring both of its drives within its target.
+fn find_shortcuts(
   roads: Roads,
   access: Access,
   detours: [Detour],
@@ -64,6 +98,8 @@ pub fn repair_detours(
         and mends_detour(roads.network, detours[index], shortcut, max_drive)
     }
   }
+
+  if detours.is_empty() or changes.is_empty() { return List.filled(detours.size, []) }
 
   // Neighbouring detours often have one cause, so each change is made once, for all of them.
   hopeful = shortlist(roads, detours, changes, max_drive)

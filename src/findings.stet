@@ -92,10 +92,12 @@ pub fn check(map: StreetMap, limits: Limits) -> Findings {
   roads = Roads(map.network)
   access = Access(roads)
   joins = find_joins(map, roads, limits.max_gap)
-  changes = reversals(map.network) + joins.map(join => Change.join(join))
+  changes = reversals(map.network) + joins.preferred.map(join => Change.join(join))
+  fallbacks = joins.fallbacks.map(join => Change.join(join))
   pockets = find_pockets(roads, access)
-  pocket_repairs = repair_pockets(roads, access, pockets, changes, limits.max_gap)
+  pocket_repairs = repair_pockets(roads, access, pockets, changes, fallbacks, limits.max_gap)
   detours = find_detours(map, roads, access, limits.max_distance, limits.max_drive)
-  detour_repairs = repair_detours(roads, access, detours, changes, limits.max_gap, limits.max_drive)
+  detour_repairs =
+    repair_detours(roads, access, detours, changes, fallbacks, limits.max_gap, limits.max_drive)
   Findings { roads, access, pockets, pocket_repairs, detours, detour_repairs }
 }

@@ -1,5 +1,7 @@
 // Tests of the joins that are tried only for a finding that has no other repair.
 import ./model
+import ./model_report { expected_report }
+import ./report { describe }
 import ./samples { no_repair, random_side_road, repair_lines, report_of, side_road_limits }
 
 // A one-way lane begins 1 m from the high street, 3 m before the dead end where cars turn round.
@@ -101,6 +103,12 @@ test "it isn't made between levels" {
     == [no_repair]
   expect repair_lines(crossing_close.replace("kerb end two-way", "kerb end two-way level 1"))
     == [no_repair]
+}
+
+test "gives the model's whole report on a side road" (seed: u64) {
+  (map, limits) = (random_side_road(seed), side_road_limits)
+  found = check(map, limits)
+  expect describe(map, found) == expected_report(map, limits, found.detours)
 }
 
 // The two tests below know nothing of which kind of join is preferred, or tried first.

@@ -9,8 +9,13 @@ import ./street_map { StreetMap }
 // A missing two-way link, `gap` centimetres long.
 pub data Join { first: Spot, second: Spot, gap: Int, level: Int }
 
+// A gap has one preferred join, between junctions if there are any close enough, so that it doesn't
+// leave a tiny piece of a segment behind. Its other joins are fallbacks, for when nothing else
+// works.
+pub data Joins { preferred: List<Join> = [], fallbacks: List<Join> = [] }
+
 // Two spots that are close together when seen from above.
-data NearMiss { first: Spot, second: Spot, gap: Int }
+data NearMiss { first: Spot, second: Spot, gap: Int, is_fallback: Bool = false }
 
 // Whether every segment that the join would link, at either end, is on the join's level.
 pub spec fn keeps_to_one_level(network: Network, join: Join) -> Bool {
@@ -28,16 +33,22 @@ spec fn is_on(id: Int, segment: Segment, spot: Spot) -> Bool {
   }
 }
 
-pub fn find_joins(map: StreetMap, roads: Roads, max_gap: Int) -> List<Join> {
-  claim every join in result { keeps_to_one_level(roads.network, join) }
+pub fn find_joins(map: StreetMap, roads: Roads, max_gap: Int) -> Joins {
+  claim every join in result.preferred { keeps_to_one_level(roads.network, join) }
+  claim every join in result.fallbacks { keeps_to_one_level(roads.network, join) }
 
   lines = List.filled_by(map.network.segments.size, id => map.line(id))
   index = LineIndex(lines)
   overpasses = Overpasses(map, roads, index, max_gap)
-  near_misses(map, roads, index, max_gap).filter_map(miss => {
+  var joins = Joins {}
+  for miss in near_misses(map, roads, index, max_gap) {
     (first, second) = (segments_on(roads, miss.first), segments_on(roads, miss.second))
-    if overpasses.separate(first, second) { none } else { join_on_one_level(roads, miss) }
-  })
+    if overpasses.separate(first, second) { continue }
+    join = join_on_one_level(roads, miss) else continue
+    if miss.is_fallback { joins.fallbacks.push(join) } else { joins.preferred.push(join) }
+  }
+
+  joins
 }
 
 // A junction where the level changes is never joined. The road that passes under a short bridge may
@@ -58,8 +69,6 @@ pub fn segments_on(roads: Roads, spot: Spot) -> List<SegmentId> {
   }
 }
 
-// One gap is listed once, between junctions if there are any close enough, so that a join doesn't
-// leave a tiny piece of a segment behind.
 fn near_misses(map: StreetMap, roads: Roads, index: LineIndex, max_gap: Int) -> List<NearMiss> {
   var misses = List<NearMiss>()
   for id, junction in map.junctions {
@@ -109,9 +118,10 @@ fn miss_of_side(
   position = map.junctions[id].position
   line = map.line(segment)
   gap = try line.distance_beside(position)
-  if gap > max_gap or has_flat_end_near(map, roads, segment, position, max_gap) { return none }
-  offset = line.nearest_offset(position)
-  NearMiss { first: :junction(id), second: :along(Place { segment, offset }), gap }
+  if gap > max_gap { return none }
+  place = Place { segment, offset: line.nearest_offset(position) }
+  is_fallback = has_flat_end_near(map, roads, segment, position, max_gap)
+  NearMiss { first: :junction(id), second: :along(place), gap, is_fallback }
 }
 
 fn miss_at_crossing(
@@ -124,9 +134,9 @@ fn miss_at_crossing(
   (line, other_line) = (map.line(one), map.line(other))
   first = Place { segment: one, offset: try line.crossing_offset(other_line) }
   second = Place { segment: other, offset: try other_line.crossing_offset(line) }
-  if is_overshoot(map, roads, first, other, max_gap) { return none }
-  if is_overshoot(map, roads, second, one, max_gap) { return none }
-  NearMiss { first: :along(first), second: :along(second), gap: 0 }
+  is_fallback = is_overshoot(map, roads, first, other, max_gap)
+    or is_overshoot(map, roads, second, one, max_gap)
+  NearMiss { first: :along(first), second: :along(second), gap: 0, is_fallback }
 }
 
 // Whether a segment ends just beyond the place where it crosses `other`, at a junction that can be

@@ -3,12 +3,25 @@ import ./map_file { read_map }
 import ./model { touches }
 import ./samples { Layout, high_street_with, random_town }
 
-// Lists the joins of up to 5 m when a street runs from E to a junction X at the given position.
+// Lists the joins of up to 5 m when a street runs from E to a junction X at the given position. Any
+// fallbacks come after the word "else".
 fn joins_with_end_at(position: Str, more: [Str] = []) -> Text {
   lines: List<Str> = ["segment ex E X two-way"]
   junction = "junction X {position}"
   map = high_street_with(lines + more + [junction[..]])
-  find_joins(map, Roads(map.network), 5_00)
+  joins = find_joins(map, Roads(map.network), 5_00)
+  preferred = join_list(map, joins.preferred)
+  if joins.fallbacks.is_empty() {
+    preferred
+  } else {
+    "{preferred} else {join_list(map, joins.fallbacks)}"
+  }
+}
+
+fn Joins.both(self) -> List<Join> { @preferred + @fallbacks }
+
+fn join_list(map: StreetMap, joins: [Join]) -> Text {
+  joins
     .map(join => "{spot_name(map, join.first)} {spot_name(map, join.second)} {join.gap}")
     .join(", ")
 }
@@ -20,17 +33,17 @@ fn spot_name(map: StreetMap, spot: Spot) -> Text {
   }
 }
 
-test "a street that ends near a junction is joined to that junction, once" {
+test "a street that ends near a junction is joined to that junction first" {
   expect joins_with_end_at("200 0") == "C X 0"
-  expect joins_with_end_at("203 4") == "C X 500"
-  expect joins_with_end_at("200 -3") == "C X 300"
+  expect joins_with_end_at("203 4") == "C X 500 else X cg+300 400"
+  expect joins_with_end_at("200 -3") == "C X 300 else C ex+10000 0"
   expect joins_with_end_at("200 5.01") == ""
 }
 
 test "a street that stops short of another, or overshoots it, is joined at its end" {
   expect joins_with_end_at("150 5") == "X bc+5000 500"
   expect joins_with_end_at("150 0") == "X bc+5000 0"
-  expect joins_with_end_at("150 -2") == "X bc+5000 200"
+  expect joins_with_end_at("150 -2") == "X bc+5000 200 else bc+5098 ex+11136 0"
   expect joins_with_end_at("150 5.01") == ""
 }
 
@@ -43,7 +56,7 @@ test "a street that touches a slanting one is joined to it even with no gap allo
     "junction Z 0 -200",
     "segment xz X Z two-way",
   ])
-  expect find_joins(map, Roads(map.network), 0).map(join => join.gap) == [0]
+  expect find_joins(map, Roads(map.network), 0).both().map(join => join.gap) == [0]
 }
 
 test "streets that cross are joined where they cross" {
@@ -112,7 +125,9 @@ test "junctions that are already linked, or have no roads, aren't joined" {
 test "finds the same joins as the model, in the same places" (seed: u64) {
   map = random_town(seed, each(Layout.all))
   max_gap = each(0, 1_00, 5_00)
-  expect find_joins(map, Roads(map.network), max_gap) == model.joins(map, max_gap)
+  preferred = model.joins(map, max_gap)
+  fallbacks = model.all_joins(map, max_gap).filter(join => not preferred.has(join))
+  expect find_joins(map, Roads(map.network), max_gap) == Joins { preferred, fallbacks }
 }
 
 // The model follows the rules for listing a gap once, and would share a hole in them. The tests
@@ -160,7 +175,7 @@ fn space_between(map: StreetMap, one: Segment, other: Segment) -> F64 {
 
 test "a join is as long as it says, and never over the limit" (seed: u64) {
   map = random_town(seed, each(Layout.all))
-  for join in find_joins(map, Roads(map.network), 5_00) {
+  for join in find_joins(map, Roads(map.network), 5_00).both() {
     length = spot_vector(map, join.first).distance_to(spot_vector(map, join.second))
     expect 0 <= join.gap <= 5_00 and (length - F64(join.gap)).abs() < 3.0
   }
@@ -169,7 +184,7 @@ test "a join is as long as it says, and never over the limit" (seed: u64) {
 test "two roads on one level that come close are joined, or have a reason not to be" (seed: u64) {
   map = random_town(seed, each(Layout.all))
   network = map.network
-  joins = find_joins(map, Roads(network), 2_00)
+  joins = find_joins(map, Roads(network), 2_00).preferred
   passing = model.overpasses(map, 2_00)
   for id, one in network.segments {
     for other_id, other in network.segments[..id] {
@@ -231,7 +246,7 @@ test "roads that cross are joined only if they cross on one level, however drawn
   )
 
   roads = Roads(map.network)
-  is_joined = find_joins(map, roads, each(0, 5_00, 20_00)).any(join => {
+  is_joined = find_joins(map, roads, each(0, 5_00, 20_00)).both().any(join => {
     ids = segments_on(roads, join.first) + segments_on(roads, join.second)
     ["a", "b"].all(road => ids.any(id => map.segment_names[id].starts_with(road)))
   })

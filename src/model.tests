@@ -109,7 +109,7 @@ fn ends(network: Network, id: Size) -> List<Size> {
 }
 
 // Returns the single changes that are tried for every finding.
-pub fn changes(map: StreetMap, max_gap: Int) -> List<Change> {
+fn changes(map: StreetMap, max_gap: Int) -> List<Change> {
   reversals(map.network) + missing(map.network, joins(map, max_gap), max_gap)
 }
 
@@ -382,8 +382,22 @@ pub fn freed_by(network: Network, change: Change) -> List<Size>? {
   freed
 }
 
+// Returns each pocket's repairs, and how many segments each frees. A pocket that the usual changes
+// can't free gets those of all the changes that can, if there are any.
+pub fn pocket_repairs(map: StreetMap, max_gap: Int) -> List<List<(Change, Int)>> {
+  usual = freeing_most(map.network, changes(map, max_gap))
+  all = freeing_most(map.network, all_changes(map, max_gap))
+  var chosen = List<List<(Change, Int)>>()
+  for index, pocket in pockets(map.network) {
+    is_missed = usual[index].first()?.1 != pocket.size and all[index].first()?.1 == pocket.size
+    chosen.push(if is_missed { all[index] } else { usual[index] })
+  }
+
+  chosen
+}
+
 // Tries every change, and returns those that free the most of each pocket, and how much.
-pub fn pocket_repairs(network: Network, changes: [Change]) -> List<List<(Change, Int)>> {
+fn freeing_most(network: Network, changes: [Change]) -> List<List<(Change, Int)>> {
   outcomes = changes.map(change => (change, freed_by(network, change) else []))
   pockets(network).map(pocket => {
     counts = outcomes.map(((change, freed)) => (change, Int(pocket.count(id => freed.has(id)))))
@@ -536,9 +550,19 @@ pub fn position(map: StreetMap, place: Place) -> Point {
   Point { x: start.x + dx, y: start.y + dy }
 }
 
-// Tries every change, and returns those that remove the detour, and the longer drive after each.
+// Returns the usual changes that remove the detour, or if there are none, any others that do.
 pub fn detour_repairs(map: StreetMap, limits: Limits, pair: Pair) -> List<(Change, Int)> {
-  found = changes(map, limits.max_gap).filter_map(change => {
+  usual = removing(map, limits, pair, changes(map, limits.max_gap))
+  if usual.is_empty() {
+    removing(map, limits, pair, all_changes(map, limits.max_gap))
+  } else {
+    usual
+  }
+}
+
+// Tries every change, and returns those that remove the detour, and the longer drive after each.
+fn removing(map: StreetMap, limits: Limits, pair: Pair, tried: [Change]) -> List<(Change, Int)> {
+  found = tried.filter_map(change => {
     length = try drive_after(map.network, change, pair.from.place, pair.to.place)
     if length > limits.max_drive or 2 * length > pair.there { none } else { (change, length) }
   })

@@ -13,7 +13,7 @@ const no_repair = "  no single reversed direction or missing join mends it\n"
 pub fn expected_report(map: StreetMap, limits: Limits, chosen: [Detour]) -> Text {
   network = map.network
   pockets = model.pockets(network)
-  repairs = model.pocket_repairs(network, model.changes(map, limits.max_gap))
+  repairs = model.pocket_repairs(map, limits.max_gap)
   pairs = model.detours(map, limits.max_distance, limits.max_drive)
   var text = ""
   for index, pocket in pockets {

@@ -26,9 +26,45 @@ pub spec fn mends_pocket(network: Network, pocket: Pocket, repair: Repair) -> Bo
   }
 }
 
+// Returns, for each pocket, the changes that free the most of it. If those leave some of it
+// trapped, any fallbacks that free all of it take their place.
+pub fn repair_pockets(
+  roads: Roads,
+  access: Access,
+  pockets: [Pocket],
+  changes: [Change],
+  fallbacks: [Change],
+  max_gap: Int,
+) -> List<List<Repair>> {
+  proved require access.is_right_for(roads.network)
+  claim result.size == pockets.size
+  claim every index, repairs in result {
+    every repair in repairs {
+      (changes.has(repair.change) or fallbacks.has(repair.change))
+        and not is_corner_cut(roads.network, repair.change, max_gap)
+        and mends_pocket(roads.network, pockets[index], repair)
+    }
+  }
+
+  var repairs = best_repairs(roads, access, pockets, changes, max_gap)
+  unmended = List
+    .filled_by(pockets.size, index => index)
+    .filter(index => not frees_all(pockets[index], repairs[index]))
+  retried = best_repairs(roads, access, unmended.map(index => pockets[index]), fallbacks, max_gap)
+  for position, index in unmended {
+    if frees_all(pockets[index], retried[position]) { repairs[index] = retried[position] }
+  }
+
+  repairs
+}
+
+fn frees_all(pocket: Pocket, repairs: [Repair]) -> Bool {
+  repairs.any(repair => repair.freed_count == pocket.segments.size)
+}
+
 // Returns, for each pocket, the changes that free the most of it. Those reconnect all of it, unless
 // it has a second mistake that no single change can mend as well.
-pub fn repair_pockets(
+fn best_repairs(
   roads: Roads,
   access: Access,
   pockets: [Pocket],
@@ -45,9 +81,9 @@ pub fn repair_pockets(
     }
   }
 
-  if pockets.is_empty() { return [] }
-  hopeful =
-    shortlist(roads, access, changes).filter(change => not cuts_corner(roads, change, max_gap))
+  if pockets.is_empty() or changes.is_empty() { return List.filled(pockets.size, []) }
+  hopeful = shortlist(roads, access, pockets, changes)
+    .filter(change => not cuts_corner(roads, change, max_gap))
   outcomes = cores.map(hopeful, change => try_on_pockets(roads.network, access, pockets, change))
   var repairs = List.filled(pockets.size, List<Repair>())
   for outcome in outcomes {
@@ -88,11 +124,11 @@ fn freeing_most(repairs: [Repair]) -> List<Repair> {
   repairs.filter(repair => repair.freed_count == most)
 }
 
-// A trial checks the whole map, so this leaves out the changes that can't free anything. To free a
-// segment, a change has to open a way that cars can get to from a segment that's fine, and back
-// from. That way must also lead to the trapped segment, or on from it, without passing through the
-// main network, or the segment wouldn't have needed it.
-fn shortlist(roads: Roads, access: Access, changes: [Change]) -> List<Change> {
+// A trial checks the whole map, so this leaves out the changes that can't free any of these
+// pockets. To free a segment, a change has to open a way that cars can get to from a segment that's
+// fine, and back from. That way must also lead to the trapped segment, or on from it, without
+// passing through the main network, or the segment wouldn't have needed it.
+fn shortlist(roads: Roads, access: Access, pockets: [Pocket], changes: [Change]) -> List<Change> {
   claim every change in result { changes.has(change) }
 
   if not access.is_main.has(true) { return might_make_circuit(roads, changes) }
@@ -103,7 +139,8 @@ fn shortlist(roads: Roads, access: Access, changes: [Change]) -> List<Change> {
   can_enter = roads.turns.descendants(is_fine)
   can_leave = roads.turns.ancestors(is_fine)
 
-  is_trapped = open_lanes_where(roads, segment => access.is_trapped(segment))
+  trapped = Set.of(pockets.flat_map(pocket => pocket.segments))
+  is_trapped = open_lanes_where(roads, segment => trapped.has(segment))
   side_turns = roads.turns.filter_edges((lane, turn) => {
     not access.is_main[lane] and not access.is_main[turn.target]
   })
