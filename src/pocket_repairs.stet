@@ -7,7 +7,7 @@ import ./edits { is_made }
 import ./first_circuit { might_make_circuit }
 import ./network { Network, SegmentId }
 import ./pockets { Pocket }
-import ./roads { Roads, is_open, segment_of }
+import ./roads { Roads, is_open, lanes_of, segment_of }
 import ./trial { frees, traps_nothing, try_change }
 
 // A tested change, and how many of one pocket's segments it frees.
@@ -46,11 +46,15 @@ pub fn repair_pockets(
     }
   }
 
-  var repairs = best_repairs(roads, access, pockets, changes, max_gap)
+  hopeful = shortlist(roads, access, pockets, changes)
+  var repairs = best_repairs(roads, access, pockets, hopeful, max_gap)
+
   unmended = List
     .filled_by(pockets.size, index => index)
     .filter(index => not frees_all(pockets[index], repairs[index]))
-  retried = best_repairs(roads, access, unmended.map(index => pockets[index]), fallbacks, max_gap)
+  left = unmended.map(index => pockets[index])
+  hopeful_fallbacks = might_free_all(roads, access, left, shortlist(roads, access, left, fallbacks))
+  retried = best_repairs(roads, access, left, hopeful_fallbacks, max_gap)
   for position, index in unmended {
     if frees_all(pockets[index], retried[position]) { repairs[index] = retried[position] }
   }
@@ -81,10 +85,8 @@ fn best_repairs(
     }
   }
 
-  if pockets.is_empty() or changes.is_empty() { return List.filled(pockets.size, []) }
-  hopeful = shortlist(roads, access, pockets, changes)
-    .filter(change => not cuts_corner(roads, change, max_gap))
-  outcomes = cores.map(hopeful, change => try_on_pockets(roads.network, access, pockets, change))
+  allowed = changes.filter(change => not cuts_corner(roads, change, max_gap))
+  outcomes = cores.map(allowed, change => try_on_pockets(roads.network, access, pockets, change))
   var repairs = List.filled(pockets.size, List<Repair>())
   for outcome in outcomes {
     for (index, repair) in outcome { repairs[index].push(repair) }
@@ -131,6 +133,7 @@ fn freeing_most(repairs: [Repair]) -> List<Repair> {
 fn shortlist(roads: Roads, access: Access, pockets: [Pocket], changes: [Change]) -> List<Change> {
   claim every change in result { changes.has(change) }
 
+  if pockets.is_empty() or changes.is_empty() { return [] }
   if not access.is_main.has(true) { return might_make_circuit(roads, changes) }
 
   // Both lanes of a fine segment count, as a repair may move the main network to the other one. On
@@ -153,6 +156,36 @@ fn shortlist(roads: Roads, access: Access, pockets: [Pocket], changes: [Change])
     entries.any(lane => can_enter[lane])
       and exits.any(lane => can_leave[lane])
       and (entries.any(lane => follows_trap[lane]) or exits.any(lane => leads_to_trap[lane]))
+  })
+}
+
+// Leaves out the joins that can't free the whole of any of these pockets. Each of its segments
+// needs a lane that cars can get to, from the join or from a segment that's fine, and get back
+// from.
+fn might_free_all(
+  roads: Roads,
+  access: Access,
+  pockets: [Pocket],
+  joins: [Change],
+) -> List<Change> {
+  claim every join in result { joins.has(join) }
+
+  if joins.is_empty() { return [] }
+  is_fine = open_lanes_where(roads, segment => not access.is_trapped(segment))
+  turns_back = roads.turns.reversed()
+  (can_enter, can_leave) = (roads.turns.descendants(is_fine), turns_back.descendants(is_fine))
+  joins.filter(join => {
+    exits = join.exits(roads.network).flat_map(spot => roads.lanes_from(spot))
+    entries = join.entries(roads.network).flat_map(spot => roads.lanes_to(spot))
+
+    // allow(slow-guard): There are only as many starts as lanes at the join.
+    (will_enter, will_leave) = (
+      roads.turns.extend_reached(copy can_enter, exits),
+      turns_back.extend_reached(copy can_leave, entries),
+    )
+    pockets.any(pocket => {
+      pocket.segments.all(id => lanes_of(id).any(lane => will_enter[lane] and will_leave[lane]))
+    })
   })
 }
 
