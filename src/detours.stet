@@ -141,6 +141,18 @@ fn obstacles_on(network: Network, route: Route) -> List<Obstacle> {
 
   var obstacles = List<Obstacle>()
   for index, lane in route.lanes {
+    // The proof can be found without these, but only by a search that sometimes runs out of time.
+    invariant every id: SegmentId {
+      obstacles.has(:one_way(id)) == breaks(network, route.lanes[..index], :one_way(id))
+    }
+
+    invariant every ban: Ban {
+      obstacles.has(:banned(ban))
+        == (network.bans.has(ban) and any next in 1..min(index + 1, route.lanes.size) {
+          is_turn(network, route.lanes[next - 1], route.lanes[next], ban)
+        })
+    }
+
     if not is_open(network, lane) { obstacles.push(:one_way(segment_of(lane))) }
     next = route.lanes.get(index + 1) else break
     turn = Ban { from: segment_of(lane), onto: segment_of(next), at: end_of(network, lane) }
