@@ -1,7 +1,7 @@
 # Notes
 
 ## Open questions about the spec
-None.
+- **May a join go to any place within `--gap`, or only to the nearest?** Here a junction is joined to the side of a segment only where it's square to it. So a lane that begins level with a dead end, or just past it, can only be joined to that dead end. If cars need to turn there, no repair is named, though a slanting link to the street a metre further back would work.
 
 ## Rules that must always hold
 1. No car is ever sent the wrong way down a one-way street or through a banned turn, and no legal turn is overlooked.

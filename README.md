@@ -48,7 +48,7 @@ with `| head`, ends it with 141.
 | `--detour METRES` | 1500 | A longer drive between nearby points is a detour. |
 
 A clean map of 100,000 segments takes about half a second. Each repair that's tried checks the whole
-map again, so on four cores that map takes about 1 s with 30 pockets, and 15 s with 900. Each detour
+map again, so on four cores that map takes about 1 s with 90 pockets, and 15 s with 900. Each detour
 is searched for by itself, and 10,000 of them along a river take about half a minute.
 
 ## Maps
@@ -143,7 +143,8 @@ the program stops. Given that, these are proved too:
   gives. That's within `--detour`, and at most half of the detour's route.
 
 **Only tested,** against a slow, plain model on generated maps of up to 14 segments:
-- That no repair is missed, and that the partial repairs are the best ones.
+- That no repair is missed, and that the partial repairs are the best ones. Also that a gap's other
+  joins are named only for a finding with no plain repair, and never as partial repairs.
 - Which gaps and crossings there are, where they are and how wide. These are also compared with
   plain measurements.
 - Which trapped segments share a pocket.
@@ -155,4 +156,5 @@ the program stops. Given that, these are proved too:
 
 **Only tested,** by examples: reading the map, and where a pickup point stands on its segment. A script
 also plants mistakes in a city-sized map, makes the suggested repairs and checks that it comes out
-clean. Another times cities that were exported wrongly, with no street joined or all of them one-way.
+clean. Others time cities that were exported wrongly, with no street joined or all of them one-way,
+and a city whose pockets all have a gap beside a junction.

@@ -169,6 +169,7 @@ spec fn is_known(distances: Map<JunctionId, Int>, at: JunctionId, length: Int, l
   length > limit or (distances.get(at) is some(known) and known <= length)
 }
 
+// Whether it has found such a way, or has one waiting.
 spec fn is_due(
   distances: Map<JunctionId, Int>,
   pending: [Arrival],
