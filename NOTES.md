@@ -1,7 +1,7 @@
 # Notes
 
 ## Open questions about the spec
-- **May a join go to any place within `--gap`, or only to the nearest?** Here a junction is joined to the side of a segment only where it's square to it. So a lane that begins level with a dead end, or just past it, can only be joined to that dead end. If cars need to turn there, no repair is named, though a slanting link to the street a metre further back would work.
+None.
 
 ## Rules that must always hold
 1. No car is ever sent the wrong way down a one-way street or through a banned turn, and no legal turn is overlooked.
@@ -9,9 +9,12 @@
 3. Each trapped segment is in exactly one reported pocket, and no other segment is in any.
 4. Roads on different levels are never suggested as a missing join, and nor is a bridge's approach with the road that passes under it.
 5. Every suggested repair has been tried on the map: it does what the report says, and traps nothing that was fine.
-6. If one reversed direction or one missing join would free a whole pocket and trap nothing else, the report names a repair that frees all of it.
+6. If one reversed direction or one missing join would free a whole pocket and trap nothing else, the report names a repair that frees all of it. With `--before`, that's asked only of new pockets.
 7. Two nearby pickup points are reported exactly when the shortest legal drive between them is huge.
 8. No suggested join merely cuts a corner between roads that already meet. README.md gives the limits.
+9. Nothing new passes as standing. With `--before`, exit 0 means that whatever is trapped was trapped before, and every detour is standing.
+10. Every named undo has been tried, frees all that's newly trapped in its pocket or leaves its detour standing or no detour at all, and traps nothing that was fine. None that would is left out.
+11. Without `--before`, nothing is compared: every finding is reported in full, and any finding means exit 1.
 
 ## Other rules
 - A map is a text file of straight segments between named junctions, in metres on a flat grid.
@@ -25,6 +28,7 @@
 - A junction where the level changes is never part of a suggested join, since a road under a short bridge can pass close to its foot. Roads on one level may be joined right beside the foot, if neither passes over the other there. So a side street that ends exactly at the foot gets no repair.
 - Roads that cross or touch on different levels aren't joined anywhere on the stretch where they stay within `--gap` of each other, even if it's long and both are on one level for part of it. With a `--gap` as wide as a block, that stretch can take in all the streets that are connected to them.
 - A gap's preferred join is between two junctions if they're within `--gap` and the level changes at neither, else from a junction to the side of a segment, else at a crossing. Its other joins of those kinds are fallbacks, even if the preferred one would only cut a corner.
+- A junction is joined to the side of a segment only where it's square to it, and never by a slanting link.
 - Fallbacks are tried only for a pocket or a detour that would get no plain `repair`. Each that frees the whole pocket or mends the detour is named, in the usual order and in place of any partial repairs. A fallback is never a partial repair.
 - Junctions that a segment already links aren't joined, even if they're 0 m apart.
 - A segment that a join cuts in two counts as freed only if both parts are.
@@ -36,3 +40,8 @@
 - Pockets are listed in the order of the file, and detours with the longest first.
 - A line ends with LF, CR LF or a bare CR.
 - A map is refused at the first mistake that's found, looking at junctions, then segments, bans and pickup points. It's also refused if it has no segments, or none of a metre or more, as when its coordinates are degrees.
+- With `--before`, MAP is read first, so it's the one that's refused if both maps are bad.
+- A two-way segment that's only written the other way round isn't altered, and nor is one that only changes its level. A restored segment gets its earlier level back.
+- A restored segment is measured between its junctions where MAP has them. It keeps its place in MAP's order, or comes last if MAP lacks it, which matters only in a tie for the main network.
+- A restored segment that MAP lacks may itself be trapped, and the undo is still named. So is an undo that causes a detour between other points.
+- A new ban is one whose three names made no ban in EARLIER, even if it's on an added segment.

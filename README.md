@@ -111,6 +111,10 @@ A gap is usually suggested once: between two junctions if it can be, else from a
 of a segment, else at a crossing. If that leaves a finding with no plain `repair`, the gap's other
 joins are tried too, and each one that frees the whole pocket or mends the detour is named.
 
+A junction is joined to the side of a segment only where it's square to it. So a lane that begins
+level with a dead end, or just past it, can only be joined to that dead end. If cars need to turn
+there, no repair is named, though a slanting link to the street a metre further back would work.
+
 ## What's proved, and what isn't
 
 **Proved,** for every map once it has been read:
