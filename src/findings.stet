@@ -19,6 +19,7 @@ pub data Limits {
   max_drive: Int,     // A longer drive between nearby points is a detour.
 }
 
+// A finding's list of repairs is empty until `add_repairs` has been asked for it.
 pub data Findings {
   roads: Roads,
   access: Access,
@@ -34,70 +35,96 @@ spec fn respects_levels(network: Network, change: Change) -> Bool {
   if change is :join(join) { keeps_to_one_level(network, join) } else { true }
 }
 
+// Whether the roads and the access are those of this map, and so are the pockets and the detours.
+pub spec fn Findings.are_true_of(self, map: StreetMap, limits: Limits) -> Bool {
+  identical(@roads.network, map.network)
+    and @access.is_right_for(map.network)
+    // Each trapped segment is in exactly one pocket, and no other segment is in any.
+    and (every segment in 0..map.network.segments.size {
+      @pockets.sum(pocket => pocket.segments.count_of(segment))
+        == Int(is_trapped_in(map.network, segment))
+    })
+    // Each pocket has the right label and the right boundary.
+    and (every pocket in @pockets { is_well_described(map.network, pocket) })
+    // Each detour's route is legal and over the limit, and its signs close a short way.
+    and every detour in @detours {
+      is_detour(map, detour, limits.max_distance, limits.max_drive)
+        and names_real_signs(map.network, detour, limits.max_drive)
+    }
+}
+
+// Whether each repair does just what it says for its own pocket or detour, and traps nothing.
+pub spec fn Findings.have_sound_repairs(self, network: Network, limits: Limits) -> Bool {
+  @pocket_repairs.size == @pockets.size
+    and @detour_repairs.size == @detours.size
+    and (every index, repairs in @pocket_repairs {
+      every repair in repairs {
+        may_suggest(network, repair.change, limits.max_gap)
+          and mends_pocket(network, @pockets[index], repair)
+      }
+    })
+    and every index, shortcuts in @detour_repairs {
+      every shortcut in shortcuts {
+        may_suggest(network, shortcut.change, limits.max_gap)
+          and mends_detour(network, @detours[index], shortcut, limits.max_drive)
+      }
+    }
+}
+
+// No repair joins roads on different levels, or only cuts a corner between roads that already meet.
+spec fn may_suggest(network: Network, change: Change, max_gap: Int) -> Bool {
+  respects_levels(network, change) and not is_corner_cut(network, change, max_gap)
+}
+
 pub fn check(map: StreetMap, limits: Limits) -> Findings {
-  // The roads and the access are those of this map.
-  claim identical(result.roads.network, map.network) and result.access.is_right_for(map.network)
+  claim result.are_true_of(map, limits) and result.have_sound_repairs(map.network, limits)
 
-  // No repair joins roads on different levels.
-  claim every repairs in result.pocket_repairs {
-    every repair in repairs { respects_levels(map.network, repair.change) }
-  }
+  var found = survey(map, limits)
+  pockets = List.filled_by(found.pockets.size, index => Size(index))
+  detours = List.filled_by(found.detours.size, index => Size(index))
+  found.add_repairs(map, limits, pockets, detours)
+  found
+}
 
-  claim every shortcuts in result.detour_repairs {
-    every shortcut in shortcuts { respects_levels(map.network, shortcut.change) }
-  }
-
-  // No repair only cuts a corner between roads that already meet.
-  claim every repairs in result.pocket_repairs {
-    every repair in repairs {
-      not is_corner_cut(map.network, repair.change, limits.max_gap)
-    }
-  }
-
-  claim every shortcuts in result.detour_repairs {
-    every shortcut in shortcuts {
-      not is_corner_cut(map.network, shortcut.change, limits.max_gap)
-    }
-  }
-
-  // Each trapped segment is in exactly one pocket, and no other segment is in any.
-  claim every segment in 0..map.network.segments.size {
-    result.pockets.sum(pocket => pocket.segments.count_of(segment))
-      == Int(is_trapped_in(map.network, segment))
-  }
-
-  // Each pocket has the right label and the right boundary.
-  claim every pocket in result.pockets { is_well_described(map.network, pocket) }
-
-  // Each of a pocket's repairs frees what it says of that pocket, and traps nothing.
-  claim result.pocket_repairs.size == result.pockets.size
-  claim every index, repairs in result.pocket_repairs {
-    every repair in repairs { mends_pocket(map.network, result.pockets[index], repair) }
-  }
-
-  // Each detour's route is legal and over the limit, and the signs that it names close a short way.
-  claim every detour in result.detours {
-    is_detour(map, detour, limits.max_distance, limits.max_drive)
-      and names_real_signs(map.network, detour, limits.max_drive)
-  }
-
-  // Each of a detour's repairs shortens that detour as much as it says, and traps nothing.
-  claim result.detour_repairs.size == result.detours.size
-  claim every index, shortcuts in result.detour_repairs {
-    every shortcut in shortcuts {
-      mends_detour(map.network, result.detours[index], shortcut, limits.max_drive)
-    }
-  }
+// Finds the pockets and the detours, but none of their repairs, which take far longer.
+pub fn survey(map: StreetMap, limits: Limits) -> Findings {
+  claim result.are_true_of(map, limits) and result.have_sound_repairs(map.network, limits)
 
   roads = Roads(map.network)
   access = Access(roads)
-  joins = find_joins(map, roads, limits.max_gap)
+  pockets = find_pockets(roads, access)
+  detours = find_detours(map, roads, access, limits.max_distance, limits.max_drive)
+  pocket_repairs = List.filled(pockets.size, List<Repair>())
+  detour_repairs = List.filled(detours.size, List<Shortcut>())
+  Findings { roads, access, pockets, pocket_repairs, detours, detour_repairs }
+}
+
+// Finds the repairs of the pockets and the detours at these indexes.
+pub fn Findings.add_repairs(
+  edit self,
+  map: StreetMap,
+  limits: Limits,
+  pocket_indexes: [Size],
+  detour_indexes: [Size],
+) {
+  proved require @are_true_of(map, limits), @have_sound_repairs(map.network, limits)
+  claim @have_sound_repairs(map.network, limits)
+  claim identical(self, Findings {
+    ..old self,
+    pocket_repairs: @pocket_repairs,
+    detour_repairs: @detour_repairs,
+  })
+
+  joins = find_joins(map, @roads, limits.max_gap)
   changes = reversals(map.network) + joins.preferred.map(join => Change.join(join))
   fallbacks = joins.fallbacks.map(join => Change.join(join))
-  pockets = find_pockets(roads, access)
-  pocket_repairs = repair_pockets(roads, access, pockets, changes, fallbacks, limits.max_gap)
-  detours = find_detours(map, roads, access, limits.max_distance, limits.max_drive)
-  detour_repairs =
-    repair_detours(roads, access, detours, changes, fallbacks, limits.max_gap, limits.max_drive)
-  Findings { roads, access, pockets, pocket_repairs, detours, detour_repairs }
+
+  pockets = pocket_indexes.map(index => @pockets[index])
+  repairs = repair_pockets(@roads, @access, pockets, changes, fallbacks, limits.max_gap)
+  for position, index in pocket_indexes { @pocket_repairs[index] = repairs[position] }
+
+  detours = detour_indexes.map(index => @detours[index])
+  shortcuts =
+    repair_detours(@roads, @access, detours, changes, fallbacks, limits.max_gap, limits.max_drive)
+  for position, index in detour_indexes { @detour_repairs[index] = shortcuts[position] }
 }

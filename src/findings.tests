@@ -1,8 +1,10 @@
-// Tests of the joins that are tried only for a finding that has no other repair.
+// Tests of which repairs a finding gets, and mostly of the joins that are tried only as fallbacks.
 import ./model
 import ./model_report { expected_report }
 import ./report { describe }
-import ./samples { no_repair, random_side_road, repair_lines, report_of, side_road_limits }
+import ./samples {
+  Layout, no_repair, random_side_road, random_town, repair_lines, report_of, side_road_limits,
+}
 
 // A one-way lane begins 1 m from the high street, 3 m before the dead end where cars turn round.
 // Joining it to that dead end would trap high-1.
@@ -135,5 +137,22 @@ test "if any one change mends a detour, a repair is named" (seed: u64) {
         model.drive_after(map.network, change, detour.from.place, detour.to.place) else continue
       expect length > limits.max_drive or 2 * length > detour.route.length
     }
+  }
+}
+
+test "a finding's repairs don't depend on which others are repaired" (seed: u64) {
+  layout = each(Layout.all)
+  (map, limits) = (random_town(seed, layout), layout.limits)
+  all = check(map, limits)
+  for index, repairs in all.pocket_repairs {
+    var found = survey(map, limits)
+    found.add_repairs(map, limits, [index], [])
+    expect found.pocket_repairs[index] == repairs
+  }
+
+  for index, shortcuts in all.detour_repairs {
+    var found = survey(map, limits)
+    found.add_repairs(map, limits, [], [index])
+    expect found.detour_repairs[index] == shortcuts
   }
 }
