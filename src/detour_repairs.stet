@@ -7,7 +7,7 @@ import ./detours { Detour }
 import ./edits { is_made, is_same_place }
 import ./network { Ban, JunctionId, Network, Place, Spot }
 import ./roads { Roads }
-import ./routes { Route, Router, is_drive }
+import ./routes { Router, has_drive_within }
 import ./trial { traps_nothing, try_change }
 
 // A tested change, and the longer of the two drives once it's made.
@@ -28,10 +28,6 @@ spec fn shortens(network: Network, detour: Detour, shortcut: Shortcut) -> Bool {
       }
     }
   }
-}
-
-spec fn has_drive_within(network: Network, from: Place, to: Place, limit: Int) -> Bool {
-  any route: Route { is_drive(network, from, to, route) and route.length <= limit }
 }
 
 // Whether the shortcut works, and brings both drives within the limit and to half or less.
@@ -138,7 +134,7 @@ fn try_on_detours(
   var router = Router(trial.roads), shortcuts = List<(Int, Shortcut)>()
   for index in indexes {
     (from, to) = (trial.moved(detours[index].from.place), trial.moved(detours[index].to.place))
-    shortcuts.push((index, Shortcut { change, length: longer_drive(edit router, from, to) }))
+    shortcuts.push((index, Shortcut { change, length: router.longer_drive(from, to) }))
   }
 
   shortcuts
@@ -147,16 +143,6 @@ fn try_on_detours(
 // A repair has to halve the drive too, or any small shortcut would mend one that's just over the
 // limit.
 fn target(detour: Detour, max_drive: Int) -> Int { min(max_drive, detour.route.length / 2) }
-
-fn longer_drive(edit router: Router, from: Place, to: Place) -> Int {
-  claim identical(router.roads, old router.roads)
-  claim has_drive_within(router.roads.network, from, to, result)
-  claim has_drive_within(router.roads.network, to, from, result)
-
-  there = router.shortest(from, to) else panic("a trial traps nothing")
-  back = router.shortest(to, from) else panic("a trial traps nothing")
-  max(there.length, back.length)
-}
 
 // Returns the changes that are worth a trial, each with the detours that it might remove. A new
 // route has to get to the change, and on from it, by roads that are open already.

@@ -24,6 +24,10 @@ pub spec fn is_drive(network: Network, from: Place, to: Place, route: Route) -> 
     and route.length >= 0
 }
 
+pub spec fn has_drive_within(network: Network, from: Place, to: Place, limit: Int) -> Bool {
+  any route: Route { is_drive(network, from, to, route) and route.length <= limit }
+}
+
 spec fn length_of(network: Network, lane: Lane) -> Int {
   network.segments.get(lane / 2)?.length else 0
 }
@@ -48,6 +52,17 @@ pub fn Router.shortest(edit self, from: Place, to: Place) -> Route? {
   // The library's search isn't proved.
   if not can_drive(@roads, from, to, route) { panic("a route only makes legal turns") }
   route
+}
+
+// Returns the longer of the shortest drives each way between two places that aren't trapped.
+pub fn Router.longer_drive(edit self, from: Place, to: Place) -> Int {
+  claim identical(@roads, old @roads)
+  claim has_drive_within(@roads.network, from, to, result)
+  claim has_drive_within(@roads.network, to, from, result)
+
+  there = @shortest(from, to) else panic("the main network links them")
+  back = @shortest(to, from) else panic("the main network links them")
+  max(there.length, back.length)
 }
 
 fn can_drive(roads: Roads, from: Place, to: Place, route: Route) -> Bool {

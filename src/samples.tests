@@ -79,7 +79,7 @@ fn Layout.junction_position(self, edit rng: random.Rng, junction: Int) -> Text {
   }
 }
 
-fn Layout.any_position(self, edit rng: random.Rng) -> Text {
+pub fn Layout.any_position(self, edit rng: random.Rng) -> Text {
   match self {
     :blocks => "{rng.below(300)} {rng.below(200)}"
     // Streets run at any angle, and often pass close to junctions.
