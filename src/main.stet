@@ -6,6 +6,9 @@ import ./findings
 import ./geometry { Metres }
 import ./map_file
 import ./report
+import ./review
+import ./review_report
+import ./street_map { StreetMap }
 
 const exit_findings = 1
 const exit_bad_input = 2
@@ -13,16 +16,23 @@ const exit_output_lost = 3
 
 type Distance = Metres where 0 <= it <= 20_000_000  // The whole grid is that wide.
 
+type BadMap { message: Text }
+
 // Finds the places on a street map that cars can't reach or leave.
 data Options {
   map: cli.FileOrDash,      // the map to check, or - for standard input
+  before: cli.FileOrDash?,  // an earlier map, to show what's new since and which edit to undo
   gap: Distance = 5,        // roads this close almost join
   near: Distance = 150,     // pickup points this close are nearby
   detour: Distance = 1500,  // a longer drive between nearby points is a detour
-}
+} where map.text() != "-" or before?.text() != "-", "MAP and EARLIER can't both be -"
 
 Options is cli.Cli {
-  map as "MAP", gap as "--gap METRES", near as "--near METRES", detour as "--detour METRES"
+  map as "MAP",
+  before as "--before EARLIER",
+  gap as "--gap METRES",
+  near as "--near METRES",
+  detour as "--detour METRES"
 }
 
 fn Options.limits(self) -> findings.Limits {
@@ -36,7 +46,7 @@ fn report_error(exit_code: u8, message: Str) -> u8 {
 fn main() -> u8 {
   // It exits with 0 or 1 only after printing the whole report on the map that it read, and with 0
   // only if nothing was found.
-  claim if result <= exit_findings {
+  claim if result <= exit_findings and review.review never called {
     any map_file.read_map(_) returned map {
       any findings.check(checked, _) returned found {
         identical(checked, map)
@@ -47,19 +57,30 @@ fn main() -> u8 {
   }
 
   options = cli.read<Options>("trapfinder") catch e { return cli.report(e) }
-  bytes = io.reader_or_stdin(options.map.path()).read_all() catch e {
-    return report_error(exit_bad_input, "{e}")
+  map = load(options.map) catch e { return report_error(exit_bad_input, e.message) }
+  earlier_file = options.before else {
+    found = findings.check(map, options.limits())
+    return finish(report.describe(map, found), not found.is_empty())
   }
 
-  map = map_file.read_map(bytes) catch e {
+  earlier = load(earlier_file) catch e { return report_error(exit_bad_input, e.message) }
+  reviewed = review.review(map, earlier, options.limits())
+  finish(review_report.describe(map, earlier, reviewed), reviewed.comparison.has_new())
+}
+
+fn load(file: cli.FileOrDash) -> StreetMap {
+  bytes = io.reader_or_stdin(file.path()).read_all() catch e { fail BadMap { message: "{e}" } }
+  map_file.read_map(bytes) catch e {
     line = if e.line is some(number) { ":{number}" } else { "" }
-    return report_error(exit_bad_input, "{options.map.text()}{line}: {e.message}")
+    fail BadMap { message: "{file.text()}{line}: {e.message}" }
   }
+}
 
-  found = findings.check(map, options.limits())
-  io.with_stdout(add => add(report.describe(map, found))) catch e {
+// Prints the report, and returns the exit code.
+fn finish(text: Str, needs_attention: Bool) -> u8 {
+  io.with_stdout(add => add(text)) catch e {
     return report_error(exit_output_lost, "the report is incomplete: {e}")
   }
 
-  if found.is_empty() { 0 } else { exit_findings }
+  if needs_attention { exit_findings } else { 0 }
 }

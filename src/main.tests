@@ -1,6 +1,7 @@
 // These tests run the real main on a simulated machine.
-import server/scenarios { CommandResult, run_command }
-import ./model_report { expected_report, metres }
+import server/scenarios { CommandResult, run_command, write_file }
+import ./edited_towns { random_edited_town }
+import ./model_report { expected_report, expected_review, metres }
 import ./samples { Layout, hairpin, random_town_text }
 
 const lane = """
@@ -15,6 +16,11 @@ const riverside_report: [u8] = embed "../examples/riverside.txt"
 
 fn with_tool(scene: fn()) {
   scenarios.run(main, autostart: false, files: [("lane.map", lane), ("bad.map", "\nroad")], scene)
+}
+
+fn options_for(limits: findings.Limits) -> Text {
+  (gap, near) = (metres(limits.max_gap), metres(limits.max_distance))
+  "--gap {gap} --near {near} --detour {metres(limits.max_drive)}"
 }
 
 test "reads a map from a file or from standard input" with scenarios {
@@ -83,9 +89,47 @@ test "prints the model's whole report, and exits by it" (seed: u64) with scenari
   map = map_file.read_map(input)
   stdout = expected_report(map, limits, findings.check(map, limits).detours)
   exit_code: u8 = if stdout.starts_with("Checked") { 0 } else { 1 }
-  (gap, near) = (metres(limits.max_gap), metres(limits.max_distance))
-  arguments = "--gap {gap} --near {near} --detour {metres(limits.max_drive)} -"
+  arguments = "{options_for(limits)} -"
   with_tool(() => {
     expect run_command(arguments, input: input) == CommandResult { exit_code, stdout }
+  })
+}
+
+test "either map may come from standard input, but not both" with scenarios {
+  clean = CommandResult {
+    stdout: """
+      Checked 1 segment and 1 pickup point, and found 0 pockets and 0 detours.
+      Since the earlier map: 0 new, 0 standing, 0 gone.
+
+      """,
+  }
+
+  with_tool(() => {
+    expect run_command("lane.map --before -", input: lane) == clean
+    expect run_command("--before lane.map -", input: lane) == clean
+    both = run_command("- --before -", input: lane)
+    expect both.exit_code == 2 and both.stdout == ""
+    expect both.stderr.contains("MAP and EARLIER can't both be -")
+  })
+}
+
+test "a bad earlier map is refused as a bad map is" with scenarios {
+  bad = each("x", "bad.map", "-")
+  with_tool(() => {
+    expect run_command("lane.map --before {bad}", input: "") == run_command(bad, input: "")
+    expect run_command("{bad} --before y", input: "") == run_command(bad, input: "")
+  })
+}
+
+test "with --before, prints the model's whole report, and exits by it" (seed: u64) with scenarios {
+  layout = each(Layout.all)
+  ((input, earlier_text), limits) = (random_edited_town(seed, layout), layout.limits)
+  (map, earlier) = (map_file.read_map(input), map_file.read_map(earlier_text))
+  stdout = expected_review(map, earlier, limits, findings.check(map, limits).detours)
+  exit_code: u8 = if stdout.contains("map: 0 new") { 0 } else { 1 }
+  with_tool(() => {
+    write_file("earlier.map", earlier_text)
+    expect run_command("{options_for(limits)} - --before earlier.map", input: input)
+      == CommandResult { exit_code, stdout }
   })
 }

@@ -3,6 +3,7 @@ import ./changes { Change }
 import ./detours { Detour }
 import ./findings { Limits }
 import ./model { Pair }
+import ./model_comparison
 import ./network { Ban, Spot }
 import ./street_map { StreetMap }
 
@@ -24,9 +25,73 @@ pub fn expected_report(map: StreetMap, limits: Limits, chosen: [Detour]) -> Text
     text.add("Detour {index + 1}: {detour_text(map, limits, pair, chosen[index])}\n")
   }
 
-  text.add("Checked {counted(network.segments.size, "segment")}")
+  text + summary(map, pockets.size, pairs.size)
+}
+
+// The same for a run with --before.
+pub fn expected_review(
+  map: StreetMap,
+  earlier: StreetMap,
+  limits: Limits,
+  chosen: [Detour],
+) -> Text {
+  pockets = model.pockets(map.network)
+  repairs = model.pocket_repairs(map, limits.max_gap)
+  pairs = model_comparison.detours(map, limits)
+  earlier_pairs = model_comparison.detours(earlier, limits)
+  var new = List<Text>(), standing = List<Text>(), gone = List<Text>()
+  for index, pocket in pockets {
+    if not model_comparison.is_new_pocket(map, earlier, pocket) {
+      standing.push("Standing pocket {index + 1}: {names(map, pocket).join(", ")}\n")
+      continue
+    }
+
+    var text = "Pocket {index + 1}: {pocket_text(map, pocket, repairs[index])}"
+    (segments, pickups) = model_comparison.newly_trapped(map, earlier, pocket)
+    if segments.size > 0 {
+      text.add("  newly trapped segments: {segments.join(", ")}\n")
+    }
+
+    if pickups.size > 0 {
+      text.add("  newly trapped pickup points: {pickups.join(", ")}\n")
+    }
+
+    new.push("{text}\n")
+  }
+
+  for index, pair in pairs {
+    if model_comparison.is_standing(earlier_pairs, pair) {
+      standing.push("Standing detour {index + 1}: {pair.from.name} to {pair.to.name}\n")
+      continue
+    }
+
+    var text = "Detour {index + 1}: {detour_text(map, limits, pair, chosen[index])}"
+    if model_comparison.earlier_drive(earlier, pair) is some(drive) {
+      text.add("  longer drive before: {rounded(drive)}\n")
+    }
+
+    new.push("{text}\n")
+  }
+
+  for pocket in model_comparison.gone_pockets(map, earlier) {
+    gone.push("Gone pocket: {names(earlier, pocket).join(", ")}\n")
+  }
+
+  for pair in model_comparison.gone_detours(map, earlier, limits) {
+    gone.push("Gone detour: {pair.from.name} to {pair.to.name}\n")
+  }
+
+  var text = (standing + gone).join("")
+  if text != "" { text.add("\n") }
+  text.add(new.join("") + summary(map, pockets.size, pairs.size))
+  text + "Since the earlier map: {new.size} new, {standing.size} standing, {gone.size} gone.\n"
+}
+
+fn summary(map: StreetMap, pockets: Int, detours: Int) -> Text {
+  network = map.network
+  var text = "Checked {counted(network.segments.size, "segment")}"
   text.add(" and {counted(map.pickups.size, "pickup point")},")
-  text.add(" and found {counted(pockets.size, "pocket")} and {counted(pairs.size, "detour")}.\n")
+  text.add(" and found {counted(pockets, "pocket")} and {counted(detours, "detour")}.\n")
   if model.verdicts(network).all(verdict => verdict != "fine") {
     text.add("The map has no main network, as no car can drive in a circuit on it.\n")
   }

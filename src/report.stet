@@ -13,14 +13,14 @@ import ./street_map { Pickup, StreetMap }
 
 const no_repair = "no single reversed direction or missing join mends it"
 
-// What's printed about one finding.
-data Paragraph { title: Text, details: List<Text>, repairs: List<Text> }
+// What's printed about one finding. `since` compares it with an earlier map, if there is one.
+pub data Paragraph { title: Text, details: List<Text>, repairs: List<Text>, since: List<Text> = [] }
 
 // The pickup points in one pocket, and the banned turns that touch it, in the order of the map.
 data Contents { pickups: List<Pickup> = [], bans: List<Ban> = [] }
 
-spec fn spelled_out(paragraph: Paragraph) -> [u8] {
-  lines = paragraph.details + paragraph.repairs
+pub spec fn spelled_out(paragraph: Paragraph) -> [u8] {
+  lines = paragraph.details + paragraph.repairs + paragraph.since
   "{paragraph.title}\n".bytes + lines.flat_map(line => "  {line}\n".bytes) + "\n".bytes
 }
 
@@ -33,15 +33,15 @@ pub fn describe(map: StreetMap, found: Findings) -> Text {
   text + summary(map, found)
 }
 
-fn Paragraph.text(self) -> Text {
+pub fn Paragraph.text(self) -> Text {
   claim result.bytes == spelled_out(self)
 
   var text = "{@title}\n"
-  for line in @details + @repairs { text.add("  {line}\n") }
+  for line in @details + @repairs + @since { text.add("  {line}\n") }
   text + "\n"
 }
 
-fn paragraphs(map: StreetMap, found: Findings) -> List<Paragraph> {
+pub fn paragraphs(map: StreetMap, found: Findings) -> List<Paragraph> {
   // Each finding has one paragraph, the pockets first.
   claim result.size == found.pockets.size + found.detours.size
 
@@ -205,7 +205,7 @@ fn spot_text(map: StreetMap, roads: Roads, spot: Spot) -> Text {
   "{segment_list(map, segments_on(roads, spot), "/")} at {location}"
 }
 
-fn summary(map: StreetMap, found: Findings) -> Text {
+pub fn summary(map: StreetMap, found: Findings) -> Text {
   segments = map.network.segments.size.with_noun("segment", "segments")
   pickups = map.pickups.size.with_noun("pickup point", "pickup points")
   pockets = found.pockets.size.with_noun("pocket", "pockets")
@@ -218,7 +218,7 @@ fn summary(map: StreetMap, found: Findings) -> Text {
   text
 }
 
-fn segment_list(map: StreetMap, segments: [SegmentId], separator: Str = ", ") -> Text {
+pub fn segment_list(map: StreetMap, segments: [SegmentId], separator: Str = ", ") -> Text {
   claim result == segments.map(segment => map.segment_names.get(segment) else "").join(separator)
 
   segments.map(segment => map.segment_names[segment]).join(separator)

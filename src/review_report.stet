@@ -1,0 +1,73 @@
+// Puts into words how a map's findings differ from an earlier map's.
+import ./comparison { Comparison, NewDetour, NewPocket }
+import ./detours { Detour }
+import ./geometry { metres_text }
+import ./report { Paragraph, paragraphs, segment_list, summary }
+import ./review { Review }
+import ./street_map { StreetMap }
+
+pub fn describe(map: StreetMap, earlier: StreetMap, review: Review) -> Text {
+  var text = ""
+  for line in old_news(map, earlier, review) { text.add("{line}\n") }
+  if not text.is_empty() { text.add("\n") }
+  for paragraph in new_paragraphs(map, review) { text.add(paragraph.text()) }
+  text + summary(map, review.found) + counts(review.comparison)
+}
+
+// A line for each finding that's standing or gone.
+fn old_news(map: StreetMap, earlier: StreetMap, review: Review) -> List<Text> {
+  (found, comparison) = (review.found, review.comparison)
+  standing_pockets = comparison.standing_pockets.map(index => {
+    "Standing pocket {index + 1}: {segment_list(map, found.pockets[index].segments)}"
+  })
+
+  standing_detours = comparison.standing_detours.map(index => {
+    "Standing detour {index + 1}: {ends_text(found.detours[index])}"
+  })
+
+  gone_pockets =
+    comparison.gone_pockets.map(pocket => "Gone pocket: {segment_list(earlier, pocket.segments)}")
+  gone_detours = comparison.gone_detours.map(detour => "Gone detour: {ends_text(detour)}")
+  standing_pockets + standing_detours + gone_pockets + gone_detours
+}
+
+fn ends_text(detour: Detour) -> Text { "{detour.from.name} to {detour.to.name}" }
+
+fn new_paragraphs(map: StreetMap, review: Review) -> List<Paragraph> {
+  usual = paragraphs(map, review.found)
+  pockets = review.comparison.new_pockets.map(new => {
+    Paragraph { ..usual[new.index], since: pocket_lines(map, new) }
+  })
+
+  detours = review.comparison.new_detours.map(new => {
+    Paragraph { ..usual[review.found.pockets.size + new.index], since: detour_lines(new) }
+  })
+
+  pockets + detours
+}
+
+fn pocket_lines(map: StreetMap, new: NewPocket) -> List<Text> {
+  var lines = List<Text>()
+  if not new.segments.is_empty() {
+    lines.push("newly trapped segments: {segment_list(map, new.segments)}")
+  }
+
+  if not new.pickups.is_empty() {
+    names = new.pickups.map(index => map.pickups[index].name)
+    lines.push("newly trapped pickup points: {names.join(", ")}")
+  }
+
+  lines
+}
+
+fn detour_lines(new: NewDetour) -> List<Text> {
+  drive = new.earlier_drive else return []
+  ["longer drive before: {metres_text(drive)}"]
+}
+
+fn counts(comparison: Comparison) -> Text {
+  new = (comparison.new_pockets.size + comparison.new_detours.size).with_commas()
+  standing = (comparison.standing_pockets.size + comparison.standing_detours.size).with_commas()
+  gone = (comparison.gone_pockets.size + comparison.gone_detours.size).with_commas()
+  "Since the earlier map: {new} new, {standing} standing, {gone} gone.\n"
+}
