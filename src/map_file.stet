@@ -1,7 +1,7 @@
 // Reads the map format that README.md describes.
 import printf
 import ./geometry { Coordinate, Point, max_coordinate }
-import ./network { Ban, Network, Place, Segment }
+import ./network { Ban, Network, Segment }
 import ./street_map { Junction, Pickup, StreetMap }
 
 // `line` is none for a mistake in the map as a whole.
@@ -128,11 +128,10 @@ fn Reader.add_ban(edit self, from: Str, onto: Str, junction: Str) {
   @map.network.bans.add(Ban { from: @segments.id_of(from), onto: @segments.id_of(onto), at })
 }
 
-fn Reader.add_pickup(edit self, name: Str, position: Point, segment_name: Str) {
+fn Reader.add_pickup(edit self, name: Str, address: Point, segment_name: Str) {
   @pickups.declare(name)
-  segment = @segments.id_of(segment_name)
-  place = Place { segment, offset: @map.line(segment).nearest_offset(position) }
-  @map.pickups.push(Pickup { name, place })
+  place = @map.nearest_place(@segments.id_of(segment_name), address)
+  @map.pickups.push(Pickup { name, address, place })
 }
 
 fn read_point(x: Str, y: Str) -> Point { Point { x: read_coordinate(x), y: read_coordinate(y) } }

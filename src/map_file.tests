@@ -1,3 +1,5 @@
+import ./network { Place }
+
 const sample = """
   # Names can be used above their own lines.
   pickup school 40 3 on high
@@ -29,7 +31,8 @@ test "reads each kind of line" {
     Segment { from: 1, to: 2, is_one_way: true, level: 1, length: 50_26 },
   ]
   expect map.network.bans.keys() == [Ban { from: 0, onto: 1, at: 1 }]
-  expect map.pickups == [Pickup { name: "school", place: Place { segment: 0, offset: 40_00 } }]
+  (address, place) = (Point { x: 40_00, y: 3_00 }, Place { segment: 0, offset: 40_00 })
+  expect map.pickups == [Pickup { name: "school", address, place }]
 }
 
 test "reads a file from Windows" {

@@ -4,7 +4,8 @@ import ./network { Network, Place, SegmentId, Spot }
 
 pub data Junction { name: Text, position: Point }
 
-pub data Pickup { name: Text, place: Place }
+// `address` is where the map puts it, and `place` is the nearest to that on its segment.
+pub data Pickup { name: Text, address: Point, place: Place }
 
 // `junctions` and `segment_names` are indexed by the network's ids.
 pub data StreetMap {
@@ -17,6 +18,10 @@ pub data StreetMap {
 pub fn StreetMap.line(self, id: SegmentId) -> Line {
   segment = @network.segments[id]
   Line { start: @junctions[segment.from].position, end: @junctions[segment.to].position }
+}
+
+pub fn StreetMap.nearest_place(self, segment: SegmentId, point: Point) -> Place {
+  Place { segment, offset: @line(segment).nearest_offset(point) }
 }
 
 pub fn StreetMap.position(self, spot: Spot) -> Point {
