@@ -124,8 +124,8 @@ test "a bad earlier map is refused as a bad map is" with scenarios {
 test "with --before, prints the model's whole report, and exits by it" (seed: u64) with scenarios {
   layout = each(Layout.all)
   ((input, earlier_text), limits) = (random_edited_town(seed, layout), layout.limits)
-  (map, earlier) = (map_file.read_map(input), map_file.read_map(earlier_text))
-  stdout = expected_review(map, earlier, limits, findings.check(map, limits).detours)
+  chosen = findings.check(map_file.read_map(input), limits).detours
+  stdout = expected_review(input, earlier_text, limits, chosen)
   exit_code: u8 = if stdout.contains("map: 0 new") { 0 } else { 1 }
   with_tool(() => {
     write_file("earlier.map", earlier_text)

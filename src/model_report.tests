@@ -1,9 +1,12 @@
 // The report that README.md describes, written from the model's findings.
 import ./changes { Change }
 import ./detours { Detour }
+import ./edited_towns { lines_of }
 import ./findings { Limits }
+import ./map_file { read_map }
 import ./model { Pair }
 import ./model_comparison
+import ./model_undos
 import ./network { Ban, Spot }
 import ./street_map { StreetMap }
 
@@ -29,12 +32,9 @@ pub fn expected_report(map: StreetMap, limits: Limits, chosen: [Detour]) -> Text
 }
 
 // The same for a run with --before.
-pub fn expected_review(
-  map: StreetMap,
-  earlier: StreetMap,
-  limits: Limits,
-  chosen: [Detour],
-) -> Text {
+pub fn expected_review(map_text: Str, earlier_text: Str, limits: Limits, chosen: [Detour]) -> Text {
+  (map, earlier) = (read_map(map_text), read_map(earlier_text))
+  undone = model_undos.harmless(map, lines_of(map_text), lines_of(earlier_text))
   pockets = model.pockets(map.network)
   repairs = model.pocket_repairs(map, limits.max_gap)
   pairs = model_comparison.detours(map, limits)
@@ -56,7 +56,8 @@ pub fn expected_review(
       text.add("  newly trapped pickup points: {pickups.join(", ")}\n")
     }
 
-    new.push("{text}\n")
+    undos = model_undos.freeing(undone, segments, pickups)
+    new.push("{text}{undo_text(undos)}\n")
   }
 
   for index, pair in pairs {
@@ -70,7 +71,8 @@ pub fn expected_review(
       text.add("  longer drive before: {rounded(drive)}\n")
     }
 
-    new.push("{text}\n")
+    undos = model_undos.mending(undone, limits, earlier_pairs, pair)
+    new.push("{text}{undo_text(undos)}\n")
   }
 
   for pocket in model_comparison.gone_pockets(map, earlier) {
@@ -85,6 +87,11 @@ pub fn expected_review(
   if text != "" { text.add("\n") }
   text.add(new.join("") + summary(map, pockets.size, pairs.size))
   text + "Since the earlier map: {new.size} new, {standing.size} standing, {gone.size} gone.\n"
+}
+
+fn undo_text(undos: [Text]) -> Text {
+  if undos.is_empty() { return "  no single undo mends it\n" }
+  undos.map(words => "  undo: {words}\n").join("")
 }
 
 fn summary(map: StreetMap, pockets: Int, detours: Int) -> Text {

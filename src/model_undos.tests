@@ -1,5 +1,10 @@
 // A slow, plain model of the undos. It edits the lines of a map's text, as a dispatcher would.
-import ./edited_towns { Lines, fits, line_for }
+import ./edited_towns { Lines, fits, line_for, text_of }
+import ./findings { Limits }
+import ./map_file { read_map }
+import ./model { Pair }
+import ./model_comparison { detours, is_standing, same_pair, traps_pickup, traps_segment }
+import ./street_map { StreetMap }
 
 // An undo as the report words it, and the map's lines once it's made.
 pub data Undone { words: Text, lines: Lines }
@@ -64,4 +69,42 @@ fn restored(lines: Lines, earlier: Lines, street: [Text]) -> Lines {
 
   after += earlier.filter(line => line[0] == "ban" and (street.has(line[1]) or street.has(line[3])))
   after.filter(line => fits(after, line))
+}
+
+// Tries every undo, and returns the words and the map of each that traps nothing that was fine.
+pub fn harmless(map: StreetMap, lines: Lines, earlier: Lines) -> List<(Text, StreetMap)> {
+  fine = fine_segments(map)
+  all_undone(lines, earlier)
+    .map(undone => (undone.words, read_map(text_of(undone.lines))))
+    .filter(((_, after)) => fine_segments(after).has_all(fine))
+}
+
+fn fine_segments(map: StreetMap) -> Set<Text> {
+  var fine = Set<Text>()
+  for id, verdict in model.verdicts(map.network) {
+    if verdict == "fine" { fine.add(map.segment_names[id]) }
+  }
+
+  fine
+}
+
+pub fn freeing(undone: [(Text, StreetMap)], segments: [Text], pickups: [Text]) -> List<Text> {
+  undone.filter_map(((words, after)) => {
+    is_left = segments.any(name => traps_segment(after, name))
+      or pickups.any(name => traps_pickup(after, name))
+    if is_left { none } else { words }
+  })
+}
+
+pub fn mending(
+  undone: [(Text, StreetMap)],
+  limits: Limits,
+  earlier_pairs: [Pair],
+  pair: Pair,
+) -> List<Text> {
+  undone.filter_map(((words, after)) => {
+    is_left =
+      same_pair(detours(after, limits), pair) is some(now) and not is_standing(earlier_pairs, now)
+    if is_left { none } else { words }
+  })
 }

@@ -224,7 +224,7 @@ pub fn segment_list(map: StreetMap, segments: [SegmentId], separator: Str = ", "
   segments.map(segment => map.segment_names[segment]).join(separator)
 }
 
-fn ban_text(map: StreetMap, ban: Ban) -> Text {
+pub fn ban_text(map: StreetMap, ban: Ban) -> Text {
   names = map.segment_names
   "{names[ban.from]} onto {names[ban.onto]} at {map.junctions[ban.at].name}"
 }

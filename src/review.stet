@@ -2,10 +2,13 @@
 import ./comparison { Comparison, compare }
 import ./findings { Findings, Limits, survey }
 import ./street_map { StreetMap }
+import ./undo_trials { Undos, find_undos }
+import ./undos { History }
 
 pub data Review {
   found: Findings,  // Only the new ones have their repairs.
   comparison: Comparison,
+  undos: Undos,
 }
 
 pub fn review(map: StreetMap, earlier: StreetMap, limits: Limits) -> Review {
@@ -17,5 +20,6 @@ pub fn review(map: StreetMap, earlier: StreetMap, limits: Limits) -> Review {
     comparison.new_pockets.map(new => new.index),
     comparison.new_detours.map(new => new.index),
   )
-  Review { found, comparison }
+  undos = find_undos(History(map, earlier), found, comparison, limits.max_distance)
+  Review { found, comparison, undos }
 }

@@ -2,15 +2,16 @@
 import ./comparison { Comparison, NewDetour, NewPocket }
 import ./detours { Detour }
 import ./geometry { metres_text }
-import ./report { Paragraph, paragraphs, segment_list, summary }
+import ./report { Paragraph, ban_text, paragraphs, segment_list, summary }
 import ./review { Review }
 import ./street_map { StreetMap }
+import ./undos { Undo }
 
 pub fn describe(map: StreetMap, earlier: StreetMap, review: Review) -> Text {
   var text = ""
   for line in old_news(map, earlier, review) { text.add("{line}\n") }
   if not text.is_empty() { text.add("\n") }
-  for paragraph in new_paragraphs(map, review) { text.add(paragraph.text()) }
+  for paragraph in new_paragraphs(map, earlier, review) { text.add(paragraph.text()) }
   text + summary(map, review.found) + counts(review.comparison)
 }
 
@@ -33,17 +34,20 @@ fn old_news(map: StreetMap, earlier: StreetMap, review: Review) -> List<Text> {
 
 fn ends_text(detour: Detour) -> Text { "{detour.from.name} to {detour.to.name}" }
 
-fn new_paragraphs(map: StreetMap, review: Review) -> List<Paragraph> {
+fn new_paragraphs(map: StreetMap, earlier: StreetMap, review: Review) -> List<Paragraph> {
   usual = paragraphs(map, review.found)
-  pockets = review.comparison.new_pockets.map(new => {
-    Paragraph { ..usual[new.index], since: pocket_lines(map, new) }
-  })
+  var all = List<Paragraph>()
+  for position, new in review.comparison.new_pockets {
+    since = pocket_lines(map, new) + undo_lines(map, earlier, review.undos.pockets[position])
+    all.push(Paragraph { ..usual[new.index], since })
+  }
 
-  detours = review.comparison.new_detours.map(new => {
-    Paragraph { ..usual[review.found.pockets.size + new.index], since: detour_lines(new) }
-  })
+  for position, new in review.comparison.new_detours {
+    since = detour_lines(new) + undo_lines(map, earlier, review.undos.detours[position])
+    all.push(Paragraph { ..usual[review.found.pockets.size + new.index], since })
+  }
 
-  pockets + detours
+  all
 }
 
 fn pocket_lines(map: StreetMap, new: NewPocket) -> List<Text> {
@@ -63,6 +67,14 @@ fn pocket_lines(map: StreetMap, new: NewPocket) -> List<Text> {
 fn detour_lines(new: NewDetour) -> List<Text> {
   drive = new.earlier_drive else return []
   ["longer drive before: {metres_text(drive)}"]
+}
+
+fn undo_lines(map: StreetMap, earlier: StreetMap, undos: [Undo]) -> List<Text> {
+  if undos.is_empty() { return ["no single undo mends it"] }
+  undos.map(undo => match undo {
+    :restore(street) => "undo: restore {segment_list(earlier, street)}"
+    :lift(ban) => "undo: lift the ban {ban_text(map, ban)}"
+  })
 }
 
 fn counts(comparison: Comparison) -> Text {
