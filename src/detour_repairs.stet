@@ -176,11 +176,11 @@ fn shortlist(
 }
 
 // The length of the drive between a place and each junction around it.
-data Surroundings { centre: Place, distances: Map<JunctionId, Int> }
+pub data Surroundings { centre: Place, distances: Map<JunctionId, Int> }
 
 // Returns a distance that the drive to any of the spots is sure to reach, or none if they're all
 // too far.
-fn Surroundings.least_distance(self, network: Network, spots: [Spot]) -> Int? {
+pub fn Surroundings.least_distance(self, network: Network, spots: [Spot]) -> Int? {
   var found = List<Int>()
   for spot in spots {
     match spot {
@@ -216,7 +216,7 @@ fn might_shorten(
 }
 
 // The network in which every legal drive runs backward.
-fn mirrored(network: Network) -> Network {
+pub fn mirrored(network: Network) -> Network {
   Network {
     junction_count: network.junction_count,
     segments: network.segments.map(segment => segment.reversed()),

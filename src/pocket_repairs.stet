@@ -5,7 +5,7 @@ import ./changes { Change }
 import ./corners { cuts_corner, is_corner_cut }
 import ./edits { is_made }
 import ./first_circuit { might_make_circuit }
-import ./network { Network, SegmentId }
+import ./network { Network, SegmentId, Spot }
 import ./pockets { Pocket }
 import ./roads { Roads, is_open, lanes_of, segment_of }
 import ./trial { frees, traps_nothing, try_change }
@@ -127,36 +127,55 @@ fn freeing_most(repairs: [Repair]) -> List<Repair> {
 }
 
 // A trial checks the whole map, so this leaves out the changes that can't free any of these
-// pockets. To free a segment, a change has to open a way that cars can get to from a segment that's
-// fine, and back from. That way must also lead to the trapped segment, or on from it, without
-// passing through the main network, or the segment wouldn't have needed it.
+// pockets.
 fn shortlist(roads: Roads, access: Access, pockets: [Pocket], changes: [Change]) -> List<Change> {
   claim every change in result { changes.has(change) }
 
   if pockets.is_empty() or changes.is_empty() { return [] }
   if not access.is_main.has(true) { return might_make_circuit(roads, changes) }
 
+  approaches = Approaches(roads, access, pockets.flat_map(pocket => pocket.segments))
+  changes.filter(change => {
+    approaches.might_free(roads, change.entries(roads.network), change.exits(roads.network))
+  })
+}
+
+// How each lane stands to the segments that are fine, and to some that are trapped. It's only for a
+// map that has a main network.
+pub type Approaches {
+  can_enter: List<Bool>,
+  can_leave: List<Bool>,
+  follows_trap: List<Bool>,
+  leads_to_trap: List<Bool>,
+}
+
+pub fn Approaches.new(roads: Roads, access: Access, segments: [SegmentId]) -> Approaches {
   // Both lanes of a fine segment count, as a repair may move the main network to the other one. On
   // a plain ring road, the two directions are separate circuits.
   is_fine = open_lanes_where(roads, segment => not access.is_trapped(segment))
-  can_enter = roads.turns.descendants(is_fine)
-  can_leave = roads.turns.ancestors(is_fine)
-
-  trapped = Set.of(pockets.flat_map(pocket => pocket.segments))
+  trapped = Set.of(segments)
   is_trapped = open_lanes_where(roads, segment => trapped.has(segment))
   side_turns = roads.turns.filter_edges((lane, turn) => {
     not access.is_main[lane] and not access.is_main[turn.target]
   })
 
-  follows_trap = side_turns.descendants(is_trapped)
-  leads_to_trap = side_turns.ancestors(is_trapped)
-  changes.filter(change => {
-    entries = change.entries(roads.network).flat_map(spot => roads.lanes_to(spot))
-    exits = change.exits(roads.network).flat_map(spot => roads.lanes_from(spot))
-    entries.any(lane => can_enter[lane])
-      and exits.any(lane => can_leave[lane])
-      and (entries.any(lane => follows_trap[lane]) or exits.any(lane => leads_to_trap[lane]))
-  })
+  Approaches {
+    can_enter: roads.turns.descendants(is_fine),
+    can_leave: roads.turns.ancestors(is_fine),
+    follows_trap: side_turns.descendants(is_trapped),
+    leads_to_trap: side_turns.ancestors(is_trapped),
+  }
+}
+
+// To free a segment, a change has to open a way that cars can get to from a segment that's fine,
+// and back from. That way must also lead to the trapped segment, or on from it, without passing
+// through the main network, or the segment wouldn't have needed it.
+pub fn Approaches.might_free(self, roads: Roads, entries: [Spot], exits: [Spot]) -> Bool {
+  lanes_in = entries.flat_map(spot => roads.lanes_to(spot))
+  lanes_out = exits.flat_map(spot => roads.lanes_from(spot))
+  lanes_in.any(lane => @can_enter[lane])
+    and lanes_out.any(lane => @can_leave[lane])
+    and (lanes_in.any(lane => @follows_trap[lane]) or lanes_out.any(lane => @leads_to_trap[lane]))
 }
 
 // Leaves out the joins that can't free the whole of any of these pockets. Each of its segments

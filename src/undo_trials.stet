@@ -7,6 +7,7 @@ import ./findings { Findings }
 import ./roads { Roads }
 import ./routes { Router }
 import ./street_map { StreetMap }
+import ./undo_shortlist { shortlist }
 import ./undos { History, Undo }
 
 // One list for each new pocket, and one for each new detour.
@@ -25,15 +26,22 @@ pub fn find_undos(
   max_distance: Int,
 ) -> Undos {
   (pockets, goals) = (comparison.new_pockets, goals_of(history.map, found, comparison))
-  hopeful = if comparison.has_new() { history.undos() } else { [] }
-  outcomes = cores.map(hopeful, undo => {
-    try_undone(history.undone(undo), found, pockets, goals, max_distance)
+  hopeful = shortlist(history, found, comparison)
+  outcomes = cores.map(hopeful, candidate => {
+    try_undone(
+      history.undone(candidate.undo),
+      found,
+      pockets,
+      goals,
+      candidate.detours,
+      max_distance,
+    )
   })
 
   var undos = Undos { pockets: List.filled(pockets.size, []), detours: List.filled(goals.size, []) }
   for index, mended in outcomes {
-    for position in mended.pockets { undos.pockets[position].push(hopeful[index]) }
-    for position in mended.detours { undos.detours[position].push(hopeful[index]) }
+    for position in mended.pockets { undos.pockets[position].push(hopeful[index].undo) }
+    for position in mended.detours { undos.detours[position].push(hopeful[index].undo) }
   }
 
   undos
@@ -56,6 +64,7 @@ fn try_undone(
   found: Findings,
   pockets: [NewPocket],
   goals: [Goal],
+  hopeful_detours: [Size],
   max_distance: Int,
 ) -> Mended {
   roads = Roads(after.network)
@@ -69,8 +78,8 @@ fn try_undone(
     if is_freed(after, is_main, pocket) { mended.pockets.push(position) }
   }
 
-  for position, goal in goals {
-    if is_met(edit router, after, goal, max_distance) { mended.detours.push(position) }
+  for position in hopeful_detours {
+    if is_met(edit router, after, goals[position], max_distance) { mended.detours.push(position) }
   }
 
   mended

@@ -1,0 +1,66 @@
+// Leaves out the undos that can't mend a new finding. A trial checks the whole map, and then
+// searches it twice for each detour, which is too slow to do for every edit and every detour.
+import ./comparison { Comparison, NewDetour }
+import ./detour_repairs { Surroundings, mirrored }
+import ./findings { Findings }
+import ./network { Network }
+import ./pocket_repairs { Approaches }
+import ./roads { Roads }
+import ./routes { Router }
+import ./undos { History, Site, Undo }
+
+// An undo that's worth a trial, and the positions of the new detours that it might mend.
+pub data Candidate { undo: Undo, site: Site, detours: List<Size> = [] }
+
+pub fn shortlist(history: History, found: Findings, comparison: Comparison) -> List<Candidate> {
+  if not comparison.has_new() { return [] }
+  var candidates = history.undos().map(undo => Candidate { undo, site: history.site(undo) })
+  add_detours(edit candidates, found, comparison.new_detours)
+  if not found.access.is_main.has(true) { return candidates }
+
+  trapped = comparison.new_pockets.flat_map(new => found.pockets[new.index].segments)
+  approaches = Approaches(found.roads, found.access, trapped)
+  candidates.filter(candidate => {
+    spots = candidate.site.junctions
+    not candidate.detours.is_empty() or approaches.might_free(found.roads, spots, spots)
+  })
+}
+
+fn add_detours(edit candidates: [Candidate], found: Findings, new_detours: [NewDetour]) {
+  network = found.roads.network
+  mirror = Roads(mirrored(network))
+  var forward = Router(found.roads), backward = Router(mirror)
+  for position, new in new_detours {
+    (detour, limit) = (found.detours[new.index], new.allowed_drive)
+    (from, to) = (detour.from.place, detour.to.place)
+    outward = Surroundings { centre: from, distances: forward.junctions_within(from, limit) }
+    inward = Surroundings {
+      centre: to,
+      distances: backward.junctions_within(network.flipped(to), limit),
+    }
+
+    for edit candidate in candidates {
+      if might_mend(network, candidate.site, outward, inward, limit) {
+        candidate.detours.push(position)
+      }
+    }
+  }
+}
+
+// Unless one of its points is on the site, a detour's new route has to get there, and on from
+// there, by roads that are open already.
+fn might_mend(
+  network: Network,
+  site: Site,
+  outward: Surroundings,
+  inward: Surroundings,
+  limit: Int,
+) -> Bool {
+  if site.segments.has(outward.centre.segment) or site.segments.has(inward.centre.segment) {
+    return true
+  }
+
+  before = outward.least_distance(network, site.junctions) else return false
+  after = inward.least_distance(network, site.junctions) else return false
+  before + after <= limit
+}
