@@ -1,7 +1,8 @@
 // Sorts the findings on two maps into the new, the standing and the gone. The maps number their
 // parts differently, so those are matched by name.
+import ./circuits { is_trapped_in }
 import ./detours { Detour }
-import ./findings { Findings }
+import ./findings { Findings, Limits }
 import ./network { SegmentId }
 import ./pockets { Pocket }
 import ./routes { Router }
@@ -30,6 +31,67 @@ pub fn Comparison.has_new(self) -> Bool {
   not @new_pockets.is_empty() or not @new_detours.is_empty()
 }
 
+// Whether the map has a trapped segment of this name.
+spec fn traps_segment(map: StreetMap, name: Str) -> Bool {
+  any id, each in map.segment_names { each == name and is_trapped_in(map.network, id) }
+}
+
+spec fn traps_pickup(map: StreetMap, name: Str) -> Bool {
+  any pickup in map.pickups {
+    pickup.name == name and is_trapped_in(map.network, pickup.place.segment)
+  }
+}
+
+// Whether every segment and pickup point that's trapped was trapped before.
+pub spec fn traps_nothing_new(map: StreetMap, earlier: StreetMap) -> Bool {
+  (every id, name in map.segment_names {
+    if is_trapped_in(map.network, id) { traps_segment(earlier, name) }
+  })
+    and every pickup in map.pickups {
+      if is_trapped_in(map.network, pickup.place.segment) { traps_pickup(earlier, pickup.name) }
+    }
+}
+
+// Whether its points made one of the earlier detours, and it has grown by a tenth at most.
+pub spec fn is_standing(detour: Detour, earlier_detours: [Detour]) -> Bool {
+  any was in earlier_detours {
+    has_same_points(was, detour) and 10 * detour.route.length <= 11 * was.route.length
+  }
+}
+
+spec fn has_same_points(one: Detour, other: Detour) -> Bool {
+  (one.from.name == other.from.name and one.to.name == other.to.name)
+    or (one.from.name == other.to.name and one.to.name == other.from.name)
+}
+
+// Whether it lists just those of the pocket's segments and pickup points that are newly trapped.
+pub spec fn NewPocket.is_right_for(
+  self,
+  map: StreetMap,
+  pocket: Pocket,
+  earlier: StreetMap,
+) -> Bool {
+  (every id, name in map.segment_names {
+    @segments.has(id) == (pocket.segments.has(id) and not traps_segment(earlier, name))
+  })
+    and every index, pickup in map.pickups {
+      @pickups.has(index)
+        == (pocket.segments.has(pickup.place.segment) and not traps_pickup(earlier, pickup.name))
+    }
+}
+
+// Whether a drive of that length would be no detour, or one that's standing.
+pub spec fn is_allowed(
+  drive: Int,
+  detour: Detour,
+  earlier_detours: [Detour],
+  max_drive: Int,
+) -> Bool {
+  drive <= max_drive or any was in earlier_detours {
+    has_same_points(was, detour) and 10 * drive <= 11 * was.route.length
+  }
+}
+
 // What's wrong with one map, by name.
 data Faults {
   segments: Set<Text>,              // those that are trapped
@@ -37,7 +99,22 @@ data Faults {
   detours: Map<(Text, Text), Int>,  // the longer drive between each detour's points
 }
 
+spec fn Faults.are_those_of(self, map: StreetMap, detours: [Detour]) -> Bool {
+  (every name: Text { @segments.has(name) == traps_segment(map, name) })
+    and (every name: Text { @pickups.has(name) == traps_pickup(map, name) })
+    and every names, length in @detours {
+      any detour in detours {
+        (detour.from.name, detour.to.name) == names and detour.route.length == length
+      }
+    }
+}
+
 fn Faults.new(map: StreetMap, found: Findings) -> Faults {
+  proved require found.access.is_right_for(map.network)
+  claim result.are_those_of(map, found.detours)
+  claim map.segment_names.size <= map.network.segments.size
+  claim every pickup in map.pickups { pickup.place.segment < map.network.segments.size }
+
   var faults = Faults { segments: Set(), pickups: Set(), detours: Map() }
   for id, name in map.segment_names {
     if found.access.is_trapped(id) { faults.segments.add(name) }
@@ -60,16 +137,40 @@ fn Faults.drive_of(self, detour: Detour) -> Int? {
   @detours.get((from, to)) else @detours.get((to, from))
 }
 
+// A detour may grow by a tenth, and a drive that wasn't one may grow to the limit.
+spec fn Faults.allow(self, drive: Int, detour: Detour, max_drive: Int) -> Bool {
+  was = @drive_of(detour) else return drive <= max_drive
+  10 * drive <= 11 * was
+}
+
 pub fn compare(
   map: StreetMap,
   found: Findings,
   earlier: StreetMap,
   found_earlier: Findings,
-  max_drive: Int,
+  limits: Limits,
 ) -> Comparison {
+  proved require found.are_true_of(map, limits), found_earlier.are_true_of(earlier, limits)
+
+  // Nothing new passes as standing.
+  claim result.new_pockets.is_empty() == traps_nothing_new(map, earlier)
+  claim every index, detour in found.detours {
+    is_standing(detour, found_earlier.detours) or result.new_detours.any(new => new.index == index)
+  }
+
+  claim every new in result.new_pockets {
+    found.pockets.get(new.index) is some(pocket) and new.is_right_for(map, pocket, earlier)
+  }
+
+  claim every new in result.new_detours {
+    found.detours.get(new.index) is some(detour)
+      and is_allowed(new.allowed_drive, detour, found_earlier.detours, limits.max_drive)
+  }
+
   (now, before) = (Faults(map, found), Faults(earlier, found_earlier))
   (new_pockets, standing_pockets) = sort_pockets(map, found.pockets, before)
-  (grown, standing_detours) = sort_detours(found.detours, before, max_drive)
+  proof hold_the_trapped(map, found, limits)
+  (grown, standing_detours) = sort_detours(found.detours, before, limits.max_drive)
   Comparison {
     new_pockets,
     new_detours: with_earlier_drives(grown, found.detours, earlier, found_earlier),
@@ -86,30 +187,112 @@ pub fn compare(
   }
 }
 
+proof fn hold_the_trapped(map: StreetMap, found: Findings, limits: Limits) {
+  require found.are_true_of(map, limits)
+  claim every id in 0..map.network.segments.size {
+    is_trapped_in(map.network, id) == any pocket in found.pockets { pocket.segments.has(id) }
+  }
+}
+
 // Returns the new pockets, and the indexes of the others.
 fn sort_pockets(
   map: StreetMap,
   pockets: [Pocket],
   before: Faults,
 ) -> (List<NewPocket>, List<Size>) {
-  // For each segment, the pickup points on it that weren't trapped before.
-  var untrapped_on = List.filled(map.network.segments.size, List<Size>())
-  for index, pickup in map.pickups {
-    if not before.pickups.has(pickup.name) { untrapped_on[pickup.place.segment].push(index) }
+  claim every new in result.0 {
+    new.index < pockets.size and new.lists_all_but(before, map, pockets[new.index])
   }
 
+  claim every index, pocket in pockets {
+    result.0.any(new => new.index == index) == not before.cover(map, pocket)
+  }
+
+  pickups_on = pickups_by_segment(map)
   var new = List<NewPocket>(), standing = List<Size>()
   for index, pocket in pockets {
-    segments = pocket.segments.filter(id => not before.segments.has(map.segment_names[id]))
-    pickups = pocket.segments.flat_map(id => untrapped_on[id]).sorted()
-    if segments.is_empty() and pickups.is_empty() {
-      standing.push(index)
-    } else {
-      new.push(NewPocket { index, segments, pickups })
+    invariant every each in new {
+      each.index < index and each.lists_all_but(before, map, pockets[each.index])
+    }
+
+    invariant every done in 0..index {
+      new.any(each => each.index == done) == not before.cover(map, pockets[done])
+    }
+
+    match newly_trapped(map, index, pocket, pickups_on, before) {
+      some(added) => new.push(added)
+      none => standing.push(index)
     }
   }
 
   (new, standing)
+}
+
+// Whether all that's in the pocket is among these faults.
+spec fn Faults.cover(self, map: StreetMap, pocket: Pocket) -> Bool {
+  (every id, name in map.segment_names { not pocket.segments.has(id) or @segments.has(name) })
+    and every pickup in map.pickups {
+      not pocket.segments.has(pickup.place.segment) or @pickups.has(pickup.name)
+    }
+}
+
+spec fn NewPocket.lists_all_but(self, before: Faults, map: StreetMap, pocket: Pocket) -> Bool {
+  (every id, name in map.segment_names {
+    @segments.has(id) == (pocket.segments.has(id) and not before.segments.has(name))
+  })
+    and every index, pickup in map.pickups {
+      @pickups.has(index)
+        == (pocket.segments.has(pickup.place.segment) and not before.pickups.has(pickup.name))
+    }
+}
+
+// Returns none if the pocket is standing.
+fn newly_trapped(
+  map: StreetMap,
+  index: Size,
+  pocket: Pocket,
+  pickups_on: [List<Size>],
+  before: Faults,
+) -> NewPocket? {
+  proved require lists_pickups(pickups_on, map)
+  claim (result is none) == before.cover(map, pocket)
+  claim if result is some(new) {
+    new.index == index and new.lists_all_but(before, map, pocket)
+  }
+
+  segments = pocket.segments.filter(id => not before.segments.has(map.segment_names[id]))
+  inside = pickups_in(pocket, pickups_on)
+  pickups = inside.filter(id => not before.pickups.has(map.pickups[id].name))
+  if segments.is_empty() and pickups.is_empty() { return none }
+  NewPocket { index, segments, pickups }
+}
+
+fn pickups_in(pocket: Pocket, pickups_on: [List<Size>]) -> List<Size> {
+  claim every id in pocket.segments { id < pickups_on.size }
+  claim every index: Size {
+    result.has(index) == any id in pocket.segments { pickups_on[id].has(index) }
+  }
+
+  var inside = List<Size>()
+  for id in pocket.segments { inside.extend(pickups_on[id]) }
+  inside.sorted()
+}
+
+// Whether it has the indexes of just the pickup points on each segment.
+spec fn lists_pickups(pickups_on: [List<Size>], map: StreetMap) -> Bool {
+  every segment, indexes in pickups_on {
+    every index: Size {
+      indexes.has(index) == (map.pickups.get(index)?.place.segment == segment)
+    }
+  }
+}
+
+fn pickups_by_segment(map: StreetMap) -> List<List<Size>> {
+  claim lists_pickups(result, map)
+
+  var pickups_on = List.filled(map.network.segments.size, List<Size>())
+  for index, pickup in map.pickups { pickups_on[pickup.place.segment].push(index) }
+  pickups_on
 }
 
 // Returns the new detours, without their earlier drives, and the indexes of the others.
@@ -118,9 +301,17 @@ fn sort_detours(
   before: Faults,
   max_drive: Int,
 ) -> (List<NewDetour>, List<Size>) {
+  claim every new in result.0 {
+    new.index < detours.size and before.allow(new.allowed_drive, detours[new.index], max_drive)
+  }
+
+  claim every index, detour in detours {
+    before.allow(detour.route.length, detour, max_drive) or result.0.any(new => new.index == index)
+  }
+
   var new = List<NewDetour>(), standing = List<Size>()
   for index, detour in detours {
-    allowed_drive = before.drive_of(detour).map(drive => drive + drive / 10) else max_drive
+    allowed_drive = before.drive_of(detour).map(was => was + was.floor_div(10)) else max_drive
     if detour.route.length <= allowed_drive {
       standing.push(index)
     } else {
@@ -138,6 +329,10 @@ fn with_earlier_drives(
   earlier: StreetMap,
   found_earlier: Findings,
 ) -> List<NewDetour> {
+  claim result.size == new.size and every position, each in result {
+    each.index == new[position].index and each.allowed_drive == new[position].allowed_drive
+  }
+
   fine = earlier.pickups.filter(pickup => not found_earlier.access.is_trapped(pickup.place.segment))
   places = Map.of(fine, pickup => (pickup.name, pickup.place))
   var router = Router(found_earlier.roads)

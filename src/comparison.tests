@@ -6,7 +6,7 @@ import ./model_comparison
 import ./samples { Layout, hairpin, usual_limits }
 
 fn compared(map: StreetMap, earlier: StreetMap, limits: Limits = usual_limits) -> Comparison {
-  compare(map, survey(map, limits), earlier, survey(earlier, limits), limits.max_drive)
+  compare(map, survey(map, limits), earlier, survey(earlier, limits), limits)
 }
 
 // The hairpin, with its crossing this many metres east, which makes the drive twice that plus 80.

@@ -56,6 +56,16 @@ fn main() -> u8 {
     }
   }
 
+  // With --before, it's the report on both maps, and 0 means that nothing is new.
+  claim result > exit_findings
+    or review.review never called
+    or any review.review(map, earlier, _) returned reviewed {
+      (any map_file.read_map(_) returned given { identical(given, map) })
+        and (any map_file.read_map(_) returned given { identical(given, earlier) })
+        and io.printed() == review_report.describe(map, earlier, reviewed).bytes
+        and (result == 0) == not reviewed.comparison.has_new()
+    }
+
   options = cli.read<Options>("trapfinder") catch e { return cli.report(e) }
   map = load(options.map) catch e { return report_error(exit_bad_input, e.message) }
   earlier_file = options.before else {

@@ -1,5 +1,5 @@
 // Checks a map against an earlier one.
-import ./comparison { Comparison, compare }
+import ./comparison { Comparison, compare, is_standing, traps_nothing_new }
 import ./findings { Findings, Limits, survey }
 import ./street_map { StreetMap }
 import ./undo_trials { Undos, find_undos }
@@ -12,8 +12,20 @@ pub data Review {
 }
 
 pub fn review(map: StreetMap, earlier: StreetMap, limits: Limits) -> Review {
+  claim result.found.are_true_of(map, limits)
+    and result.found.have_sound_repairs(map.network, limits)
+
+  // If nothing is new, whatever is trapped was trapped before, and every detour is standing.
+  claim result.comparison.new_pockets.is_empty() == traps_nothing_new(map, earlier)
+  claim result.comparison.has_new()
+    or every detour in result.found.detours { is_standing(detour, survey(earlier, limits).detours) }
+
+  claim every new in result.comparison.new_pockets {
+    result.found.pockets.get(new.index) is some(pocket) and new.is_right_for(map, pocket, earlier)
+  }
+
   var found = survey(map, limits)
-  comparison = compare(map, found, earlier, survey(earlier, limits), limits.max_drive)
+  comparison = compare(map, found, earlier, survey(earlier, limits), limits)
   found.add_repairs(
     map,
     limits,
