@@ -24,6 +24,13 @@ pub fn review(map: StreetMap, earlier: StreetMap, limits: Limits) -> Review {
     result.found.pockets.get(new.index) is some(pocket) and new.is_right_for(map, pocket, earlier)
   }
 
+  // Its undos are those that `find_undos` has tried for these findings.
+  claim any find_undos(history, found, comparison, max_distance) returned undos {
+    identical(history, History(map, earlier))
+      and max_distance == limits.max_distance
+      and identical(result, Review { found, comparison, undos })
+  }
+
   var found = survey(map, limits)
   comparison = compare(map, found, earlier, survey(earlier, limits), limits)
   found.add_repairs(

@@ -79,8 +79,9 @@ test "the shortlist leaves out no undo that a trial would pass" (seed: u64) {
       (result.comparison.new_pockets, goals_of(map, result.found, result.comparison))
     all = List.filled_by(goals.size, position => Size(position))
     for undo in history.undos() {
+      candidate = Candidate { undo, site: history.site(undo), detours: all }
       mended =
-        try_undone(history.undone(undo), result.found, pockets, goals, all, limits.max_distance)
+        try_undo(history, result.found.access, pockets, goals, candidate, limits.max_distance)
       expect mended.pockets.all(position => result.undos.pockets[position].has(undo))
       expect mended.detours.all(position => result.undos.detours[position].has(undo))
     }

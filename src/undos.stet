@@ -90,9 +90,21 @@ fn ends_of(network: Network, segments: [SegmentId]) -> List<JunctionId> {
   segments.flat_map(id => [network.segments[id].from, network.segments[id].to])
 }
 
+// Whether each segment and pickup point has the same id afterward, and no point changes segment.
+pub spec fn keeps_ids(before: StreetMap, after: StreetMap) -> Bool {
+  before.segment_names.is_prefix_of(after.segment_names)
+    and after.pickups.size == before.pickups.size
+    and every index, was in before.pickups {
+      now = after.pickups[index]
+      now.name == was.name and now.place.segment == was.place.segment
+    }
+}
+
 // Returns a copy of the map with one edit undone. Its parts keep their ids, and any that are put
 // back come last.
 pub fn History.undone(self, undo: Undo) -> StreetMap {
+  claim keeps_ids(@map, result)
+
   var draft = Draft { map: @map, ids: @ids }
   match undo {
     :restore(street) => draft.restore(@earlier, street)
@@ -106,6 +118,8 @@ pub fn History.undone(self, undo: Undo) -> StreetMap {
 data Draft { map: StreetMap, ids: Renumbering }
 
 fn Draft.restore(edit self, earlier: StreetMap, street: [SegmentId]) {
+  claim keeps_ids(old @map, @map)
+
   for id in street { @restore_segment(earlier, id) }
 
   restored = Set.of(street)
