@@ -44,6 +44,7 @@ pub fn Paragraph.text(self) -> Text {
 pub fn paragraphs(map: StreetMap, found: Findings) -> List<Paragraph> {
   // Each finding has one paragraph, the pockets first.
   claim result.size == found.pockets.size + found.detours.size
+  claim every paragraph in result { paragraph.since.is_empty() }
 
   // A pocket's names all of its segments, and has a line for each of its own repairs, and no other.
   claim every index, pocket in found.pockets {

@@ -1,4 +1,5 @@
 // Checks a map against an earlier one.
+import cores
 import ./comparison { Comparison, compare, is_standing, traps_nothing_new }
 import ./findings { Findings, Limits, survey }
 import ./street_map { StreetMap }
@@ -31,8 +32,11 @@ pub fn review(map: StreetMap, earlier: StreetMap, limits: Limits) -> Review {
       and identical(result, Review { found, comparison, undos })
   }
 
-  var found = survey(map, limits)
-  comparison = compare(map, found, earlier, survey(earlier, limits), limits)
+  // A map with many detours takes seconds to survey, so the two are done at once.
+  var surveys = cores.map([map, earlier], each => survey(each, limits))
+  found_earlier = surveys.remove(1)
+  var found = surveys.remove(0)
+  comparison = compare(map, found, earlier, found_earlier, limits)
   found.add_repairs(
     map,
     limits,
