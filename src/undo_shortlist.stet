@@ -1,11 +1,11 @@
 // Leaves out the undos that can't mend a new finding. A trial checks the whole map, and then
 // searches it twice for each detour, which is too slow to do for every edit and every detour.
-import ./comparison { Comparison, NewDetour }
+import ./comparison { Comparison, NewDetour, NewPocket }
 import ./detour_repairs { Surroundings, mirrored }
 import ./findings { Findings }
-import ./network { Network }
+import ./network { Network, Spot }
 import ./pocket_repairs { Approaches }
-import ./roads { Roads }
+import ./roads { Roads, lanes_of }
 import ./routes { Router }
 import ./undos { History, Site, Undo }
 
@@ -15,15 +15,37 @@ pub data Candidate { undo: Undo, site: Site, detours: List<Size> = [] }
 pub fn shortlist(history: History, found: Findings, comparison: Comparison) -> List<Candidate> {
   if not comparison.has_new() { return [] }
   var candidates = history.undos().map(undo => Candidate { undo, site: history.site(undo) })
-  add_detours(edit candidates, found, comparison.new_detours)
-  if not found.access.is_main.has(true) { return candidates }
+  if not found.access.is_main.has(true) {
+    return might_open_an_exit(found.roads, comparison.new_pockets, candidates)
+  }
 
+  add_detours(edit candidates, found, comparison.new_detours)
   trapped = comparison.new_pockets.flat_map(new => found.pockets[new.index].segments)
   approaches = Approaches(found.roads, found.access, trapped)
   candidates.filter(candidate => {
     spots = candidate.site.junctions
     not candidate.detours.is_empty() or approaches.might_free(found.roads, spots, spots)
   })
+}
+
+// With no main network, any undo might make one. But if a pocket has a newly trapped segment that
+// cars can't turn off, only an undo at one of that segment's ends can free it.
+fn might_open_an_exit(
+  roads: Roads,
+  pockets: [NewPocket],
+  take candidates: List<Candidate>,
+) -> List<Candidate> {
+  var ends = Set<Spot>()
+  for pocket in pockets {
+    id = pocket.segments.first_where(id => {
+      lanes_of(id).all(lane => roads.turns.successors(lane).is_empty())
+    }) else return candidates
+
+    segment = roads.network.segments[id]
+    ends.extend([:junction(segment.from), :junction(segment.to)])
+  }
+
+  candidates.filter(candidate => candidate.site.junctions.any(spot => ends.has(spot)))
 }
 
 fn add_detours(edit candidates: [Candidate], found: Findings, new_detours: [NewDetour]) {

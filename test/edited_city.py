@@ -105,3 +105,10 @@ def check_without(label, bridges):
 
 check_without("100 edits, with detours of up to 4 km", [x for x in range(0, 200, 8) if x % 40])
 check_without("100 edits, with detours of up to 17 km", range(32, 192, 8))
+
+# A wrong export changes every street, and leaves no main network.
+earlier, city = City(), City()
+earlier.save("earlier.map")
+for segment in city.segments.values():
+    segment[2] = "one-way"
+assert compare("every street one-way", city)[:2] == (1, {"Pocket 1: no entrance or exit": []})
