@@ -43,6 +43,7 @@ with `| head`, ends it with 141.
 
 | Option | Default | Meaning |
 |-|-|-|
+| `--before EARLIER` | | Show what's new since an earlier map, and which edit to undo. |
 | `--gap METRES` | 5 | Roads this close almost join. |
 | `--near METRES` | 150 | Pickup points this close are nearby. |
 | `--detour METRES` | 1500 | A longer drive between nearby points is a detour. |
@@ -115,6 +116,63 @@ A junction is joined to the side of a segment only where it's square to it. So a
 level with a dead end, or just past it, can only be joined to that dead end. If cars need to turn
 there, no repair is named, though a slanting link to the street a metre further back would work.
 
+## Checking an edit
+
+    tmp/trapfinder examples/riverside-edited.map --before examples/riverside.map
+
+That prints:
+
+    Standing pocket 2: orchard
+    Standing pocket 3: flyover
+    Gone pocket: mill-1, mill-2, mill-3
+
+    Pocket 1: no way through
+      segments: high-1, high-3, quay, new-bridge, old-bridge-1, old-bridge-2
+      pickup point: ferry, on high-1 (no way through)
+      pickup point: station, on quay (no exit)
+      boundary at market: inside high-1; outside high-2, mill-1
+      boundary at church: inside high-3; outside high-2, mill-3
+      banned turn: new-bridge onto high-3 at east
+      repair: reverse old-bridge-1, to run from quay-west to west
+      repair: reverse old-bridge-2, to run from quay-west to west
+      newly trapped segments: high-1, high-3, quay, new-bridge, old-bridge-1, old-bridge-2
+      newly trapped pickup points: ferry, station
+      undo: lift the ban new-bridge onto high-3 at east
+
+    Checked 12 segments and 4 pickup points, and found 3 pockets and 0 detours.
+    Since the earlier map: 1 new, 2 standing, 1 gone.
+
+Both maps are checked with the same options, and their parts are matched by name. Either may be `-`,
+but not both. It exits with 1 if anything is new, and else with 0, whatever is still wrong.
+
+| Finding | Is *new* | Is *gone* |
+|-|-|-|
+| Pocket | if it holds a *newly trapped* segment or pickup point: one that EARLIER didn't have trapped | if none of its segments is trapped now |
+| Detour | unless its two points made one in EARLIER, and the longer drive has grown by a tenth at most | if its points no longer make one, and neither is trapped now |
+
+A finding that isn't new is *standing*. It keeps its number, but gets just one line, so run without
+`--before` to see its repairs. A new detour also gives its points' longer drive in EARLIER, unless
+either was missing or trapped.
+
+**Undos.** Two kinds of edit can be undone:
+- *A changed street is restored.* A segment of EARLIER is *altered* if the map lacks it, or changes
+  its junctions or the directions that cars may take. Altered segments are one street where they met
+  at a junction that no third segment named. Restoring it puts back those segments, any of their
+  junctions that the map lacks, and EARLIER's bans that name them. A ban that then doesn't fit is
+  dropped, and pickup points stand at the nearest place again. It may put back a ramp or a bridge.
+- *A new ban is lifted.*
+
+Each is tried alone, on a copy of the map. It's named if it traps nothing that was fine, and frees
+all that's newly trapped in the pocket, or leaves the detour standing or no detour at all.
+
+Added segments, moved junctions and renamings aren't undone. A renamed segment counts as one that was
+removed and another that was added, so it's newly trapped if it's trapped at all, and restoring it
+puts the old one back beside it.
+
+On four cores, a map of 100,000 segments with 100 edits takes about 4 s, however many pockets are
+standing. Each undo that's tried checks the whole map again, so that grows with the number of edits
+near a new finding. Long detours are as slow to find as ever: with 460 of up to 17 km, it takes 11 s.
+
 ## What's proved, and what isn't
 
 **Proved,** for every map once it has been read:
@@ -130,11 +188,18 @@ there, no repair is named, though a slanting link to the street a metre further 
   approach apart from the road below, when both are on one level, is only tested.
 - *Corners.* No suggested join that's over 0 m long is between places that the roads link within the
   limits above. That no other join is mistaken for a corner is only tested.
-- *The report.* Each finding has one paragraph. A pocket's names all of its segments. Each paragraph
+- *The report,* without `--before`. Each finding has one paragraph. A pocket's names all of its segments. Each paragraph
   has one line for each of that finding's repairs, and none for any other repair, and one that leaves
   part of a pocket trapped isn't called a plain `repair`.
 - *The exit code.* Apart from `--help`, it's 0 or 1 only after that whole report has been printed,
-  and 0 only if nothing was found. That no detour is overlooked is only tested.
+  and 0 only if nothing was found, or with `--before`, if nothing is new. That no detour is overlooked
+  is only tested.
+- *What's new.* There's no new pocket exactly when every trapped segment and pickup point was trapped
+  in EARLIER, and a new pocket's lists of what's newly trapped are right. If nothing is new, each
+  detour that was found matches one found in EARLIER, and has grown by a tenth at most.
+- *Undos.* On the copy of the map that's made for a named undo, nothing is trapped that was fine. If
+  it's named for a pocket, all that's newly trapped there is free. That the copy has just that edit
+  undone is only tested.
 
 The proofs are about runs that finish. They don't rule out a panic, and they trust the claims of
 Stet's own libraries.
@@ -145,6 +210,9 @@ the program stops. Given that, these are proved too:
 - The signs that a detour names are just those broken by one drive that's within `--detour`.
 - A detour's repair traps nothing, and lets a car drive each way in no more than the length that it
   gives. That's within `--detour`, and at most half of the detour's route.
+- On the copy for a detour's undo, either the points are no longer nearby, or a car can drive each way
+  within `--detour`, or within a tenth more than their detour in EARLIER. Measuring how far apart they
+  are is only tested.
 
 **Only tested,** against a slow, plain model on generated maps of up to 14 segments:
 - That no repair is missed, and that the partial repairs are the best ones. Also that a gap's other
@@ -157,8 +225,12 @@ the program stops. Given that, these are proved too:
 - The wording of the report, including the streets and places that a repair's line names, and its
   lines on pickup points, boundaries, banned turns and routes. Also that the options reach the
   checks. The whole output is compared with the model's.
+- With `--before`: which edits there are, the copy that's made for each undo, and that no undo is left
+  out. Also that no standing detour is called new, what's gone, a detour's earlier drive, and the whole
+  printed report. The model undoes each edit in the map's text, and reads that afresh.
 
 **Only tested,** by examples: reading the map, and where a pickup point stands on its segment. A script
 also plants mistakes in a city-sized map, makes the suggested repairs and checks that it comes out
 clean. Others time cities that were exported wrongly, with no street joined or all of them one-way,
-and a city whose pockets all have a gap beside a junction.
+and a city whose pockets all have a gap beside a junction. Another makes 100 edits to a city, and
+checks the undos that are named.

@@ -21,7 +21,7 @@ type BadMap { message: Text }
 // Finds the places on a street map that cars can't reach or leave.
 data Options {
   map: cli.FileOrDash,      // the map to check, or - for standard input
-  before: cli.FileOrDash?,  // an earlier map, to show what's new since and which edit to undo
+  before: cli.FileOrDash?,  // an earlier map to compare it with, to see what's new
   gap: Distance = 5,        // roads this close almost join
   near: Distance = 150,     // pickup points this close are nearby
   detour: Distance = 1500,  // a longer drive between nearby points is a detour

@@ -13,6 +13,8 @@ const lane = """
 
 const riverside: [u8] = embed "../examples/riverside.map"
 const riverside_report: [u8] = embed "../examples/riverside.txt"
+const edited: [u8] = embed "../examples/riverside-edited.map"
+const edited_report: [u8] = embed "../examples/riverside-edited.txt"
 
 fn with_tool(scene: fn()) {
   scenarios.run(main, autostart: false, files: [("lane.map", lane), ("bad.map", "\nroad")], scene)
@@ -80,6 +82,14 @@ test "the example in README.md" with scenarios {
   with_tool(() => {
     result = run_command("-", input: riverside.utf8_lossy())
     expect result == CommandResult { exit_code: 1, stdout: riverside_report.utf8_lossy() }
+  })
+}
+
+test "the example of --before in README.md" with scenarios {
+  with_tool(() => {
+    write_file("riverside.map", riverside)
+    result = run_command("- --before riverside.map", input: edited.utf8_lossy())
+    expect result == CommandResult { exit_code: 1, stdout: edited_report.utf8_lossy() }
   })
 }
 
