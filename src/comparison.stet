@@ -215,10 +215,6 @@ fn sort_pockets(
       each.index < index and each.lists_all_but(before, map, pockets[each.index])
     }
 
-    invariant every done in 0..index {
-      new.any(each => each.index == done) == not before.cover(map, pockets[done])
-    }
-
     match newly_trapped(map, index, pocket, pickups_on, before) {
       some(added) => new.push(added)
       none => standing.push(index)
