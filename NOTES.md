@@ -1,7 +1,8 @@
 # Notes
 
 ## Open questions about the spec
-None.
+- The ticket for `--reach` asks for the shortest join, and doesn't say what to do if that one breaks rule 4, 5 or 6. The rules win: it's passed over for the shortest that keeps them. Should the pocket get no join instead?
+- If no join within `--reach` frees the whole pocket, the shortest that frees some of it is named, as a `partial repair`. Should the pocket keep its line that nothing mends it instead?
 
 ## Rules that must always hold
 1. No car is ever sent the wrong way down a one-way street or through a banned turn, and no legal turn is overlooked.
@@ -9,12 +10,14 @@ None.
 3. Each trapped segment is in exactly one reported pocket, and no other segment is in any.
 4. Roads on different levels are never suggested as a missing join, and nor is a bridge's approach with the road that passes under it.
 5. Every suggested repair has been tried on the map: it does what the report says, and traps nothing that was fine.
-6. If one reversed direction or one missing join would free a whole pocket and trap nothing else, the report names a repair that frees all of it. With `--before`, that's asked only of new pockets.
+6. If one reversed direction or one missing join would free a whole pocket and trap nothing else, the report names a repair that frees all of it. With `--before`, that's asked only of new pockets. A join that's longer than `--gap` counts only where `--reach` looks for one.
 7. Two nearby pickup points are reported exactly when the shortest legal drive between them is huge.
 8. No suggested join merely cuts a corner between roads that already meet. README.md gives the limits.
 9. Nothing new passes as standing. With `--before`, exit 0 means that whatever is trapped was trapped before, and every detour is standing.
 10. Every named undo has been tried, frees all that's newly trapped in its pocket or leaves its detour standing or no detour at all, and traps nothing that was fine. None that would is left out.
 11. Without `--before`, nothing is compared: every finding is reported in full, and any finding means exit 1.
+12. No suggested join is longer than both `--gap` and `--reach`.
+13. `--reach` changes only the repair line of a pocket that meets the main network nowhere and has no other repair, whole or partial. If it's no more than `--gap`, as with `--reach 0`, it changes nothing.
 
 ## Other rules
 - A map is a text file of straight segments between named junctions, in metres on a flat grid.
@@ -30,6 +33,9 @@ None.
 - A gap's preferred join is between two junctions if they're within `--gap` and the level changes at neither, else from a junction to the side of a segment, else at a crossing. Its other joins of those kinds are fallbacks, even if the preferred one would only cut a corner.
 - A junction is joined to the side of a segment only where it's square to it, and never by a slanting link.
 - Fallbacks are tried only for a pocket or a detour that would get no plain `repair`. Each that frees the whole pocket or mends the detour is named, in the usual order and in place of any partial repairs. A fallback is never a partial repair.
+- A far join, which is one that `--reach` finds, runs from a dead end of the pocket to the nearest place on a segment that's fine. If that place is a junction where the level changes, no other place on that segment is tried.
+- For a far join, the stretch where roads on different levels aren't joined is measured by `--reach` in place of `--gap`. So a wider `--reach` can take away the join of a pocket that passes over or under another road.
+- Far joins tie if they're as long to the centimetre. The dead end whose junction comes first in the file then wins, and then the segment that does.
 - Junctions that a segment already links aren't joined, even if they're 0 m apart.
 - A segment that a join cuts in two counts as freed only if both parts are.
 - A segment is fine if either of its directions is in the main network, and a pickup point can be served from either side of a two-way street.
