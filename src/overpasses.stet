@@ -22,6 +22,30 @@ pub fn Overpasses.new(map: StreetMap, roads: Roads, index: LineIndex, max_gap: I
     }
   }
 
+  follow(map, roads, crossings, max_gap)
+}
+
+// The same, but only where one of `segments` passes over or under a segment that isn't among them.
+// With a wide `max_gap`, following every bridge would pair up much of the map.
+pub fn Overpasses.around(
+  map: StreetMap,
+  roads: Roads,
+  index: LineIndex,
+  segments: [SegmentId],
+  max_gap: Int,
+) -> Overpasses {
+  own = Set.of(segments)
+  var crossings = List<Pair>()
+  for id in segments {
+    for other in index.near(map.line(id), 0) {
+      if not own.has(other) and is_overpass(map, id, other) { crossings.push((id, other)) }
+    }
+  }
+
+  follow(map, roads, crossings, max_gap)
+}
+
+fn follow(map: StreetMap, roads: Roads, crossings: [Pair], max_gap: Int) -> Overpasses {
   pairs = graph.reachable(crossings, ((one, other)) => {
     // Once the two roads have met, they'd stay together over the whole map.
     if share_a_junction(map, one, other) { return [] }

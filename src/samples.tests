@@ -127,6 +127,34 @@ pub fn random_town_text(seed: u64, layout: Layout) -> Text {
   text
 }
 
+// Makes up two towns on the same ground, with no junction in common. So at least one of them meets
+// the main network nowhere. The second is smaller, and often has dead ends.
+pub fn random_split_town_text(seed: u64, layout: Layout) -> Text {
+  var rng = random.new(seed), text = random_town_text(seed, layout)
+  var junction_count = 0
+  for segment in 0..=rng.below(4) {
+    // A street starts afresh or branches off, and ends at a new junction.
+    if segment == 0 or rng.below(4) == 0 {
+      text.add("junction k{junction_count} {layout.any_position(edit rng)}\n")
+      junction_count += 1
+    }
+
+    (near, far) = ("k{junction_count - 1 - rng.below(min(junction_count, 2))}", "k{junction_count}")
+    text.add("junction {far} {layout.any_position(edit rng)}\n")
+    junction_count += 1
+    way = match rng.below(10) {
+      0 => "{near} {far} one-way"
+      1 => "{far} {near} one-way"
+      else => "{near} {far} two-way"
+    }
+
+    text.add("segment t{segment} {way} level {Int(rng.below(6) == 0)}\n")
+    if rng.below(6) == 0 { text.add("ban t{segment} onto t{segment} at {far}\n") }
+  }
+
+  text
+}
+
 pub const side_road_limits = Limits { max_gap: 5_00, max_distance: 400_00, max_drive: 400_00 }
 
 // Where a side road's junctions stand, give or take 3 m. The high street runs along y = 0.
