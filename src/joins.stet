@@ -15,7 +15,7 @@ pub data Join { first: Spot, second: Spot, gap: Int, level: Int }
 pub data Joins { preferred: List<Join> = [], fallbacks: List<Join> = [] }
 
 // Two spots that are close together when seen from above.
-data NearMiss { first: Spot, second: Spot, gap: Int, is_fallback: Bool = false }
+pub data NearMiss { first: Spot, second: Spot, gap: Int, is_fallback: Bool = false }
 
 // Whether every segment that the join would link, at either end, is on the join's level.
 pub spec fn keeps_to_one_level(network: Network, join: Join) -> Bool {
@@ -53,7 +53,7 @@ pub fn find_joins(map: StreetMap, roads: Roads, max_gap: Int) -> Joins {
 
 // A junction where the level changes is never joined. The road that passes under a short bridge may
 // come close to its foot, and a join there would lead straight onto the bridge.
-fn join_on_one_level(roads: Roads, miss: NearMiss) -> Join? {
+pub fn join_on_one_level(roads: Roads, miss: NearMiss) -> Join? {
   claim if result is some(join) { keeps_to_one_level(roads.network, join) }
 
   segments = segments_on(roads, miss.first) + segments_on(roads, miss.second)

@@ -211,9 +211,13 @@ pub fn all_joins(map: StreetMap, max_gap: Int) -> List<Join> {
   }
 
   passing = overpasses(map, max_gap)
-  found.filter(join => not passing.any(((one, other)) => {
-    touches(map.network, join.first, one) and touches(map.network, join.second, other)
-  }))
+  found.filter(join => not is_at_overpass(map.network, passing, join))
+}
+
+fn is_at_overpass(network: Network, passing: Set<(Size, Size)>, join: Join) -> Bool {
+  passing.any(((one, other)) => {
+    touches(network, join.first, one) and touches(network, join.second, other)
+  })
 }
 
 pub fn touches(network: Network, spot: Spot, id: Size) -> Bool {
@@ -394,6 +398,54 @@ pub fn pocket_repairs(map: StreetMap, max_gap: Int) -> List<List<(Change, Int)>>
   }
 
   chosen
+}
+
+// Tries the join from each of a pocket's dead ends to each segment that's fine. Returns the
+// shortest that frees all of it, or else the shortest that frees some, and how many segments it
+// frees.
+pub fn far_repair(map: StreetMap, pocket: [Size], max_reach: Int) -> (Join, Int)? {
+  network = map.network
+  all_verdicts = verdicts(network)
+  passing = overpasses(map, max_reach)
+  var tried = List<(Join, Int)>()
+  for id in 0..map.junctions.size {
+    [own] =
+      ids_below(network.segments.size).filter(each => ends(network, each).has(id)) else continue
+    if not pocket.has(own) { continue }
+    for other, verdict in all_verdicts {
+      join = nearest_join(map, id, other) else continue
+      if verdict != "fine" or join.gap > max_reach or is_at_overpass(network, passing, join) {
+        continue
+      }
+
+      freed = freed_by(network, :join(join)) else continue
+      count = pocket.count(each => freed.has(each))
+      if count > 0 { tried.push((join, count)) }
+    }
+  }
+
+  tried.sorted_by(((join, count)) => (count < pocket.size, join.gap)).first()
+}
+
+// Joins a junction to the nearest place on a segment, if both are on just one level.
+fn nearest_join(map: StreetMap, id: Size, other: Size) -> Join? {
+  (segment, position) = (map.network.segments[other], map.junctions[id].position)
+  level = try level_at(map.network, id)
+  if segment.level != level { return none }
+  if beside(map, id, segment) is some((offset, gap)) {
+    return Join {
+      first: :junction(id),
+      second: :along(Place { segment: other, offset }),
+      gap,
+      level,
+    }
+  }
+
+  end = try ends(map.network, other).min_by(end => squared(position, map.junctions[end].position))
+  if level_at(map.network, end) != level { return none }
+  (first, second) = if id < end { (id, end) } else { (end, id) }
+  gap = distance(position, map.junctions[end].position)
+  Join { first: :junction(first), second: :junction(second), gap, level }
 }
 
 // Tries every change, and returns those that free the most of each pocket, and how much.
