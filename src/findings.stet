@@ -5,6 +5,7 @@ import ./circuits { is_trapped_in }
 import ./corners { is_corner_cut }
 import ./detour_repairs { Shortcut, mends_detour, repair_detours }
 import ./detours { Detour, find_detours, is_detour, names_real_signs }
+import ./far_joins { find_far_joins }
 import ./joins { find_joins, keeps_to_one_level }
 import ./network { Network }
 import ./pocket_repairs { Repair, mends_pocket, repair_pockets }
@@ -15,6 +16,7 @@ import ./street_map { StreetMap }
 // In centimetres.
 pub data Limits {
   max_gap: Int,       // Roads this close almost join.
+  max_reach: Int,     // A pocket that meets nothing may be joined to a road this close.
   max_distance: Int,  // Pickup points this close are nearby.
   max_drive: Int,     // A longer drive between nearby points is a detour.
 }
@@ -120,11 +122,34 @@ pub fn Findings.add_repairs(
   fallbacks = joins.fallbacks.map(join => Change.join(join))
 
   pockets = pocket_indexes.map(index => @pockets[index])
-  repairs = repair_pockets(@roads, @access, pockets, changes, fallbacks, limits.max_gap)
+  var repairs = repair_pockets(@roads, @access, pockets, changes, fallbacks, limits.max_gap)
+  add_far_repairs(edit repairs, map, @roads, @access, pockets, limits)
   for position, index in pocket_indexes { @pocket_repairs[index] = repairs[position] }
 
   detours = detour_indexes.map(index => @detours[index])
   shortcuts =
     repair_detours(@roads, @access, detours, changes, fallbacks, limits.max_gap, limits.max_drive)
   for position, index in detour_indexes { @detour_repairs[index] = shortcuts[position] }
+}
+
+// Looks further for each pocket that meets the main network nowhere, and has no repair so far.
+fn add_far_repairs(
+  edit repairs: [List<Repair>],
+  map: StreetMap,
+  roads: Roads,
+  access: Access,
+  pockets: [Pocket],
+  limits: Limits,
+) {
+  proved require access.is_right_for(roads.network)
+
+  if limits.max_reach <= limits.max_gap { return }
+  indexes = List
+    .filled_by(pockets.size, index => index)
+    .filter(index => pockets[index].boundary.is_empty() and repairs[index].is_empty())
+  stranded = indexes.map(index => pockets[index])
+  joins = find_far_joins(map, roads, access, stranded, limits.max_reach)
+  changes = joins.map(join => Change.join(join))
+  tried = repair_pockets(roads, access, stranded, changes, [], limits.max_gap)
+  for position, index in indexes { repairs[index] = tried[position] }
 }

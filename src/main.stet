@@ -23,6 +23,7 @@ data Options {
   map: cli.FileOrDash,      // the map to check, or - for standard input
   before: cli.FileOrDash?,  // an earlier map to compare it with, to see what's new
   gap: Distance = 5,        // roads this close almost join
+  reach: Distance = 25,     // how far to look for a join if a pocket meets nothing
   near: Distance = 150,     // pickup points this close are nearby
   detour: Distance = 1500,  // a longer drive between nearby points is a detour
 } where map.text() != "-" or before?.text() != "-", "MAP and EARLIER can't both be -"
@@ -31,12 +32,18 @@ Options is cli.Cli {
   map as "MAP",
   before as "--before EARLIER",
   gap as "--gap METRES",
+  reach as "--reach METRES",
   near as "--near METRES",
   detour as "--detour METRES"
 }
 
 fn Options.limits(self) -> findings.Limits {
-  findings.Limits { max_gap: @gap.units, max_distance: @near.units, max_drive: @detour.units }
+  findings.Limits {
+    max_gap: @gap.units,
+    max_reach: @reach.units,
+    max_distance: @near.units,
+    max_drive: @detour.units,
+  }
 }
 
 fn report_error(exit_code: u8, message: Str) -> u8 {

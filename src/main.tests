@@ -2,7 +2,7 @@
 import server/scenarios { CommandResult, run_command, write_file }
 import ./edited_towns { random_edited_town }
 import ./model_report { expected_report, expected_review, metres }
-import ./samples { Layout, hairpin, random_town_text }
+import ./samples { Layout, hairpin, lone_road, long_street, no_repair, random_town_text }
 
 const lane = """
   junction A 0 0
@@ -22,7 +22,8 @@ fn with_tool(scene: fn()) {
 
 fn options_for(limits: findings.Limits) -> Text {
   (gap, near) = (metres(limits.max_gap), metres(limits.max_distance))
-  "--gap {gap} --near {near} --detour {metres(limits.max_drive)}"
+  (reach, detour) = (metres(limits.max_reach), metres(limits.max_drive))
+  "--gap {gap} --reach {reach} --near {near} --detour {detour}"
 }
 
 test "reads a map from a file or from standard input" with scenarios {
@@ -63,9 +64,94 @@ test "--gap says how far apart roads may be and still almost join" with scenario
   input = "{lane}\njunction C 50 7.5\njunction D 50 90\nsegment side C D two-way"
   repair = "repair: join side at C to high at (50, 0), 7.5 m away"
   with_tool(() => {
-    expect not run_command("-", input: input).stdout.contains(repair)
-    expect run_command("--gap 7.5 -", input: input).stdout.contains(repair)
+    expect not run_command("--reach 0 -", input: input).stdout.contains(repair)
+    expect run_command("--gap 7.5 --reach 0 -", input: input).stdout.contains(repair)
     expect run_command("--gap -1 lane.map").exit_code == 2
+  })
+}
+
+const orchard_close = """
+  junction orchard-top 600 -8
+  junction orchard-end 600 -200
+  segment orchard orchard-top orchard-end two-way
+  pickup care-home 600 -180 on orchard
+  """
+
+const orchard_join = "repair: join orchard at orchard-top to high-3 at (600, 0), 8 m away"
+
+test "a road that stops 8 m short gets a join, unless --reach is less" with scenarios {
+  (options, line) = each(
+    ("", orchard_join),
+    ("--reach 8", orchard_join),
+    ("--reach 20000000", orchard_join),
+    ("--reach 7.99", no_repair),
+    ("--reach 0", no_repair),
+  )
+  stdout = """
+    Pocket 1: no entrance or exit
+      segments: orchard
+      pickup point: care-home, on orchard (no entrance or exit)
+      boundary: none, as it meets the main network nowhere
+      {line}
+
+    Checked 4 segments and 1 pickup point, and found 1 pocket and 0 detours.
+
+    """
+  with_tool(() => {
+    expect run_command("- {options}", input: "{long_street}\n{orchard_close}")
+      == CommandResult { exit_code: 1, stdout }
+  })
+}
+
+test "--reach is 25 m by default, and a join of just that length counts" with scenarios {
+  input = "{long_street}\n"
+    + lone_road("orchard", "600 -25", "600 -200")
+    + lone_road("yard", "800 25.01", "800 150")
+    + lone_road("farm", "300 -60", "300 -300")
+    + lone_road("quarry", "100 60.5", "100 300")
+  orchard = "repair: join orchard at orchard-top to high-3 at (600, 0), 25 m away"
+  yard = "repair: join yard at yard-top to high-3 at (800, 0), 25.01 m away"
+  farm = "repair: join farm at farm-top to high-2 at (300, 0), 60 m away"
+  (options, expected) = each(
+    ("", [orchard, no_repair, no_repair, no_repair]),
+    ("--reach 60", [orchard, yard, farm, no_repair]),
+  )
+  with_tool(() => {
+    stdout = run_command("- {options}", input: input).stdout
+    expect stdout.lines().map(line => line.trim()).filter(line => line.contains("join")) == expected
+  })
+}
+
+test "--reach is refused unless it's a distance" with scenarios {
+  value = each("far", "-1", "20000000.01")
+  with_tool(() => {
+    result = run_command("lane.map --reach {value}")
+    expect result.exit_code == 2 and result.stdout == "" and result.stderr.contains("--reach")
+  })
+}
+
+test "with --before, a new pocket gets a join from further away" with scenarios {
+  earlier = "{long_street}\n{lone_road("yard", "800 10", "800 150")}"
+  stdout = """
+    Standing pocket 1: yard
+
+    Pocket 2: no entrance or exit
+      segments: orchard
+      pickup point: care-home, on orchard (no entrance or exit)
+      boundary: none, as it meets the main network nowhere
+      {orchard_join}
+      newly trapped segments: orchard
+      newly trapped pickup points: care-home
+      no single undo mends it
+
+    Checked 5 segments and 1 pickup point, and found 2 pockets and 0 detours.
+    Since the earlier map: 1 new, 1 standing, 0 gone.
+
+    """
+  with_tool(() => {
+    write_file("old.map", earlier)
+    expect run_command("- --before old.map", input: earlier + orchard_close)
+      == CommandResult { exit_code: 1, stdout }
   })
 }
 

@@ -387,14 +387,23 @@ pub fn freed_by(network: Network, change: Change) -> List<Size>? {
 }
 
 // Returns each pocket's repairs, and how many segments each frees. A pocket that the usual changes
-// can't free gets those of all the changes that can, if there are any.
-pub fn pocket_repairs(map: StreetMap, max_gap: Int) -> List<List<(Change, Int)>> {
-  usual = freeing_most(map.network, changes(map, max_gap))
-  all = freeing_most(map.network, all_changes(map, max_gap))
+// can't free gets those of all the changes that can, if there are any. One that still has none,
+// and no boundary, may get a join from further away.
+pub fn pocket_repairs(map: StreetMap, limits: Limits) -> List<List<(Change, Int)>> {
+  usual = freeing_most(map.network, changes(map, limits.max_gap))
+  all = freeing_most(map.network, all_changes(map, limits.max_gap))
   var chosen = List<List<(Change, Int)>>()
   for index, pocket in pockets(map.network) {
     is_missed = usual[index].first()?.1 != pocket.size and all[index].first()?.1 == pocket.size
-    chosen.push(if is_missed { all[index] } else { usual[index] })
+    var repairs = if is_missed { all[index] } else { usual[index] }
+    if repairs.is_empty()
+        and boundary(map.network, pocket).is_empty()
+        and limits.max_reach > limits.max_gap
+        and far_repair(map, pocket, limits.max_reach) is some((join, count)) {
+      repairs.push((Change.join(join), count))
+    }
+
+    chosen.push(repairs)
   }
 
   chosen

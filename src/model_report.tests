@@ -17,7 +17,7 @@ const no_repair = "  no single reversed direction or missing join mends it\n"
 pub fn expected_report(map: StreetMap, limits: Limits, chosen: [Detour]) -> Text {
   network = map.network
   pockets = model.pockets(network)
-  repairs = model.pocket_repairs(map, limits.max_gap)
+  repairs = model.pocket_repairs(map, limits)
   pairs = model.detours(map, limits.max_distance, limits.max_drive)
   var text = ""
   for index, pocket in pockets {
@@ -36,7 +36,7 @@ pub fn expected_review(map_text: Str, earlier_text: Str, limits: Limits, chosen:
   (map, earlier) = (read_map(map_text), read_map(earlier_text))
   undone = model_undos.harmless(map, lines_of(map_text), lines_of(earlier_text))
   pockets = model.pockets(map.network)
-  repairs = model.pocket_repairs(map, limits.max_gap)
+  repairs = model.pocket_repairs(map, limits)
   pairs = model_comparison.detours(map, limits)
   earlier_pairs = model_comparison.detours(earlier, limits)
   var new = List<Text>(), standing = List<Text>(), gone = List<Text>()

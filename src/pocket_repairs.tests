@@ -101,12 +101,12 @@ test "a ban still holds on a segment that a join cuts" {
 test "finds all that the model does by trying every change" (seed: u64) {
   layout = each(Layout.all)
   map = random_town(seed, layout)
-  expect repairs_in(map, layout.limits) == model.pocket_repairs(map, layout.limits.max_gap)
+  expect repairs_in(map, layout.limits) == model.pocket_repairs(map, layout.limits)
 }
 
 test "finds all that the model does when every street is one-way" (seed: u64) {
   // Many of these maps have no main network.
   layout = each(Layout.all)
   map = read_map(random_town_text(seed, layout).replace("two-way", "one-way"))
-  expect repairs_in(map, layout.limits) == model.pocket_repairs(map, layout.limits.max_gap)
+  expect repairs_in(map, layout.limits) == model.pocket_repairs(map, layout.limits)
 }

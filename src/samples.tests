@@ -5,7 +5,12 @@ import ./map_file { read_map }
 import ./report { describe }
 import ./street_map { StreetMap }
 
-pub const usual_limits = Limits { max_gap: 5_00, max_distance: 150_00, max_drive: 1500_00 }
+pub const usual_limits = Limits {
+  max_gap: 5_00,
+  max_reach: 25_00,
+  max_distance: 150_00,
+  max_drive: 1500_00,
+}
 
 pub const no_repair = "no single reversed direction or missing join mends it"
 
@@ -43,6 +48,27 @@ const high_street = """
 
 pub fn high_street_with(lines: [Str]) -> StreetMap { read_map("{high_street}\n{lines.join("\n")}") }
 
+// The high street of README.md's example, which runs along y = 0.
+pub const long_street = """
+  junction west 0 0
+  junction market 200 0
+  junction church 400 0
+  junction east 1000 0
+  segment high-1 west market two-way
+  segment high-2 market church two-way
+  segment high-3 church east two-way
+  """
+
+// A two-way road that meets nothing, between junctions NAME-top and NAME-end at these positions.
+pub fn lone_road(name: Str, top: Str, end: Str) -> Text {
+  """
+    junction {name}-top {top}
+    junction {name}-end {end}
+    segment {name} {name}-top {name}-end two-way
+
+    """
+}
+
 // Two pickup points that face each other across a river, a kilometre from its only crossing.
 //
 //   N == clinic ========== NE
@@ -64,9 +90,9 @@ pub fn hairpin_with(lines: [Str]) -> StreetMap { read_map("{hairpin}\n{lines.joi
 
 // Where a made-up town's junctions stand, and limits at which it has gaps and detours.
 pub table Layout | limits: Limits {
-  blocks         | Limits { max_gap: 5_00, max_distance: 300_00, max_drive: 250_00 }
-  crowded        | Limits { max_gap: 5_00, max_distance: 20_00, max_drive: 20_00 }
-  lattice        | Limits { max_gap: 1_00, max_distance: 5_00, max_drive: 5_00 }
+  blocks         | Limits { max_gap: 5_00, max_reach: 99_00, max_distance: 300_00, max_drive: 250_00 }
+  crowded        | Limits { max_gap: 5_00, max_reach: 15_00, max_distance: 20_00, max_drive: 20_00 }
+  lattice        | Limits { max_gap: 1_00, max_reach: 3_00, max_distance: 5_00, max_drive: 5_00 }
 }
 
 fn Layout.junction_position(self, edit rng: random.Rng, junction: Int) -> Text {
@@ -155,7 +181,12 @@ pub fn random_split_town_text(seed: u64, layout: Layout) -> Text {
   text
 }
 
-pub const side_road_limits = Limits { max_gap: 5_00, max_distance: 400_00, max_drive: 400_00 }
+pub const side_road_limits = Limits {
+  max_gap: 5_00,
+  max_reach: 25_00,
+  max_distance: 400_00,
+  max_drive: 400_00,
+}
 
 // Where a side road's junctions stand, give or take 3 m. The high street runs along y = 0.
 const side_road_courses: List<List<(Int, Int)>> = [
