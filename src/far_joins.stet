@@ -96,7 +96,8 @@ fn nearest_miss(map: StreetMap, id: JunctionId, segment: SegmentId) -> NearMiss 
 // trial for each pocket, however many dead ends it has and however many streets are within reach.
 fn Search.count_freed_from(self, end: JunctionId, pocket: Pocket) -> Int {
   [way_in] = @roads.lanes_from(:junction(end)) else panic("one lane starts at a dead end")
-  can_enter = @roads.turns.reached([way_in])
-  can_leave = @turns_back.reached([opposite(way_in)])
+
+  // allow(slow-guard): Each search has just one start.
+  (can_enter, can_leave) = (@roads.turns.reached([way_in]), @turns_back.reached([opposite(way_in)]))
   pocket.segments.count(id => lanes_of(id).any(lane => can_enter[lane] and can_leave[lane]))
 }
