@@ -42,6 +42,10 @@ pub fn find_far_joins(
 
 // Returns the shortest join that frees the whole pocket, or else the shortest that frees any of it.
 fn Search.best_join(self, pocket: Pocket) -> Join? {
+  claim if result is some(join) {
+    keeps_to_one_level(@roads.network, join) and join.gap <= @max_reach
+  }
+
   overpasses = Overpasses.around(@map, @roads, @index, pocket.segments, @max_reach)
   choices = dead_ends(@roads, pocket).filter_map(end => (end, try @nearest_join(end, overpasses)))
   var partial: Join? = none
@@ -63,6 +67,10 @@ fn dead_ends(roads: Roads, pocket: Pocket) -> List<JunctionId> {
 // Returns the shortest join to a segment that's fine, among those that the levels allow. In a tie,
 // it's to the first such segment.
 fn Search.nearest_join(self, end: JunctionId, overpasses: Overpasses) -> Join? {
+  claim if result is some(join) {
+    keeps_to_one_level(@roads.network, join) and join.gap <= @max_reach
+  }
+
   position = @map.junctions[end].position
   nearby = @index.near(Line { start: position, end: position }, @max_reach)
   joins = nearby.filter_map(segment => {

@@ -62,12 +62,14 @@ pub spec fn Findings.have_sound_repairs(self, network: Network, limits: Limits) 
     and (every index, repairs in @pocket_repairs {
       every repair in repairs {
         may_suggest(network, repair.change, limits.max_gap)
+          and is_close_enough(@pockets[index], repair.change, limits)
           and mends_pocket(network, @pockets[index], repair)
       }
     })
     and every index, shortcuts in @detour_repairs {
       every shortcut in shortcuts {
         may_suggest(network, shortcut.change, limits.max_gap)
+          and is_within(shortcut.change, limits.max_gap)
           and mends_detour(network, @detours[index], shortcut, limits.max_drive)
       }
     }
@@ -76,6 +78,17 @@ pub spec fn Findings.have_sound_repairs(self, network: Network, limits: Limits) 
 // No repair joins roads on different levels, or only cuts a corner between roads that already meet.
 spec fn may_suggest(network: Network, change: Change, max_gap: Int) -> Bool {
   respects_levels(network, change) and not is_corner_cut(network, change, max_gap)
+}
+
+// Only a pocket that meets the main network nowhere may get a join that's longer than the gap.
+spec fn is_close_enough(pocket: Pocket, change: Change, limits: Limits) -> Bool {
+  is_within(change, limits.max_gap)
+    or (pocket.boundary.is_empty() and is_within(change, limits.max_reach))
+}
+
+// A reversal has no length, and nor does a join where roads cross.
+spec fn is_within(change: Change, limit: Int) -> Bool {
+  if change is :join(join) { join.gap <= max(limit, 0) } else { true }
 }
 
 pub fn check(map: StreetMap, limits: Limits) -> Findings {
@@ -141,7 +154,20 @@ fn add_far_repairs(
   pockets: [Pocket],
   limits: Limits,
 ) {
-  proved require access.is_right_for(roads.network)
+  proved require access.is_right_for(roads.network), repairs.size == pockets.size
+
+  // Every other pocket is left as it was, and so are all of them if the reach is within the gap.
+  claim every index, pocket in pockets {
+    repairs[index] == (old repairs)[index]
+      or (limits.max_reach > limits.max_gap
+        and pocket.boundary.is_empty()
+        and (old repairs)[index].is_empty()
+        and every repair in repairs[index] {
+          may_suggest(roads.network, repair.change, limits.max_gap)
+            and is_within(repair.change, limits.max_reach)
+            and mends_pocket(roads.network, pocket, repair)
+        })
+  }
 
   if limits.max_reach <= limits.max_gap { return }
   indexes = List

@@ -36,6 +36,8 @@ spec fn is_on(id: Int, segment: Segment, spot: Spot) -> Bool {
 pub fn find_joins(map: StreetMap, roads: Roads, max_gap: Int) -> Joins {
   claim every join in result.preferred { keeps_to_one_level(roads.network, join) }
   claim every join in result.fallbacks { keeps_to_one_level(roads.network, join) }
+  claim every join in result.preferred { join.gap <= max(max_gap, 0) }
+  claim every join in result.fallbacks { join.gap <= max(max_gap, 0) }
 
   lines = List.filled_by(map.network.segments.size, id => map.line(id))
   index = LineIndex(lines)
@@ -54,7 +56,9 @@ pub fn find_joins(map: StreetMap, roads: Roads, max_gap: Int) -> Joins {
 // A junction where the level changes is never joined. The road that passes under a short bridge may
 // come close to its foot, and a join there would lead straight onto the bridge.
 pub fn join_on_one_level(roads: Roads, miss: NearMiss) -> Join? {
-  claim if result is some(join) { keeps_to_one_level(roads.network, join) }
+  claim if result is some(join) {
+    keeps_to_one_level(roads.network, join) and join.gap == miss.gap
+  }
 
   segments = segments_on(roads, miss.first) + segments_on(roads, miss.second)
   level = roads.network.segments[segments[0]].level
@@ -70,6 +74,8 @@ pub fn segments_on(roads: Roads, spot: Spot) -> List<SegmentId> {
 }
 
 fn near_misses(map: StreetMap, roads: Roads, index: LineIndex, max_gap: Int) -> List<NearMiss> {
+  claim every miss in result { miss.gap <= max(max_gap, 0) }
+
   var misses = List<NearMiss>()
   for id, junction in map.junctions {
     if roads.segments_at(id).is_empty() { continue }
