@@ -45,6 +45,7 @@ with `| head`, ends it with 141.
 |-|-|-|
 | `--before EARLIER` | | Show what's new since an earlier map, and which edit to undo. |
 | `--gap METRES` | 5 | Roads this close almost join. |
+| `--reach METRES` | 25 | How far to look for a join if a pocket meets the main network nowhere. |
 | `--near METRES` | 150 | Pickup points this close are nearby. |
 | `--detour METRES` | 1500 | A longer drive between nearby points is a detour. |
 
@@ -116,6 +117,21 @@ A junction is joined to the side of a segment only where it's square to it. So a
 level with a dead end, or just past it, can only be joined to that dead end. If cars need to turn
 there, no repair is named, though a slanting link to the street a metre further back would work.
 
+**Roads that stop further short.** If a pocket meets the main network nowhere, and has no repair of
+the kinds above, whole or partial, it may get a *far join* of up to `--reach` metres:
+
+    repair: join orchard at orchard-top to high-3 at (600, 0), 8 m away
+
+That runs from one of its dead ends to the nearest place on a segment that's fine. It's tried like any
+other repair, and follows the same rules on levels and bridges, with `--reach` in place of `--gap`.
+Just one is named: the shortest that frees the whole pocket, or else, as a partial repair, the
+shortest that frees some of it. In a tie, the dead end whose junction comes first in the file wins,
+and then the segment that does. If `--reach` is no more than `--gap`, none is looked for.
+
+Keep `--reach` below the width of a block. A wider one can rule out every join for a pocket that
+passes over or under another road, and one of many kilometres can run out of memory if that pocket
+is a whole district.
+
 ## Checking an edit
 
     tmp/trapfinder examples/riverside-edited.map --before examples/riverside.map
@@ -186,6 +202,10 @@ near a new finding. Long detours are as slow to find as ever: with 460 of up to 
   as many of that pocket's segments as it says.
 - *Levels.* No suggested repair joins segments that are on different levels. Keeping a bridge's
   approach apart from the road below, when both are on one level, is only tested.
+- *Lengths.* No suggested join gives a length that's over both `--gap` and `--reach`, and only a pocket
+  with no boundary gets one that's over `--gap`. Measuring that length is only tested.
+- *Looking further.* The step that adds far joins changes nothing if `--reach` is no more than `--gap`,
+  and never changes a pocket that has a boundary or a repair already.
 - *Corners.* No suggested join that's over 0 m long is between places that the roads link within the
   limits above. That no other join is mistaken for a corner is only tested.
 - *The report,* without `--before`. Each finding has one paragraph. A pocket's names all of its segments. Each paragraph
@@ -217,6 +237,8 @@ the program stops. Given that, these are proved too:
 **Only tested,** against a slow, plain model on generated maps of up to 14 segments:
 - That no repair is missed, and that the partial repairs are the best ones. Also that a gap's other
   joins are named only for a finding with no plain repair, and never as partial repairs.
+- That a pocket gets a far join if there is one, that it gets just one, and which. These maps have up
+  to four more segments, which meet none of the rest.
 - Which gaps and crossings there are, where they are and how wide. These are also compared with
   plain measurements.
 - Which trapped segments share a pocket.
@@ -233,4 +255,4 @@ the program stops. Given that, these are proved too:
 also plants mistakes in a city-sized map, makes the suggested repairs and checks that it comes out
 clean. Others time cities that were exported wrongly, with no street joined or all of them one-way,
 and a city whose pockets all have a gap beside a junction. Another makes 100 edits to a city, and
-checks the undos that are named.
+checks the undos that are named. One more checks the far joins of a city with 871 pockets.
