@@ -192,37 +192,41 @@ near a new finding. Long detours are as slow to find as ever: with 460 of up to 
 ## What's proved, and what isn't
 
 **Proved,** for every map once it has been read:
-- *Turns.* The table of turns holds exactly the legal ones: none goes against a one-way street, is
-  banned or is a U-turn away from a dead end, and no other is left out.
+- *Turns.* A car is allowed every legal turn, and no other. It never goes against a one-way street,
+  takes a banned turn or turns round away from a dead end.
 - *Pockets.* Each trapped segment is in exactly one pocket, and no other segment is in any. "Trapped"
-  and "main network" mean what they do above, and are defined from the legal turns alone.
+  and "main network" mean what they do above. Which pickup points a pocket lists is only tested.
 - *Boundaries.* A pocket has the right label for its entrances and exits. Its boundary is just the
   junctions where it meets a segment that's fine, with all the segments inside and outside at each.
 - *A pocket's repairs.* Making one, and no other change, traps nothing that was fine, and frees just
   as many of that pocket's segments as it says.
 - *Levels.* No suggested repair joins segments that are on different levels. Keeping a bridge's
-  approach apart from the road below, when both are on one level, is only tested.
-- *Lengths.* No suggested join gives a length that's over both `--gap` and `--reach`, and only a pocket
-  with no boundary gets one that's over `--gap`. Measuring that length is only tested.
-- *Looking further.* The step that adds far joins changes nothing if `--reach` is no more than `--gap`,
-  and never changes a pocket that has a boundary or a repair already.
-- *Corners.* No suggested join that's over 0 m long is between places that the roads link within the
-  limits above. That no other join is mistaken for a corner is only tested.
-- *The report,* without `--before`. Each finding has one paragraph. A pocket's names all of its segments. Each paragraph
-  has one line for each of that finding's repairs, and none for any other repair, and one that leaves
-  part of a pocket trapped isn't called a plain `repair`.
-- *The exit code.* Apart from `--help`, it's 0 or 1 only after that whole report has been printed,
-  and 0 only if nothing was found, or with `--before`, if nothing is new. That no detour is overlooked
-  is only tested.
-- *What's new.* There's no new pocket exactly when every trapped segment and pickup point was trapped
-  in EARLIER, and a new pocket's lists of what's newly trapped are right. If nothing is new, each
-  detour that was found matches one found in EARLIER, and has grown by a tenth at most.
-- *Undos.* On the copy of the map that's made for a named undo, nothing is trapped that was fine. If
-  it's named for a pocket, all that's newly trapped there is free. That the copy has just that edit
-  undone is only tested.
+  approach apart from the road below, when both are on one level, is only tested. It's known to fail
+  if the approach isn't connected to its bridge (see REVIEWS.md), so check any join beside a bridge
+  or a tunnel by eye.
+- *Lengths.* A suggested join is within `--gap`, or within `--reach` if its pocket meets the main
+  network nowhere.
+- *Far joins.* None is added if `--reach` is no more than `--gap`, or to a pocket that meets the main
+  network or has a repair already. That `--reach` changes nothing else is only tested.
+- *Corners.* No suggested join that's over 0 m long cuts a corner, by the limits above. That a good
+  join is never dropped as a corner is only tested.
+- *The report,* without `--before`. Each finding has one paragraph, with one line for each of its own
+  repairs. A pocket's paragraph names all of its segments, and a repair that leaves any of them
+  trapped isn't called a plain `repair`.
+- *The exit code.* Apart from `--help`, it's 0 or 1 only after the report has been printed to its end.
+  It's 0 only if nothing was found, or with `--before`, if nothing found is new. That no detour is
+  overlooked is only tested.
+- *What's new.* There's a new pocket exactly when some segment or pickup point is newly trapped, and a
+  new pocket lists just what's newly trapped in it. If nothing is new, each detour that was found was
+  one in EARLIER too, and has grown by a tenth at most.
+- *Undos.* Each named undo was tried on a copy of the map, where it trapped nothing that was fine. A
+  pocket's undo freed all that's newly trapped in it. That the copy has just that edit undone is only
+  tested.
 
-The proofs are about runs that finish. They don't rule out a panic, and they trust the claims of
-Stet's own libraries.
+These rules share some gaps. It's only tested that a join's length is measured rightly, that the
+options reach the checks, and that MAP and EARLIER aren't mixed up. So is all that the report prints,
+beyond what's said above. The proofs are about runs that finish, so they don't rule out a crash, and
+they trust the claims of Stet's own libraries.
 
 **Checked on every run:** each route that the search finds is legal and as long as it says, or else
 the program stops. Given that, these are proved too:
@@ -245,8 +249,8 @@ the program stops. Given that, these are proved too:
 - That a route is the shortest, so which pairs are detours, how far apart they are and the length of
   the drive back. Also that a detour names signs whenever there's a short way.
 - The wording of the report, including the streets and places that a repair's line names, and its
-  lines on pickup points, boundaries, banned turns and routes. Also that the options reach the
-  checks. The whole output is compared with the model's.
+  lines on pickup points, boundaries, banned turns and routes. The whole output is compared with the
+  model's.
 - With `--before`: which edits there are, the copy that's made for each undo, and that no undo is left
   out. Also that no standing detour is called new, what's gone, a detour's earlier drive, and the whole
   printed report. The model undoes each edit in the map's text, and reads that afresh.
