@@ -1,0 +1,57 @@
+// Tests of the joins that aren't suggested beside a bridge or a tunnel.
+import ./samples { lone_road, no_repair, repair_lines, report_of }
+
+// A bridge crosses the bypass from the north, and nothing goes on from its south foot.
+const bridge_to_nowhere = """
+  junction west -500 0
+  junction east 500 0
+  junction north 0 200
+  junction foot-n 0 10
+  junction foot-s 0 -10
+  segment bypass west east two-way
+  segment link west north two-way
+  segment north-approach north foot-n two-way
+  segment bridge foot-n foot-s two-way level 1
+  """
+
+test "an approach that isn't connected to its bridge isn't joined to the road below" {
+  expect report_of("""
+    {bridge_to_nowhere}
+    junction lane-top 0 -10
+    junction farm 0 -200
+    segment south-approach lane-top farm two-way
+    """)
+    == """
+      Pocket 1: no entrance or exit
+        segments: south-approach
+        boundary: none, as it meets the main network nowhere
+        no single reversed direction or missing join mends it
+
+      Checked 5 segments and 0 pickup points, and found 1 pocket and 0 detours.
+
+      """
+}
+
+test "a loose end rules out a join within --gap of it, or within the join's own length" {
+  expect repair_lines("""
+    junction west -500 0
+    junction east 1000 0
+    junction n1 0 200
+    junction n2 300 200
+    junction n3 600 200
+    segment bypass west east two-way
+    segment link west n1 two-way
+    segment top-1 n1 n2 two-way
+    segment top-2 n2 n3 two-way
+    junction mouth 0 -4
+    segment tunnel n1 mouth two-way level -1
+    {lone_road("cutting", "0 -4.5", "0 -200")}
+    junction foot-a 300 -8
+    segment bridge-a n2 foot-a two-way level 1
+    {lone_road("ash", "308 -8", "308 -200")}
+    junction foot-b 600 -8
+    segment bridge-b n3 foot-b two-way level 1
+    {lone_road("birch", "608.01 -8", "608.01 -200")}
+    """)
+    == [no_repair, no_repair, "repair: join birch at birch-top to bypass at (608.01, 0), 8 m away"]
+}
