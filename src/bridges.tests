@@ -1,4 +1,5 @@
-// Tests of the joins that aren't suggested beside a bridge or a tunnel.
+import random
+import ./model_report { metres }
 import ./samples { lone_road, no_repair, repair_lines, report_of }
 
 // A bridge crosses the bypass from the north, and nothing goes on from its south foot.
@@ -54,4 +55,31 @@ test "a loose end rules out a join within --gap of it, or within the join's own 
     {lone_road("birch", "608.01 -8", "608.01 -200")}
     """)
     == [no_repair, no_repair, "repair: join birch at birch-top to bypass at (608.01, 0), 8 m away"]
+}
+
+// This knows nothing of how the limit is measured.
+test "no join hides a gap at the foot of a bridge or a tunnel, however it's drawn" (seed: u64) {
+  var rng = random.new(seed)
+  (x, y) = (rng.below(20_00) - 10_00, -1 - rng.below(21_00))
+  (top_x, top_y) = (x + rng.below(7_00) - 3_50, y + rng.below(7_00) - 3_50)
+  approach = lone_road("approach", "{metres(top_x)} {metres(top_y)}", "{metres(top_x)} -200")
+  town = bridge_to_nowhere
+    .replace("0 -10", "{metres(x)} {metres(y)}")
+    .replace("level 1", "level {each(1, -1)}")
+  pocket = "{town}\n{approach}"
+  expect repair_lines(pocket) == [no_repair]
+
+  // It's the bridge that rules the join out.
+  expect repair_lines(pocket.replace("segment bridge", "# ")) != [no_repair]
+
+  // With a long way round to its other end, it's a detour.
+  expect repair_lines("""
+    {pocket}
+    junction far 1500 -200
+    segment ring-1 east far two-way
+    segment ring-2 far approach-end two-way
+    pickup shop 50 0 on bypass
+    pickup school 0 -50 on approach
+    """)
+    == [no_repair]
 }

@@ -48,7 +48,7 @@ spec fn distance_to_end(network: Network, spot: Spot, end: JunctionId) -> Int? {
 }
 
 // Whether the spot is a junction that just one segment names.
-spec fn is_dead_end(network: Network, spot: Spot) -> Bool {
+pub spec fn is_dead_end(network: Network, spot: Spot) -> Bool {
   :junction(at) = spot else return false
   any only in 0..network.segments.size {
     every id, segment in network.segments {

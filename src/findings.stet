@@ -1,5 +1,6 @@
 // Runs every check on a map.
 import ./access { Access }
+import ./bridges { is_by_loose_end }
 import ./changes { Change, reversals }
 import ./circuits { is_trapped_in }
 import ./corners { is_corner_cut }
@@ -56,28 +57,31 @@ pub spec fn Findings.are_true_of(self, map: StreetMap, limits: Limits) -> Bool {
 }
 
 // Whether each repair does just what it says for its own pocket or detour, and traps nothing.
-pub spec fn Findings.have_sound_repairs(self, network: Network, limits: Limits) -> Bool {
+pub spec fn Findings.have_sound_repairs(self, map: StreetMap, limits: Limits) -> Bool {
   @pocket_repairs.size == @pockets.size
     and @detour_repairs.size == @detours.size
     and (every index, repairs in @pocket_repairs {
       every repair in repairs {
-        may_suggest(network, repair.change, limits.max_gap)
+        may_suggest(map, repair.change, limits.max_gap)
           and is_close_enough(@pockets[index], repair.change, limits)
-          and mends_pocket(network, @pockets[index], repair)
+          and mends_pocket(map.network, @pockets[index], repair)
       }
     })
     and every index, shortcuts in @detour_repairs {
       every shortcut in shortcuts {
-        may_suggest(network, shortcut.change, limits.max_gap)
+        may_suggest(map, shortcut.change, limits.max_gap)
           and is_within(shortcut.change, limits.max_gap)
-          and mends_detour(network, @detours[index], shortcut, limits.max_drive)
+          and mends_detour(map.network, @detours[index], shortcut, limits.max_drive)
       }
     }
 }
 
-// No repair joins roads on different levels, or only cuts a corner between roads that already meet.
-spec fn may_suggest(network: Network, change: Change, max_gap: Int) -> Bool {
-  respects_levels(network, change) and not is_corner_cut(network, change, max_gap)
+// No repair joins roads on different levels, only cuts a corner between roads that already meet, or
+// is close to the loose end of a bridge or a tunnel.
+spec fn may_suggest(map: StreetMap, change: Change, max_gap: Int) -> Bool {
+  respects_levels(map.network, change)
+    and not is_corner_cut(map.network, change, max_gap)
+    and not is_by_loose_end(map, change, max_gap)
 }
 
 // Only a pocket that meets the main network nowhere may get a join that's longer than the gap.
@@ -92,7 +96,7 @@ spec fn is_within(change: Change, limit: Int) -> Bool {
 }
 
 pub fn check(map: StreetMap, limits: Limits) -> Findings {
-  claim result.are_true_of(map, limits) and result.have_sound_repairs(map.network, limits)
+  claim result.are_true_of(map, limits) and result.have_sound_repairs(map, limits)
 
   var found = survey(map, limits)
   pockets = List.filled_by(found.pockets.size, index => Size(index))
@@ -103,7 +107,7 @@ pub fn check(map: StreetMap, limits: Limits) -> Findings {
 
 // Finds the pockets and the detours, but none of their repairs, which take far longer.
 pub fn survey(map: StreetMap, limits: Limits) -> Findings {
-  claim result.are_true_of(map, limits) and result.have_sound_repairs(map.network, limits)
+  claim result.are_true_of(map, limits) and result.have_sound_repairs(map, limits)
 
   roads = Roads(map.network)
   access = Access(roads)
@@ -122,8 +126,8 @@ pub fn Findings.add_repairs(
   pocket_indexes: [Size],
   detour_indexes: [Size],
 ) {
-  proved require @are_true_of(map, limits), @have_sound_repairs(map.network, limits)
-  claim @have_sound_repairs(map.network, limits)
+  proved require @are_true_of(map, limits), @have_sound_repairs(map, limits)
+  claim @have_sound_repairs(map, limits)
   claim identical(self, Findings {
     ..old self,
     pocket_repairs: @pocket_repairs,
@@ -154,6 +158,7 @@ fn add_far_repairs(
   pockets: [Pocket],
   limits: Limits,
 ) {
+  proved require identical(roads.network, map.network)
   proved require access.is_right_for(roads.network), repairs.size == pockets.size
 
   // Every other pocket is left as it was, and so are all of them if the reach is within the gap.
@@ -163,7 +168,7 @@ fn add_far_repairs(
         and pocket.boundary.is_empty()
         and (old repairs)[index].is_empty()
         and every repair in repairs[index] {
-          may_suggest(roads.network, repair.change, limits.max_gap)
+          may_suggest(map, repair.change, limits.max_gap)
             and is_within(repair.change, limits.max_reach)
             and mends_pocket(roads.network, pocket, repair)
         })

@@ -110,12 +110,12 @@ fn ends(network: Network, id: Size) -> List<Size> {
 
 // Returns the single changes that are tried for every finding.
 fn changes(map: StreetMap, max_gap: Int) -> List<Change> {
-  reversals(map.network) + missing(map.network, joins(map, max_gap), max_gap)
+  reversals(map.network) + missing(map, joins(map, max_gap), max_gap)
 }
 
 // Returns every reversal and every missing join, however many kinds of join one gap has.
 pub fn all_changes(map: StreetMap, max_gap: Int) -> List<Change> {
-  reversals(map.network) + missing(map.network, all_joins(map, max_gap), max_gap)
+  reversals(map.network) + missing(map, all_joins(map, max_gap), max_gap)
 }
 
 fn reversals(network: Network) -> List<Change> {
@@ -123,10 +123,34 @@ fn reversals(network: Network) -> List<Change> {
   one_ways.map(id => Change.reverse(id))
 }
 
-fn missing(network: Network, candidates: [Join], max_gap: Int) -> List<Change> {
+fn missing(map: StreetMap, candidates: [Join], max_gap: Int) -> List<Change> {
   candidates
-    .filter(join => not is_closely_linked(network, join, max_gap))
+    .filter(join => not is_closely_linked(map.network, join, max_gap))
+    .filter(join => not is_beside_bridge(map, join, max_gap))
     .map(join => Change.join(join))
+}
+
+// Whether one of README.md's limits beside a bridge or a tunnel rules the join out.
+pub fn is_beside_bridge(map: StreetMap, join: Join, max_gap: Int) -> Bool {
+  has_loose_end_near(map, join, max_gap)
+}
+
+fn has_loose_end_near(map: StreetMap, join: Join, max_gap: Int) -> Bool {
+  points = [join.first, join.second].map(spot => match spot {
+    :junction(at) => map.junctions[at].position
+    :along(place) => position(map, place)
+  })
+
+  for id, junction in map.junctions {
+    [only] = map.network.segments.filter(each => each.from == id or each.to == id) else continue
+    if only.level == 0 or only.level == join.level { continue }
+    for point in points {
+      apart = distance(point, junction.position)
+      if apart <= max_gap or apart <= join.gap { return true }
+    }
+  }
+
+  false
 }
 
 // Whether the roads already link a join's two places closely. It makes a junction at each, and
@@ -399,7 +423,7 @@ pub fn pocket_repairs(map: StreetMap, limits: Limits) -> List<List<(Change, Int)
     if repairs.is_empty()
         and boundary(map.network, pocket).is_empty()
         and limits.max_reach > limits.max_gap
-        and far_repair(map, pocket, limits.max_reach) is some((join, count)) {
+        and far_repair(map, pocket, limits.max_gap, limits.max_reach) is some((join, count)) {
       repairs.push((Change.join(join), count))
     }
 
@@ -412,7 +436,7 @@ pub fn pocket_repairs(map: StreetMap, limits: Limits) -> List<List<(Change, Int)
 // Tries the join from each of a pocket's dead ends to each segment that's fine. Returns the
 // shortest that frees all of it, or else the shortest that frees some, and how many segments it
 // frees.
-pub fn far_repair(map: StreetMap, pocket: [Size], max_reach: Int) -> (Join, Int)? {
+pub fn far_repair(map: StreetMap, pocket: [Size], max_gap: Int, max_reach: Int) -> (Join, Int)? {
   network = map.network
   all_verdicts = verdicts(network)
   passing = overpasses(map, max_reach)
@@ -427,6 +451,7 @@ pub fn far_repair(map: StreetMap, pocket: [Size], max_reach: Int) -> (Join, Int)
         continue
       }
 
+      if is_beside_bridge(map, join, max_gap) { continue }
       freed = freed_by(network, :join(join)) else continue
       count = pocket.count(each => freed.has(each))
       if count > 0 { tried.push((join, count)) }

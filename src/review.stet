@@ -13,8 +13,7 @@ pub data Review {
 }
 
 pub fn review(map: StreetMap, earlier: StreetMap, limits: Limits) -> Review {
-  claim result.found.are_true_of(map, limits)
-    and result.found.have_sound_repairs(map.network, limits)
+  claim result.found.are_true_of(map, limits) and result.found.have_sound_repairs(map, limits)
 
   // If nothing is new, whatever is trapped was trapped before, and every detour is standing.
   claim result.comparison.new_pockets.is_empty() == traps_nothing_new(map, earlier)

@@ -30,3 +30,8 @@ pub fn StreetMap.position(self, spot: Spot) -> Point {
     :along(place) => @line(place.segment).point_at(place.offset)
   }
 }
+
+// In a straight line, as seen from above.
+pub fn StreetMap.distance_between(self, one: Spot, other: Spot) -> Int {
+  @position(one).distance_to(@position(other))
+}
