@@ -8,7 +8,7 @@
 1. No car is ever sent the wrong way down a one-way street or through a banned turn, and no legal turn is overlooked.
 2. A segment is called trapped exactly when no car can drive along it on a trip from the main network and back.
 3. Each trapped segment is in exactly one reported pocket, and no other segment is in any.
-4. Roads on different levels are never suggested as a missing join, and nor is a bridge's approach with the road that passes under it.
+4. Roads on different levels are never suggested as a missing join. No suggested join breaks README.md's limit on loose ends, and no other join is dropped for it.
 5. Every suggested repair has been tried on the map: it does what the report says, and traps nothing that was fine.
 6. If one reversed direction or one missing join would free a whole pocket and trap nothing else, the report names a repair that frees all of it. With `--before`, that's asked only of new pockets. A join that's longer than `--gap` counts only where `--reach` looks for one.
 7. Two nearby pickup points are reported exactly when the shortest legal drive between them is huge.

@@ -95,10 +95,15 @@ free the most of it are listed as *partial repairs*. A detour's repair brings bo
 the check again.
 
 A repair either reverses a one-way segment or makes a *missing join*: a short two-way link between
-roads on the same level that cross, or come within `--gap` metres of each other. A road that passes
-under a bridge isn't joined to the bridge's approach, however close it comes on the way.
+roads on the same level that cross, or come within `--gap` metres of each other. Roads that cross or
+touch on different levels aren't joined on the stretch from there where they stay within `--gap` of
+each other. A map can't always say what's a bridge's approach, so every join, even one that's 0 m
+long, also has to keep this limit:
+- A *loose end* is a dead end of a segment whose level isn't 0. No join is suggested if a loose end on
+  another level is within `--gap` of either of its ends, or within the join's own length if that's
+  more.
 
-Nor are two places joined if the roads already link them closely, since that would only cut a corner,
+Two places aren't joined if the roads already link them closely, since that would only cut a corner,
 and perhaps get round a banned turn. The way between them is measured along the segments, on any
 level, ignoring one-way signs and bans. These limits are a guess at what the map's author meant:
 

@@ -1,6 +1,8 @@
 // Keeps joins away from bridges and tunnels, where a map can't always say what's an approach.
 import ./changes { Change }
-import ./corners { is_dead_end }
+import ./corners { has_one_segment, is_dead_end }
+import ./network { JunctionId, Network }
+import ./roads { Roads }
 import ./street_map { StreetMap }
 
 // Whether the change is a join with an end that's close to a loose end on another level.
@@ -16,4 +18,48 @@ pub spec fn is_by_loose_end(map: StreetMap, change: Change, max_gap: Int) -> Boo
       }
     }
   }
+}
+
+// A dead end of a segment whose level isn't 0. The road that it was meant to meet is probably
+// close.
+data LooseEnd { at: JunctionId, level: Int }
+
+pub type LooseEnds { all: List<LooseEnd> }
+
+pub spec fn LooseEnds.are_those_of(self, network: Network) -> Bool {
+  every segment in network.segments {
+    every at in [segment.from, segment.to] {
+      if segment.level != 0 and is_dead_end(network, :junction(at)) {
+        @all.has(LooseEnd { at, level: segment.level })
+      }
+    }
+  }
+}
+
+pub fn LooseEnds.new(roads: Roads) -> LooseEnds {
+  claim result.are_those_of(roads.network)
+
+  var all = List<LooseEnd>()
+  for segment in roads.network.segments {
+    if segment.level == 0 { continue }
+    for at in [segment.from, segment.to] {
+      if has_one_segment(roads, :junction(at)) { all.push(LooseEnd { at, level: segment.level }) }
+    }
+  }
+
+  LooseEnds { all }
+}
+
+pub fn LooseEnds.are_near(self, map: StreetMap, change: Change, max_gap: Int) -> Bool {
+  proved require @are_those_of(map.network)
+  claim if is_by_loose_end(map, change, max_gap) { result }
+
+  :join(join) = change else return false
+  limit = max(max_gap, join.gap)
+  @all.any(end => {
+    end.level != join.level
+      and [join.first, join.second].any(
+        spot => map.distance_between(spot, :junction(end.at)) <= limit
+      )
+  })
 }

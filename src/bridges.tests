@@ -1,6 +1,10 @@
 import random
+import ./map_file { read_map }
+import ./model
 import ./model_report { metres }
-import ./samples { lone_road, no_repair, repair_lines, report_of }
+import ./samples {
+  Layout, lone_road, long_street, no_repair, random_split_town_text, repair_lines, report_of,
+}
 
 // A bridge crosses the bypass from the north, and nothing goes on from its south foot.
 const bridge_to_nowhere = """
@@ -55,6 +59,67 @@ test "a loose end rules out a join within --gap of it, or within the join's own 
     {lone_road("birch", "608.01 -8", "608.01 -200")}
     """)
     == [no_repair, no_repair, "repair: join birch at birch-top to bypass at (608.01, 0), 8 m away"]
+}
+
+// Returns the repairs of a yard that's on `level`, and stops 2 m short of a spur that's on it too.
+// Another road, on `other_level`, runs from the high street to a dead end at `tip`.
+fn repairs_beside_tip(level: Int, other_level: Int, tip: Str) -> List<Text> {
+  repair_lines("""
+    {long_street}
+    junction quay 1000 300
+    segment spur east quay two-way level {level}
+    {lone_road("yard", "998 100", "900 100").replace("two-way", "two-way level {level}")}
+    junction tip {tip}
+    segment other church tip two-way level {other_level}
+    """)
+}
+
+const yard_join = "repair: join yard at yard-top to spur at (1000, 100), 2 m away"
+
+test "a loose end counts up to --gap from either end of a join" {
+  (level, other_level) = each((0, 1), (0, -1), (1, 2))
+  expect repairs_beside_tip(level, other_level, each("998 95", "1000 95")) == [no_repair]
+  expect repairs_beside_tip(level, other_level, "998 94.99") == [yard_join]
+}
+
+test "a dead end on the ground, or on the join's own level, doesn't rule it out" {
+  expect repairs_beside_tip(1, each(0, 1), "998 95").has(yard_join)
+}
+
+test "a loose end rules out a join where roads cross" {
+  map = """
+    {long_street}
+    {lone_road("lane", "600 100", "600 -100")}
+    junction tip 597 -4
+    segment ramp church tip two-way level 1
+    """
+  expect repair_lines(map) == [no_repair]
+  expect repair_lines(map, max_gap: 4_99)
+    == ["repair: join high-3 at (600, 0) to lane at (600, 0), 0 m away"]
+}
+
+test "a far join that's ruled out gives way to a longer one from the same dead end" {
+  expect repair_lines("""
+    {long_street}
+    junction corner 1000 -30
+    junction back 500 -30
+    segment link east corner two-way
+    segment back-lane back corner two-way
+    junction tip 600 9
+    segment ramp church tip two-way level 1
+    {lone_road("yard", "600 -12", "300 -40")}
+    """)
+    == ["repair: join yard at yard-top to back-lane at (600, -30), 18 m away"]
+}
+
+test "rules out just the joins that the model does" (seed: u64) {
+  map = read_map(random_split_town_text(seed, each(Layout.all)))
+  loose_ends = LooseEnds(Roads(map.network))
+  max_gap = each(0, 25, 1_00, 5_00)
+  for join in model.all_joins(map, 5_00) {
+    expect loose_ends.are_near(map, :join(join), max_gap)
+      == model.has_loose_end_near(map, join, max_gap)
+  }
 }
 
 // This knows nothing of how the limit is measured.

@@ -57,7 +57,6 @@ pub spec fn is_dead_end(network: Network, spot: Spot) -> Bool {
   }
 }
 
-// It searches the roads around the join, so ask it only of a change that's worth a trial.
 pub fn cuts_corner(roads: Roads, change: Change, max_gap: Int) -> Bool {
   claim if is_corner_cut(roads.network, change, max_gap) { result }
 
@@ -88,7 +87,7 @@ pub fn cuts_corner(roads: Roads, change: Change, max_gap: Int) -> Bool {
   })
 }
 
-fn has_one_segment(roads: Roads, spot: Spot) -> Bool {
+pub fn has_one_segment(roads: Roads, spot: Spot) -> Bool {
   claim result == is_dead_end(roads.network, spot)
 
   spot is :junction(at) and Set.of(roads.segments_at(at)).size == 1

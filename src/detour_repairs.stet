@@ -2,9 +2,9 @@
 import cores
 import ./access { Access }
 import ./changes { Change }
-import ./corners { cuts_corner, is_corner_cut }
 import ./detours { Detour }
 import ./edits { is_made, is_same_place }
+import ./join_rules { JoinRules, keeps_limits }
 import ./network { Ban, JunctionId, Network, Place, Spot }
 import ./roads { Roads }
 import ./routes { Router, has_drive_within }
@@ -49,7 +49,7 @@ pub fn repair_detours(
   detours: [Detour],
   changes: [Change],
   fallbacks: [Change],
-  max_gap: Int,
+  rules: JoinRules,
   max_drive: Int,
 ) -> List<List<Shortcut>> {
   proved require access.is_right_for(roads.network)
@@ -57,19 +57,19 @@ pub fn repair_detours(
   claim every index, shortcuts in result {
     every shortcut in shortcuts {
       (changes.has(shortcut.change) or fallbacks.has(shortcut.change))
-        and not is_corner_cut(roads.network, shortcut.change, max_gap)
+        and keeps_limits(rules.map, shortcut.change, rules.max_gap)
         and mends_detour(roads.network, detours[index], shortcut, max_drive)
     }
   }
 
-  var repairs = find_shortcuts(roads, access, detours, changes, max_gap, max_drive)
+  var repairs = find_shortcuts(roads, access, detours, changes, rules, max_drive)
   unmended = List.filled_by(detours.size, index => index).filter(index => repairs[index].is_empty())
   retried = find_shortcuts(
     roads,
     access,
     unmended.map(index => detours[index]),
     fallbacks,
-    max_gap,
+    rules,
     max_drive,
   )
   for position, index in unmended { repairs[index] = retried[position] }
@@ -82,7 +82,7 @@ fn find_shortcuts(
   access: Access,
   detours: [Detour],
   changes: [Change],
-  max_gap: Int,
+  rules: JoinRules,
   max_drive: Int,
 ) -> List<List<Shortcut>> {
   proved require access.is_right_for(roads.network)
@@ -90,7 +90,7 @@ fn find_shortcuts(
   claim every index, shortcuts in result {
     every shortcut in shortcuts {
       changes.has(shortcut.change)
-        and not is_corner_cut(roads.network, shortcut.change, max_gap)
+        and keeps_limits(rules.map, shortcut.change, rules.max_gap)
         and mends_detour(roads.network, detours[index], shortcut, max_drive)
     }
   }
@@ -98,8 +98,8 @@ fn find_shortcuts(
   if detours.is_empty() or changes.is_empty() { return List.filled(detours.size, []) }
 
   // Neighbouring detours often have one cause, so each change is made once, for all of them.
-  hopeful = shortlist(roads, detours, changes, max_drive)
-    .filter(((change, _)) => not cuts_corner(roads, change, max_gap))
+  hopeful =
+    shortlist(roads, detours, changes, max_drive).filter(((change, _)) => rules.allow(change))
   outcomes = cores.map(hopeful, ((change, indexes)) => {
     try_on_detours(roads.network, access, detours, indexes, change)
   })

@@ -2,6 +2,7 @@
 import cores
 import graph { Graph }
 import ./access { Access }
+import ./join_rules { JoinRules }
 import ./joins { Join, NearMiss, join_on_one_level, keeps_to_one_level, segments_on }
 import ./geometry { Line }
 import ./line_index { LineIndex }
@@ -16,6 +17,7 @@ type Search {
   map: read StreetMap,
   roads: read Roads,
   access: read Access,
+  rules: read JoinRules,
   index: LineIndex,
   turns_back: Graph,
   max_reach: Int,
@@ -28,6 +30,7 @@ pub fn find_far_joins(
   roads: Roads,
   access: Access,
   pockets: [Pocket],
+  rules: JoinRules,
   max_reach: Int,
 ) -> List<Join> {
   claim every join in result {
@@ -36,7 +39,8 @@ pub fn find_far_joins(
 
   if pockets.is_empty() or not access.is_main.has(true) { return [] }
   index = LineIndex(List.filled_by(map.network.segments.size, id => map.line(id)))
-  search = Search { map, roads, access, index, turns_back: roads.turns.reversed(), max_reach }
+  turns_back = roads.turns.reversed()
+  search = Search { map, roads, access, rules, index, turns_back, max_reach }
   cores.map(pockets, pocket => search.best_join(pocket)).filter_map(join => join)
 }
 
@@ -64,8 +68,8 @@ fn dead_ends(roads: Roads, pocket: Pocket) -> List<JunctionId> {
     .filter(end => roads.segments_at(end).size == 1)
 }
 
-// Returns the shortest join to a segment that's fine, among those that the levels allow. In a tie,
-// it's to the first such segment.
+// Returns the shortest join to a segment that's fine, among those that the levels and the rules
+// allow. In a tie, it's to the first such segment.
 fn Search.nearest_join(self, end: JunctionId, overpasses: Overpasses) -> Join? {
   claim if result is some(join) {
     keeps_to_one_level(@roads.network, join) and join.gap <= @max_reach
@@ -82,7 +86,7 @@ fn Search.nearest_join(self, end: JunctionId, overpasses: Overpasses) -> Join? {
     join_on_one_level(@roads, miss)
   })
 
-  joins.min_by(join => join.gap)
+  joins.sorted_by(join => join.gap).first_where(join => @rules.allow(:join(join)))
 }
 
 // Pairs a junction with the nearest place on a segment. Two junctions go in the order of the map.

@@ -1,12 +1,11 @@
 // Runs every check on a map.
 import ./access { Access }
-import ./bridges { is_by_loose_end }
 import ./changes { Change, reversals }
 import ./circuits { is_trapped_in }
-import ./corners { is_corner_cut }
 import ./detour_repairs { Shortcut, mends_detour, repair_detours }
 import ./detours { Detour, find_detours, is_detour, names_real_signs }
 import ./far_joins { find_far_joins }
+import ./join_rules { JoinRules, keeps_limits }
 import ./joins { find_joins, keeps_to_one_level }
 import ./network { Network }
 import ./pocket_repairs { Repair, mends_pocket, repair_pockets }
@@ -76,12 +75,9 @@ pub spec fn Findings.have_sound_repairs(self, map: StreetMap, limits: Limits) ->
     }
 }
 
-// No repair joins roads on different levels, only cuts a corner between roads that already meet, or
-// is close to the loose end of a bridge or a tunnel.
+// No repair joins roads on different levels, or breaks a limit on corners or bridges.
 spec fn may_suggest(map: StreetMap, change: Change, max_gap: Int) -> Bool {
-  respects_levels(map.network, change)
-    and not is_corner_cut(map.network, change, max_gap)
-    and not is_by_loose_end(map, change, max_gap)
+  respects_levels(map.network, change) and keeps_limits(map, change, max_gap)
 }
 
 // Only a pocket that meets the main network nowhere may get a join that's longer than the gap.
@@ -137,15 +133,15 @@ pub fn Findings.add_repairs(
   joins = find_joins(map, @roads, limits.max_gap)
   changes = reversals(map.network) + joins.preferred.map(join => Change.join(join))
   fallbacks = joins.fallbacks.map(join => Change.join(join))
+  rules = JoinRules(map, @roads, limits.max_gap)
 
   pockets = pocket_indexes.map(index => @pockets[index])
-  var repairs = repair_pockets(@roads, @access, pockets, changes, fallbacks, limits.max_gap)
-  add_far_repairs(edit repairs, map, @roads, @access, pockets, limits)
+  var repairs = repair_pockets(@roads, @access, pockets, changes, fallbacks, rules)
+  add_far_repairs(edit repairs, map, @roads, @access, pockets, rules, limits)
   for position, index in pocket_indexes { @pocket_repairs[index] = repairs[position] }
 
   detours = detour_indexes.map(index => @detours[index])
-  shortcuts =
-    repair_detours(@roads, @access, detours, changes, fallbacks, limits.max_gap, limits.max_drive)
+  shortcuts = repair_detours(@roads, @access, detours, changes, fallbacks, rules, limits.max_drive)
   for position, index in detour_indexes { @detour_repairs[index] = shortcuts[position] }
 }
 
@@ -156,8 +152,10 @@ fn add_far_repairs(
   roads: Roads,
   access: Access,
   pockets: [Pocket],
+  rules: JoinRules,
   limits: Limits,
 ) {
+  proved require identical(rules.map, map), rules.max_gap == limits.max_gap
   proved require identical(roads.network, map.network)
   proved require access.is_right_for(roads.network), repairs.size == pockets.size
 
@@ -179,8 +177,8 @@ fn add_far_repairs(
     .filled_by(pockets.size, index => index)
     .filter(index => pockets[index].boundary.is_empty() and repairs[index].is_empty())
   stranded = indexes.map(index => pockets[index])
-  joins = find_far_joins(map, roads, access, stranded, limits.max_reach)
+  joins = find_far_joins(map, roads, access, stranded, rules, limits.max_reach)
   changes = joins.map(join => Change.join(join))
-  tried = repair_pockets(roads, access, stranded, changes, [], limits.max_gap)
+  tried = repair_pockets(roads, access, stranded, changes, [], rules)
   for position, index in indexes { repairs[index] = tried[position] }
 }

@@ -131,11 +131,11 @@ fn missing(map: StreetMap, candidates: [Join], max_gap: Int) -> List<Change> {
 }
 
 // Whether one of README.md's limits beside a bridge or a tunnel rules the join out.
-pub fn is_beside_bridge(map: StreetMap, join: Join, max_gap: Int) -> Bool {
+fn is_beside_bridge(map: StreetMap, join: Join, max_gap: Int) -> Bool {
   has_loose_end_near(map, join, max_gap)
 }
 
-fn has_loose_end_near(map: StreetMap, join: Join, max_gap: Int) -> Bool {
+pub fn has_loose_end_near(map: StreetMap, join: Join, max_gap: Int) -> Bool {
   points = [join.first, join.second].map(spot => match spot {
     :junction(at) => map.junctions[at].position
     :along(place) => position(map, place)

@@ -2,9 +2,9 @@
 import cores
 import ./access { Access }
 import ./changes { Change }
-import ./corners { cuts_corner, is_corner_cut }
 import ./edits { is_made }
 import ./first_circuit { might_make_circuit }
+import ./join_rules { JoinRules, keeps_limits }
 import ./network { Network, SegmentId, Spot }
 import ./pockets { Pocket }
 import ./roads { Roads, is_open, lanes_of, segment_of }
@@ -34,27 +34,27 @@ pub fn repair_pockets(
   pockets: [Pocket],
   changes: [Change],
   fallbacks: [Change],
-  max_gap: Int,
+  rules: JoinRules,
 ) -> List<List<Repair>> {
   proved require access.is_right_for(roads.network)
   claim result.size == pockets.size
   claim every index, repairs in result {
     every repair in repairs {
       (changes.has(repair.change) or fallbacks.has(repair.change))
-        and not is_corner_cut(roads.network, repair.change, max_gap)
+        and keeps_limits(rules.map, repair.change, rules.max_gap)
         and mends_pocket(roads.network, pockets[index], repair)
     }
   }
 
   hopeful = shortlist(roads, access, pockets, changes)
-  var repairs = best_repairs(roads, access, pockets, hopeful, max_gap)
+  var repairs = best_repairs(roads, access, pockets, hopeful, rules)
 
   unmended = List
     .filled_by(pockets.size, index => index)
     .filter(index => not frees_all(pockets[index], repairs[index]))
   left = unmended.map(index => pockets[index])
   hopeful_fallbacks = might_free_all(roads, access, left, shortlist(roads, access, left, fallbacks))
-  retried = best_repairs(roads, access, left, hopeful_fallbacks, max_gap)
+  retried = best_repairs(roads, access, left, hopeful_fallbacks, rules)
   for position, index in unmended {
     if frees_all(pockets[index], retried[position]) { repairs[index] = retried[position] }
   }
@@ -73,19 +73,19 @@ fn best_repairs(
   access: Access,
   pockets: [Pocket],
   changes: [Change],
-  max_gap: Int,
+  rules: JoinRules,
 ) -> List<List<Repair>> {
   proved require access.is_right_for(roads.network)
   claim result.size == pockets.size
   claim every index, repairs in result {
     every repair in repairs {
       changes.has(repair.change)
-        and not is_corner_cut(roads.network, repair.change, max_gap)
+        and keeps_limits(rules.map, repair.change, rules.max_gap)
         and mends_pocket(roads.network, pockets[index], repair)
     }
   }
 
-  allowed = changes.filter(change => not cuts_corner(roads, change, max_gap))
+  allowed = changes.filter(change => rules.allow(change))
   outcomes = cores.map(allowed, change => try_on_pockets(roads.network, access, pockets, change))
   var repairs = List.filled(pockets.size, List<Repair>())
   for outcome in outcomes {
