@@ -148,3 +148,54 @@ test "no join hides a gap at the foot of a bridge or a tunnel, however it's draw
     """)
     == [no_repair]
 }
+
+// A road from the town crosses a 20 m bridge at (0, 0), and goes on south to a farm.
+const bridge_road = """
+  junction town 0 400
+  junction foot-n 0 10
+  junction foot-s 0 -10
+  junction farm 0 -200
+  segment north-approach town foot-n two-way
+  segment bridge foot-n foot-s two-way level 1
+  segment south-approach foot-s farm two-way
+  """
+
+test "a lane that bends after passing under a bridge isn't joined to the approach" {
+  expect report_of("""
+    {bridge_road}
+    junction yard -300 0
+    junction under 6 0
+    junction bend 4 -20
+    junction barn 60 -200
+    segment lane-1 yard under two-way
+    segment lane-2 under bend two-way
+    segment lane-3 bend barn two-way
+    """)
+    == """
+      Pocket 1: no entrance or exit
+        segments: lane-1, lane-2, lane-3
+        boundary: none, as it meets the main network nowhere
+        no single reversed direction or missing join mends it
+
+      Checked 6 segments and 0 pickup points, and found 1 pocket and 0 detours.
+
+      """
+}
+
+test "there's no join if the way over the bridge is at most 20 times the gap" {
+  // It's exactly 100 m from the gate, back under the bridge and over it to the road beside the
+  // gate.
+  map = """
+    {bridge_road}
+    junction yard -300 0
+    junction under 30 0
+    junction bend 30 -22
+    junction gate 4 -22
+    segment lane-1 yard under two-way
+    segment lane-2 under bend two-way
+    segment lane-3 bend gate two-way
+    """
+  expect repair_lines(map) == [no_repair]
+  expect repair_lines(map.replace("-22", "-22.01"))
+    == ["repair: join lane-3 at gate to south-approach at (0, -22.01), 4 m away"]
+}
