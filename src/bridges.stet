@@ -1,9 +1,10 @@
 // Keeps joins away from bridges and tunnels, where a map can't always say what's an approach.
 import ./changes { Change }
 import ./corners { has_one_segment, is_dead_end }
-import ./network { JunctionId, Network }
+import ./network { JunctionId, Network, Place }
 import ./roads { Roads }
 import ./street_map { StreetMap }
+import ./ways { has_way_within }
 
 // Whether the change is a join with an end that's close to a loose end on another level.
 pub spec fn is_by_loose_end(map: StreetMap, change: Change, max_gap: Int) -> Bool {
@@ -62,4 +63,31 @@ pub fn LooseEnds.are_near(self, map: StreetMap, change: Change, max_gap: Int) ->
         spot => map.distance_between(spot, :junction(end.at)) <= limit
       )
   })
+}
+
+// Whether the change is a join whose ends would be closely linked, if a car could change level at
+// one place where a segment passes over another.
+pub spec fn is_by_overpass(map: StreetMap, change: Change, max_gap: Int) -> Bool {
+  opaque
+  :join(join) = change else return false
+  any way: WayOver {
+    has_way_within(map.network, join.first, :along(way.off), way.before)
+      and has_way_within(map.network, join.second, :along(way.onto), way.after)
+      and way.before + way.after <= 20 * max_gap
+      and is_overpass_at(map, way.off, way.onto)
+  }
+}
+
+// Where a way changes level, on each of the two segments, and its length on either side of that.
+spec data WayOver { off: Place, onto: Place, before: u64, after: u64 }
+
+// Whether segments on different levels cross or touch there, without sharing a junction.
+spec fn is_overpass_at(map: StreetMap, here: Place, there: Place) -> Bool {
+  one = map.network.segments.get(here.segment) else return false
+  other = map.network.segments.get(there.segment) else return false
+  one.level != other.level
+    and (every end in [one.from, one.to] { end != other.from and end != other.to })
+    and if map.meeting_offsets(here.segment, there.segment) returns offsets {
+      offsets.has((here.offset, there.offset))
+    }
 }

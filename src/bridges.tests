@@ -199,3 +199,39 @@ test "there's no join if the way over the bridge is at most 20 times the gap" {
   expect repair_lines(map.replace("-22", "-22.01"))
     == ["repair: join lane-3 at gate to south-approach at (0, -22.01), 4 m away"]
 }
+
+// This knows nothing of how the way is measured. The lane's bends are all within 45 m by road of
+// the bridge, and so is every place on the approaches that's as close in a straight line.
+test "a lane isn't joined to the approach of the bridge it has just passed, however it bends" (
+  seed: u64,
+) {
+  var rng = random.new(seed)
+  var x = 1 + rng.below(10_00), y = 0
+  var lane = "junction yard -300 0\njunction k0 {metres(x)} 0\nsegment lane yard k0 two-way\n"
+  last = 1 + rng.below(3)
+  for bend in 1..=last {
+    (x, y) = (x + rng.below(9_00) - 6_00, y - rng.below(10_00))
+    lane.add("junction k{bend} {metres(x)} {metres(y)}\n")
+    lane.add("segment lane-{bend} k{bend - 1} k{bend} two-way\n")
+  }
+
+  // The town is the larger, so that the lane is the pocket.
+  var town = bridge_road.replace("level 1", "level {each(1, -1)}")
+  for street in 0..3 {
+    town.add("\njunction t{street} {100 * street} 500\nsegment t{street} town t{street} two-way")
+  }
+
+  pocket = "{town}\n{lane}"
+  expect repair_lines(pocket) == [no_repair]
+
+  // With a long way round to its other end, it's a detour.
+  expect repair_lines("""
+    {pocket}
+    junction far -900 400
+    segment ring-1 town far two-way
+    segment ring-2 far yard two-way
+    pickup shop 0 -60 on south-approach
+    pickup school -50 0 on lane
+    """)
+    == [no_repair]
+}

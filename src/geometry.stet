@@ -50,6 +50,25 @@ pub fn Line.meets(self, other: Line) -> Bool {
     or [@start, @end].any(end => other.distance_to(end) == 0)
 }
 
+// Returns how far along each line they cross or touch. Where they run together, it gives just the
+// ends of that stretch.
+pub fn Line.meeting_offsets(self, other: Line) -> List<(Int, Int)> {
+  var offsets = List<(Int, Int)>()
+  if @crossing_offset(other) is some(here) and other.crossing_offset(self) is some(there) {
+    offsets.push((here, there))
+  }
+
+  for (end, here) in [(@start, 0), (@end, @length())] {
+    if other.distance_to(end) == 0 { offsets.push((here, other.nearest_offset(end))) }
+  }
+
+  for (end, there) in [(other.start, 0), (other.end, other.length())] {
+    if @distance_to(end) == 0 { offsets.push((@nearest_offset(end), there)) }
+  }
+
+  offsets
+}
+
 pub fn Line.point_at(self, offset: Int) -> Point {
   length = @length()
   if length == 0 { return @start }
@@ -117,6 +136,16 @@ test "lines that touch, run together or stop short don't cross" {
   expect line.crossing_offset(Line { start: above, end: Point { x: 100, y: each(0, 1) } }) is none
   expect line.crossing_offset(Line { start: above, end: Point { x: 900, y: -100 } }) is none
   expect line.crossing_offset(line) is none
+}
+
+test "lines meet where they cross or touch, and at both ends of a stretch that they share" {
+  line = Line { start: Point { x: 0, y: 0 }, end: Point { x: 400, y: 0 } }
+  above = Point { x: 100, y: 100 }
+  ends = [-50, 0, 1].map(y => Point { x: 100, y })
+  expect ends.map(end => line.meeting_offsets(Line { start: above, end }))
+    == [[(100, 100)], [(100, 100)], []]
+  along = Line { start: Point { x: 500, y: 0 }, end: Point { x: 300, y: 0 } }
+  expect line.meeting_offsets(along) == [(400, 100), (300, 200)]
 }
 
 test "a line of no length is just its start" {

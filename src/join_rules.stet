@@ -1,14 +1,16 @@
 // The limits that keep a join from being suggested, even if it would work.
-import ./bridges { LooseEnds, is_by_loose_end }
+import ./bridges { LooseEnds, is_by_loose_end, is_by_overpass }
 import ./changes { Change }
 import ./corners { cuts_corner, is_corner_cut }
 import ./roads { Roads }
 import ./street_map { StreetMap }
 
-// Whether the change neither cuts a corner between roads that already meet, nor is close to the
-// loose end of a bridge or a tunnel.
+// Whether the change neither cuts a corner between roads that already meet, nor breaks a limit
+// beside a bridge or a tunnel.
 pub spec fn keeps_limits(map: StreetMap, change: Change, max_gap: Int) -> Bool {
-  not is_corner_cut(map.network, change, max_gap) and not is_by_loose_end(map, change, max_gap)
+  not is_corner_cut(map.network, change, max_gap)
+    and not is_by_loose_end(map, change, max_gap)
+    and not is_by_overpass(map, change, max_gap)
 }
 
 pub type JoinRules {

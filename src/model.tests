@@ -132,7 +132,92 @@ fn missing(map: StreetMap, candidates: [Join], max_gap: Int) -> List<Change> {
 
 // Whether one of README.md's limits beside a bridge or a tunnel rules the join out.
 fn is_beside_bridge(map: StreetMap, join: Join, max_gap: Int) -> Bool {
-  has_loose_end_near(map, join, max_gap)
+  has_loose_end_near(map, join, max_gap) or has_way_over(map, join, 20 * max_gap)
+}
+
+// Whether a way that changes level at exactly one overpass links the join's ends within `limit`. It
+// improves each spot's distance from the first end, before and after changing, until none can be.
+pub fn has_way_over(map: StreetMap, join: Join, limit: Int) -> Bool {
+  places = overpass_places(map)
+  var stops = places.map(pair => pair.0)
+  for spot in [join.first, join.second] {
+    if spot is :along(place) { stops.push(place) }
+  }
+
+  steps = steps_between(map.network, stops)
+  var distances = Map.of_pairs([((join.first, false), 0)]), is_settled = false
+  while not is_settled {
+    is_settled = true
+    for (spot, has_changed), so_far in copy distances {
+      var onward = (steps.get(spot) else []).map(((next, length)) => ((next, has_changed), length))
+      for (off, onto) in places {
+        if not has_changed and spot == :along(off) { onward.push(((Spot.along(onto), true), 0)) }
+      }
+
+      for (state, length) in onward {
+        total = so_far + length
+        if total > limit or (distances.get(state) is some(known) and known <= total) { continue }
+        distances[state] = total
+        is_settled = false
+      }
+    }
+  }
+
+  distances.has((join.second, true))
+}
+
+// Returns the next junction or stop each way from every one, and how far it is.
+fn steps_between(network: Network, stops: [Place]) -> Map<Spot, List<(Spot, Int)>> {
+  var steps = Map<Spot, List<(Spot, Int)>>()
+  for id, segment in network.segments {
+    own = stops.filter(stop => stop.segment == id).sorted_by(stop => stop.offset)
+    var row: List<(Spot, Int)> = [(:junction(segment.from), 0)]
+    for stop in own { row.push((:along(stop), stop.offset)) }
+    row.push((:junction(segment.to), segment.length))
+    for index in 1..row.size {
+      ((near, start), (far, end)) = (row[index - 1], row[index])
+      steps.get_or_insert(near, []).push((far, end - start))
+      steps.get_or_insert(far, []).push((near, end - start))
+    }
+  }
+
+  steps
+}
+
+// Returns, both ways round, each place where segments on different levels cross or touch without
+// sharing a junction.
+fn overpass_places(map: StreetMap) -> List<(Place, Place)> {
+  var places = List<(Place, Place)>()
+  for id, one in map.network.segments {
+    for other_id, other in map.network.segments {
+      is_linked = ends(map.network, id).any(end => ends(map.network, other_id).has(end))
+      if is_linked or one.level == other.level { continue }
+      var offsets = List<(Int, Int)>()
+      if crossing(map, one, other) is some(here) and crossing(map, other, one) is some(there) {
+        offsets.push((here, there))
+      }
+
+      for (end, here) in [(one.from, 0), (one.to, one.length)] {
+        if is_within(map, end, other, 0) { offsets.push((here, nearest(map, end, other))) }
+      }
+
+      for (here, there) in offsets {
+        off = Place { segment: id, offset: here }
+        onto = Place { segment: other_id, offset: there }
+        places.extend([(off, onto), (onto, off)])
+      }
+    }
+  }
+
+  places
+}
+
+// Returns how far along the segment it comes closest to a junction.
+fn nearest(map: StreetMap, junction: Size, segment: Segment) -> Int {
+  if beside(map, junction, segment) is some((offset, _)) { return offset }
+  [point, start, end] = [junction, segment.from, segment.to].map(id => map.junctions[id].position)
+    else panic("there are three")
+  if squared(point, start) <= squared(point, end) { 0 } else { segment.length }
 }
 
 pub fn has_loose_end_near(map: StreetMap, join: Join, max_gap: Int) -> Bool {

@@ -6,7 +6,11 @@ import ./roads { Roads }
 // It's written from the rules, and shares no helper with the code.
 pub spec fn has_way_within(network: Network, from: Spot, to: Spot, limit: Int) -> Bool {
   opaque
-  any way: Way {
+  is_along_one_segment = from is :along(start)
+    and to is :along(end)
+    and start.segment == end.segment
+    and -limit <= end.offset - start.offset <= limit
+  is_along_one_segment or any way: Way {
     is_way(network, way.start, way.segments, way.end)
       and distance_to_end(network, from, way.start) is some(before)
       and distance_to_end(network, to, way.end) is some(after)
@@ -85,9 +89,13 @@ pub fn Ways.length_to(self, to: Spot) -> Int? {
     }
   }
 
-  ends_of(@roads.network, to)
-    .filter_map(end => (try @distances.get(end.junction)) + end.distance)
-    .min()
+  var lengths =
+    ends_of(@roads.network, to).filter_map(end => (try @distances.get(end.junction)) + end.distance)
+  if @from is :along(start) and to is :along(end) and start.segment == end.segment {
+    lengths.push((end.offset - start.offset).abs())
+  }
+
+  lengths.min()
 }
 
 // A junction, and how far it is by road from some spot.
