@@ -1,16 +1,15 @@
 # Notes
 
 ## Open questions about the spec
-- The ticket for `--reach` asks for the shortest join, and doesn't say what to do if that one breaks rule 4, 5 or 6. The rules win: it's passed over for the shortest that keeps them. Should the pocket get no join instead?
-- If no join within `--reach` frees the whole pocket, the shortest that frees some of it is named, as a `partial repair`. Should the pocket keep its line that nothing mends it instead?
+None.
 
 ## Rules that must always hold
 1. No car is ever sent the wrong way down a one-way street or through a banned turn, and no legal turn is overlooked.
 2. A segment is called trapped exactly when no car can drive along it on a trip from the main network and back.
 3. Each trapped segment is in exactly one reported pocket, and no other segment is in any.
-4. Roads on different levels are never suggested as a missing join. No suggested join breaks README.md's limit on loose ends, and no other join is dropped for it.
+4. Roads on different levels are never suggested as a missing join. No suggested join breaks either of README.md's two limits beside a bridge or a tunnel, and no other join is dropped for them.
 5. Every suggested repair has been tried on the map: it does what the report says, and traps nothing that was fine.
-6. If one reversed direction or one missing join would free a whole pocket and trap nothing else, the report names a repair that frees all of it. With `--before`, that's asked only of new pockets. A join that's longer than `--gap` counts only where `--reach` looks for one.
+6. If one reversed direction or one missing join would free a whole pocket and trap nothing else, the report names a repair that frees all of it. With `--before`, that's asked only of new pockets. A join that's longer than `--gap` counts only where `--reach` looks for one, and one that rule 4 or 8 forbids doesn't count.
 7. Two nearby pickup points are reported exactly when the shortest legal drive between them is huge.
 8. No suggested join merely cuts a corner between roads that already meet. README.md gives the limits.
 9. Nothing new passes as standing. With `--before`, exit 0 means that whatever is trapped was trapped before, and every detour is standing.
@@ -30,7 +29,8 @@
 - A pickup point stands on the segment that it names, however far away that is, and is never refused for it.
 - A junction where the level changes is never part of a suggested join, since a road under a short bridge can pass close to its foot. Roads on one level may be joined right beside the foot, if neither passes over the other there. So a side street that ends exactly at the foot gets no repair.
 - Roads that cross or touch on different levels aren't joined anywhere on the stretch where they stay within `--gap` of each other, even if it's long and both are on one level for part of it. With a `--gap` as wide as a block, that stretch can take in all the streets that are connected to them.
-- A gap's preferred join is between two junctions if they're within `--gap` and the level changes at neither, else from a junction to the side of a segment, else at a crossing. Its other joins of those kinds are fallbacks, even if the preferred one would only cut a corner.
+- A way that changes level may double back, and may change anywhere along a stretch where two segments run together. Going from one road up to a bridge and down to another is two changes, even if all three cross at one point.
+- A gap's preferred join is between two junctions if they're within `--gap` and the level changes at neither, else from a junction to the side of a segment, else at a crossing. Its other joins of those kinds are fallbacks, even if the preferred one would only cut a corner, or breaks a limit beside a bridge.
 - A junction is joined to the side of a segment only where it's square to it, and never by a slanting link.
 - Fallbacks are tried only for a pocket or a detour that would get no plain `repair`. Each that frees the whole pocket or mends the detour is named, in the usual order and in place of any partial repairs. A fallback is never a partial repair.
 - A far join, which is one that `--reach` finds, runs from a dead end of the pocket to the nearest place on a segment that's fine. If that place is a junction where the level changes, no other place on that segment is tried.

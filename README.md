@@ -98,10 +98,18 @@ A repair either reverses a one-way segment or makes a *missing join*: a short tw
 roads on the same level that cross, or come within `--gap` metres of each other. Roads that cross or
 touch on different levels aren't joined on the stretch from there where they stay within `--gap` of
 each other. A map can't always say what's a bridge's approach, so every join, even one that's 0 m
-long, also has to keep this limit:
+long, also has to keep two limits:
 - A *loose end* is a dead end of a segment whose level isn't 0. No join is suggested if a loose end on
   another level is within `--gap` of either of its ends, or within the join's own length if that's
   more.
+- Where segments on different levels cross or touch without sharing a junction, imagine that a car
+  could change between them. No join is suggested if some way between its ends that changes at exactly
+  one such place is 20 times `--gap` or less, which is 100 m by default. That way is measured as for
+  corners, below.
+
+Beyond those limits, an approach can still be joined to the road that passes under its bridge, as when
+the bridge is long, or the approach stops well short of it. So check any join beside a bridge or a
+tunnel by eye. The limits can also rule out a join that's really missing there.
 
 Two places aren't joined if the roads already link them closely, since that would only cut a corner,
 and perhaps get round a banned turn. The way between them is measured along the segments, on any
@@ -128,8 +136,9 @@ the kinds above, whole or partial, it may get a *far join* of up to `--reach` me
     repair: join orchard at orchard-top to high-3 at (600, 0), 8 m away
 
 That runs from one of its dead ends to the nearest place on a segment that's fine. It's tried like any
-other repair, and follows the same rules on levels and bridges, with `--reach` in place of `--gap`.
-Just one is named: the shortest that frees the whole pocket, or else, as a partial repair, the
+other repair, and follows the same rules on levels and bridges. The stretch where two roads stay close
+is measured by `--reach` for it, but the two limits are still set by `--gap`. Just one is named, of
+those that keep the rules: the shortest that frees the whole pocket, or else, as a partial repair, the
 shortest that frees some of it. In a tie, the dead end whose junction comes first in the file wins,
 and then the segment that does. If `--reach` is no more than `--gap`, none is looked for.
 
@@ -205,10 +214,10 @@ near a new finding. Long detours are as slow to find as ever: with 460 of up to 
   junctions where it meets a segment that's fine, with all the segments inside and outside at each.
 - *A pocket's repairs.* Making one, and no other change, traps nothing that was fine, and frees just
   as many of that pocket's segments as it says.
-- *Levels.* No suggested repair joins segments that are on different levels. Keeping a bridge's
-  approach apart from the road below, when both are on one level, is only tested. It's known to fail
-  if the approach isn't connected to its bridge (see REVIEWS.md), so check any join beside a bridge
-  or a tunnel by eye.
+- *Levels.* No suggested repair joins segments that are on different levels.
+- *Bridges.* No suggested join breaks the limit on loose ends, or the one on ways that change level.
+  Measuring the distance to a loose end, and where two segments cross or touch, is only tested. So is
+  that no other join is dropped for those limits, and the rule on the stretch where roads stay close.
 - *Lengths.* A suggested join is within `--gap`, or within `--reach` if its pocket meets the main
   network nowhere.
 - *Far joins.* None is added if `--reach` is no more than `--gap`, or to a pocket that meets the main

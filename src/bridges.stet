@@ -1,10 +1,14 @@
 // Keeps joins away from bridges and tunnels, where a map can't always say what's an approach.
 import ./changes { Change }
 import ./corners { has_one_segment, is_dead_end }
-import ./network { JunctionId, Network, Place }
+import ./network { JunctionId, Network, Place, SegmentId, Spot }
+import ./overpasses { share_a_junction }
 import ./roads { Roads }
 import ./street_map { StreetMap }
-import ./ways { has_way_within }
+import ./ways { Ways, has_way_within }
+
+// A way over a bridge is short if it's at most this many times the gap that's allowed.
+const short_way_in_gaps = 20
 
 // Whether the change is a join with an end that's close to a loose end on another level.
 pub spec fn is_by_loose_end(map: StreetMap, change: Change, max_gap: Int) -> Bool {
@@ -70,16 +74,18 @@ pub fn LooseEnds.are_near(self, map: StreetMap, change: Change, max_gap: Int) ->
 pub spec fn is_by_overpass(map: StreetMap, change: Change, max_gap: Int) -> Bool {
   opaque
   :join(join) = change else return false
-  any way: WayOver {
-    has_way_within(map.network, join.first, :along(way.off), way.before)
-      and has_way_within(map.network, join.second, :along(way.onto), way.after)
-      and way.before + way.after <= 20 * max_gap
-      and is_overpass_at(map, way.off, way.onto)
-  }
+  any way: WayOver { way.links(map, join.first, join.second, 20 * max_gap) }
 }
 
 // Where a way changes level, on each of the two segments, and its length on either side of that.
 spec data WayOver { off: Place, onto: Place, before: u64, after: u64 }
+
+spec fn WayOver.links(self, map: StreetMap, from: Spot, to: Spot, limit: Int) -> Bool {
+  has_way_within(map.network, from, :along(@off), @before)
+    and has_way_within(map.network, to, :along(@onto), @after)
+    and @before + @after <= limit
+    and is_overpass_at(map, @off, @onto)
+}
 
 // Whether segments on different levels cross or touch there, without sharing a junction.
 spec fn is_overpass_at(map: StreetMap, here: Place, there: Place) -> Bool {
@@ -90,4 +96,47 @@ spec fn is_overpass_at(map: StreetMap, here: Place, there: Place) -> Bool {
     and if map.meeting_offsets(here.segment, there.segment) returns offsets {
       offsets.has((here.offset, there.offset))
     }
+}
+
+pub fn has_short_way_over(map: StreetMap, roads: Roads, change: Change, max_gap: Int) -> Bool {
+  proved require identical(roads.network, map.network)
+  claim if is_by_overpass(map, change, max_gap) { result }
+
+  :join(join) = change else return false
+  limit = short_way_in_gaps * max_gap
+  (first, second) = (Ways(roads, join.first, limit), Ways(roads, join.second, limit))
+
+  // At least one of the two segments isn't on the ground, and few segments are like that.
+  all = second.segments().keys()
+  off_ground = all.filter(id => map.network.segments[id].level != 0)
+  first.segments().keys().any(one => {
+    others = if map.network.segments[one].level == 0 { off_ground } else { all }
+    others.any(other => meet_at_overpass(map, first, one, second, other))
+  })
+}
+
+// Whether a way onto one segment and a way onto the other add up to no more than their limit, at a
+// place where one of those passes over the other.
+fn meet_at_overpass(
+  map: StreetMap,
+  first: Ways,
+  one: SegmentId,
+  second: Ways,
+  other: SegmentId,
+) -> Bool {
+  proved require identical(first.roads.network, map.network), first.limit == second.limit
+  proved require identical(second.roads.network, map.network)
+  claim every way: WayOver {
+    if way.links(map, first.from, second.from, first.limit) {
+      result or way.off.segment != one or way.onto.segment != other
+    }
+  }
+
+  if map.network.segments[one].level == map.network.segments[other].level { return false }
+  if share_a_junction(map, one, other) { return false }
+  map.meeting_offsets(one, other).any(((here, there)) => {
+    before = first.length_to(:along(Place { segment: one, offset: here })) else return false
+    after = second.length_to(:along(Place { segment: other, offset: there })) else return false
+    before + after <= first.limit
+  })
 }

@@ -114,11 +114,14 @@ test "a far join that's ruled out gives way to a longer one from the same dead e
 
 test "rules out just the joins that the model does" (seed: u64) {
   map = read_map(random_split_town_text(seed, each(Layout.all)))
-  loose_ends = LooseEnds(Roads(map.network))
+  roads = Roads(map.network)
+  loose_ends = LooseEnds(roads)
   max_gap = each(0, 25, 1_00, 5_00)
   for join in model.all_joins(map, 5_00) {
     expect loose_ends.are_near(map, :join(join), max_gap)
       == model.has_loose_end_near(map, join, max_gap)
+    expect has_short_way_over(map, roads, :join(join), max_gap)
+      == model.has_way_over(map, join, 20 * max_gap)
   }
 }
 
@@ -198,6 +201,41 @@ test "there's no join if the way over the bridge is at most 20 times the gap" {
   expect repair_lines(map) == [no_repair]
   expect repair_lines(map.replace("-22", "-22.01"))
     == ["repair: join lane-3 at gate to south-approach at (0, -22.01), 4 m away"]
+}
+
+// Returns the repairs of a lane that passes under the bridge and then takes these bends.
+fn repairs_of_lane(bends: [Str], max_gap: Int = 5_00) -> List<Text> {
+  var map = "{bridge_road}\njunction yard -300 0\n", previous: Text = "yard"
+  for index, bend in bends {
+    map.add("junction k{index} {bend}\nsegment lane-{index} {previous} k{index} two-way\n")
+    previous = "k{index}"
+  }
+
+  repair_lines(map, max_gap)
+}
+
+test "that limit is set by --gap for a far join too" {
+  // It's 92 m from the lane's end, over the bridge, to the road beside it.
+  bends: List<Str> = ["36 0", "36 -20", "20 -20"]
+  expect repairs_of_lane(["26 0", "20 -20"]) == [no_repair]
+  expect repairs_of_lane(bends) == [no_repair]
+  expect repairs_of_lane(bends, max_gap: 4_59)
+    == ["repair: join lane-2 at k2 to south-approach at (0, -20), 20 m away"]
+}
+
+test "and it holds where the lane comes back to cross the approach" {
+  expect repairs_of_lane(["30 0", "30 -20", "-50 -20"]) == [no_repair]
+  expect repairs_of_lane(["30 0", "30 -20.01", "-50 -20.01"])
+    == ["repair: join south-approach at (0, -20.01) to lane-2 at (0, -20.01), 0 m away"]
+}
+
+test "two roads that both pass under one flyover are still joined" {
+  expect repair_lines("""
+    {long_street}
+    {lone_road("lane", "600 -2", "640 -42")}
+    {lone_road("flyover", "620 100", "620 -100").replace("two-way", "two-way level 1")}
+    """)
+    == ["repair: join lane at lane-top to high-3 at (600, 0), 2 m away", no_repair]
 }
 
 // This knows nothing of how the way is measured. The lane's bends are all within 45 m by road of

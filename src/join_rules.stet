@@ -1,5 +1,5 @@
 // The limits that keep a join from being suggested, even if it would work.
-import ./bridges { LooseEnds, is_by_loose_end, is_by_overpass }
+import ./bridges { LooseEnds, has_short_way_over, is_by_loose_end, is_by_overpass }
 import ./changes { Change }
 import ./corners { cuts_corner, is_corner_cut }
 import ./roads { Roads }
@@ -32,5 +32,7 @@ pub fn JoinRules.new(map: StreetMap, roads: Roads, max_gap: Int) -> JoinRules {
 pub fn JoinRules.allow(self, change: Change) -> Bool {
   claim if result { keeps_limits(@map, change, @max_gap) }
 
-  not cuts_corner(@roads, change, @max_gap) and not @loose_ends.are_near(@map, change, @max_gap)
+  not cuts_corner(@roads, change, @max_gap)
+    and not @loose_ends.are_near(@map, change, @max_gap)
+    and not has_short_way_over(@map, @roads, change, @max_gap)
 }

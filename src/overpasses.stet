@@ -67,7 +67,7 @@ fn is_overpass(map: StreetMap, one: SegmentId, other: SegmentId) -> Bool {
     and map.line(one).meets(map.line(other))
 }
 
-fn share_a_junction(map: StreetMap, one: SegmentId, other: SegmentId) -> Bool {
+pub fn share_a_junction(map: StreetMap, one: SegmentId, other: SegmentId) -> Bool {
   segment = map.network.segments[one]
   [segment.from, segment.to].any(end => map.network.segments[other].ends_at(end))
 }

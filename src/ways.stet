@@ -1,6 +1,6 @@
 // Measures the ways between places along the segments, on any level, ignoring one-way signs and
 // bans.
-import ./network { JunctionId, Network, Segment, Spot }
+import ./network { JunctionId, Network, Place, Segment, SegmentId, Spot }
 import ./roads { Roads }
 
 // It's written from the rules, and shares no helper with the code.
@@ -96,6 +96,22 @@ pub fn Ways.length_to(self, to: Spot) -> Int? {
   }
 
   lengths.min()
+}
+
+// Returns every segment that has a place within the limit.
+pub fn Ways.segments(self) -> Set<SegmentId> {
+  claim every place: Place {
+    every length: Int {
+      if length <= @limit and has_way_within(@roads.network, @from, :along(place), length) {
+        result.has(place.segment)
+      }
+    }
+  }
+
+  var segments = Set<SegmentId>()
+  if @from is :along(place) { segments.add(place.segment) }
+  for junction, _ in @distances { segments.extend(@roads.segments_at(junction)) }
+  segments
 }
 
 // A junction, and how far it is by road from some spot.
