@@ -179,6 +179,42 @@ test "the example of --before in README.md" with scenarios {
   })
 }
 
+// Checks a map against the example in README.md.
+fn expect_since_riverside(input: Str, exit_code: u8, stdout: Str) {
+  with_tool(() => {
+    write_file("riverside.map", riverside)
+    expect run_command("- --before riverside.map", input: input)
+      == CommandResult { exit_code, stdout }
+  })
+}
+
+const standing_pockets = """
+  Standing pocket 1: mill-1, mill-2, mill-3
+  Standing pocket 2: orchard
+  Standing pocket 3: flyover
+  """
+
+test "an edit that ruins a detour's short direction makes it new" with scenarios {
+  input = riverside.utf8_lossy().replace("segment old-bridge", "# ")
+  expect_since_riverside(input, 1, """
+    {standing_pockets}
+
+    Detour 1: ferry to station
+      120 m apart, but 2,080 m by road, and 2,080 m back
+      route: high-1, high-2, high-3, new-bridge, quay
+      boundary: no short road links high-1 to quay
+      no single reversed direction or missing join mends it
+      longer drive before: 2,080 m
+      shorter drive before: 160 m
+      undo: restore old-bridge-1
+      undo: restore old-bridge-2
+
+    Checked 10 segments and 4 pickup points, and found 3 pockets and 1 detour.
+    Since the earlier map: 1 new, 3 standing, 0 gone.
+
+    """)
+}
+
 test "prints the model's whole report, and exits by it" (seed: u64) with scenarios {
   layout = each(Layout.all)
   (input, limits) = (random_town_text(seed, layout), layout.limits)
