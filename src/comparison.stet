@@ -52,11 +52,37 @@ pub spec fn traps_nothing_new(map: StreetMap, earlier: StreetMap) -> Bool {
     }
 }
 
-// Whether its points made one of the earlier detours, and it has grown by a tenth at most.
-pub spec fn is_standing(detour: Detour, earlier_detours: [Detour]) -> Bool {
+// Whether its points made one of the earlier detours, and neither its longer drive, nor a drive
+// that's over the limit in either direction, has grown by more than a tenth.
+pub spec fn is_standing(detour: Detour, earlier_detours: [Detour], max_drive: Int) -> Bool {
   any was in earlier_detours {
-    has_same_points(was, detour) and 10 * detour.route.length <= 11 * was.route.length
+    10 * detour.route.length <= 11 * was.route.length
+      and are_little_worse(detour.route.length, detour.return_length, detour, was, max_drive)
   }
+}
+
+// Whether `was` is between the detour's points, and these drives between them are each within the
+// limit, or at most a tenth longer than its drive in the same direction.
+spec fn are_little_worse(
+  there: Int,
+  back: Int,
+  detour: Detour,
+  was: Detour,
+  max_drive: Int,
+) -> Bool {
+  (from, to) = (detour.from.name, detour.to.name)
+  (from == was.from.name
+      and to == was.to.name
+      and is_little_worse(there, was.route.length, max_drive)
+      and is_little_worse(back, was.return_length, max_drive))
+    or (from == was.to.name
+      and to == was.from.name
+      and is_little_worse(there, was.return_length, max_drive)
+      and is_little_worse(back, was.route.length, max_drive))
+}
+
+spec fn is_little_worse(drive: Int, earlier_drive: Int, max_drive: Int) -> Bool {
+  drive <= max_drive or 10 * drive <= 11 * earlier_drive
 }
 
 spec fn has_same_points(one: Detour, other: Detour) -> Bool {
@@ -155,7 +181,8 @@ pub fn compare(
   // Nothing new passes as standing.
   claim result.new_pockets.is_empty() == traps_nothing_new(map, earlier)
   claim every index, detour in found.detours {
-    is_standing(detour, found_earlier.detours) or result.new_detours.any(new => new.index == index)
+    is_standing(detour, found_earlier.detours, limits.max_drive)
+      or result.new_detours.any(new => new.index == index)
   }
 
   claim every new in result.new_pockets {

@@ -1,4 +1,4 @@
-import ./edited_towns { random_edited_town }
+import ./edited_towns { random_edited_river, random_edited_town, river_limits }
 import ./findings { Limits, survey }
 import ./map_file { read_map }
 import ./model
@@ -62,7 +62,7 @@ test "sorts the findings as the model does" (seed: u64) {
 
   earlier_pairs = model_comparison.detours(earlier, limits)
   for index, pair in model_comparison.detours(map, limits) {
-    is_standing = model_comparison.is_standing(earlier_pairs, pair)
+    is_standing = model_comparison.is_standing(earlier_pairs, pair, limits.max_drive)
     expect comparison.standing_detours.has(index) == is_standing
     if is_standing { continue }
     new = comparison.new_detours.first_where(each => each.index == index) else panic("it's new")
@@ -73,4 +73,21 @@ test "sorts the findings as the model does" (seed: u64) {
     == model_comparison.gone_pockets(map, earlier)
   expect comparison.gone_detours.map(detour => (detour.from, detour.to))
     == model_comparison.gone_detours(map, earlier, limits).map(pair => (pair.from, pair.to))
+}
+
+// This knows nothing of what makes a detour standing.
+test "if nothing is new, no long drive between nearby points has grown by over a tenth" (
+  seed: u64,
+) {
+  (text, earlier_text) = random_edited_river(seed)
+  (map, earlier, limits) = (read_map(text), read_map(earlier_text), river_limits)
+  if compared(map, earlier, limits).has_new() { return }
+  for from in map.pickups {
+    for to in map.pickups {
+      if model.distance(from.address, to.address) > limits.max_distance { continue }
+      drive = model.drive(map.network, from.place, to.place) else panic("a bridge stays")
+      was = model.drive(earlier.network, from.place, to.place) else panic("a bridge stays")
+      expect drive <= limits.max_drive or 10 * drive <= 11 * was
+    }
+  }
 }

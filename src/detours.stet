@@ -4,7 +4,7 @@ import ./geometry { Line }
 import ./line_index { LineIndex }
 import ./network { Ban, Network, Segment, SegmentId }
 import ./roads { Lane, Roads, end_of, is_open, segment_of }
-import ./routes { Route, Router, is_drive }
+import ./routes { Route, Router, has_drive_within, is_drive }
 import ./street_map { Pickup, StreetMap }
 
 // `route` is the longer of the drives between the two points, and `return_length` is the other.
@@ -20,11 +20,14 @@ pub data Detour {
 // A sign that closes the short way.
 pub type Obstacle = one_way(SegmentId) | banned(Ban)
 
-// Whether it's between two of the map's pickup points, by a legal drive that's over `max_drive`.
+// Whether it's between two of the map's pickup points, by a legal drive that's over `max_drive`,
+// and a car can drive back in no more than its `return_length`, which is no longer.
 pub spec fn is_detour(map: StreetMap, detour: Detour, max_distance: Int, max_drive: Int) -> Bool {
   map.pickups.has(detour.from)
     and map.pickups.has(detour.to)
     and is_drive(map.network, detour.from.place, detour.to.place, detour.route)
+    and has_drive_within(map.network, detour.to.place, detour.from.place, detour.return_length)
+    and detour.return_length <= detour.route.length
     and detour.distance <= max_distance
     and detour.route.length > max_drive
 }
@@ -107,6 +110,10 @@ fn longer_drive(edit router: Router, one: Pickup, other: Pickup, distance: Int) 
   claim result.obstacles.is_empty()
   claim (result.from, result.to) == (one, other) or (result.from, result.to) == (other, one)
   claim is_drive(router.roads.network, result.from.place, result.to.place, result.route)
+  claim result.return_length <= result.route.length
+    and has_drive_within(
+      router.roads.network, result.to.place, result.from.place, result.return_length,
+    )
 
   there = router.shortest(one.place, other.place) else panic("the main network links them")
   back = router.shortest(other.place, one.place) else panic("the main network links them")

@@ -1,6 +1,7 @@
 // Pairs of maps for the tests of --before: a made-up town, and the same town after some edits.
 import random
-import ./samples { Layout, random_town_text }
+import ./findings { Limits }
+import ./samples { Layout, random_town_text, usual_limits }
 
 // A map's text, as the words of each line.
 pub type Lines = List<List<Text>>
@@ -78,4 +79,43 @@ fn make_edit(edit lines: Lines, edit rng: random.Rng, layout: Layout) {
 
   lines[at] = words
   lines.retain(line => not line.is_empty())
+}
+
+pub const river_limits = Limits { ..usual_limits, max_distance: 300_00, max_drive: 200_00 }
+
+// Returns the texts of two maps of a river, whose bridges differ. Most of those are one-way, so a
+// detour's two drives often change by different amounts.
+pub fn random_edited_river(seed: u64) -> (Text, Text) {
+  var rng = random.new(seed), banks = "", x = 0
+  for at in 0..=5 {
+    banks.add("junction s{at} {x} 0\njunction n{at} {x} 100\n")
+    if at == 5 { break }
+    for (bank, y) in [("s", 0), ("n", 100)] {
+      banks.add("segment {bank}{at} {bank}{at} {bank}{at + 1} two-way\n")
+      if at == 0 or rng.below(6) == 0 { banks.add("pickup {bank}{at} {x} {y} on {bank}{at}\n") }
+    }
+
+    x += rng.choice([10, 30, 150, 300]) else panic("there are four")
+  }
+
+  // The last bridge stays, and so do the dead ends where cars can turn round.
+  banks.add("junction quay {x + 50} 0\nsegment quay s5 quay two-way\nsegment b5 s5 n5 two-way\n")
+  banks.add("junction dock {x + 50} 100\nsegment dock n5 dock two-way\n")
+  var map = copy banks, earlier = copy banks
+  for at in 0..5 {
+    bridge = random_bridge(edit rng, at)
+    earlier.add(bridge)
+    map.add(if rng.below(2) == 0 { bridge } else { random_bridge(edit rng, at) })
+  }
+
+  (map, earlier)
+}
+
+fn random_bridge(edit rng: random.Rng, at: Int) -> Text {
+  match rng.below(10) {
+    0 | 1 => "segment b{at} s{at} n{at} one-way\n"
+    2 => "segment b{at} n{at} s{at} one-way\n"
+    3 => "segment b{at} s{at} n{at} two-way\nban b{at} onto n{at} at n{at}\n"
+    else => ""
+  }
 }

@@ -40,8 +40,24 @@ pub fn same_pair(pairs: [Pair], pair: Pair) -> Pair? {
   })
 }
 
-pub fn is_standing(earlier_pairs: [Pair], pair: Pair) -> Bool {
-  same_pair(earlier_pairs, pair) is some(was) and 10 * (pair.there - was.there) <= was.there
+pub fn is_standing(earlier_pairs: [Pair], pair: Pair, max_drive: Int) -> Bool {
+  was = same_pair(earlier_pairs, pair) else return false
+  not has_grown(pair.there, was.there) and [pair.from, pair.to].all(start => {
+    drive = drive_from(pair, start.name)
+    drive <= max_drive or not has_grown(drive, drive_from(was, start.name))
+  })
+}
+
+fn drive_from(pair: Pair, start: Str) -> Int {
+  if pair.from.name == start { pair.there } else { pair.back }
+}
+
+fn has_grown(drive: Int, was: Int) -> Bool { 10 * (drive - was) > was }
+
+// Returns none unless a new detour would stand if only its longer drive were compared.
+pub fn earlier_shorter_drive(earlier_pairs: [Pair], pair: Pair) -> Int? {
+  was = try same_pair(earlier_pairs, pair)
+  if has_grown(pair.there, was.there) { none } else { was.back }
 }
 
 pub fn earlier_drive(earlier: StreetMap, pair: Pair) -> Int? {

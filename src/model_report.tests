@@ -61,7 +61,7 @@ pub fn expected_review(map_text: Str, earlier_text: Str, limits: Limits, chosen:
   }
 
   for index, pair in pairs {
-    if model_comparison.is_standing(earlier_pairs, pair) {
+    if model_comparison.is_standing(earlier_pairs, pair, limits.max_drive) {
       standing.push("Standing detour {index + 1}: {pair.from.name} to {pair.to.name}\n")
       continue
     }
@@ -69,6 +69,10 @@ pub fn expected_review(map_text: Str, earlier_text: Str, limits: Limits, chosen:
     var text = "Detour {index + 1}: {detour_text(map, limits, pair, chosen[index])}"
     if model_comparison.earlier_drive(earlier, pair) is some(drive) {
       text.add("  longer drive before: {rounded(drive)}\n")
+    }
+
+    if model_comparison.earlier_shorter_drive(earlier_pairs, pair) is some(drive) {
+      text.add("  shorter drive before: {rounded(drive)}\n")
     }
 
     undos = model_undos.mending(undone, limits, earlier_pairs, pair)

@@ -103,8 +103,8 @@ pub fn mending(
   pair: Pair,
 ) -> List<Text> {
   undone.filter_map(((words, after)) => {
-    is_left =
-      same_pair(detours(after, limits), pair) is some(now) and not is_standing(earlier_pairs, now)
+    is_left = same_pair(detours(after, limits), pair) is some(now)
+      and not is_standing(earlier_pairs, now, limits.max_drive)
     if is_left { none } else { words }
   })
 }

@@ -17,8 +17,9 @@ pub fn review(map: StreetMap, earlier: StreetMap, limits: Limits) -> Review {
 
   // If nothing is new, whatever is trapped was trapped before, and every detour is standing.
   claim result.comparison.new_pockets.is_empty() == traps_nothing_new(map, earlier)
-  claim result.comparison.has_new()
-    or every detour in result.found.detours { is_standing(detour, survey(earlier, limits).detours) }
+  claim result.comparison.has_new() or every detour in result.found.detours {
+    is_standing(detour, survey(earlier, limits).detours, limits.max_drive)
+  }
 
   claim every new in result.comparison.new_pockets {
     result.found.pockets.get(new.index) is some(pocket) and new.is_right_for(map, pocket, earlier)

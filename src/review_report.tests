@@ -1,6 +1,8 @@
 // Whole reports on a map and an earlier one.
+import ./edited_towns { random_edited_river, river_limits }
 import ./findings { Limits }
 import ./map_file { read_map }
+import ./model_report { expected_review }
 import ./review { review }
 import ./samples { usual_limits }
 
@@ -294,4 +296,12 @@ test "an undo can bring back the main network" {
 
     """
   expect reviewed(map, earlier) == (report, true)
+}
+
+test "gives the model's whole report on a river whose bridges have changed" (seed: u64) {
+  (text, earlier_text) = random_edited_river(seed)
+  (map, earlier) = (read_map(text), read_map(earlier_text))
+  result = review(map, earlier, river_limits)
+  expect describe(map, earlier, result)
+    == expected_review(text, earlier_text, river_limits, result.found.detours)
 }
