@@ -12,7 +12,7 @@ None.
 6. If one reversed direction or one missing join would free a whole pocket and trap nothing else, the report names a repair that frees all of it. With `--before`, that's asked only of new pockets. A join that's longer than `--gap` counts only where `--reach` looks for one, and one that rule 4 or 8 forbids doesn't count.
 7. Two nearby pickup points are reported exactly when the shortest legal drive between them is huge.
 8. No suggested join merely cuts a corner between roads that already meet. README.md gives the limits.
-9. Nothing new passes as standing. With `--before`, exit 0 means that whatever is trapped was trapped before, and every detour is standing.
+9. Nothing new passes as standing. With `--before`, exit 0 means that whatever is trapped was trapped before, and every detour is standing, so no drive over `--detour` between nearby points that are fine has grown by more than a tenth.
 10. Every named undo has been tried, frees all that's newly trapped in its pocket or leaves its detour standing or no detour at all, and traps nothing that was fine. None that would is left out.
 11. Without `--before`, nothing is compared: every finding is reported in full, and any finding means exit 1.
 12. No suggested join is longer than both `--gap` and `--reach`.

@@ -178,11 +178,13 @@ but not both. It exits with 1 if anything is new, and else with 0, whatever is s
 | Finding | Is *new* | Is *gone* |
 |-|-|-|
 | Pocket | if it holds a *newly trapped* segment or pickup point: one that EARLIER didn't have trapped | if none of its segments is trapped now |
-| Detour | unless its two points made one in EARLIER, and the longer drive has grown by a tenth at most | if its points no longer make one, and neither is trapped now |
+| Detour | unless its two points made one in EARLIER, and neither direction's drive is both over `--detour` and more than a tenth longer than it was | if its points no longer make one, and neither is trapped now |
 
 A finding that isn't new is *standing*. It keeps its number, but gets just one line, so run without
 `--before` to see its repairs. A new detour also gives its points' longer drive in EARLIER, unless
-either was missing or trapped.
+either was missing or trapped. Each direction is compared with the same direction in EARLIER. If the
+longer drive has grown by a tenth at most, and the detour is new all the same, it gives the shorter
+drive in EARLIER too.
 
 **Undos.** Two kinds of edit can be undone:
 - *A changed street is restored.* A segment of EARLIER is *altered* if the map lacks it, or changes
@@ -232,7 +234,7 @@ near a new finding. Long detours are as slow to find as ever: with 460 of up to 
   overlooked is only tested.
 - *What's new.* There's a new pocket exactly when some segment or pickup point is newly trapped, and a
   new pocket lists just what's newly trapped in it. If nothing is new, each detour that was found was
-  one in EARLIER too, and has grown by a tenth at most.
+  one in EARLIER too, and each of its two drives is within `--detour`, or has grown by a tenth at most.
 - *Undos.* Each named undo was tried on a copy of the map, where it trapped nothing that was fine. A
   pocket's undo freed all that's newly trapped in it. That the copy has just that edit undone is only
   tested.
@@ -244,13 +246,14 @@ they trust the claims of Stet's own libraries.
 
 **Checked on every run:** each route that the search finds is legal and as long as it says, or else
 the program stops. Given that, these are proved too:
-- A detour's route is a legal drive between its two pickup points, and is over `--detour`.
+- A detour's route is a legal drive between its two pickup points, and is over `--detour`. A car can
+  drive back in the length that it gives.
 - The signs that a detour names are just those broken by one drive that's within `--detour`.
 - A detour's repair traps nothing, and lets a car drive each way in no more than the length that it
   gives. That's within `--detour`, and at most half of the detour's route.
 - On the copy for a detour's undo, either the points are no longer nearby, or a car can drive each way
-  within `--detour`, or within a tenth more than their detour in EARLIER. Measuring how far apart they
-  are is only tested.
+  within `--detour`, or within a tenth more than their detour's drive that way in EARLIER. Measuring how
+  far apart they are is only tested.
 
 **Only tested,** against a slow, plain model on generated maps of up to 14 segments:
 - That no repair is missed, and that the partial repairs are the best ones. Also that a gap's other
@@ -266,7 +269,7 @@ the program stops. Given that, these are proved too:
   lines on pickup points, boundaries, banned turns and routes. The whole output is compared with the
   model's.
 - With `--before`: which edits there are, the copy that's made for each undo, and that no undo is left
-  out. Also that no standing detour is called new, what's gone, a detour's earlier drive, and the whole
+  out. Also that no standing detour is called new, what's gone, a detour's earlier drives, and the whole
   printed report. The model undoes each edit in the map's text, and reads that afresh.
 
 **Only tested,** by examples: reading the map, and where a pickup point stands on its segment. A script

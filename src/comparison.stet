@@ -5,7 +5,7 @@ import ./detours { Detour }
 import ./findings { Findings, Limits }
 import ./network { SegmentId }
 import ./pockets { Pocket }
-import ./routes { Router }
+import ./routes { Drives, Router }
 import ./street_map { StreetMap }
 
 // A pocket's index among the findings, and what's newly trapped in it, in the order of the map.
@@ -13,8 +13,9 @@ pub data NewPocket { index: Size, segments: List<SegmentId>, pickups: List<Size>
 
 pub data NewDetour {
   index: Size,
-  earlier_drive: Int?,  // It's none if either point was missing or trapped.
-  allowed_drive: Int,   // A drive that's no longer would be a standing detour, or none at all.
+  allowed: Drives,  // Drives that are no longer would make a standing detour, or none at all.
+  earlier_drive: Int? = none,  // the longer one, unless either point was missing or trapped
+  earlier_shorter_drive: Int? = none,  // It's only given if the longer drive alone would stand.
 }
 
 // Standing findings are given by their indexes. Gone ones are the earlier map's own.
@@ -57,37 +58,26 @@ pub spec fn traps_nothing_new(map: StreetMap, earlier: StreetMap) -> Bool {
 pub spec fn is_standing(detour: Detour, earlier_detours: [Detour], max_drive: Int) -> Bool {
   any was in earlier_detours {
     10 * detour.route.length <= 11 * was.route.length
-      and are_little_worse(detour.route.length, detour.return_length, detour, was, max_drive)
+      and are_little_worse(detour.drives(), detour, was, max_drive)
   }
 }
 
 // Whether `was` is between the detour's points, and these drives between them are each within the
 // limit, or at most a tenth longer than its drive in the same direction.
-spec fn are_little_worse(
-  there: Int,
-  back: Int,
-  detour: Detour,
-  was: Detour,
-  max_drive: Int,
-) -> Bool {
+spec fn are_little_worse(drives: Drives, detour: Detour, was: Detour, max_drive: Int) -> Bool {
   (from, to) = (detour.from.name, detour.to.name)
   (from == was.from.name
       and to == was.to.name
-      and is_little_worse(there, was.route.length, max_drive)
-      and is_little_worse(back, was.return_length, max_drive))
+      and is_little_worse(drives.there, was.route.length, max_drive)
+      and is_little_worse(drives.back, was.return_length, max_drive))
     or (from == was.to.name
       and to == was.from.name
-      and is_little_worse(there, was.return_length, max_drive)
-      and is_little_worse(back, was.route.length, max_drive))
+      and is_little_worse(drives.there, was.return_length, max_drive)
+      and is_little_worse(drives.back, was.route.length, max_drive))
 }
 
 spec fn is_little_worse(drive: Int, earlier_drive: Int, max_drive: Int) -> Bool {
   drive <= max_drive or 10 * drive <= 11 * earlier_drive
-}
-
-spec fn has_same_points(one: Detour, other: Detour) -> Bool {
-  (one.from.name == other.from.name and one.to.name == other.to.name)
-    or (one.from.name == other.to.name and one.to.name == other.from.name)
 }
 
 // Whether it lists just those of the pocket's segments and pickup points that are newly trapped.
@@ -106,31 +96,30 @@ pub spec fn NewPocket.is_right_for(
     }
 }
 
-// Whether a drive of that length would be no detour, or one that's standing.
-pub spec fn is_allowed(
-  drive: Int,
+// Whether drives of those lengths would make no detour, or one that's standing.
+pub spec fn are_allowed(
+  drives: Drives,
   detour: Detour,
   earlier_detours: [Detour],
   max_drive: Int,
 ) -> Bool {
-  drive <= max_drive or any was in earlier_detours {
-    has_same_points(was, detour) and 10 * drive <= 11 * was.route.length
-  }
+  (drives.there <= max_drive and drives.back <= max_drive)
+    or any was in earlier_detours { are_little_worse(drives, detour, was, max_drive) }
 }
 
 // What's wrong with one map, by name.
 data Faults {
-  segments: Set<Text>,              // those that are trapped
-  pickups: Set<Text>,               // likewise
-  detours: Map<(Text, Text), Int>,  // the longer drive between each detour's points
+  segments: Set<Text>,                 // those that are trapped
+  pickups: Set<Text>,                  // likewise
+  detours: Map<(Text, Text), Drives>,  // from each detour's first point to its second, and back
 }
 
 spec fn Faults.are_those_of(self, map: StreetMap, detours: [Detour]) -> Bool {
   (every name: Text { @segments.has(name) == traps_segment(map, name) })
     and (every name: Text { @pickups.has(name) == traps_pickup(map, name) })
-    and every names, length in @detours {
+    and every names, drives in @detours {
       any detour in detours {
-        (detour.from.name, detour.to.name) == names and detour.route.length == length
+        (detour.from.name, detour.to.name) == names and detour.drives() == drives
       }
     }
 }
@@ -151,22 +140,25 @@ fn Faults.new(map: StreetMap, found: Findings) -> Faults {
   }
 
   for detour in found.detours {
-    faults.detours[(detour.from.name, detour.to.name)] = detour.route.length
+    faults.detours[(detour.from.name, detour.to.name)] = detour.drives()
   }
 
   faults
 }
 
-// Returns the longer drive between another map's detour's points, if they make one here too.
-fn Faults.drive_of(self, detour: Detour) -> Int? {
+// Returns the drives between another map's detour's points, in its order, if they make one here
+// too.
+fn Faults.drives_of(self, detour: Detour) -> Drives? {
   (from, to) = (detour.from.name, detour.to.name)
-  @detours.get((from, to)) else @detours.get((to, from))
+  @detours.get((from, to))
+    else @detours.get((to, from)).map(was => Drives { there: was.back, back: was.there })
 }
 
-// A detour may grow by a tenth, and a drive that wasn't one may grow to the limit.
-spec fn Faults.allow(self, drive: Int, detour: Detour, max_drive: Int) -> Bool {
-  was = @drive_of(detour) else return drive <= max_drive
-  10 * drive <= 11 * was
+// Any drive may grow to the limit, and each of a detour's may grow by a tenth.
+spec fn Faults.allow(self, drives: Drives, detour: Detour, max_drive: Int) -> Bool {
+  was = @drives_of(detour) else return drives.there <= max_drive and drives.back <= max_drive
+  is_little_worse(drives.there, was.there, max_drive)
+    and is_little_worse(drives.back, was.back, max_drive)
 }
 
 pub fn compare(
@@ -191,7 +183,7 @@ pub fn compare(
 
   claim every new in result.new_detours {
     found.detours.get(new.index) is some(detour)
-      and is_allowed(new.allowed_drive, detour, found_earlier.detours, limits.max_drive)
+      and are_allowed(new.allowed, detour, found_earlier.detours, limits.max_drive)
   }
 
   (now, before) = (Faults(map, found), Faults(earlier, found_earlier))
@@ -207,7 +199,7 @@ pub fn compare(
       not pocket.segments.any(id => now.segments.has(earlier.segment_names[id]))
     }),
     gone_detours: found_earlier.detours.filter(detour => {
-      now.drive_of(detour) is none
+      now.drives_of(detour) is none
         and not now.pickups.has(detour.from.name)
         and not now.pickups.has(detour.to.name)
     }),
@@ -318,32 +310,46 @@ fn pickups_by_segment(map: StreetMap) -> List<List<Size>> {
   pickups_on
 }
 
-// Returns the new detours, without their earlier drives, and the indexes of the others.
+// Returns the new detours, without their earlier longer drives, and the indexes of the others.
 fn sort_detours(
   detours: [Detour],
   before: Faults,
   max_drive: Int,
 ) -> (List<NewDetour>, List<Size>) {
   claim every new in result.0 {
-    new.index < detours.size and before.allow(new.allowed_drive, detours[new.index], max_drive)
+    new.index < detours.size and before.allow(new.allowed, detours[new.index], max_drive)
   }
 
   claim every index, detour in detours {
-    before.allow(detour.route.length, detour, max_drive) or result.0.any(new => new.index == index)
+    before.allow(detour.drives(), detour, max_drive) or result.0.any(new => new.index == index)
   }
 
   var new = List<NewDetour>(), standing = List<Size>()
   for index, detour in detours {
-    allowed_drive = before.drive_of(detour).map(was => was + was.floor_div(10)) else max_drive
-    if detour.route.length <= allowed_drive {
-      standing.push(index)
-    } else {
-      new.push(NewDetour { index, earlier_drive: none, allowed_drive })
+    match newly_long(index, detour, before, max_drive) {
+      some(grown) => new.push(grown)
+      none => standing.push(index)
     }
   }
 
   (new, standing)
 }
+
+// Returns none if the detour is standing.
+fn newly_long(index: Size, detour: Detour, before: Faults, max_drive: Int) -> NewDetour? {
+  was = before.drives_of(detour)
+    else return NewDetour { index, allowed: Drives { there: max_drive, back: max_drive } }
+  allowed = Drives {
+    there: max(plus_a_tenth(was.there), max_drive),
+    back: max(plus_a_tenth(was.back), max_drive),
+  }
+
+  if detour.drives().are_within(allowed) { return none }
+  if detour.route.length > plus_a_tenth(was.longer()) { return NewDetour { index, allowed } }
+  NewDetour { index, allowed, earlier_shorter_drive: min(was.there, was.back) }
+}
+
+fn plus_a_tenth(length: Int) -> Int { length + length.floor_div(10) }
 
 // The points may have been any distance apart, so each drive is searched for afresh.
 fn with_earlier_drives(
@@ -353,7 +359,7 @@ fn with_earlier_drives(
   found_earlier: Findings,
 ) -> List<NewDetour> {
   claim result.size == new.size and every position, each in result {
-    each.index == new[position].index and each.allowed_drive == new[position].allowed_drive
+    each.index == new[position].index and each.allowed == new[position].allowed
   }
 
   fine = earlier.pickups.filter(pickup => not found_earlier.access.is_trapped(pickup.place.segment))

@@ -3,7 +3,7 @@ import ./findings { Limits, survey }
 import ./map_file { read_map }
 import ./model
 import ./model_comparison
-import ./samples { Layout, hairpin, usual_limits }
+import ./samples { Layout, hairpin, hairpin_with, usual_limits }
 
 fn compared(map: StreetMap, earlier: StreetMap, limits: Limits = usual_limits) -> Comparison {
   compare(map, survey(map, limits), earlier, survey(earlier, limits), limits)
@@ -12,23 +12,59 @@ fn compared(map: StreetMap, earlier: StreetMap, limits: Limits = usual_limits) -
 // The hairpin, with its crossing this many metres east, which makes the drive twice that plus 80.
 fn hairpin_to(east: Str) -> StreetMap { read_map(hairpin.replace("1000", east)) }
 
+fn both_ways(length: Int) -> Drives { Drives { there: length, back: length } }
+
 test "a detour stands until it has grown by more than a tenth" {
   earlier = hairpin_to("960")
   expect compared(hairpin_to(each("900", "960", "1060")), earlier).standing_detours == [0]
   expect compared(hairpin_to("1060.01"), earlier).new_detours
-    == [NewDetour { index: 0, earlier_drive: 2000_00, allowed_drive: 2200_00 }]
+    == [NewDetour { index: 0, allowed: both_ways(2200_00), earlier_drive: 2000_00 }]
 }
 
 test "a drive that creeps over the limit is a new detour, however little it grew" {
   expect compared(hairpin_to("710.01"), hairpin_to("710")).new_detours
-    == [NewDetour { index: 0, earlier_drive: 1500_00, allowed_drive: 1500_00 }]
+    == [NewDetour { index: 0, allowed: both_ways(1500_00), earlier_drive: 1500_00 }]
 }
 
-test "a detour stands when its longer drive is now the other way" {
+test "a detour is new when its short drive is now the long one" {
   northbound = read_map("{hairpin}\nsegment bridge S N one-way")
   southbound = read_map("{hairpin}\nsegment bridge N S one-way")
   comparison = compared(northbound, southbound)
+  expect comparison.gone_detours.is_empty()
+  expect comparison.new_detours == [
+    NewDetour {
+      index: 0,
+      allowed: Drives { there: 1500_00, back: 2288_00 },
+      earlier_drive: 2080_00,
+      earlier_shorter_drive: 120_00,
+    },
+  ]
+}
+
+// The hairpin, with a one-way ford this many metres west, which makes that drive twice that
+// plus 120.
+fn hairpin_with_ford(west: Str, ends: Str = "SF NF") -> StreetMap {
+  hairpin_with([
+    """
+      junction SF -{west} 0
+      junction NF -{west} 100
+      segment south-track S SF two-way
+      segment north-track N NF two-way
+      segment ford {ends} one-way
+      """,
+  ])
+}
+
+test "a detour stands when its longer drive is now the other way, if neither has grown much" {
+  comparison = compared(hairpin_with_ford("900"), hairpin_with_ford("900", "NF SF"))
   expect comparison.standing_detours == [0] and comparison.gone_detours.is_empty()
+}
+
+test "a detour's shorter drive may grow to the limit, or by a tenth" {
+  (was, most, too_far) = each(("10", "690", "690.01"), ("740", "820", "820.01"))
+  earlier = hairpin_with_ford(was)
+  expect compared(hairpin_with_ford(most), earlier).standing_detours == [0]
+  expect compared(hairpin_with_ford(too_far), earlier).new_detours.size == 1
 }
 
 test "points that have come close together make a new detour, even by a shorter drive" {
@@ -67,6 +103,7 @@ test "sorts the findings as the model does" (seed: u64) {
     if is_standing { continue }
     new = comparison.new_detours.first_where(each => each.index == index) else panic("it's new")
     expect new.earlier_drive == model_comparison.earlier_drive(earlier, pair)
+    expect new.earlier_shorter_drive == model_comparison.earlier_shorter_drive(earlier_pairs, pair)
   }
 
   expect comparison.gone_pockets.map(pocket => pocket.segments)

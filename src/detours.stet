@@ -4,7 +4,7 @@ import ./geometry { Line }
 import ./line_index { LineIndex }
 import ./network { Ban, Network, Segment, SegmentId }
 import ./roads { Lane, Roads, end_of, is_open, segment_of }
-import ./routes { Route, Router, has_drive_within, is_drive }
+import ./routes { Drives, Route, Router, has_drive_within, is_drive }
 import ./street_map { Pickup, StreetMap }
 
 // `route` is the longer of the drives between the two points, and `return_length` is the other.
@@ -16,6 +16,8 @@ pub data Detour {
   return_length: Int,
   obstacles: List<Obstacle> = [],  // It's empty if there's no short way even without the signs.
 }
+
+pub fn Detour.drives(self) -> Drives { Drives { there: @route.length, back: @return_length } }
 
 // A sign that closes the short way.
 pub type Obstacle = one_way(SegmentId) | banned(Ban)

@@ -65,8 +65,8 @@ fn pocket_lines(map: StreetMap, new: NewPocket) -> List<Text> {
 }
 
 fn detour_lines(new: NewDetour) -> List<Text> {
-  drive = new.earlier_drive else return []
-  ["longer drive before: {metres_text(drive)}"]
+  drives = [("longer", new.earlier_drive), ("shorter", new.earlier_shorter_drive)]
+  drives.filter_map(((which, drive)) => "{which} drive before: {metres_text(try drive)}")
 }
 
 fn undo_lines(map: StreetMap, earlier: StreetMap, undos: [Undo]) -> List<Text> {

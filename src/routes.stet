@@ -6,6 +6,15 @@ import ./roads { Lane, Roads, end_of, is_forward, is_legal_turn, is_open, lanes_
 // `lanes` begins with the one that the car sets off in, and ends with the one that it stops in.
 pub data Route { length: Int, lanes: List<Lane> }
 
+// A length for each direction between two places.
+pub data Drives { there: Int, back: Int }
+
+pub fn Drives.longer(self) -> Int { max(@there, @back) }
+
+pub fn Drives.are_within(self, limits: Drives) -> Bool {
+  @there <= limits.there and @back <= limits.back
+}
+
 // Whether a car may drive the route from one place to the other, and it's as long as it says.
 pub spec fn is_drive(network: Network, from: Place, to: Place, route: Route) -> Bool {
   opaque
@@ -54,15 +63,23 @@ pub fn Router.shortest(edit self, from: Place, to: Place) -> Route? {
   route
 }
 
-// Returns the longer of the shortest drives each way between two places that aren't trapped.
+// Returns the shortest drives each way between two places that aren't trapped.
+pub fn Router.drives(edit self, from: Place, to: Place) -> Drives {
+  claim identical(@roads, old @roads)
+  claim has_drive_within(@roads.network, from, to, result.there)
+  claim has_drive_within(@roads.network, to, from, result.back)
+
+  there = @shortest(from, to) else panic("the main network links them")
+  back = @shortest(to, from) else panic("the main network links them")
+  Drives { there: there.length, back: back.length }
+}
+
 pub fn Router.longer_drive(edit self, from: Place, to: Place) -> Int {
   claim identical(@roads, old @roads)
   claim has_drive_within(@roads.network, from, to, result)
   claim has_drive_within(@roads.network, to, from, result)
 
-  there = @shortest(from, to) else panic("the main network links them")
-  back = @shortest(to, from) else panic("the main network links them")
-  max(there.length, back.length)
+  @drives(from, to).longer()
 }
 
 fn can_drive(roads: Roads, from: Place, to: Place, route: Route) -> Bool {

@@ -53,8 +53,14 @@ fn add_detours(edit candidates: [Candidate], found: Findings, new_detours: [NewD
   mirror = Roads(mirrored(network))
   var forward = Router(found.roads), backward = Router(mirror)
   for position, new in new_detours {
-    (detour, limit) = (found.detours[new.index], new.allowed_drive)
-    (from, to) = (detour.from.place, detour.to.place)
+    // An undo has to shorten a drive that's too long, which may only be the one back.
+    detour = found.detours[new.index]
+    (from, to, limit) = if detour.route.length > new.allowed.there {
+      (detour.from.place, detour.to.place, new.allowed.there)
+    } else {
+      (detour.to.place, detour.from.place, new.allowed.back)
+    }
+
     outward = Surroundings { centre: from, distances: forward.junctions_within(from, limit) }
     inward = Surroundings {
       centre: to,

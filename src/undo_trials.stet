@@ -6,7 +6,7 @@ import ./comparison { Comparison, NewPocket }
 import ./findings { Findings }
 import ./network { Network, Place }
 import ./roads { Roads }
-import ./routes { Router, has_drive_within }
+import ./routes { Drives, Router, has_drive_within }
 import ./street_map { StreetMap }
 import ./undo_shortlist { Candidate, shortlist }
 import ./undos { History, Undo }
@@ -14,8 +14,8 @@ import ./undos { History, Undo }
 // One list for each new pocket, and one for each new detour.
 pub data Undos { pockets: List<List<Undo>>, detours: List<List<Undo>> }
 
-// The indexes of a new detour's pickup points, and the longest drive that would mend it.
-data Goal { from: Size, to: Size, allowed_drive: Int }
+// The indexes of a new detour's pickup points, and the longest drives that would mend it.
+data Goal { from: Size, to: Size, allowed: Drives }
 
 // The positions, among the new pockets and the new detours, of those that one undo mends.
 data Mended { undo: Undo, pockets: List<Size> = [], detours: List<Size> = [] }
@@ -42,8 +42,8 @@ spec fn meets(after: StreetMap, goal: Goal, max_distance: Int) -> Bool {
   from = after.pickups.get(goal.from)?.place else return false
   to = after.pickups.get(goal.to)?.place else return false
   are_apart(after, from, to, max_distance)
-    or (has_drive_within(after.network, from, to, goal.allowed_drive)
-      and has_drive_within(after.network, to, from, goal.allowed_drive))
+    or (has_drive_within(after.network, from, to, goal.allowed.there)
+      and has_drive_within(after.network, to, from, goal.allowed.back))
 }
 
 pub fn find_undos(
@@ -118,7 +118,7 @@ fn goals_of(map: StreetMap, found: Findings, comparison: Comparison) -> List<Goa
   claim result.size == comparison.new_detours.size
   claim every position, goal in result {
     new = comparison.new_detours[position]
-    goal.allowed_drive == new.allowed_drive
+    goal.allowed == new.allowed
       and map.pickups.get(goal.from)?.name == found.detours.get(new.index)?.from.name
       and map.pickups.get(goal.to)?.name == found.detours.get(new.index)?.to.name
   }
@@ -133,7 +133,7 @@ fn goals_of(map: StreetMap, found: Findings, comparison: Comparison) -> List<Goa
   comparison.new_detours.map(new => {
     detour = found.detours[new.index]
     (from, to) = (indexes[detour.from.name], indexes[detour.to.name])
-    Goal { from, to, allowed_drive: new.allowed_drive }
+    Goal { from, to, allowed: new.allowed }
   })
 }
 
@@ -225,7 +225,7 @@ fn met_goals(
     goal = goals[position]
     (from, to) = (after.pickups[goal.from].place, after.pickups[goal.to].place)
     if are_apart(after, from, to, max_distance)
-        or router.longer_drive(from, to) <= goal.allowed_drive {
+        or router.drives(from, to).are_within(goal.allowed) {
       met.push(position)
     }
   }
