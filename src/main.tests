@@ -215,6 +215,52 @@ test "an edit that ruins a detour's short direction makes it new" with scenarios
     """)
 }
 
+test "a map that's cut short has lost its pickup points" with scenarios {
+  input = riverside.utf8_lossy().cut_text("# Mill Lane").0
+  expect_since_riverside(input, 1, """
+    Gone pocket: mill-1, mill-2, mill-3
+    Gone pocket: orchard
+    Gone pocket: flyover
+
+    Lost pickup point: clinic is missing
+    Lost pickup point: care-home is missing
+    Lost pickup point: station is missing
+
+    Checked 3 segments and 1 pickup point, and found 0 pockets and 0 detours.
+    Since the earlier map: 3 new, 0 standing, 3 gone.
+
+    """)
+}
+
+test "a pickup point that's left on the wrong half of a split segment is lost" with scenarios {
+  halves = "junction mid 150 0\nsegment high-0 west mid two-way\nsegment high-1 mid"
+  input = riverside.utf8_lossy().replace("segment high-1 west", halves)
+  expect_since_riverside(input, 1, """
+    {standing_pockets}
+
+    Lost pickup point: ferry is 130 m from high-1
+
+    Checked 13 segments and 4 pickup points, and found 3 pockets and 0 detours.
+    Since the earlier map: 1 new, 3 standing, 0 gone.
+
+    """)
+}
+
+test "a point that's 25 m further off, an added one and a longer short drive pass" with scenarios {
+  input = riverside.utf8_lossy()
+    .replace("clinic 300 -150", "clinic 300 -175")
+    .replace("old-bridge-1 west quay-west", "old-bridge-1 west pier")
+    .replace("old-bridge-2 west quay-west", "old-bridge-2 pier quay-west")
+  expect_since_riverside("{input}junction pier -175 60\npickup school 500 90 on high-3", 0, """
+    {standing_pockets}
+    Standing detour 1: station to ferry
+
+    Checked 12 segments and 5 pickup points, and found 3 pockets and 1 detour.
+    Since the earlier map: 0 new, 4 standing, 0 gone.
+
+    """)
+}
+
 test "prints the model's whole report, and exits by it" (seed: u64) with scenarios {
   layout = each(Layout.all)
   (input, limits) = (random_town_text(seed, layout), layout.limits)
