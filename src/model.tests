@@ -393,13 +393,24 @@ fn is_by_an_end(map: StreetMap, junction: Size, segment: Segment, max_gap: Int) 
 // Returns how far along the segment a junction stands, and how far to its side. They come from the
 // sides of the triangle that it makes with the segment's ends.
 fn beside(map: StreetMap, junction: Size, segment: Segment) -> (Int, Int)? {
-  [point, start, end] = [junction, segment.from, segment.to].map(id => map.junctions[id].position)
-    else panic("there are three")
+  point_beside(map, map.junctions[junction].position, segment)
+}
+
+fn point_beside(map: StreetMap, point: Point, segment: Segment) -> (Int, Int)? {
+  (start, end) = (map.junctions[segment.from].position, map.junctions[segment.to].position)
   (base, near, far) = (squared(start, end), squared(start, point), squared(end, point))
   if far >= base + near or near >= base + far { return none }
   along = (base + near - far) / 2
   along_squared = along.mul_div(along, base, :ceiling) else panic("the base has a length")
   (min(along / segment.length, segment.length), (near - along_squared).isqrt())
+}
+
+// Returns how far a pickup point's coordinates are from its segment.
+pub fn distance_off(map: StreetMap, pickup: Pickup) -> Int {
+  (point, segment) = (pickup.address, map.network.segments[pickup.place.segment])
+  if point_beside(map, point, segment) is some((_, gap)) { return gap }
+  (start, end) = (map.junctions[segment.from].position, map.junctions[segment.to].position)
+  min(distance(point, start), distance(point, end))
 }
 
 // Returns how far along the segment the other crosses it.

@@ -1,7 +1,7 @@
 // A slow, plain model of what's new, standing and gone since an earlier map.
 import ./findings { Limits }
 import ./model { Pair }
-import ./street_map { StreetMap }
+import ./street_map { Pickup, StreetMap }
 
 // Whether the map has a segment of that name, and it's trapped.
 pub fn traps_segment(map: StreetMap, name: Str) -> Bool {
@@ -69,6 +69,11 @@ pub fn earlier_drive(earlier: StreetMap, pair: Pair) -> Int? {
   max(there, back)
 }
 
+pub fn is_lost(map: StreetMap, earlier: StreetMap, was: Pickup) -> Bool {
+  now = map.pickups.first_where(each => each.name == was.name) else return true
+  model.distance_off(map, now) > model.distance_off(earlier, was) + 25_00
+}
+
 pub fn gone_pockets(map: StreetMap, earlier: StreetMap) -> List<List<Size>> {
   model.pockets(earlier.network).filter(pocket => {
     pocket.all(id => not traps_segment(map, earlier.segment_names[id]))
@@ -79,7 +84,9 @@ pub fn gone_detours(map: StreetMap, earlier: StreetMap, limits: Limits) -> List<
   pairs = detours(map, limits)
   detours(earlier, limits).filter(pair => {
     same_pair(pairs, pair) is none
-      and [pair.from, pair.to].all(pickup => not traps_pickup(map, pickup.name))
+      and [pair.from, pair.to].all(
+        pickup => not traps_pickup(map, pickup.name) and not is_lost(map, earlier, pickup)
+      )
   })
 }
 

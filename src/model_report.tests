@@ -89,8 +89,20 @@ pub fn expected_review(map_text: Str, earlier_text: Str, limits: Limits, chosen:
 
   var text = (standing + gone).join("")
   if text != "" { text.add("\n") }
-  text.add(new.join("") + summary(map, pockets.size, pairs.size))
-  text + "Since the earlier map: {new.size} new, {standing.size} standing, {gone.size} gone.\n"
+  lost = lost_lines(map, earlier)
+  text.add((new + lost).join(""))
+  if lost.size > 0 { text.add("\n") }
+  text.add(summary(map, pockets.size, pairs.size) + "Since the earlier map: ")
+  text + "{new.size + lost.size} new, {standing.size} standing, {gone.size} gone.\n"
+}
+
+fn lost_lines(map: StreetMap, earlier: StreetMap) -> List<Text> {
+  earlier.pickups.filter(was => model_comparison.is_lost(map, earlier, was)).map(was => {
+    now = map.pickups.first_where(each => each.name == was.name)
+      else return "Lost pickup point: {was.name} is missing\n"
+    (distance, segment) = (model.distance_off(map, now), map.segment_names[now.place.segment])
+    "Lost pickup point: {was.name} is {rounded(distance)} from {segment}\n"
+  })
 }
 
 fn undo_text(undos: [Text]) -> Text {

@@ -2,6 +2,7 @@
 import cores
 import ./comparison { Comparison, compare, is_standing, traps_nothing_new }
 import ./findings { Findings, Limits, survey }
+import ./lost_pickups { keeps_pickup }
 import ./street_map { StreetMap }
 import ./undo_trials { Undos, find_undos }
 import ./undos { History }
@@ -20,6 +21,10 @@ pub fn review(map: StreetMap, earlier: StreetMap, limits: Limits) -> Review {
   claim result.comparison.has_new() or every detour in result.found.detours {
     is_standing(detour, survey(earlier, limits).detours, limits.max_drive)
   }
+
+  // Nor has any pickup point been lost.
+  claim result.comparison.has_new()
+    or every was in earlier.pickups { keeps_pickup(map, earlier, was) }
 
   claim every new in result.comparison.new_pockets {
     result.found.pockets.get(new.index) is some(pocket) and new.is_right_for(map, pocket, earlier)

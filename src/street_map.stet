@@ -39,3 +39,8 @@ pub fn StreetMap.distance_between(self, one: Spot, other: Spot) -> Int {
 pub fn StreetMap.meeting_offsets(self, one: SegmentId, other: SegmentId) -> List<(Int, Int)> {
   @line(one).meeting_offsets(@line(other))
 }
+
+// How far a pickup point's coordinates are from the segment that it names.
+pub fn StreetMap.distance_off(self, pickup: Pickup) -> Int {
+  @line(pickup.place.segment).distance_to(pickup.address)
+}
