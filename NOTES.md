@@ -1,7 +1,7 @@
 # Notes
 
 ## Open questions about the spec
-None.
+- With `--before`, exit 0 is to mean that no drive over `--detour` between nearby points has grown by more than a tenth. A trapped point makes no detour, so drives to or from a point that's trapped in both maps aren't compared. Should they be, where a car can make them?
 
 ## Rules that must always hold
 1. No car is ever sent the wrong way down a one-way street or through a banned turn, and no legal turn is overlooked.
@@ -12,7 +12,7 @@ None.
 6. If one reversed direction or one missing join would free a whole pocket and trap nothing else, the report names a repair that frees all of it. With `--before`, that's asked only of new pockets. A join that's longer than `--gap` counts only where `--reach` looks for one, and one that rule 4 or 8 forbids doesn't count.
 7. Two nearby pickup points are reported exactly when the shortest legal drive between them is huge.
 8. No suggested join merely cuts a corner between roads that already meet. README.md gives the limits.
-9. Nothing new passes as standing. With `--before`, exit 0 means that whatever is trapped was trapped before, and every detour is standing, so no drive over `--detour` between nearby points that are fine has grown by more than a tenth.
+9. Nothing new passes as standing. With `--before`, exit 0 means that no pickup point is lost, whatever is trapped was trapped before, and every detour is standing, so no drive over `--detour` between nearby points that are fine has grown by more than a tenth.
 10. Every named undo has been tried, frees all that's newly trapped in its pocket or leaves its detour standing or no detour at all, and traps nothing that was fine. None that would is left out.
 11. Without `--before`, nothing is compared: every finding is reported in full, and any finding means exit 1.
 12. No suggested join is longer than both `--gap` and `--reach`.
@@ -26,7 +26,7 @@ None.
 - Making a one-way segment two-way isn't a repair. A cul-de-sac whose only entrance was marked one-way gets none, even if that segment is shorter than `--gap`.
 - A detour's repair has to halve the drive as well as bring it within `--detour`. So a join that takes it from 2,080 m to 1,280 m isn't named.
 - A repair may cause a new detour between other points, with no warning. The next run reports it.
-- A pickup point stands on the segment that it names, however far away that is, and is never refused for it.
+- A pickup point stands on the segment that it names, however far away that is, and is never refused for it. With `--before`, a point that was as far away in EARLIER isn't lost, and nor is one that EARLIER lacks.
 - A junction where the level changes is never part of a suggested join, since a road under a short bridge can pass close to its foot. Roads on one level may be joined right beside the foot, if neither passes over the other there. So a side street that ends exactly at the foot gets no repair.
 - Roads that cross or touch on different levels aren't joined anywhere on the stretch where they stay within `--gap` of each other, even if it's long and both are on one level for part of it. With a `--gap` as wide as a block, that stretch can take in all the streets that are connected to them.
 - A way that changes level may double back, and may change anywhere along a stretch where two segments run together. Going from one road up to a bridge and down to another is two changes, even if all three cross at one point.
@@ -50,4 +50,5 @@ None.
 - A two-way segment that's only written the other way round isn't altered, and nor is one that only changes its level. A restored segment gets its earlier level back.
 - A restored segment is measured between its junctions where MAP has them. It keeps its place in MAP's order, or comes last if MAP lacks it, which matters only in a tie for the main network.
 - A restored segment that MAP lacks may itself be trapped, and the undo is still named. So is an undo that causes a detour between other points.
+- A pickup point's distance from its segment is rounded down to the centimetre in each map, before the two are compared.
 - A new ban is one whose three names made no ban in EARLIER, even if it's on an added segment.

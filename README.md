@@ -178,13 +178,22 @@ but not both. It exits with 1 if anything is new, and else with 0, whatever is s
 | Finding | Is *new* | Is *gone* |
 |-|-|-|
 | Pocket | if it holds a *newly trapped* segment or pickup point: one that EARLIER didn't have trapped | if none of its segments is trapped now |
-| Detour | unless its two points made one in EARLIER, and neither direction's drive is both over `--detour` and more than a tenth longer than it was | if its points no longer make one, and neither is trapped now |
+| Detour | unless its two points made one in EARLIER, and neither direction's drive is both over `--detour` and more than a tenth longer than it was | if its points no longer make one, and neither is trapped now, or lost |
 
 A finding that isn't new is *standing*. It keeps its number, but gets just one line, so run without
 `--before` to see its repairs. A new detour also gives its points' longer drive in EARLIER, unless
 either was missing or trapped. Each direction is compared with the same direction in EARLIER. If the
 longer drive has grown by a tenth at most, and the detour is new all the same, it gives the shorter
 drive in EARLIER too.
+
+**Lost pickup points.** A pickup point of EARLIER is *lost* if MAP lacks it, or if its coordinates are
+more than 25 m further from its named segment than they were in EARLIER:
+
+    Lost pickup point: clinic is missing
+    Lost pickup point: ferry is 130 m from high-1
+
+These lines come after the new findings, in EARLIER's order. Each counts as one new, and gets no undo.
+A point is lost even if that was meant, so removing or renaming one on purpose exits with 1 too.
 
 **Undos.** Two kinds of edit can be undone:
 - *A changed street is restored.* A segment of EARLIER is *altered* if the map lacks it, or changes
@@ -230,11 +239,13 @@ near a new finding. Long detours are as slow to find as ever: with 460 of up to 
   repairs. A pocket's paragraph names all of its segments, and a repair that leaves any of them
   trapped isn't called a plain `repair`.
 - *The exit code.* Apart from `--help`, it's 0 or 1 only after the report has been printed to its end.
-  It's 0 only if nothing was found, or with `--before`, if nothing found is new. That no detour is
+  It's 0 only if nothing was found, or with `--before`, if nothing is new. That no detour is
   overlooked is only tested.
 - *What's new.* There's a new pocket exactly when some segment or pickup point is newly trapped, and a
   new pocket lists just what's newly trapped in it. If nothing is new, each detour that was found was
   one in EARLIER too, and each of its two drives is within `--detour`, or has grown by a tenth at most.
+- *Lost pickup points.* If nothing is new, none is lost. Measuring a point's distance from its segment
+  is only tested, and so is that no other point is called lost.
 - *Undos.* Each named undo was tried on a copy of the map, where it trapped nothing that was fine. A
   pocket's undo freed all that's newly trapped in it. That the copy has just that edit undone is only
   tested.

@@ -3,6 +3,7 @@
 import ./circuits { is_trapped_in }
 import ./detours { Detour }
 import ./findings { Findings, Limits }
+import ./lost_pickups { LostPickup, find_lost_pickups, keeps_pickup }
 import ./network { SegmentId }
 import ./pockets { Pocket }
 import ./routes { Drives, Router }
@@ -22,6 +23,7 @@ pub data NewDetour {
 pub data Comparison {
   new_pockets: List<NewPocket>,
   new_detours: List<NewDetour>,
+  lost_pickups: List<LostPickup>,  // Each of these counts as new too.
   standing_pockets: List<Size>,
   standing_detours: List<Size>,
   gone_pockets: List<Pocket>,
@@ -29,7 +31,7 @@ pub data Comparison {
 }
 
 pub fn Comparison.has_new(self) -> Bool {
-  not @new_pockets.is_empty() or not @new_detours.is_empty()
+  not @new_pockets.is_empty() or not @new_detours.is_empty() or not @lost_pickups.is_empty()
 }
 
 // Whether the map has a trapped segment of this name.
@@ -177,6 +179,10 @@ pub fn compare(
       or result.new_detours.any(new => new.index == index)
   }
 
+  claim every was in earlier.pickups {
+    keeps_pickup(map, earlier, was) or result.lost_pickups.any(lost => lost.name == was.name)
+  }
+
   claim every new in result.new_pockets {
     found.pockets.get(new.index) is some(pocket) and new.is_right_for(map, pocket, earlier)
   }
@@ -190,9 +196,12 @@ pub fn compare(
   (new_pockets, standing_pockets) = sort_pockets(map, found.pockets, before)
   proof hold_the_trapped(map, found, limits)
   (grown, standing_detours) = sort_detours(found.detours, before, limits.max_drive)
+  lost_pickups = find_lost_pickups(map, earlier)
+  lost = Set.of(lost_pickups.map(each => each.name))
   Comparison {
     new_pockets,
     new_detours: with_earlier_drives(grown, found.detours, earlier, found_earlier),
+    lost_pickups,
     standing_pockets,
     standing_detours,
     gone_pockets: found_earlier.pockets.filter(pocket => {
@@ -200,8 +209,9 @@ pub fn compare(
     }),
     gone_detours: found_earlier.detours.filter(detour => {
       now.drives_of(detour) is none
-        and not now.pickups.has(detour.from.name)
-        and not now.pickups.has(detour.to.name)
+        and [detour.from, detour.to].all(
+          end => not now.pickups.has(end.name) and not lost.has(end.name)
+        )
     }),
   }
 }

@@ -2,6 +2,7 @@
 import ./comparison { Comparison, NewDetour, NewPocket }
 import ./detours { Detour }
 import ./geometry { metres_text }
+import ./lost_pickups { LostPickup }
 import ./report { Paragraph, ban_text, paragraphs, segment_list, summary }
 import ./review { Review }
 import ./street_map { StreetMap }
@@ -12,6 +13,8 @@ pub fn describe(map: StreetMap, earlier: StreetMap, review: Review) -> Text {
   for line in old_news(map, earlier, review) { text.add("{line}\n") }
   if not text.is_empty() { text.add("\n") }
   for paragraph in new_paragraphs(map, earlier, review) { text.add(paragraph.text()) }
+  for lost in review.comparison.lost_pickups { text.add("{lost_line(map, lost)}\n") }
+  if not review.comparison.lost_pickups.is_empty() { text.add("\n") }
   text + summary(map, review.found) + counts(review.comparison)
 }
 
@@ -77,8 +80,16 @@ fn undo_lines(map: StreetMap, earlier: StreetMap, undos: [Undo]) -> List<Text> {
   })
 }
 
+fn lost_line(map: StreetMap, lost: LostPickup) -> Text {
+  now = lost.now else return "Lost pickup point: {lost.name} is missing"
+  segment = map.segment_names[now.place.segment]
+  "Lost pickup point: {lost.name} is {metres_text(map.distance_off(now))} from {segment}"
+}
+
 fn counts(comparison: Comparison) -> Text {
-  new = (comparison.new_pockets.size + comparison.new_detours.size).with_commas()
+  new = (
+    comparison.new_pockets.size + comparison.new_detours.size + comparison.lost_pickups.size
+  ).with_commas()
   standing = (comparison.standing_pockets.size + comparison.standing_detours.size).with_commas()
   gone = (comparison.gone_pockets.size + comparison.gone_detours.size).with_commas()
   "Since the earlier map: {new} new, {standing} standing, {gone} gone.\n"

@@ -151,6 +151,7 @@ test "standing and gone findings get a line each, and nothing is new" {
     segment stub church edge one-way
     junction orchard-end 400 -200
     segment orchard church orchard-end two-way
+    pickup kiosk 180 120 on quay-1
     """
   report = """
     Standing pocket 1: stub
@@ -158,11 +159,25 @@ test "standing and gone findings get a line each, and nothing is new" {
     Gone pocket: orchard
     Gone detour: ferry to kiosk
 
-    Checked 8 segments and 2 pickup points, and found 1 pocket and 1 detour.
+    Checked 8 segments and 3 pickup points, and found 1 pocket and 1 detour.
     Since the earlier map: 0 new, 2 standing, 2 gone.
 
     """
   expect reviewed(map, earlier) == (report, false)
+
+  // If the kiosk is removed and not just moved, it's lost, and its detour isn't gone.
+  without_kiosk = """
+    Standing pocket 1: stub
+    Standing detour 1: ferry to station
+    Gone pocket: orchard
+
+    Lost pickup point: kiosk is missing
+
+    Checked 8 segments and 2 pickup points, and found 1 pocket and 1 detour.
+    Since the earlier map: 1 new, 2 standing, 1 gone.
+
+    """
+  expect reviewed(map.replace("pickup kiosk", "# "), earlier) == (without_kiosk, true)
 }
 
 test "a deleted bridge is restored with its ramp, but not one whose bans would come back" {

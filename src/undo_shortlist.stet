@@ -13,7 +13,7 @@ import ./undos { History, Site, Undo }
 pub data Candidate { undo: Undo, site: Site, detours: List<Size> = [] }
 
 pub fn shortlist(history: History, found: Findings, comparison: Comparison) -> List<Candidate> {
-  if not comparison.has_new() { return [] }
+  if comparison.new_pockets.is_empty() and comparison.new_detours.is_empty() { return [] }
   var candidates = history.undos().map(undo => Candidate { undo, site: history.site(undo) })
   if not found.access.is_main.has(true) {
     return might_open_an_exit(found.roads, comparison.new_pockets, candidates)
