@@ -227,7 +227,7 @@ near a new finding. Long detours are as slow to find as ever: with 460 of up to 
   as many of that pocket's segments as it says.
 - *Levels.* No suggested repair joins segments that are on different levels.
 - *Bridges.* No suggested join breaks the limit on loose ends, or the one on ways that change level.
-  Measuring the distance to a loose end, and where two segments cross or touch, is only tested. So is
+  Working out where a join's ends lie, and where two segments cross or touch, is only tested. So is
   that no other join is dropped for those limits, and the rule on the stretch where roads stay close.
 - *Lengths.* A suggested join is within `--gap`, or within `--reach` if its pocket meets the main
   network nowhere.
@@ -287,4 +287,5 @@ the program stops. Given that, these are proved too:
 also plants mistakes in a city-sized map, makes the suggested repairs and checks that it comes out
 clean. Others time cities that were exported wrongly, with no street joined or all of them one-way,
 and a city whose pockets all have a gap beside a junction. Another makes 100 edits to a city, and
-checks the undos that are named. One more checks the far joins of a city with 871 pockets.
+checks the undos that are named. Two more check the far joins of a city with 871 pockets, and of one
+with 9,900 loose ends.

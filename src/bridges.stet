@@ -1,7 +1,8 @@
 // Keeps joins away from bridges and tunnels, where a map can't always say what's an approach.
 import ./changes { Change }
 import ./corners { has_one_segment, is_dead_end }
-import ./network { JunctionId, Network, Place, SegmentId, Spot }
+import ./geometry { Point }
+import ./network { Place, Segment, SegmentId, Spot }
 import ./overpasses { share_a_junction }
 import ./roads { Roads }
 import ./street_map { StreetMap }
@@ -14,59 +15,101 @@ const short_way_in_gaps = 20
 pub spec fn is_by_loose_end(map: StreetMap, change: Change, max_gap: Int) -> Bool {
   opaque
   :join(join) = change else return false
-  any segment in map.network.segments {
-    segment.level != 0 and segment.level != join.level and any end in [segment.from, segment.to] {
-      is_dead_end(map.network, :junction(end)) and any spot in [join.first, join.second] {
-        if map.distance_between(spot, :junction(end)) returns distance {
-          distance <= max(max_gap, join.gap)
-        }
-      }
+  any end: LooseEnd {
+    end.is_on(map) and end.level != join.level and any spot in [join.first, join.second] {
+      if map.position(spot) returns point { end.is_within(point, max(max_gap, join.gap)) }
     }
   }
 }
 
-// A dead end of a segment whose level isn't 0. The road that it was meant to meet is probably
-// close.
-data LooseEnd { at: JunctionId, level: Int }
+// A dead end of a segment whose level isn't 0.
+data LooseEnd { position: Point, level: Int }
 
+spec fn LooseEnd.is_on(self, map: StreetMap) -> Bool {
+  @level != 0 and any segment in map.network.segments { @is_dead_end_of(map, segment) }
+}
+
+spec fn LooseEnd.is_dead_end_of(self, map: StreetMap, segment: Segment) -> Bool {
+  opaque
+  segment.level == @level and any at in [segment.from, segment.to] {
+    is_dead_end(map.network, :junction(at)) and map.junctions.get(at)?.position == @position
+  }
+}
+
+// The distance is rounded down to the centimetre.
+spec fn LooseEnd.is_within(self, point: Point, limit: Int) -> Bool {
+  (dx, dy) = (@position.x - point.x, @position.y - point.y)
+  limit >= 0 and dx * dx + dy * dy < (limit + 1) * (limit + 1)
+}
+
+// They're kept from west to east, so that a join is only compared with a strip of the map.
 pub type LooseEnds { all: List<LooseEnd> }
+  claim every later, end in @all {
+    every other in @all[..later] { other.position.x <= end.position.x }
+  }
 
-pub spec fn LooseEnds.are_those_of(self, network: Network) -> Bool {
-  every segment in network.segments {
-    every at in [segment.from, segment.to] {
-      if segment.level != 0 and is_dead_end(network, :junction(at)) {
-        @all.has(LooseEnd { at, level: segment.level })
-      }
-    }
+pub spec fn LooseEnds.are_those_of(self, map: StreetMap) -> Bool {
+  every end: LooseEnd {
+    if end.is_on(map) { @all.has(end) }
   }
 }
 
-pub fn LooseEnds.new(roads: Roads) -> LooseEnds {
-  claim result.are_those_of(roads.network)
+pub fn LooseEnds.new(map: StreetMap, roads: Roads) -> LooseEnds {
+  proved require identical(roads.network, map.network)
+  claim result.are_those_of(map)
 
   var all = List<LooseEnd>()
-  for segment in roads.network.segments {
-    if segment.level == 0 { continue }
-    for at in [segment.from, segment.to] {
-      if has_one_segment(roads, :junction(at)) { all.push(LooseEnd { at, level: segment.level }) }
-    }
+  for segment in map.network.segments {
+    if segment.level != 0 { all.append(dead_ends_of(map, roads, segment)) }
   }
 
-  LooseEnds { all }
+  LooseEnds { all: all.sorted_by(end => end.position.x) }
+}
+
+fn dead_ends_of(map: StreetMap, roads: Roads, segment: Segment) -> List<LooseEnd> {
+  proved require identical(roads.network, map.network)
+  claim every end: LooseEnd {
+    if end.is_dead_end_of(map, segment) { result.has(end) }
+  }
+
+  [segment.from, segment.to]
+    .filter(at => has_one_segment(roads, :junction(at)))
+    .map(at => LooseEnd { position: map.junctions[at].position, level: segment.level })
 }
 
 pub fn LooseEnds.are_near(self, map: StreetMap, change: Change, max_gap: Int) -> Bool {
-  proved require @are_those_of(map.network)
+  proved require @are_those_of(map)
   claim if is_by_loose_end(map, change, max_gap) { result }
 
   :join(join) = change else return false
   limit = max(max_gap, join.gap)
-  @all.any(end => {
-    end.level != join.level
-      and [join.first, join.second].any(
-        spot => map.distance_between(spot, :junction(end.at)) <= limit
-      )
-  })
+  @any_within(map.position(join.first), limit, join.level)
+    or @any_within(map.position(join.second), limit, join.level)
+}
+
+fn LooseEnds.any_within(self, point: Point, limit: Int, own_level: Int) -> Bool {
+  claim every end in @all {
+    if end.level != own_level and end.is_within(point, limit) { result }
+  }
+
+  prove every end in @all {
+    if end.is_within(point, limit) { point.x - limit <= end.position.x <= point.x + limit }
+  }
+
+  prove every end in @all {
+    if end.is_within(point, limit) { point.distance_to(end.position) <= limit }
+  }
+
+  (west, east) = (point.x - limit, point.x + limit)
+  first = @all.partition_point(end => end.position.x < west)
+  last = @all.partition_point(end => end.position.x <= east)
+  prove every index, end in @all {
+    if end.is_within(point, limit) {
+      first <= index < last and @all[first..last][index - first] == end
+    }
+  }
+
+  @all[first..last].any(end => end.level != own_level and point.distance_to(end.position) <= limit)
 }
 
 // Whether the change is a join whose ends would be closely linked, if a car could change level at

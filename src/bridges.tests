@@ -115,7 +115,7 @@ test "a far join that's ruled out gives way to a longer one from the same dead e
 test "rules out just the joins that the model does" (seed: u64) {
   map = read_map(random_split_town_text(seed, each(Layout.all)))
   roads = Roads(map.network)
-  loose_ends = LooseEnds(roads)
+  loose_ends = LooseEnds(map, roads)
   max_gap = each(0, 25, 1_00, 5_00)
   for join in model.all_joins(map, 5_00) {
     expect loose_ends.are_near(map, :join(join), max_gap)

@@ -19,13 +19,13 @@ pub type JoinRules {
   roads: read Roads,
   loose_ends: LooseEnds,
 }
-  claim identical(@roads.network, @map.network) and @loose_ends.are_those_of(@map.network)
+  claim identical(@roads.network, @map.network) and @loose_ends.are_those_of(@map)
 
 pub fn JoinRules.new(map: StreetMap, roads: Roads, max_gap: Int) -> JoinRules {
   proved require identical(roads.network, map.network)
   claim identical(result.map, map) and result.max_gap == max_gap
 
-  JoinRules { map, max_gap, roads, loose_ends: LooseEnds(roads) }
+  JoinRules { map, max_gap, roads, loose_ends: LooseEnds(map, roads) }
 }
 
 // It searches the map around a join, so ask it only of a change that's worth a trial.

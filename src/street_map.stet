@@ -31,11 +31,6 @@ pub fn StreetMap.position(self, spot: Spot) -> Point {
   }
 }
 
-// In a straight line, as seen from above.
-pub fn StreetMap.distance_between(self, one: Spot, other: Spot) -> Int {
-  @position(one).distance_to(@position(other))
-}
-
 pub fn StreetMap.meeting_offsets(self, one: SegmentId, other: SegmentId) -> List<(Int, Int)> {
   @line(one).meeting_offsets(@line(other))
 }
