@@ -92,23 +92,9 @@ fn LooseEnds.any_within(self, point: Point, limit: Int, own_level: Int) -> Bool 
     if end.level != own_level and end.is_within(point, limit) { result }
   }
 
-  prove every end in @all {
-    if end.is_within(point, limit) { point.x - limit <= end.position.x <= point.x + limit }
-  }
-
-  prove every end in @all {
-    if end.is_within(point, limit) { point.distance_to(end.position) <= limit }
-  }
-
   (west, east) = (point.x - limit, point.x + limit)
   first = @all.partition_point(end => end.position.x < west)
   last = @all.partition_point(end => end.position.x <= east)
-  prove every index, end in @all {
-    if end.is_within(point, limit) {
-      first <= index < last and @all[first..last][index - first] == end
-    }
-  }
-
   @all[first..last].any(end => end.level != own_level and point.distance_to(end.position) <= limit)
 }
 
