@@ -32,7 +32,7 @@
 - A way that changes level may double back, and may change anywhere along a stretch where two segments run together. Going from one road up to a bridge and down to another is two changes, even if all three cross at one point.
 - A gap's preferred join is between two junctions if they're within `--gap` and the level changes at neither, else from a junction to the side of a segment, else at a crossing. Its other joins of those kinds are fallbacks, even if the preferred one would only cut a corner, or breaks a limit beside a bridge.
 - A junction is joined to the side of a segment only where it's square to it, and never by a slanting link.
-- Fallbacks are tried only for a pocket or a detour that would get no plain `repair`. Each that frees the whole pocket or mends the detour is named, in the usual order and in place of any partial repairs. A fallback is never a partial repair.
+- Fallbacks are tried only for a pocket or a detour that would get no plain `repair`. Each that frees the whole pocket or mends the detour is named, in the usual order and in place of any partial repairs. A fallback is never a partial repair, unless it's also the far join of a pocket that has no other.
 - A far join, which is one that `--reach` finds, runs from a dead end of the pocket to the nearest place on a segment that's fine. If that place is a junction where the level changes, no other place on that segment is tried.
 - For a far join, the stretch where roads on different levels aren't joined is measured by `--reach` in place of `--gap`. So a wider `--reach` can take away the join of a pocket that passes over or under another road.
 - Far joins tie if they're as long to the centimetre. The dead end whose junction comes first in the file then wins, and then the segment that does.

@@ -143,6 +143,21 @@ test "but not if it's within --gap, and so was a partial repair already" {
   ]
 }
 
+test "a far join may be within --gap, if a loose end ruled out the gap's preferred join" {
+  expect repairs_beside_street("""
+    junction tip 396 2
+    segment ramp market tip two-way level 1
+    {lone_road("lane", "403 -3", "403 -100")}
+    junction yard 500 -100
+    junction farm 403 -200
+    segment drive lane-end yard one-way
+    segment track lane-end farm two-way
+    """)
+    == [
+      "partial repair: join lane at lane-top to high-3 at (403, 0), 3 m away (frees 2 of 3 segments)",
+    ]
+}
+
 test "if none frees the whole pocket, the shortest is named as a partial repair" {
   expect repairs_beside_street("{crescent}\njunction yard 550 -200\nsegment drive b yard one-way")
     == [
@@ -170,7 +185,12 @@ test "looking further only gives one join to a pocket that had nothing" (seed: u
     expect was.pocket_repairs[index].is_empty() and now.pockets[index].boundary.is_empty()
     [repair] = repairs else panic("it gets just one")
     :join(join) = repair.change else panic("it's a join")
-    expect limits.max_gap < join.gap <= limits.max_reach
+    expect join.gap <= limits.max_reach
+
+    // One that's within the gap would have been named already, unless it's a partial fallback.
+    is_partial = repair.freed_count < now.pockets[index].segments.size
+    expect join.gap > limits.max_gap
+      or (is_partial and not model.joins(map, limits.max_gap).has(join))
     expect (map.position(join.first).distance_to(map.position(join.second)) - join.gap).abs() <= 3
   }
 }
