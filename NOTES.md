@@ -33,7 +33,7 @@
 - A gap's preferred join is between two junctions if they're within `--gap` and the level changes at neither, else from a junction to the side of a segment, else at a crossing. Its other joins of those kinds are fallbacks, even if the preferred one would only cut a corner, or breaks a limit beside a bridge.
 - A junction is joined to the side of a segment only where it's square to it, and never by a slanting link.
 - Fallbacks are tried only for a pocket or a detour that would get no plain `repair`. Each that frees the whole pocket or mends the detour is named, in the usual order and in place of any partial repairs. A fallback is never a partial repair, unless it's also the far join of a pocket that has no other.
-- A far join, which is one that `--reach` finds, runs from a dead end of the pocket to the nearest place on a segment that's fine. If that place is a junction where the level changes, no other place on that segment is tried.
+- A far join, which is one that `--reach` finds, runs from a dead end of the pocket to the nearest place on a segment that's fine. If that place is a junction where the level changes, or the join breaks a limit beside a bridge, no other place on that segment is tried.
 - For a far join, the stretch where roads on different levels aren't joined is measured by `--reach` in place of `--gap`. So a wider `--reach` can take away the join of a pocket that passes over or under another road.
 - Far joins tie if they're as long to the centimetre. The dead end whose junction comes first in the file then wins, and then the segment that does.
 - Junctions that a segment already links aren't joined, even if they're 0 m apart.

@@ -184,7 +184,7 @@ A finding that isn't new is *standing*. It keeps its number, but gets just one l
 `--before` to see its repairs. A new detour also gives its points' longer drive in EARLIER, unless
 either was missing or trapped. Each direction is compared with the same direction in EARLIER. If the
 longer drive has grown by a tenth at most, and the detour is new all the same, it gives the shorter
-drive in EARLIER too.
+drive in EARLIER too. A trapped point makes no detour, so its drives aren't compared.
 
 **Lost pickup points.** A pickup point of EARLIER is *lost* if MAP lacks it, or if its coordinates are
 more than 25 m further from its named segment than they were in EARLIER:
@@ -281,7 +281,8 @@ the program stops. Given that, these are proved too:
   model's.
 - With `--before`: which edits there are, the copy that's made for each undo, and that no undo is left
   out. Also that no standing detour is called new, what's gone, a detour's earlier drives, and the whole
-  printed report. The model undoes each edit in the map's text, and reads that afresh.
+  printed report. The model undoes each edit in the map's text, and reads that afresh. Some of these
+  maps are rivers of up to 18 segments, whose one-way bridges change.
 
 **Only tested,** by examples: reading the map, and where a pickup point stands on its segment. A script
 also plants mistakes in a city-sized map, makes the suggested repairs and checks that it comes out

@@ -58,9 +58,10 @@ pub spec fn traps_nothing_new(map: StreetMap, earlier: StreetMap) -> Bool {
 // Whether its points made one of the earlier detours, and neither its longer drive, nor a drive
 // that's over the limit in either direction, has grown by more than a tenth.
 pub spec fn is_standing(detour: Detour, earlier_detours: [Detour], max_drive: Int) -> Bool {
+  drives = Drives { there: detour.route.length, back: detour.return_length }
   any was in earlier_detours {
     10 * detour.route.length <= 11 * was.route.length
-      and are_little_worse(detour.drives(), detour, was, max_drive)
+      and are_little_worse(drives, detour, was, max_drive)
   }
 }
 
