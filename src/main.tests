@@ -179,11 +179,11 @@ test "the example of --before in README.md" with scenarios {
   })
 }
 
-// Checks a map against the example in README.md.
-fn expect_since_riverside(input: Str, exit_code: u8, stdout: Str) {
+// Checks a map against an earlier one.
+fn expect_since(earlier: [u8], input: Str, exit_code: u8, stdout: Str) {
   with_tool(() => {
-    write_file("riverside.map", riverside)
-    expect run_command("- --before riverside.map", input: input)
+    write_file("earlier.map", earlier)
+    expect run_command("- --before earlier.map", input: input)
       == CommandResult { exit_code, stdout }
   })
 }
@@ -196,7 +196,7 @@ const standing_pockets = """
 
 test "an edit that ruins a detour's short direction makes it new" with scenarios {
   input = riverside.utf8_lossy().replace("segment old-bridge", "# ")
-  expect_since_riverside(input, 1, """
+  expect_since(riverside, input, 1, """
     {standing_pockets}
 
     Detour 1: ferry to station
@@ -217,7 +217,7 @@ test "an edit that ruins a detour's short direction makes it new" with scenarios
 
 test "a map that's cut short has lost its pickup points" with scenarios {
   input = riverside.utf8_lossy().cut_text("# Mill Lane").0
-  expect_since_riverside(input, 1, """
+  expect_since(riverside, input, 1, """
     Gone pocket: mill-1, mill-2, mill-3
     Gone pocket: orchard
     Gone pocket: flyover
@@ -235,7 +235,7 @@ test "a map that's cut short has lost its pickup points" with scenarios {
 test "a pickup point that's left on the wrong half of a split segment is lost" with scenarios {
   halves = "junction mid 150 0\nsegment high-0 west mid two-way\nsegment high-1 mid"
   input = riverside.utf8_lossy().replace("segment high-1 west", halves)
-  expect_since_riverside(input, 1, """
+  expect_since(riverside, input, 1, """
     {standing_pockets}
 
     Lost pickup point: ferry is 130 m from high-1
@@ -251,12 +251,162 @@ test "a point that's 25 m further off, an added one and a longer short drive pas
     .replace("clinic 300 -150", "clinic 300 -175")
     .replace("old-bridge-1 west quay-west", "old-bridge-1 west pier")
     .replace("old-bridge-2 west quay-west", "old-bridge-2 pier quay-west")
-  expect_since_riverside("{input}junction pier -175 60\npickup school 500 90 on high-3", 0, """
+  expect_since(riverside, "{input}junction pier -175 60\npickup school 500 90 on high-3", 0, """
     {standing_pockets}
     Standing detour 1: station to ferry
 
     Checked 12 segments and 5 pickup points, and found 3 pockets and 1 detour.
     Since the earlier map: 0 new, 4 standing, 0 gone.
+
+    """)
+}
+
+test "a name may be used above its own line, in a file with CR LF and comments" with scenarios {
+  pickups = """
+    # Names may be used above their own lines.
+    pickup ferry 20 0 on high-1  # by the slipway
+    pickup inn 120 4 on high-1
+    """
+  input = (pickups.lines() + long_street.lines().reversed()).join("\r\n") + "\r\n"
+  stdout = "Checked 3 segments and 2 pickup points, and found 0 pockets and 0 detours.\n"
+  with_tool(() => {
+    expect run_command("-", input: input) == CommandResult { stdout }
+  })
+}
+
+test "a map whose coordinates are degrees is refused" with scenarios {
+  input = "junction west -0.14 51.50\njunction east -0.12 51.52\nsegment mall west east two-way\n"
+  with_tool(() => {
+    result = run_command("-", input: input)
+    expect result.exit_code == 2 and result.stdout == "" and result.stderr.contains("degrees")
+  })
+}
+
+test "a pocket with two mistakes gets a partial repair, by a reversal or a far join"
+    with scenarios {
+  input = """
+    {long_street}
+    junction mill 200 -150
+    junction forge 400 -150
+    junction tip 400 -250
+    segment mill-1 market mill one-way
+    segment mill-2 forge mill one-way
+    segment mill-3 forge church one-way
+    segment tip-road forge tip one-way
+    junction crescent-a 500 -8
+    junction crescent-b 550 -80
+    junction crescent-c 600 -12
+    junction yard 550 -200
+    segment crescent-1 crescent-a crescent-b two-way
+    segment crescent-2 crescent-b crescent-c two-way
+    segment drive crescent-b yard one-way
+    """
+  stdout = """
+    Pocket 1: no way through
+      segments: mill-1, mill-2, mill-3, tip-road
+      boundary at market: inside mill-1; outside high-1, high-2
+      boundary at church: inside mill-3; outside high-2, high-3
+      partial repair: reverse mill-2, to run from mill to forge (frees 3 of 4 segments)
+
+    Pocket 2: no entrance or exit
+      segments: crescent-1, crescent-2, drive
+      boundary: none, as it meets the main network nowhere
+      partial repair: join crescent-1 at crescent-a to high-3 at (500, 0), 8 m away (frees 2 of 3 segments)
+
+    Checked 10 segments and 0 pickup points, and found 2 pockets and 0 detours.
+
+    """
+  with_tool(() => {
+    expect run_command("-", input: input) == CommandResult { exit_code: 1, stdout }
+  })
+}
+
+// A quay faces the high street across a river, and their only bridge is at the east end.
+const quayside = """
+  {long_street}
+  junction quay-west 0 120
+  junction quay-east 1000 120
+  junction depot 1100 0
+  segment quay quay-west quay-east two-way
+  segment new-bridge east quay-east two-way
+  segment depot-road east depot two-way
+  pickup ferry 20 0 on high-1
+  """
+
+const station = "pickup station 20 120 on quay"
+const old_bridge = "segment old-bridge west quay-west two-way"
+
+test "a detour's repairs are listed with the shortest drive first" with scenarios {
+  wider = "{quayside}\n{station}".replace("120", "160")
+  input = """
+    {wider}
+    segment old-bridge west quay-west one-way
+    segment toll-bridge church quay-west one-way level 1
+    junction ford-end 400 157
+    segment ford church ford-end two-way
+    """
+  stdout = """
+    Detour 1: station to ferry
+      160 m apart, but 2,120 m by road, and 200 m back
+      route: quay, new-bridge, high-3, high-2, high-1
+      boundary: the short way goes against one-way old-bridge
+      repair: reverse old-bridge, to run from quay-west to west (the longer drive becomes 831 m)
+      repair: reverse toll-bridge, to run from quay-west to church (the longer drive becomes 831 m)
+      repair: join ford at ford-end to quay at (400, 160), 3 m away (the longer drive becomes 920 m)
+
+    Checked 9 segments and 2 pickup points, and found 0 pockets and 1 detour.
+
+    """
+  with_tool(() => {
+    expect run_command("- --near 160", input: input) == CommandResult { exit_code: 1, stdout }
+  })
+}
+
+test "a detour is gone once a bridge is added" with scenarios {
+  earlier = "{quayside}\n{station}"
+  expect_since(earlier, "{earlier}\n{old_bridge}", 0, """
+    Gone detour: ferry to station
+
+    Checked 7 segments and 2 pickup points, and found 0 pockets and 0 detours.
+    Since the earlier map: 0 new, 0 standing, 1 gone.
+
+    """)
+}
+
+test "a renamed pickup point is lost, and comes after the new findings" with scenarios {
+  town = "{quayside}\n{station}\n{old_bridge}"
+  input = "{town}\nban high-1 onto old-bridge at west\npickup tavern 700 0 on high-3"
+  expect_since("{town}\npickup inn 700 0 on high-3", input, 1, """
+    Detour 1: ferry to station
+      120 m apart, but 2,080 m by road, and 160 m back
+      route: high-1, high-2, high-3, new-bridge, quay
+      boundary: the short way takes the banned turn high-1 onto old-bridge at west
+      no single reversed direction or missing join mends it
+      longer drive before: 160 m
+      undo: lift the ban high-1 onto old-bridge at west
+
+    Lost pickup point: inn is missing
+
+    Checked 7 segments and 3 pickup points, and found 0 pockets and 1 detour.
+    Since the earlier map: 2 new, 0 standing, 0 gone.
+
+    """)
+}
+
+test "a trapped point's drives aren't compared" with scenarios {
+  input = """
+    {quayside}
+    junction gate -20 140
+    segment siding quay-west gate one-way
+    pickup station -10 130 on siding
+    junction pier 0 200
+    segment pier quay-west pier two-way
+    """
+  expect_since("{input}\n{old_bridge}", input, 0, """
+    Standing pocket 1: siding
+
+    Checked 8 segments and 2 pickup points, and found 1 pocket and 0 detours.
+    Since the earlier map: 0 new, 1 standing, 0 gone.
 
     """)
 }
