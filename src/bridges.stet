@@ -1,10 +1,9 @@
 // Keeps joins away from bridges and tunnels, where a map can't always say what's an approach.
 import ./changes { Change }
-import ./corners { has_one_segment, is_dead_end }
 import ./geometry { Point }
 import ./network { Place, Segment, SegmentId, Spot }
 import ./overpasses { share_a_junction }
-import ./roads { Roads }
+import ./roads { Roads, is_dead_end_in }
 import ./street_map { StreetMap }
 import ./ways { Ways, has_way_within }
 
@@ -32,7 +31,7 @@ spec fn LooseEnd.is_on(self, map: StreetMap) -> Bool {
 spec fn LooseEnd.is_dead_end_of(self, map: StreetMap, segment: Segment) -> Bool {
   opaque
   segment.level == @level and any at in [segment.from, segment.to] {
-    is_dead_end(map.network, :junction(at)) and map.junctions.get(at)?.position == @position
+    is_dead_end_in(map.network, :junction(at)) and map.junctions.get(at)?.position == @position
   }
 }
 
@@ -73,7 +72,7 @@ fn dead_ends_of(map: StreetMap, roads: Roads, segment: Segment) -> List<LooseEnd
   }
 
   [segment.from, segment.to]
-    .filter(at => has_one_segment(roads, :junction(at)))
+    .filter(at => roads.is_dead_end(:junction(at)))
     .map(at => LooseEnd { position: map.junctions[at].position, level: segment.level })
 }
 

@@ -1,7 +1,7 @@
 // Tells a missing join from one that would only cut a corner between roads that already meet.
 import ./changes { Change }
 import ./network { Network, Spot }
-import ./roads { Roads }
+import ./roads { Roads, is_dead_end_in }
 import ./ways { Ways, has_way_within }
 
 // A way by road is short if it's at most this many times the gap that's allowed. A road that ends
@@ -14,19 +14,9 @@ const short_way_from_dead_end_in_gaps = 2
 pub spec fn is_corner_cut(network: Network, change: Change, max_gap: Int) -> Bool {
   opaque
   :join(join) = change else return false
-  has_dead_end = is_dead_end(network, join.first) or is_dead_end(network, join.second)
+  has_dead_end = is_dead_end_in(network, join.first) or is_dead_end_in(network, join.second)
   limit = if has_dead_end { 2 * max_gap } else { 20 * max_gap }
   join.gap != 0 and has_way_within(network, join.first, join.second, limit)
-}
-
-// Whether the spot is a junction that just one segment names.
-pub spec fn is_dead_end(network: Network, spot: Spot) -> Bool {
-  :junction(at) = spot else return false
-  any only in 0..network.segments.size {
-    every id, segment in network.segments {
-      (segment.from == at or segment.to == at) == (id == only)
-    }
-  }
 }
 
 pub fn cuts_corner(roads: Roads, change: Change, max_gap: Int) -> Bool {
@@ -34,13 +24,7 @@ pub fn cuts_corner(roads: Roads, change: Change, max_gap: Int) -> Bool {
 
   :join(join) = change else return false
   if join.gap == 0 { return false }
-  has_dead_end = has_one_segment(roads, join.first) or has_one_segment(roads, join.second)
+  has_dead_end = roads.is_dead_end(join.first) or roads.is_dead_end(join.second)
   limit = max_gap * if has_dead_end { short_way_from_dead_end_in_gaps } else { short_way_in_gaps }
   Ways(roads, join.first, limit).length_to(join.second) is some(length) and length <= limit
-}
-
-pub fn has_one_segment(roads: Roads, spot: Spot) -> Bool {
-  claim result == is_dead_end(roads.network, spot)
-
-  spot is :junction(at) and Set.of(roads.segments_at(at)).size == 1
 }

@@ -65,7 +65,7 @@ fn Search.best_join(self, pocket: Pocket) -> Join? {
 fn dead_ends(roads: Roads, pocket: Pocket) -> List<JunctionId> {
   pocket.segments
     .flat_map(id => [roads.network.segments[id].from, roads.network.segments[id].to])
-    .filter(end => roads.segments_at(end).size == 1)
+    .filter(end => roads.is_dead_end(:junction(end)))
 }
 
 // Returns the shortest join to a segment that's fine, among those that the levels and the rules

@@ -52,6 +52,16 @@ pub spec fn is_legal_turn(network: Network, lane: Int, next: Int) -> Bool {
   meets and not is_wrong_way and not is_banned and (lane / 2 != next / 2 or is_only_road)
 }
 
+// Whether the spot is a junction that just one segment names.
+pub spec fn is_dead_end_in(network: Network, spot: Spot) -> Bool {
+  :junction(at) = spot else return false
+  any only in 0..network.segments.size {
+    every id, segment in network.segments {
+      (segment.from == at or segment.to == at) == (id == only)
+    }
+  }
+}
+
 // Whether `starting` leads from each junction to just the lanes that start there.
 spec fn lists_starts(starting: Graph, network: Network) -> Bool {
   2 * network.segments.size <= starting.node_count
@@ -113,6 +123,12 @@ pub fn Roads.segments_at(self, junction: JunctionId) -> List<SegmentId> {
   lanes = @starting.successors(junction)
   proof finds_both_ends(@starting, @network, junction)
   lanes.map(lane => segment_of(lane))
+}
+
+pub fn Roads.is_dead_end(self, spot: Spot) -> Bool {
+  claim result == is_dead_end_in(@network, spot)
+
+  spot is :junction(at) and has_one_segment(@network, @starting, at)
 }
 
 pub fn is_open(network: Network, lane: Lane) -> Bool {
@@ -189,20 +205,23 @@ fn may_turn(network: Network, starting: Graph, lane: Lane, next: Lane, has_bans:
 
   at = end_of(network, lane)
   if not is_open(network, lane) or not is_open(network, next) { return false }
-  if next == opposite(lane) and not is_dead_end(network, starting, at, segment_of(lane)) {
-    return false
-  }
+
+  // If cars could turn round anywhere, most banned turns could be undone at the next junction, and
+  // the traps that they cause would be missed.
+  if next == opposite(lane) and not has_one_segment(network, starting, at) { return false }
 
   not (has_bans and network.bans.has(Ban { from: segment_of(lane), onto: segment_of(next), at }))
 }
 
-fn is_dead_end(network: Network, starting: Graph, at: JunctionId, own: SegmentId) -> Bool {
-  proved require lists_starts(starting, network), at < starting.node_count
-  claim result
-    == every id, other in network.segments { id == own or (other.from != at and other.to != at) }
+// The test for a dead end. It isn't a method, since the turns need it before there are any Roads.
+fn has_one_segment(network: Network, starting: Graph, at: JunctionId) -> Bool {
+  proved require lists_starts(starting, network)
+  claim result == is_dead_end_in(network, :junction(at))
 
+  lanes = starting.successors(at)
   proof finds_both_ends(starting, network, at)
-  starting.successors(at).all(lane => segment_of(lane) == own)
+  only = segment_of(lanes.first() else return false)
+  lanes.all(lane => segment_of(lane) == only)
 }
 
 proof fn finds_both_ends(starting: Graph, network: Network, at: JunctionId) {
