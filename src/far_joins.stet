@@ -2,12 +2,12 @@
 import cores
 import graph { Graph }
 import ./access { Access }
+import ./bridges { Overpasses }
 import ./join_rules { JoinRules }
 import ./joins { Join, NearMiss, join_on_one_level, keeps_to_one_level, segments_on }
 import ./geometry { Line }
 import ./line_index { LineIndex }
 import ./network { JunctionId, SegmentId }
-import ./overpasses { Overpasses }
 import ./pockets { Pocket }
 import ./roads { Roads, lanes_of, opposite }
 import ./street_map { StreetMap }

@@ -43,13 +43,6 @@ pub fn Line.distance_to(self, point: Point) -> Int {
   @distance_beside(point) else min(@start.distance_to(point), @end.distance_to(point))
 }
 
-// Whether the lines cross or touch.
-pub fn Line.meets(self, other: Line) -> Bool {
-  @crossing_offset(other) is not none
-    or [other.start, other.end].any(end => @distance_to(end) == 0)
-    or [@start, @end].any(end => other.distance_to(end) == 0)
-}
-
 // Returns how far along each line they cross or touch. Where they run together, it gives just the
 // ends of that stretch.
 pub fn Line.meeting_offsets(self, other: Line) -> List<(Int, Int)> {

@@ -1,8 +1,8 @@
 // Finds the roads that almost join, or that cross without joining, on the same level.
+import ./bridges { Overpasses }
 import ./geometry { Line, Point }
 import ./line_index { LineIndex }
 import ./network { JunctionId, Network, Place, Segment, SegmentId, Spot }
-import ./overpasses { Overpasses }
 import ./roads { Roads }
 import ./street_map { StreetMap }
 
