@@ -4,7 +4,7 @@ import ./access { Access }
 import ./changes { Change }
 import ./detours { Detour }
 import ./edits { is_made, is_same_place }
-import ./join_rules { JoinRules, keeps_limits }
+import ./join_rules { JoinRules, avoids_corners_and_bridges }
 import ./network { Ban, JunctionId, Network, Place, Spot }
 import ./roads { Roads }
 import ./routes { Router, has_drive_within }
@@ -57,7 +57,7 @@ pub fn repair_detours(
   claim every index, shortcuts in result {
     every shortcut in shortcuts {
       (changes.has(shortcut.change) or fallbacks.has(shortcut.change))
-        and keeps_limits(rules.map, shortcut.change, rules.max_gap)
+        and avoids_corners_and_bridges(rules.map, shortcut.change, rules.max_gap)
         and mends_detour(roads.network, detours[index], shortcut, max_drive)
     }
   }
@@ -90,7 +90,7 @@ fn find_shortcuts(
   claim every index, shortcuts in result {
     every shortcut in shortcuts {
       changes.has(shortcut.change)
-        and keeps_limits(rules.map, shortcut.change, rules.max_gap)
+        and avoids_corners_and_bridges(rules.map, shortcut.change, rules.max_gap)
         and mends_detour(roads.network, detours[index], shortcut, max_drive)
     }
   }

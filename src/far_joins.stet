@@ -3,55 +3,44 @@ import cores
 import graph { Graph }
 import ./access { Access }
 import ./bridges { Overpasses }
-import ./join_rules { JoinRules }
-import ./joins { Join, NearMiss, join_on_one_level, keeps_to_one_level, segments_on }
 import ./geometry { Line }
-import ./line_index { LineIndex }
+import ./join_rules { JoinRules, keeps_to_one_level }
+import ./joins { Join, NearMiss }
 import ./network { JunctionId, SegmentId }
 import ./pockets { Pocket }
 import ./roads { Roads, lanes_of, opposite }
 import ./street_map { StreetMap }
 
-// What the searches of all the pockets share. `index` holds the line of every segment.
-type Search {
-  map: read StreetMap,
-  roads: read Roads,
-  access: read Access,
-  rules: read JoinRules,
-  index: LineIndex,
-  turns_back: Graph,
-  max_reach: Int,
-}
+// What the searches of all the pockets share.
+type Search { access: read Access, rules: read JoinRules, turns_back: Graph, max_reach: Int }
 
 // Returns one join for each pocket that has any, for a trial to confirm. The pockets have to be
 // ones with no boundary.
 pub fn find_far_joins(
-  map: StreetMap,
-  roads: Roads,
+  rules: JoinRules,
   access: Access,
   pockets: [Pocket],
-  rules: JoinRules,
   max_reach: Int,
 ) -> List<Join> {
   claim every join in result {
-    keeps_to_one_level(roads.network, join) and join.gap <= max_reach
+    keeps_to_one_level(rules.map.network, join) and join.gap <= max_reach
   }
 
   if pockets.is_empty() or not access.is_main.has(true) { return [] }
-  index = LineIndex(List.filled_by(map.network.segments.size, id => map.line(id)))
-  turns_back = roads.turns.reversed()
-  search = Search { map, roads, access, rules, index, turns_back, max_reach }
+  search = Search { access, rules, turns_back: rules.roads.turns.reversed(), max_reach }
   cores.map(pockets, pocket => search.best_join(pocket)).filter_map(join => join)
 }
 
 // Returns the shortest join that frees the whole pocket, or else the shortest that frees any of it.
 fn Search.best_join(self, pocket: Pocket) -> Join? {
   claim if result is some(join) {
-    keeps_to_one_level(@roads.network, join) and join.gap <= @max_reach
+    keeps_to_one_level(@rules.map.network, join) and join.gap <= @max_reach
   }
 
-  overpasses = Overpasses.around(@map, @roads, @index, pocket.segments, @max_reach)
-  choices = dead_ends(@roads, pocket).filter_map(end => (end, try @nearest_join(end, overpasses)))
+  overpasses =
+    Overpasses.around(@rules.map, @rules.roads, @rules.index, pocket.segments, @max_reach)
+  choices =
+    dead_ends(@rules.roads, pocket).filter_map(end => (end, try @nearest_join(end, overpasses)))
   var partial: Join? = none
   for (end, join) in choices.sorted_by(((end, join)) => (join.gap, end)) {
     freed_count = @count_freed_from(end, pocket)
@@ -72,18 +61,15 @@ fn dead_ends(roads: Roads, pocket: Pocket) -> List<JunctionId> {
 // allow. In a tie, it's to the first such segment.
 fn Search.nearest_join(self, end: JunctionId, overpasses: Overpasses) -> Join? {
   claim if result is some(join) {
-    keeps_to_one_level(@roads.network, join) and join.gap <= @max_reach
+    keeps_to_one_level(@rules.map.network, join) and join.gap <= @max_reach
   }
 
-  position = @map.junctions[end].position
-  nearby = @index.near(Line { start: position, end: position }, @max_reach)
+  position = @rules.map.junctions[end].position
+  nearby = @rules.index.near(Line { start: position, end: position }, @max_reach)
   joins = nearby.filter_map(segment => {
     if @access.is_trapped(segment) { return none }
-    miss = nearest_miss(@map, end, segment)
-    if miss.gap > @max_reach { return none }
-    (first, second) = (segments_on(@roads, miss.first), segments_on(@roads, miss.second))
-    if overpasses.separate(first, second) { return none }
-    join_on_one_level(@roads, miss)
+    miss = nearest_miss(@rules.map, end, segment)
+    if miss.gap > @max_reach { none } else { @rules.join_across(miss, overpasses) }
   })
 
   joins.sorted_by(join => join.gap).first_where(join => @rules.allow(:join(join)))
@@ -107,9 +93,10 @@ fn nearest_miss(map: StreetMap, id: JunctionId, segment: SegmentId) -> NearMiss 
 // segments that a car can use on a trip from this dead end and back. Counting those here leaves one
 // trial for each pocket, however many dead ends it has and however many streets are within reach.
 fn Search.count_freed_from(self, end: JunctionId, pocket: Pocket) -> Int {
-  [way_in] = @roads.lanes_from(:junction(end)) else panic("one lane starts at a dead end")
+  [way_in] = @rules.roads.lanes_from(:junction(end)) else panic("one lane starts at a dead end")
 
   // allow(slow-guard): Each search has just one start.
-  (can_enter, can_leave) = (@roads.turns.reached([way_in]), @turns_back.reached([opposite(way_in)]))
+  (can_enter, can_leave) =
+    (@rules.roads.turns.reached([way_in]), @turns_back.reached([opposite(way_in)]))
   pocket.segments.count(id => lanes_of(id).any(lane => can_enter[lane] and can_leave[lane]))
 }

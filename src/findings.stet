@@ -5,9 +5,8 @@ import ./circuits { is_trapped_in }
 import ./detour_repairs { Shortcut, mends_detour, repair_detours }
 import ./detours { Detour, find_detours, is_detour, names_real_signs }
 import ./far_joins { find_far_joins }
-import ./join_rules { JoinRules, keeps_limits }
-import ./joins { find_joins, keeps_to_one_level }
-import ./network { Network }
+import ./join_rules { JoinRules, may_suggest }
+import ./joins { find_joins }
 import ./pocket_repairs { Repair, mends_pocket, repair_pockets }
 import ./pockets { Pocket, find_pockets, is_well_described }
 import ./roads { Roads }
@@ -32,10 +31,6 @@ pub data Findings {
 }
 
 pub fn Findings.is_empty(self) -> Bool { @pockets.is_empty() and @detours.is_empty() }
-
-spec fn respects_levels(network: Network, change: Change) -> Bool {
-  if change is :join(join) { keeps_to_one_level(network, join) } else { true }
-}
 
 // Whether the roads and the access are those of this map, and so are the pockets and the detours.
 pub spec fn Findings.are_true_of(self, map: StreetMap, limits: Limits) -> Bool {
@@ -73,11 +68,6 @@ pub spec fn Findings.have_sound_repairs(self, map: StreetMap, limits: Limits) ->
           and mends_detour(map.network, @detours[index], shortcut, limits.max_drive)
       }
     }
-}
-
-// No repair joins roads on different levels, or breaks a limit on corners or bridges.
-spec fn may_suggest(map: StreetMap, change: Change, max_gap: Int) -> Bool {
-  respects_levels(map.network, change) and keeps_limits(map, change, max_gap)
 }
 
 // Only a pocket that meets the main network nowhere may get a join that's longer than the gap.
@@ -130,10 +120,10 @@ pub fn Findings.add_repairs(
     detour_repairs: @detour_repairs,
   })
 
-  joins = find_joins(map, @roads, limits.max_gap)
+  rules = JoinRules(map, @roads, limits.max_gap)
+  joins = find_joins(rules)
   changes = reversals(map.network) + joins.preferred.map(join => Change.join(join))
   fallbacks = joins.fallbacks.map(join => Change.join(join))
-  rules = JoinRules(map, @roads, limits.max_gap)
 
   pockets = pocket_indexes.map(index => @pockets[index])
   var repairs = repair_pockets(@roads, @access, pockets, changes, fallbacks, rules)
@@ -177,7 +167,7 @@ fn add_far_repairs(
     .filled_by(pockets.size, index => index)
     .filter(index => pockets[index].boundary.is_empty() and repairs[index].is_empty())
   stranded = indexes.map(index => pockets[index])
-  joins = find_far_joins(map, roads, access, stranded, rules, limits.max_reach)
+  joins = find_far_joins(rules, access, stranded, limits.max_reach)
   changes = joins.map(join => Change.join(join))
   tried = repair_pockets(roads, access, stranded, changes, [], rules)
   for position, index in indexes { repairs[index] = tried[position] }

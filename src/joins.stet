@@ -1,8 +1,9 @@
 // Finds the roads that almost join, or that cross without joining, on the same level.
 import ./bridges { Overpasses }
 import ./geometry { Line, Point }
+import ./join_rules { JoinRules, keeps_to_one_level }
 import ./line_index { LineIndex }
-import ./network { JunctionId, Network, Place, Segment, SegmentId, Spot }
+import ./network { JunctionId, Place, SegmentId, Spot }
 import ./roads { Roads }
 import ./street_map { StreetMap }
 
@@ -17,53 +18,20 @@ pub data Joins { preferred: List<Join> = [], fallbacks: List<Join> = [] }
 // Two spots that are close together when seen from above.
 pub data NearMiss { first: Spot, second: Spot, gap: Int, is_fallback: Bool = false }
 
-// Whether every segment that the join would link, at either end, is on the join's level.
-pub spec fn keeps_to_one_level(network: Network, join: Join) -> Bool {
-  every id, segment in network.segments {
-    if is_on(id, segment, join.first) or is_on(id, segment, join.second) {
-      segment.level == join.level
-    }
-  }
-}
+pub fn find_joins(rules: JoinRules) -> Joins {
+  claim every join in result.preferred { keeps_to_one_level(rules.map.network, join) }
+  claim every join in result.fallbacks { keeps_to_one_level(rules.map.network, join) }
+  claim every join in result.preferred { join.gap <= max(rules.max_gap, 0) }
+  claim every join in result.fallbacks { join.gap <= max(rules.max_gap, 0) }
 
-spec fn is_on(id: Int, segment: Segment, spot: Spot) -> Bool {
-  match spot {
-    :junction(at) => segment.from == at or segment.to == at
-    :along(place) => place.segment == id
-  }
-}
-
-pub fn find_joins(map: StreetMap, roads: Roads, max_gap: Int) -> Joins {
-  claim every join in result.preferred { keeps_to_one_level(roads.network, join) }
-  claim every join in result.fallbacks { keeps_to_one_level(roads.network, join) }
-  claim every join in result.preferred { join.gap <= max(max_gap, 0) }
-  claim every join in result.fallbacks { join.gap <= max(max_gap, 0) }
-
-  lines = List.filled_by(map.network.segments.size, id => map.line(id))
-  index = LineIndex(lines)
-  overpasses = Overpasses(map, roads, index, max_gap)
+  overpasses = Overpasses(rules.map, rules.roads, rules.index, rules.max_gap)
   var joins = Joins {}
-  for miss in near_misses(map, roads, index, max_gap) {
-    (first, second) = (segments_on(roads, miss.first), segments_on(roads, miss.second))
-    if overpasses.separate(first, second) { continue }
-    join = join_on_one_level(roads, miss) else continue
+  for miss in near_misses(rules.map, rules.roads, rules.index, rules.max_gap) {
+    join = rules.join_across(miss, overpasses) else continue
     if miss.is_fallback { joins.fallbacks.push(join) } else { joins.preferred.push(join) }
   }
 
   joins
-}
-
-// A junction where the level changes is never joined. The road that passes under a short bridge may
-// come close to its foot, and a join there would lead straight onto the bridge.
-pub fn join_on_one_level(roads: Roads, miss: NearMiss) -> Join? {
-  claim if result is some(join) {
-    keeps_to_one_level(roads.network, join) and join.gap == miss.gap
-  }
-
-  segments = segments_on(roads, miss.first) + segments_on(roads, miss.second)
-  level = roads.network.segments[segments[0]].level
-  if segments.any(segment => roads.network.segments[segment].level != level) { return none }
-  Join { first: miss.first, second: miss.second, gap: miss.gap, level }
 }
 
 pub fn segments_on(roads: Roads, spot: Spot) -> List<SegmentId> {

@@ -1,7 +1,12 @@
 import random
 import ./map_file { read_map }
 import ./model { touches }
+import ./network { Segment }
 import ./samples { Layout, high_street_with, random_town }
+
+fn joins_in(map: StreetMap, max_gap: Int) -> Joins {
+  find_joins(JoinRules(map, Roads(map.network), max_gap))
+}
 
 // Lists the joins of up to 5 m when a street runs from E to a junction X at the given position. Any
 // fallbacks come after the word "else".
@@ -9,7 +14,7 @@ fn joins_with_end_at(position: Str, more: [Str] = []) -> Text {
   lines: List<Str> = ["segment ex E X two-way"]
   junction = "junction X {position}"
   map = high_street_with(lines + more + [junction[..]])
-  joins = find_joins(map, Roads(map.network), 5_00)
+  joins = joins_in(map, 5_00)
   preferred = join_list(map, joins.preferred)
   if joins.fallbacks.is_empty() {
     preferred
@@ -56,7 +61,7 @@ test "a street that touches a slanting one is joined to it even with no gap allo
     "junction Z 0 -200",
     "segment xz X Z two-way",
   ])
-  expect find_joins(map, Roads(map.network), 0).both().map(join => join.gap) == [0]
+  expect joins_in(map, 0).both().map(join => join.gap) == [0]
 }
 
 test "streets that cross are joined where they cross" {
@@ -127,7 +132,7 @@ test "finds the same joins as the model, in the same places" (seed: u64) {
   max_gap = each(0, 1_00, 5_00)
   preferred = model.joins(map, max_gap)
   fallbacks = model.all_joins(map, max_gap).filter(join => not preferred.has(join))
-  expect find_joins(map, Roads(map.network), max_gap) == Joins { preferred, fallbacks }
+  expect joins_in(map, max_gap) == Joins { preferred, fallbacks }
 }
 
 // The model follows the rules for listing a gap once, and would share a hole in them. The tests
@@ -175,7 +180,7 @@ fn space_between(map: StreetMap, one: Segment, other: Segment) -> F64 {
 
 test "a join is as long as it says, and never over the limit" (seed: u64) {
   map = random_town(seed, each(Layout.all))
-  for join in find_joins(map, Roads(map.network), 5_00).both() {
+  for join in joins_in(map, 5_00).both() {
     length = spot_vector(map, join.first).distance_to(spot_vector(map, join.second))
     expect 0 <= join.gap <= 5_00 and (length - F64(join.gap)).abs() < 3.0
   }
@@ -184,7 +189,7 @@ test "a join is as long as it says, and never over the limit" (seed: u64) {
 test "two roads on one level that come close are joined, or have a reason not to be" (seed: u64) {
   map = random_town(seed, each(Layout.all))
   network = map.network
-  joins = find_joins(map, Roads(network), 2_00).preferred
+  joins = joins_in(map, 2_00).preferred
   passing = model.overpasses(map, 2_00)
   for id, one in network.segments {
     for other_id, other in network.segments[..id] {
@@ -246,7 +251,7 @@ test "roads that cross are joined only if they cross on one level, however drawn
   )
 
   roads = Roads(map.network)
-  is_joined = find_joins(map, roads, each(0, 5_00, 20_00)).both().any(join => {
+  is_joined = joins_in(map, each(0, 5_00, 20_00)).both().any(join => {
     ids = segments_on(roads, join.first) + segments_on(roads, join.second)
     ["a", "b"].all(road => ids.any(id => map.segment_names[id].starts_with(road)))
   })

@@ -4,7 +4,7 @@ import ./access { Access }
 import ./changes { Change }
 import ./edits { is_made }
 import ./first_circuit { might_make_circuit }
-import ./join_rules { JoinRules, keeps_limits }
+import ./join_rules { JoinRules, avoids_corners_and_bridges }
 import ./network { Network, SegmentId, Spot }
 import ./pockets { Pocket }
 import ./roads { Roads, is_open, lanes_of, segment_of }
@@ -41,7 +41,7 @@ pub fn repair_pockets(
   claim every index, repairs in result {
     every repair in repairs {
       (changes.has(repair.change) or fallbacks.has(repair.change))
-        and keeps_limits(rules.map, repair.change, rules.max_gap)
+        and avoids_corners_and_bridges(rules.map, repair.change, rules.max_gap)
         and mends_pocket(roads.network, pockets[index], repair)
     }
   }
@@ -80,7 +80,7 @@ fn best_repairs(
   claim every index, repairs in result {
     every repair in repairs {
       changes.has(repair.change)
-        and keeps_limits(rules.map, repair.change, rules.max_gap)
+        and avoids_corners_and_bridges(rules.map, repair.change, rules.max_gap)
         and mends_pocket(roads.network, pockets[index], repair)
     }
   }
