@@ -4,8 +4,9 @@ import ./access { Access }
 import ./changes { Change }
 import ./detours { Detour }
 import ./edits { is_made, is_same_place }
-import ./join_rules { JoinRules, avoids_corners_and_bridges }
+import ./join_rules { avoids_corners_and_bridges }
 import ./network { Ban, JunctionId, Network, Place, Spot }
+import ./repair_search { RepairSearch }
 import ./roads { Roads }
 import ./routes { Router, has_drive_within }
 import ./trial { traps_nothing, try_change }
@@ -44,64 +45,51 @@ pub spec fn mends_detour(
 
 // Returns, for each detour, the changes that mend it, or if there are none, the fallbacks that do.
 pub fn repair_detours(
-  roads: Roads,
-  access: Access,
+  search: RepairSearch,
   detours: [Detour],
   changes: [Change],
   fallbacks: [Change],
-  rules: JoinRules,
   max_drive: Int,
 ) -> List<List<Shortcut>> {
-  proved require access.is_right_for(roads.network)
   claim result.size == detours.size
   claim every index, shortcuts in result {
     every shortcut in shortcuts {
       (changes.has(shortcut.change) or fallbacks.has(shortcut.change))
-        and avoids_corners_and_bridges(rules.map, shortcut.change, rules.max_gap)
-        and mends_detour(roads.network, detours[index], shortcut, max_drive)
+        and avoids_corners_and_bridges(search.map(), shortcut.change, search.max_gap())
+        and mends_detour(search.map().network, detours[index], shortcut, max_drive)
     }
   }
 
-  var repairs = find_shortcuts(roads, access, detours, changes, rules, max_drive)
+  var repairs = find_shortcuts(search, detours, changes, max_drive)
   unmended = List.filled_by(detours.size, index => index).filter(index => repairs[index].is_empty())
-  retried = find_shortcuts(
-    roads,
-    access,
-    unmended.map(index => detours[index]),
-    fallbacks,
-    rules,
-    max_drive,
-  )
+  retried = find_shortcuts(search, unmended.map(index => detours[index]), fallbacks, max_drive)
   for position, index in unmended { repairs[index] = retried[position] }
   repairs
 }
 
 // Returns, for each detour, the changes that bring both of its drives within its target.
 fn find_shortcuts(
-  roads: Roads,
-  access: Access,
+  search: RepairSearch,
   detours: [Detour],
   changes: [Change],
-  rules: JoinRules,
   max_drive: Int,
 ) -> List<List<Shortcut>> {
-  proved require access.is_right_for(roads.network)
   claim result.size == detours.size
   claim every index, shortcuts in result {
     every shortcut in shortcuts {
       changes.has(shortcut.change)
-        and avoids_corners_and_bridges(rules.map, shortcut.change, rules.max_gap)
-        and mends_detour(roads.network, detours[index], shortcut, max_drive)
+        and avoids_corners_and_bridges(search.map(), shortcut.change, search.max_gap())
+        and mends_detour(search.map().network, detours[index], shortcut, max_drive)
     }
   }
 
   if detours.is_empty() or changes.is_empty() { return List.filled(detours.size, []) }
 
   // Neighbouring detours often have one cause, so each change is made once, for all of them.
-  hopeful =
-    shortlist(roads, detours, changes, max_drive).filter(((change, _)) => rules.allow(change))
+  hopeful = shortlist(search.roads(), detours, changes, max_drive)
+    .filter(((change, _)) => search.rules.allow(change))
   outcomes = cores.map(hopeful, ((change, indexes)) => {
-    try_on_detours(roads.network, access, detours, indexes, change)
+    try_on_detours(search.map().network, search.access, detours, indexes, change)
   })
 
   var repairs = List.filled(detours.size, List<Shortcut>())

@@ -1,3 +1,4 @@
+import ./access { Access }
 import ./findings { Limits, check }
 import ./map_file { read_map }
 import ./model
@@ -203,6 +204,6 @@ test "chooses the join that the model does by trying them all" (seed: u64) {
   roads = Roads(map.network)
   access = Access(roads)
   pockets = find_pockets(roads, access).filter(pocket => pocket.boundary.is_empty())
-  expect find_far_joins(JoinRules(map, roads, max_gap), access, pockets, max_reach)
+  expect find_far_joins(RepairSearch(map, roads, access, max_gap), pockets, max_reach)
     == pockets.filter_map(pocket => model.far_repair(map, pocket.segments, max_gap, max_reach)?.0)
 }

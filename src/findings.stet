@@ -5,10 +5,11 @@ import ./circuits { is_trapped_in }
 import ./detour_repairs { Shortcut, mends_detour, repair_detours }
 import ./detours { Detour, find_detours, is_detour, names_real_signs }
 import ./far_joins { find_far_joins }
-import ./join_rules { JoinRules, may_suggest }
+import ./join_rules { may_suggest }
 import ./joins { find_joins }
 import ./pocket_repairs { Repair, mends_pocket, repair_pockets }
 import ./pockets { Pocket, find_pockets, is_well_described }
+import ./repair_search { RepairSearch }
 import ./roads { Roads }
 import ./street_map { StreetMap }
 
@@ -120,55 +121,49 @@ pub fn Findings.add_repairs(
     detour_repairs: @detour_repairs,
   })
 
-  rules = JoinRules(map, @roads, limits.max_gap)
-  joins = find_joins(rules)
+  search = RepairSearch(map, @roads, @access, limits.max_gap)
+  joins = find_joins(search.rules)
   changes = reversals(map.network) + joins.preferred.map(join => Change.join(join))
   fallbacks = joins.fallbacks.map(join => Change.join(join))
 
   pockets = pocket_indexes.map(index => @pockets[index])
-  var repairs = repair_pockets(@roads, @access, pockets, changes, fallbacks, rules)
-  add_far_repairs(edit repairs, map, @roads, @access, pockets, rules, limits)
+  var repairs = repair_pockets(search, pockets, changes, fallbacks)
+  add_far_repairs(edit repairs, search, pockets, limits.max_reach)
   for position, index in pocket_indexes { @pocket_repairs[index] = repairs[position] }
 
   detours = detour_indexes.map(index => @detours[index])
-  shortcuts = repair_detours(@roads, @access, detours, changes, fallbacks, rules, limits.max_drive)
+  shortcuts = repair_detours(search, detours, changes, fallbacks, limits.max_drive)
   for position, index in detour_indexes { @detour_repairs[index] = shortcuts[position] }
 }
 
 // Looks further for each pocket that meets the main network nowhere, and has no repair so far.
 fn add_far_repairs(
   edit repairs: [List<Repair>],
-  map: StreetMap,
-  roads: Roads,
-  access: Access,
+  search: RepairSearch,
   pockets: [Pocket],
-  rules: JoinRules,
-  limits: Limits,
+  max_reach: Int,
 ) {
-  proved require identical(rules.map, map), rules.max_gap == limits.max_gap
-  proved require identical(roads.network, map.network)
-  proved require access.is_right_for(roads.network), repairs.size == pockets.size
+  proved require repairs.size == pockets.size
 
   // Every other pocket is left as it was, and so are all of them if the reach is within the gap.
   claim every index, pocket in pockets {
     repairs[index] == (old repairs)[index]
-      or (limits.max_reach > limits.max_gap
+      or (max_reach > search.max_gap()
         and pocket.boundary.is_empty()
         and (old repairs)[index].is_empty()
         and every repair in repairs[index] {
-          may_suggest(map, repair.change, limits.max_gap)
-            and is_within(repair.change, limits.max_reach)
-            and mends_pocket(roads.network, pocket, repair)
+          may_suggest(search.map(), repair.change, search.max_gap())
+            and is_within(repair.change, max_reach)
+            and mends_pocket(search.map().network, pocket, repair)
         })
   }
 
-  if limits.max_reach <= limits.max_gap { return }
+  if max_reach <= search.max_gap() { return }
   indexes = List
     .filled_by(pockets.size, index => index)
     .filter(index => pockets[index].boundary.is_empty() and repairs[index].is_empty())
   stranded = indexes.map(index => pockets[index])
-  joins = find_far_joins(rules, access, stranded, limits.max_reach)
-  changes = joins.map(join => Change.join(join))
-  tried = repair_pockets(roads, access, stranded, changes, [], rules)
+  changes = find_far_joins(search, stranded, max_reach).map(join => Change.join(join))
+  tried = repair_pockets(search, stranded, changes, [])
   for position, index in indexes { repairs[index] = tried[position] }
 }

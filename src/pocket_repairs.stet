@@ -4,9 +4,10 @@ import ./access { Access }
 import ./changes { Change }
 import ./edits { is_made }
 import ./first_circuit { might_make_circuit }
-import ./join_rules { JoinRules, avoids_corners_and_bridges }
+import ./join_rules { avoids_corners_and_bridges }
 import ./network { Network, SegmentId, Spot }
 import ./pockets { Pocket }
+import ./repair_search { RepairSearch }
 import ./roads { Roads, is_open, lanes_of, segment_of }
 import ./trial { frees, traps_nothing, try_change }
 
@@ -29,32 +30,29 @@ pub spec fn mends_pocket(network: Network, pocket: Pocket, repair: Repair) -> Bo
 // Returns, for each pocket, the changes that free the most of it. If those leave some of it
 // trapped, any fallbacks that free all of it take their place.
 pub fn repair_pockets(
-  roads: Roads,
-  access: Access,
+  search: RepairSearch,
   pockets: [Pocket],
   changes: [Change],
   fallbacks: [Change],
-  rules: JoinRules,
 ) -> List<List<Repair>> {
-  proved require access.is_right_for(roads.network)
   claim result.size == pockets.size
   claim every index, repairs in result {
     every repair in repairs {
       (changes.has(repair.change) or fallbacks.has(repair.change))
-        and avoids_corners_and_bridges(rules.map, repair.change, rules.max_gap)
-        and mends_pocket(roads.network, pockets[index], repair)
+        and avoids_corners_and_bridges(search.map(), repair.change, search.max_gap())
+        and mends_pocket(search.map().network, pockets[index], repair)
     }
   }
 
-  hopeful = shortlist(roads, access, pockets, changes)
-  var repairs = best_repairs(roads, access, pockets, hopeful, rules)
+  hopeful = shortlist(search, pockets, changes)
+  var repairs = best_repairs(search, pockets, hopeful)
 
   unmended = List
     .filled_by(pockets.size, index => index)
     .filter(index => not frees_all(pockets[index], repairs[index]))
   left = unmended.map(index => pockets[index])
-  hopeful_fallbacks = might_free_all(roads, access, left, shortlist(roads, access, left, fallbacks))
-  retried = best_repairs(roads, access, left, hopeful_fallbacks, rules)
+  hopeful_fallbacks = might_free_all(search, left, shortlist(search, left, fallbacks))
+  retried = best_repairs(search, left, hopeful_fallbacks)
   for position, index in unmended {
     if frees_all(pockets[index], retried[position]) { repairs[index] = retried[position] }
   }
@@ -68,25 +66,21 @@ fn frees_all(pocket: Pocket, repairs: [Repair]) -> Bool {
 
 // Returns, for each pocket, the changes that free the most of it. Those reconnect all of it, unless
 // it has a second mistake that no single change can mend as well.
-fn best_repairs(
-  roads: Roads,
-  access: Access,
-  pockets: [Pocket],
-  changes: [Change],
-  rules: JoinRules,
-) -> List<List<Repair>> {
-  proved require access.is_right_for(roads.network)
+fn best_repairs(search: RepairSearch, pockets: [Pocket], changes: [Change]) -> List<List<Repair>> {
   claim result.size == pockets.size
   claim every index, repairs in result {
     every repair in repairs {
       changes.has(repair.change)
-        and avoids_corners_and_bridges(rules.map, repair.change, rules.max_gap)
-        and mends_pocket(roads.network, pockets[index], repair)
+        and avoids_corners_and_bridges(search.map(), repair.change, search.max_gap())
+        and mends_pocket(search.map().network, pockets[index], repair)
     }
   }
 
-  allowed = changes.filter(change => rules.allow(change))
-  outcomes = cores.map(allowed, change => try_on_pockets(roads.network, access, pockets, change))
+  allowed = changes.filter(change => search.rules.allow(change))
+  outcomes = cores.map(
+    allowed,
+    change => try_on_pockets(search.map().network, search.access, pockets, change),
+  )
   var repairs = List.filled(pockets.size, List<Repair>())
   for outcome in outcomes {
     for (index, repair) in outcome { repairs[index].push(repair) }
@@ -128,10 +122,11 @@ fn freeing_most(repairs: [Repair]) -> List<Repair> {
 
 // A trial checks the whole map, so this leaves out the changes that can't free any of these
 // pockets.
-fn shortlist(roads: Roads, access: Access, pockets: [Pocket], changes: [Change]) -> List<Change> {
+fn shortlist(search: RepairSearch, pockets: [Pocket], changes: [Change]) -> List<Change> {
   claim every change in result { changes.has(change) }
 
   if pockets.is_empty() or changes.is_empty() { return [] }
+  (roads, access) = (search.roads(), search.access)
   if not access.is_main.has(true) { return might_make_circuit(roads, changes) }
 
   approaches = Approaches(roads, access, pockets.flat_map(pocket => pocket.segments))
@@ -181,15 +176,11 @@ pub fn Approaches.might_free(self, roads: Roads, entries: [Spot], exits: [Spot])
 // Leaves out the joins that can't free the whole of any of these pockets. Each of its segments
 // needs a lane that cars can get to, from the join or from a segment that's fine, and get back
 // from.
-fn might_free_all(
-  roads: Roads,
-  access: Access,
-  pockets: [Pocket],
-  joins: [Change],
-) -> List<Change> {
+fn might_free_all(search: RepairSearch, pockets: [Pocket], joins: [Change]) -> List<Change> {
   claim every join in result { joins.has(join) }
 
   if joins.is_empty() { return [] }
+  (roads, access) = (search.roads(), search.access)
   is_fine = open_lanes_where(roads, segment => not access.is_trapped(segment))
   turns_back = roads.turns.reversed()
   (can_enter, can_leave) = (roads.turns.descendants(is_fine), turns_back.descendants(is_fine))
