@@ -2,6 +2,7 @@
 import ./edits { cut_at, cuts_of, is_cut, is_joined, is_made, makes_junction }
 import ./joins { Join }
 import ./network { Ban, JunctionId, Network, Place, Segment, SegmentId, Spot }
+import ./opening { Opening }
 
 pub type Change = reverse(SegmentId) | join(Join)
 
@@ -107,26 +108,20 @@ fn renumbered(ban: Ban, was: SegmentId, now: SegmentId) -> Ban {
   }
 }
 
-// The spots from which a car could take the new way that a change opens.
-pub fn Change.entries(self, network: Network) -> List<Spot> {
+pub fn Change.opening(self, network: Network) -> Opening {
   match self {
-    :reverse(id) => [:junction(network.segments[id].to)]
-    :join(join) => [join.first, join.second]
-  }
-}
-
-// The spots at which it could come off that way.
-pub fn Change.exits(self, network: Network) -> List<Spot> {
-  match self {
-    :reverse(id) => [:junction(network.segments[id].from)]
-    :join(join) => [join.first, join.second]
-  }
-}
-
-// The length of that way.
-pub fn Change.length(self, network: Network) -> Int {
-  match self {
-    :reverse(id) => network.segments[id].length
-    :join(join) => join.gap
+    :reverse(id) => {
+      segment = network.segments[id]
+      Opening {
+        segments: [id],
+        entries: [:junction(segment.to)],
+        exits: [:junction(segment.from)],
+        least_length: segment.length,
+      }
+    }
+    :join(join) => {
+      ends: List<Spot> = [join.first, join.second]
+      Opening { entries: ends, exits: ends, least_length: join.gap }
+    }
   }
 }

@@ -5,10 +5,11 @@ import ./changes { Change }
 import ./detours { Detour }
 import ./edits { is_made, is_same_place }
 import ./join_rules { avoids_corners_and_bridges }
-import ./network { Ban, JunctionId, Network, Place, Spot }
+import ./network { Network, Place }
 import ./repair_search { RepairSearch }
 import ./roads { Roads }
 import ./routes { Router, has_drive_within }
+import ./surroundings { LongDrive, drives_to_try }
 import ./trial { traps_nothing, try_change }
 
 // A tested change, and the longer of the two drives once it's made.
@@ -108,7 +109,7 @@ fn try_on_detours(
   network: Network,
   access: Access,
   detours: [Detour],
-  indexes: [Int],
+  indexes: [Size],
   change: Change,
 ) -> List<(Int, Shortcut)> {
   proved require access.is_right_for(network)
@@ -132,82 +133,24 @@ fn try_on_detours(
 // limit.
 fn target(detour: Detour, max_drive: Int) -> Int { min(max_drive, detour.route.length / 2) }
 
-// Returns the changes that are worth a trial, each with the detours that it might remove. A new
-// route has to get to the change, and on from it, by roads that are open already.
+// Returns the changes that are worth a trial, each with the detours that it might remove.
 fn shortlist(
   roads: Roads,
   detours: [Detour],
   changes: [Change],
   max_drive: Int,
-) -> List<(Change, List<Int>)> {
+) -> List<(Change, List<Size>)> {
   claim every entry in result { changes.has(entry.0) }
 
-  network = roads.network
-  mirror = Roads(mirrored(network))
-  var forward = Router(roads), backward = Router(mirror)
-  var hopeful = changes.map(change => (change, List<Int>()))
-  for index, detour in detours {
-    limit = target(detour, max_drive)
-    (from, to) = (detour.from.place, detour.to.place)
-    outward = Surroundings { centre: from, distances: forward.junctions_within(from, limit) }
-    inward = Surroundings {
-      centre: to,
-      distances: backward.junctions_within(network.flipped(to), limit),
-    }
+  drives = detours.map(detour => {
+    LongDrive { from: detour.from.place, to: detour.to.place, limit: target(detour, max_drive) }
+  })
 
-    for edit entry in hopeful {
-      if might_shorten(network, entry.0, outward, inward, limit) { entry.1.push(index) }
-    }
+  openings = changes.map(change => change.opening(roads.network))
+  var hopeful = List<(Change, List<Size>)>()
+  for position, indexes in drives_to_try(roads, drives, openings) {
+    if not indexes.is_empty() { hopeful.push((changes[position], indexes)) }
   }
 
-  hopeful.filter(((_, indexes)) => not indexes.is_empty())
-}
-
-// The length of the drive between a place and each junction around it.
-pub data Surroundings { centre: Place, distances: Map<JunctionId, Int> }
-
-// Returns a distance that the drive to any of the spots is sure to reach, or none if they're all
-// too far.
-pub fn Surroundings.least_distance(self, network: Network, spots: [Spot]) -> Int? {
-  var found = List<Int>()
-  for spot in spots {
-    match spot {
-      :junction(id) => if @distances.get(id) is some(distance) { found.push(distance) }
-      :along(place) => {
-        segment = network.segments[place.segment]
-        if place.segment == @centre.segment { return 0 }
-        if @distances.get(segment.from) is some(distance) { found.push(distance + place.offset) }
-        if @distances.get(segment.to) is some(distance) {
-          found.push(distance + segment.length - place.offset)
-        }
-      }
-    }
-  }
-
-  found.min()
-}
-
-fn might_shorten(
-  network: Network,
-  change: Change,
-  outward: Surroundings,
-  inward: Surroundings,
-  limit: Int,
-) -> Bool {
-  if change == :reverse(outward.centre.segment) or change == :reverse(inward.centre.segment) {
-    return true
-  }
-
-  before = outward.least_distance(network, change.entries(network)) else return false
-  after = inward.least_distance(network, change.exits(network)) else return false
-  before + change.length(network) + after <= limit
-}
-
-// The network in which every legal drive runs backward.
-pub fn mirrored(network: Network) -> Network {
-  Network {
-    junction_count: network.junction_count,
-    segments: network.segments.map(segment => segment.reversed()),
-    bans: Set.of(network.bans.map(ban => Ban { from: ban.onto, onto: ban.from, at: ban.at })),
-  }
+  hopeful
 }

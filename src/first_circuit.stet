@@ -10,15 +10,16 @@ pub fn might_make_circuit(roads: Roads, changes: [Change]) -> List<Change> {
 
   heights = lane_heights(roads)
   changes.filter(change => {
-    entries = change.entries(roads.network).flat_map(spot => roads.lanes_to(spot))
-    leads_to_any(roads, heights, lanes_after_change(roads, change), entries)
+    opening = change.opening(roads.network)
+    entries = opening.entries.flat_map(spot => roads.lanes_to(spot))
+    exits = opening.exits.flat_map(spot => roads.lanes_from(spot))
+    leads_to_any(roads, heights, lanes_after_change(roads, change, exits), entries)
   })
 }
 
 // Returns where to search from. After a reversal, one lane may lead straight back. After a join it
 // takes a turn, since a join is never between spots that a segment already links.
-fn lanes_after_change(roads: Roads, change: Change) -> List<Lane> {
-  exits = change.exits(roads.network).flat_map(spot => roads.lanes_from(spot))
+fn lanes_after_change(roads: Roads, change: Change, exits: [Lane]) -> List<Lane> {
   match change {
     :reverse(id) => exits.filter(lane => is_open(roads.network, lane) and segment_of(lane) != id)
     :join(_) => exits.flat_map(lane => next_lanes(roads, lane))

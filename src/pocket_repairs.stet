@@ -10,6 +10,7 @@ import ./pockets { Pocket }
 import ./repair_search { RepairSearch }
 import ./roads { Roads, is_open, lanes_of, segment_of }
 import ./trial { frees, traps_nothing, try_change }
+import ./opening
 
 // A tested change, and how many of one pocket's segments it frees.
 pub data Repair { change: Change, freed_count: Int }
@@ -130,9 +131,7 @@ fn shortlist(search: RepairSearch, pockets: [Pocket], changes: [Change]) -> List
   if not access.is_main.has(true) { return might_make_circuit(roads, changes) }
 
   approaches = Approaches(roads, access, pockets.flat_map(pocket => pocket.segments))
-  changes.filter(change => {
-    approaches.might_free(roads, change.entries(roads.network), change.exits(roads.network))
-  })
+  changes.filter(change => approaches.might_free(roads, change.opening(roads.network)))
 }
 
 // How each lane stands to the segments that are fine, and to some that are trapped. It's only for a
@@ -165,9 +164,9 @@ pub fn Approaches.new(roads: Roads, access: Access, segments: [SegmentId]) -> Ap
 // To free a segment, a change has to open a way that cars can get to from a segment that's fine,
 // and back from. That way must also lead to the trapped segment, or on from it, without passing
 // through the main network, or the segment wouldn't have needed it.
-pub fn Approaches.might_free(self, roads: Roads, entries: [Spot], exits: [Spot]) -> Bool {
-  lanes_in = entries.flat_map(spot => roads.lanes_to(spot))
-  lanes_out = exits.flat_map(spot => roads.lanes_from(spot))
+pub fn Approaches.might_free(self, roads: Roads, opening: opening.Opening) -> Bool {
+  lanes_in = opening.entries.flat_map(spot => roads.lanes_to(spot))
+  lanes_out = opening.exits.flat_map(spot => roads.lanes_from(spot))
   lanes_in.any(lane => @can_enter[lane])
     and lanes_out.any(lane => @can_leave[lane])
     and (lanes_in.any(lane => @follows_trap[lane]) or lanes_out.any(lane => @leads_to_trap[lane]))
@@ -185,8 +184,9 @@ fn might_free_all(search: RepairSearch, pockets: [Pocket], joins: [Change]) -> L
   turns_back = roads.turns.reversed()
   (can_enter, can_leave) = (roads.turns.descendants(is_fine), turns_back.descendants(is_fine))
   joins.filter(join => {
-    exits = join.exits(roads.network).flat_map(spot => roads.lanes_from(spot))
-    entries = join.entries(roads.network).flat_map(spot => roads.lanes_to(spot))
+    opening = join.opening(roads.network)
+    exits = opening.exits.flat_map(spot => roads.lanes_from(spot))
+    entries = opening.entries.flat_map(spot => roads.lanes_to(spot))
 
     // allow(slow-guard): There are only as many starts as lanes at the join.
     (will_enter, will_leave) = (

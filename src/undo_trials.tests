@@ -79,7 +79,7 @@ test "the shortlist leaves out no undo that a trial would pass" (seed: u64) {
       (result.comparison.new_pockets, goals_of(map, result.found, result.comparison))
     all = List.filled_by(goals.size, position => Size(position))
     for undo in history.undos() {
-      candidate = Candidate { undo, site: history.site(undo), detours: all }
+      candidate = Candidate { undo, detours: all }
       mended =
         try_undo(history, result.found.access, pockets, goals, candidate, limits.max_distance)
       expect mended.pockets.all(position => result.undos.pockets[position].has(undo))

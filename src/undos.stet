@@ -1,6 +1,7 @@
 // Finds the edits that were made since an earlier map, and undoes one on a copy of the map.
 import graph { UnionFind }
 import ./network { Ban, JunctionId, Network, Segment, SegmentId, Spot }
+import ./opening { Opening }
 import ./street_map { StreetMap }
 
 // A street's segments have the earlier map's ids, and a ban has the later one's.
@@ -69,21 +70,17 @@ fn History.is_altered(self, id: SegmentId) -> Bool {
   not has_same_ends or now.is_one_way != was.is_one_way
 }
 
-// The part of the map that an undo changes. A drive that keeps off the segments, and doesn't turn
-// at any of the junctions, can't be one that it opens.
-pub data Site { segments: List<SegmentId>, junctions: List<Spot> }
-
-pub fn History.site(self, undo: Undo) -> Site {
+pub fn History.opening(self, undo: Undo) -> Opening {
   street = match undo {
     :restore(street) => street
-    :lift(ban) => return Site { segments: [], junctions: [:junction(ban.at)] }
+    :lift(ban) => return Opening { entries: [:junction(ban.at)], exits: [:junction(ban.at)] }
   }
 
   // Where a segment ends now counts too, as taking it away can leave a dead end to turn round at.
   segments = street.filter_map(id => @ids.segments[id])
   earlier_ends = ends_of(@earlier.network, street).filter_map(id => @ids.junctions[id])
-  ends = earlier_ends + ends_of(@map.network, segments)
-  Site { segments, junctions: ends.map(id => Spot.junction(id)) }
+  ends = (earlier_ends + ends_of(@map.network, segments)).map(id => Spot.junction(id))
+  Opening { segments, entries: ends, exits: ends }
 }
 
 fn ends_of(network: Network, segments: [SegmentId]) -> List<JunctionId> {
