@@ -11,8 +11,8 @@ pub fn might_make_circuit(roads: Roads, changes: [Change]) -> List<Change> {
   heights = lane_heights(roads)
   changes.filter(change => {
     opening = change.opening(roads.network)
-    entries = opening.entries.flat_map(spot => roads.lanes_to(spot))
-    exits = opening.exits.flat_map(spot => roads.lanes_from(spot))
+    entries = opening.lanes_in(roads)
+    exits = opening.lanes_out(roads)
     leads_to_any(roads, heights, lanes_after_change(roads, change, exits), entries)
   })
 }

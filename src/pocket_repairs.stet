@@ -1,16 +1,15 @@
 // Finds the changes that reconnect each pocket.
 import cores
 import ./access { Access }
+import ./approaches { Approaches, might_free_all }
 import ./changes { Change }
 import ./edits { is_made }
 import ./first_circuit { might_make_circuit }
 import ./join_rules { avoids_corners_and_bridges }
-import ./network { Network, SegmentId, Spot }
+import ./network { Network }
 import ./pockets { Pocket }
 import ./repair_search { RepairSearch }
-import ./roads { Roads, is_open, lanes_of, segment_of }
 import ./trial { frees, traps_nothing, try_change }
-import ./opening
 
 // A tested change, and how many of one pocket's segments it frees.
 pub data Repair { change: Change, freed_count: Int }
@@ -52,7 +51,8 @@ pub fn repair_pockets(
     .filled_by(pockets.size, index => index)
     .filter(index => not frees_all(pockets[index], repairs[index]))
   left = unmended.map(index => pockets[index])
-  hopeful_fallbacks = might_free_all(search, left, shortlist(search, left, fallbacks))
+  hopeful_fallbacks =
+    might_free_all(search.roads(), search.access, left, shortlist(search, left, fallbacks))
   retried = best_repairs(search, left, hopeful_fallbacks)
   for position, index in unmended {
     if frees_all(pockets[index], retried[position]) { repairs[index] = retried[position] }
@@ -132,75 +132,4 @@ fn shortlist(search: RepairSearch, pockets: [Pocket], changes: [Change]) -> List
 
   approaches = Approaches(roads, access, pockets.flat_map(pocket => pocket.segments))
   changes.filter(change => approaches.might_free(roads, change.opening(roads.network)))
-}
-
-// How each lane stands to the segments that are fine, and to some that are trapped. It's only for a
-// map that has a main network.
-pub type Approaches {
-  can_enter: List<Bool>,
-  can_leave: List<Bool>,
-  follows_trap: List<Bool>,
-  leads_to_trap: List<Bool>,
-}
-
-pub fn Approaches.new(roads: Roads, access: Access, segments: [SegmentId]) -> Approaches {
-  // Both lanes of a fine segment count, as a repair may move the main network to the other one. On
-  // a plain ring road, the two directions are separate circuits.
-  is_fine = open_lanes_where(roads, segment => not access.is_trapped(segment))
-  trapped = Set.of(segments)
-  is_trapped = open_lanes_where(roads, segment => trapped.has(segment))
-  side_turns = roads.turns.filter_edges((lane, turn) => {
-    not access.is_main[lane] and not access.is_main[turn.target]
-  })
-
-  Approaches {
-    can_enter: roads.turns.descendants(is_fine),
-    can_leave: roads.turns.ancestors(is_fine),
-    follows_trap: side_turns.descendants(is_trapped),
-    leads_to_trap: side_turns.ancestors(is_trapped),
-  }
-}
-
-// To free a segment, a change has to open a way that cars can get to from a segment that's fine,
-// and back from. That way must also lead to the trapped segment, or on from it, without passing
-// through the main network, or the segment wouldn't have needed it.
-pub fn Approaches.might_free(self, roads: Roads, opening: opening.Opening) -> Bool {
-  lanes_in = opening.entries.flat_map(spot => roads.lanes_to(spot))
-  lanes_out = opening.exits.flat_map(spot => roads.lanes_from(spot))
-  lanes_in.any(lane => @can_enter[lane])
-    and lanes_out.any(lane => @can_leave[lane])
-    and (lanes_in.any(lane => @follows_trap[lane]) or lanes_out.any(lane => @leads_to_trap[lane]))
-}
-
-// Leaves out the joins that can't free the whole of any of these pockets. Each of its segments
-// needs a lane that cars can get to, from the join or from a segment that's fine, and get back
-// from.
-fn might_free_all(search: RepairSearch, pockets: [Pocket], joins: [Change]) -> List<Change> {
-  claim every join in result { joins.has(join) }
-
-  if joins.is_empty() { return [] }
-  (roads, access) = (search.roads(), search.access)
-  is_fine = open_lanes_where(roads, segment => not access.is_trapped(segment))
-  turns_back = roads.turns.reversed()
-  (can_enter, can_leave) = (roads.turns.descendants(is_fine), turns_back.descendants(is_fine))
-  joins.filter(join => {
-    opening = join.opening(roads.network)
-    exits = opening.exits.flat_map(spot => roads.lanes_from(spot))
-    entries = opening.entries.flat_map(spot => roads.lanes_to(spot))
-
-    // allow(slow-guard): There are only as many starts as lanes at the join.
-    (will_enter, will_leave) = (
-      roads.turns.extend_reached(copy can_enter, exits),
-      turns_back.extend_reached(copy can_leave, entries),
-    )
-    pockets.any(pocket => {
-      pocket.segments.all(id => lanes_of(id).any(lane => will_enter[lane] and will_leave[lane]))
-    })
-  })
-}
-
-fn open_lanes_where(roads: Roads, is_wanted: fn(SegmentId) -> Bool) -> List<Bool> {
-  List.filled_by(roads.turns.node_count, lane => {
-    is_open(roads.network, lane) and is_wanted(segment_of(lane))
-  })
 }
