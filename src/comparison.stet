@@ -58,10 +58,9 @@ pub spec fn traps_nothing_new(map: StreetMap, earlier: StreetMap) -> Bool {
 // Whether its points made one of the earlier detours, and neither its longer drive, nor a drive
 // that's over the limit in either direction, has grown by more than a tenth.
 pub spec fn is_standing(detour: Detour, earlier_detours: [Detour], max_drive: Int) -> Bool {
-  drives = Drives { there: detour.route.length, back: detour.return_length }
   any was in earlier_detours {
-    10 * detour.route.length <= 11 * was.route.length
-      and are_little_worse(drives, detour, was, max_drive)
+    10 * detour.drives.there <= 11 * was.drives.there
+      and are_little_worse(detour.drives, detour, was, max_drive)
   }
 }
 
@@ -71,12 +70,12 @@ spec fn are_little_worse(drives: Drives, detour: Detour, was: Detour, max_drive:
   (from, to) = (detour.from.name, detour.to.name)
   (from == was.from.name
       and to == was.to.name
-      and is_little_worse(drives.there, was.route.length, max_drive)
-      and is_little_worse(drives.back, was.return_length, max_drive))
+      and is_little_worse(drives.there, was.drives.there, max_drive)
+      and is_little_worse(drives.back, was.drives.back, max_drive))
     or (from == was.to.name
       and to == was.from.name
-      and is_little_worse(drives.there, was.return_length, max_drive)
-      and is_little_worse(drives.back, was.route.length, max_drive))
+      and is_little_worse(drives.there, was.drives.back, max_drive)
+      and is_little_worse(drives.back, was.drives.there, max_drive))
 }
 
 spec fn is_little_worse(drive: Int, earlier_drive: Int, max_drive: Int) -> Bool {
@@ -122,7 +121,7 @@ spec fn Faults.are_those_of(self, map: StreetMap, detours: [Detour]) -> Bool {
     and (every name: Text { @pickups.has(name) == traps_pickup(map, name) })
     and every names, drives in @detours {
       any detour in detours {
-        (detour.from.name, detour.to.name) == names and detour.drives() == drives
+        (detour.from.name, detour.to.name) == names and detour.drives == drives
       }
     }
 }
@@ -143,7 +142,7 @@ fn Faults.new(map: StreetMap, found: Findings) -> Faults {
   }
 
   for detour in found.detours {
-    faults.detours[(detour.from.name, detour.to.name)] = detour.drives()
+    faults.detours[(detour.from.name, detour.to.name)] = detour.drives
   }
 
   faults
@@ -153,8 +152,7 @@ fn Faults.new(map: StreetMap, found: Findings) -> Faults {
 // too.
 fn Faults.drives_of(self, detour: Detour) -> Drives? {
   (from, to) = (detour.from.name, detour.to.name)
-  @detours.get((from, to))
-    else @detours.get((to, from)).map(was => Drives { there: was.back, back: was.there })
+  @detours.get((from, to)) else @detours.get((to, from)).map(was => was.reversed())
 }
 
 // Any drive may grow to the limit, and each of a detour's may grow by a tenth.
@@ -332,7 +330,7 @@ fn sort_detours(
   }
 
   claim every index, detour in detours {
-    before.allow(detour.drives(), detour, max_drive) or result.0.any(new => new.index == index)
+    before.allow(detour.drives, detour, max_drive) or result.0.any(new => new.index == index)
   }
 
   var new = List<NewDetour>(), standing = List<Size>()
@@ -355,8 +353,8 @@ fn newly_long(index: Size, detour: Detour, before: Faults, max_drive: Int) -> Ne
     back: max(plus_a_tenth(was.back), max_drive),
   }
 
-  if detour.drives().are_within(allowed) { return none }
-  if detour.route.length > plus_a_tenth(was.longer()) { return NewDetour { index, allowed } }
+  if detour.drives.are_within(allowed) { return none }
+  if detour.drives.there > plus_a_tenth(was.longer()) { return NewDetour { index, allowed } }
   NewDetour { index, allowed, earlier_shorter_drive: min(was.there, was.back) }
 }
 

@@ -41,7 +41,7 @@ pub spec fn mends_detour(
 ) -> Bool {
   shortens(network, detour, shortcut)
     and shortcut.length <= max_drive
-    and shortcut.length <= detour.route.length / 2
+    and shortcut.length <= detour.drives.there / 2
 }
 
 // Returns, for each detour, the changes that mend it, or if there are none, the fallbacks that do.
@@ -131,7 +131,7 @@ fn try_on_detours(
 
 // A repair has to halve the drive too, or any small shortcut would mend one that's just over the
 // limit.
-fn target(detour: Detour, max_drive: Int) -> Int { min(max_drive, detour.route.length / 2) }
+fn target(detour: Detour, max_drive: Int) -> Int { min(max_drive, detour.drives.there / 2) }
 
 // Returns the changes that are worth a trial, each with the detours that it might remove.
 fn shortlist(

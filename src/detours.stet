@@ -7,31 +7,31 @@ import ./roads { Lane, Roads, end_of, is_open, segment_of }
 import ./routes { Drives, Route, Router, has_drive_within, is_drive }
 import ./street_map { Pickup, StreetMap }
 
-// `route` is the longer of the drives between the two points, and `return_length` is the other.
+// Its points are in the order that makes the drive there the longer one.
 pub data Detour {
   from: Pickup,
   to: Pickup,
   distance: Int,  // in a straight line
-  route: Route,
-  return_length: Int,
+  drives: Drives,
+  lanes: List<Lane>,               // the route of the drive there
   obstacles: List<Obstacle> = [],  // It's empty if there's no short way even without the signs.
 }
 
-pub fn Detour.drives(self) -> Drives { Drives { there: @route.length, back: @return_length } }
+spec fn Detour.route(self) -> Route { Route { length: @drives.there, lanes: @lanes } }
 
 // A sign that closes the short way.
 pub type Obstacle = one_way(SegmentId) | banned(Ban)
 
 // Whether it's between two of the map's pickup points, by a legal drive that's over `max_drive`,
-// and a car can drive back in no more than its `return_length`, which is no longer.
+// and a car can drive back in no more than the length that it gives, which is no longer.
 pub spec fn is_detour(map: StreetMap, detour: Detour, max_distance: Int, max_drive: Int) -> Bool {
   map.pickups.has(detour.from)
     and map.pickups.has(detour.to)
-    and is_drive(map.network, detour.from.place, detour.to.place, detour.route)
-    and has_drive_within(map.network, detour.to.place, detour.from.place, detour.return_length)
-    and detour.return_length <= detour.route.length
+    and is_drive(map.network, detour.from.place, detour.to.place, detour.route())
+    and has_drive_within(map.network, detour.to.place, detour.from.place, detour.drives.back)
+    and detour.drives.back <= detour.drives.there
     and detour.distance <= max_distance
-    and detour.route.length > max_drive
+    and detour.drives.there > max_drive
 }
 
 // Whether any signs that it names are just those that a car would break on one drive between its
@@ -97,32 +97,34 @@ pub fn find_detours(
     for second in index.near(dot, max_distance) {
       distance = points[first].distance_to(points[second])
       if second <= first or distance > max_distance { continue }
-      drive = longer_drive(edit router, pickups[first], pickups[second], distance)
-      if drive.route.length > max_drive { detours.push(drive) }
+      detour = detour_between(edit router, pickups[first], pickups[second], distance)
+      if detour.drives.there > max_drive { detours.push(detour) }
     }
   }
 
-  detours.sort_by(detour => -detour.route.length)
+  detours.sort_by(detour => -detour.drives.there)
   add_obstacles(edit detours, map.network, max_drive)
   detours
 }
 
-fn longer_drive(edit router: Router, one: Pickup, other: Pickup, distance: Int) -> Detour {
+// Returns the detour that two points make, if their drives turn out to be long enough.
+fn detour_between(edit router: Router, one: Pickup, other: Pickup, distance: Int) -> Detour {
   claim identical(router.roads, old router.roads) and result.distance == distance
   claim result.obstacles.is_empty()
   claim (result.from, result.to) == (one, other) or (result.from, result.to) == (other, one)
-  claim is_drive(router.roads.network, result.from.place, result.to.place, result.route)
-  claim result.return_length <= result.route.length
+  claim is_drive(router.roads.network, result.from.place, result.to.place, result.route())
+  claim result.drives.back <= result.drives.there
     and has_drive_within(
-      router.roads.network, result.to.place, result.from.place, result.return_length,
+      router.roads.network, result.to.place, result.from.place, result.drives.back,
     )
 
   there = router.shortest(one.place, other.place) else panic("the main network links them")
   back = router.shortest(other.place, one.place) else panic("the main network links them")
-  if back.length > there.length {
-    Detour { from: other, to: one, distance, route: back, return_length: there.length }
+  drives = Drives { there: there.length, back: back.length }
+  if drives.back > drives.there {
+    Detour { from: other, to: one, distance, drives: drives.reversed(), lanes: back.lanes }
   } else {
-    Detour { from: one, to: other, distance, route: there, return_length: back.length }
+    Detour { from: one, to: other, distance, drives, lanes: there.lanes }
   }
 }
 

@@ -43,8 +43,8 @@ test "reports the same pairs as trying them all in the model" (seed: u64) {
     from: detour.from,
     to: detour.to,
     distance: detour.distance,
-    there: detour.route.length,
-    back: detour.return_length,
+    there: detour.drives.there,
+    back: detour.drives.back,
   })
 
   expect found == model.detours(map, max_distance, max_drive)

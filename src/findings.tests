@@ -135,7 +135,7 @@ test "if any one change mends a detour, a repair is named" (seed: u64) {
     for change in changes {
       length =
         model.drive_after(map.network, change, detour.from.place, detour.to.place) else continue
-      expect length > limits.max_drive or 2 * length > detour.route.length
+      expect length > limits.max_drive or 2 * length > detour.drives.there
     }
   }
 }

@@ -174,7 +174,7 @@ fn pocket_text(map: StreetMap, pocket: [Size], repairs: [(Change, Int)]) -> Text
 fn detour_text(map: StreetMap, limits: Limits, pair: Pair, chosen: Detour) -> Text {
   var text = "{pair.from.name} to {pair.to.name}\n  {rounded(pair.distance)} apart, "
   text.add("but {rounded(pair.there)} by road, and {rounded(pair.back)} back\n")
-  text.add("  route: {names(map, chosen.route.lanes.map(lane => Size(lane / 2))).join(", ")}\n")
+  text.add("  route: {names(map, chosen.lanes.map(lane => Size(lane / 2))).join(", ")}\n")
   for sign in chosen.obstacles {
     text.add("  boundary: the short way ")
     text.add(match sign {

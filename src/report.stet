@@ -155,10 +155,10 @@ fn pocket_repair_line(map: StreetMap, roads: Roads, pocket: Pocket, repair: Repa
 }
 
 fn detour_lines(map: StreetMap, detour: Detour) -> List<Text> {
-  (there, back) = (metres_text(detour.route.length), metres_text(detour.return_length))
+  (there, back) = (metres_text(detour.drives.there), metres_text(detour.drives.back))
   var lines: List<Text> = [
     "{metres_text(detour.distance)} apart, but {there} by road, and {back} back",
-    "route: {segment_list(map, detour.route.lanes.map(lane => segment_of(lane)))}",
+    "route: {segment_list(map, detour.lanes.map(lane => segment_of(lane)))}",
   ]
   for obstacle in detour.obstacles {
     lines.push(match obstacle {

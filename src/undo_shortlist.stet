@@ -53,7 +53,7 @@ fn might_open_an_exit(history: History, roads: Roads, pockets: [NewPocket]) -> L
 
 // An undo has to shorten a drive that's too long, which may only be the one back.
 fn drive_to_shorten(detour: Detour, allowed: Drives) -> LongDrive {
-  if detour.route.length > allowed.there {
+  if detour.drives.there > allowed.there {
     LongDrive { from: detour.from.place, to: detour.to.place, limit: allowed.there }
   } else {
     LongDrive { from: detour.to.place, to: detour.from.place, limit: allowed.back }
