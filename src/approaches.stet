@@ -37,7 +37,7 @@ pub fn Approaches.new(roads: Roads, access: Access, segments: [SegmentId]) -> Ap
 // To free a segment, an opening has to be a way that cars can get to from a segment that's fine,
 // and back from. That way must also lead to the trapped segment, or on from it, without passing
 // through the main network, or the segment wouldn't have needed it.
-pub fn Approaches.might_free(self, roads: Roads, opening: opening.Opening) -> Bool {
+pub fn Approaches.might_free(self, roads: Roads, opening: Opening) -> Bool {
   lanes_in = opening.lanes_in(roads)
   lanes_out = opening.lanes_out(roads)
   lanes_in.any(lane => @can_enter[lane])

@@ -5,7 +5,7 @@ import ./detours { Detour }
 import ./findings { Findings, Limits }
 import ./lost_pickups { LostPickup, find_lost_pickups, keeps_pickup }
 import ./network { SegmentId }
-import ./pockets { Pocket }
+import ./pockets { Pocket, are_pickups_in, pickups_in }
 import ./routes { Drives, Router }
 import ./street_map { StreetMap }
 
@@ -236,14 +236,14 @@ fn sort_pockets(
     result.0.any(new => new.index == index) == not before.cover(map, pocket)
   }
 
-  pickups_on = pickups_by_segment(map)
+  pickups = pickups_in(map, pockets)
   var new = List<NewPocket>(), standing = List<Size>()
   for index, pocket in pockets {
     invariant every each in new {
       each.index < index and each.lists_all_but(before, map, pockets[each.index])
     }
 
-    match newly_trapped(map, index, pocket, pickups_on, before) {
+    match newly_trapped(map, index, pocket, pickups[index], before) {
       some(added) => new.push(added)
       none => standing.push(index)
     }
@@ -275,48 +275,19 @@ fn newly_trapped(
   map: StreetMap,
   index: Size,
   pocket: Pocket,
-  pickups_on: [List<Size>],
+  inside: [Size],
   before: Faults,
 ) -> NewPocket? {
-  proved require lists_pickups(pickups_on, map)
+  proved require are_pickups_in(map, pocket, inside)
   claim (result is none) == before.cover(map, pocket)
   claim if result is some(new) {
     new.index == index and new.lists_all_but(before, map, pocket)
   }
 
   segments = pocket.segments.filter(id => not before.segments.has(map.segment_names[id]))
-  inside = pickups_in(pocket, pickups_on)
   pickups = inside.filter(id => not before.pickups.has(map.pickups[id].name))
   if segments.is_empty() and pickups.is_empty() { return none }
   NewPocket { index, segments, pickups }
-}
-
-fn pickups_in(pocket: Pocket, pickups_on: [List<Size>]) -> List<Size> {
-  claim every id in pocket.segments { id < pickups_on.size }
-  claim every index: Size {
-    result.has(index) == any id in pocket.segments { pickups_on[id].has(index) }
-  }
-
-  var inside = List<Size>()
-  for id in pocket.segments { inside.extend(pickups_on[id]) }
-  inside.sorted()
-}
-
-// Whether it has the indexes of just the pickup points on each segment.
-spec fn lists_pickups(pickups_on: [List<Size>], map: StreetMap) -> Bool {
-  every segment, indexes in pickups_on {
-    every index: Size {
-      indexes.has(index) == (map.pickups.get(index)?.place.segment == segment)
-    }
-  }
-}
-
-fn pickups_by_segment(map: StreetMap) -> List<List<Size>> {
-  claim lists_pickups(result, map)
-
-  var pickups_on = List.filled(map.network.segments.size, List<Size>())
-  for index, pickup in map.pickups { pickups_on[pickup.place.segment].push(index) }
-  pickups_on
 }
 
 // Returns the new detours, without their earlier longer drives, and the indexes of the others.

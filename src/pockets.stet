@@ -1,9 +1,10 @@
-// Groups the trapped segments into pockets, and finds where each meets the main network.
+// Groups the trapped segments into pockets, and finds their boundaries and their pickup points.
 import graph { UnionFind }
 import ./access { Access, Trap, is_trap_of }
 import ./circuits { is_trapped_in }
 import ./network { JunctionId, Network, SegmentId }
 import ./roads { Roads }
+import ./street_map { StreetMap }
 
 pub data Pocket { trap: Trap, segments: List<SegmentId>, boundary: List<Boundary> }
 
@@ -181,4 +182,52 @@ spec fn are_grouped_by_end(
         == (segments.has(id) and ends_at(network, id, at))
     }
   }
+}
+
+// Whether these are the indexes of just the pickup points on the pocket's segments.
+pub spec fn are_pickups_in(map: StreetMap, pocket: Pocket, indexes: [Size]) -> Bool {
+  every index: Size {
+    indexes.has(index)
+      == (map.pickups.get(index) is some(pickup) and pocket.segments.has(pickup.place.segment))
+  }
+}
+
+// Returns the indexes of each pocket's pickup points, in the order of the map. It goes through the
+// map once for all the pockets, as there can be one for every segment.
+pub fn pickups_in(map: StreetMap, pockets: [Pocket]) -> List<List<Size>> {
+  claim result.size == pockets.size
+  claim every index, pocket in pockets { are_pickups_in(map, pocket, result[index]) }
+
+  if pockets.is_empty() { return [] }
+  pickups_on = pickups_by_segment(map)
+  pockets.map(pocket => gather_pickups(pocket, pickups_on))
+}
+
+fn gather_pickups(pocket: Pocket, pickups_on: [List<Size>]) -> List<Size> {
+  claim every id in pocket.segments { id < pickups_on.size }
+  claim every index: Size {
+    result.has(index) == any id in pocket.segments { pickups_on[id].has(index) }
+  }
+
+  var inside = List<Size>()
+  for id in pocket.segments { inside.extend(pickups_on[id]) }
+  inside.sort()
+  inside
+}
+
+// Whether it has the indexes of just the pickup points on each segment.
+spec fn lists_pickups(pickups_on: [List<Size>], map: StreetMap) -> Bool {
+  every segment, indexes in pickups_on {
+    every index: Size {
+      indexes.has(index) == (map.pickups.get(index)?.place.segment == segment)
+    }
+  }
+}
+
+fn pickups_by_segment(map: StreetMap) -> List<List<Size>> {
+  claim lists_pickups(result, map)
+
+  var pickups_on = List.filled(map.network.segments.size, List<Size>())
+  for index, pickup in map.pickups { pickups_on[pickup.place.segment].push(index) }
+  pickups_on
 }

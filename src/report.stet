@@ -7,9 +7,9 @@ import ./geometry { exact_metres, metres_text }
 import ./joins { segments_on }
 import ./network { Ban, SegmentId, Spot }
 import ./pocket_repairs { Repair }
-import ./pockets { Pocket }
+import ./pockets { Pocket, pickups_in }
 import ./roads { Roads, segment_of }
-import ./street_map { Pickup, StreetMap }
+import ./street_map { StreetMap }
 
 const no_repair = "no single reversed direction or missing join mends it"
 
@@ -17,7 +17,7 @@ const no_repair = "no single reversed direction or missing join mends it"
 pub data Paragraph { title: Text, details: List<Text>, repairs: List<Text>, since: List<Text> = [] }
 
 // The pickup points in one pocket, and the banned turns that touch it, in the order of the map.
-data Contents { pickups: List<Pickup> = [], bans: List<Ban> = [] }
+data Contents { pickups: List<Size>, bans: List<Ban> = [] }
 
 pub spec fn spelled_out(paragraph: Paragraph) -> [u8] {
   lines = paragraph.details + paragraph.repairs + paragraph.since
@@ -85,11 +85,7 @@ fn contents_of(map: StreetMap, pockets: [Pocket]) -> List<Contents> {
     for segment in pocket.segments { pocket_of[segment] = index }
   }
 
-  var contents = List.filled(pockets.size, Contents {})
-  for pickup in map.pickups {
-    if pocket_of.get(pickup.place.segment) is some(index) { contents[index].pickups.push(pickup) }
-  }
-
+  var contents = pickups_in(map, pockets).map(pickups => Contents { pickups })
   for ban in map.network.bans {
     touched = Set.of([ban.from, ban.onto].filter_map(segment => pocket_of.get(segment)))
     for index in touched { contents[index].bans.push(ban) }
@@ -123,7 +119,8 @@ fn pocket_lines(map: StreetMap, found: Findings, pocket: Pocket, contents: Conte
   claim result.first() == "segments: {segment_list(map, pocket.segments)}"
 
   var lines: List<Text> = ["segments: {segment_list(map, pocket.segments)}"]
-  for pickup in contents.pickups {
+  for index in contents.pickups {
+    pickup = map.pickups[index]
     segment = pickup.place.segment
     trap = found.access.trap([segment])
     lines.push("pickup point: {pickup.name}, on {map.segment_names[segment]} ({trap.label})")
