@@ -3,6 +3,7 @@ import ./findings { Limits, survey }
 import ./map_file { read_map }
 import ./model
 import ./model_comparison
+import ./routes { Drives }
 import ./samples { Layout, hairpin, hairpin_with, usual_limits }
 
 fn compared(map: StreetMap, earlier: StreetMap, limits: Limits = usual_limits) -> Comparison {

@@ -1,8 +1,10 @@
 // Checks a map against an earlier one.
 import cores
-import ./comparison { Comparison, compare, is_standing, traps_nothing_new }
+import ./comparison { Comparison, compare }
 import ./findings { Findings, Limits, survey }
 import ./lost_pickups { keeps_pickup }
+import ./new_detours { is_standing }
+import ./new_pockets { traps_nothing_new }
 import ./street_map { StreetMap }
 import ./undo_trials { Undos, find_undos }
 import ./undos { History }

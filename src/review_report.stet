@@ -1,8 +1,10 @@
 // Puts into words how a map's findings differ from an earlier map's.
-import ./comparison { Comparison, NewDetour, NewPocket }
+import ./comparison { Comparison }
 import ./detours { Detour }
 import ./geometry { metres_text }
 import ./lost_pickups { LostPickup }
+import ./new_detours { NewDetour }
+import ./new_pockets { NewPocket }
 import ./report { Paragraph, ban_text, paragraphs, segment_list, summary }
 import ./review { Review }
 import ./street_map { StreetMap }

@@ -1,10 +1,11 @@
 // Leaves out the undos that can't mend a new finding. A trial checks the whole map, and then
 // searches it twice for each detour, which is too slow to do for every edit and every detour.
 import ./approaches { Approaches }
-import ./comparison { Comparison, NewPocket }
+import ./comparison { Comparison }
 import ./detours { Detour }
 import ./findings { Findings }
 import ./network { Spot }
+import ./new_pockets { NewPocket }
 import ./roads { Roads, lanes_of }
 import ./routes { Drives }
 import ./surroundings { LongDrive, drives_to_try }

@@ -2,9 +2,10 @@
 import cores
 import ./access { Access, is_outside }
 import ./circuits { find_main, is_trapped_in }
-import ./comparison { Comparison, NewPocket }
+import ./comparison { Comparison }
 import ./findings { Findings }
 import ./network { Network, Place }
+import ./new_pockets { NewPocket }
 import ./roads { Roads }
 import ./routes { Drives, Router, has_drive_within }
 import ./street_map { StreetMap }
