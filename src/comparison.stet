@@ -5,7 +5,7 @@ import ./detours { Detour }
 import ./findings { Findings, Limits }
 import ./lost_pickups { LostPickup, find_lost_pickups, keeps_pickup }
 import ./new_detours {
-  DetoursByName, NewDetour, are_allowed, is_standing, sort_detours, with_earlier_drives,
+  DetoursByName, NewDetour, PickupRouter, are_allowed, is_standing, sort_detours,
 }
 import ./new_pockets { NewPocket, Trapped, sort_pockets, traps_nothing_new }
 import ./pockets { Pocket }
@@ -58,12 +58,16 @@ pub fn compare(
   (trapped, trapped_before) = (Trapped(map, found.access), Trapped(earlier, found_earlier.access))
   (new_pockets, standing_pockets) = sort_pockets(map, found.pockets, trapped_before)
   proof hold_the_trapped(map, found, limits)
-  (grown, standing_detours) =
-    sort_detours(found.detours, DetoursByName(found_earlier.detours), limits.max_drive)
+
+  detours_before = DetoursByName(found_earlier.detours)
+  var router = PickupRouter(earlier, found_earlier)
+  (new_detours, standing_detours) =
+    sort_detours(found.detours, detours_before, edit router, limits.max_drive)
+
   lost_pickups = find_lost_pickups(map, earlier)
   Comparison {
     new_pockets,
-    new_detours: with_earlier_drives(grown, found.detours, earlier, found_earlier),
+    new_detours,
     lost_pickups,
     standing_pockets,
     standing_detours,

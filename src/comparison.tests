@@ -19,12 +19,12 @@ test "a detour stands until it has grown by more than a tenth" {
   earlier = hairpin_to("960")
   expect compared(hairpin_to(each("900", "960", "1060")), earlier).standing_detours == [0]
   expect compared(hairpin_to("1060.01"), earlier).new_detours
-    == [NewDetour { index: 0, allowed: both_ways(2200_00), earlier_drive: 2000_00 }]
+    == [NewDetour { index: 0, allowed: both_ways(2200_00), earlier_longer_drive: 2000_00 }]
 }
 
 test "a drive that creeps over the limit is a new detour, however little it grew" {
   expect compared(hairpin_to("710.01"), hairpin_to("710")).new_detours
-    == [NewDetour { index: 0, allowed: both_ways(1500_00), earlier_drive: 1500_00 }]
+    == [NewDetour { index: 0, allowed: both_ways(1500_00), earlier_longer_drive: 1500_00 }]
 }
 
 test "a detour is new when its short drive is now the long one" {
@@ -36,7 +36,7 @@ test "a detour is new when its short drive is now the long one" {
     NewDetour {
       index: 0,
       allowed: Drives { there: 1500_00, back: 2288_00 },
-      earlier_drive: 2080_00,
+      earlier_longer_drive: 2080_00,
       earlier_shorter_drive: 120_00,
     },
   ]
@@ -71,7 +71,7 @@ test "a detour's shorter drive may grow to the limit, or by a tenth" {
 test "points that have come close together make a new detour, even by a shorter drive" {
   earlier = read_map(hairpin.replace("0 100\n", "0 200\n"))
   [new] = compared(read_map(hairpin), earlier).new_detours else panic("there's one")
-  expect new.earlier_drive == 2180_00
+  expect new.earlier_longer_drive == 2180_00
 }
 
 test "nothing is new or gone since the same map" (seed: u64) {
@@ -103,7 +103,7 @@ test "sorts the findings as the model does" (seed: u64) {
     expect comparison.standing_detours.has(index) == is_standing
     if is_standing { continue }
     new = comparison.new_detours.first_where(each => each.index == index) else panic("it's new")
-    expect new.earlier_drive == model_comparison.earlier_drive(earlier, pair)
+    expect new.earlier_longer_drive == model_comparison.earlier_longer_drive(earlier, pair)
     expect new.earlier_shorter_drive == model_comparison.earlier_shorter_drive(earlier_pairs, pair)
   }
 

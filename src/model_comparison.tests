@@ -60,7 +60,7 @@ pub fn earlier_shorter_drive(earlier_pairs: [Pair], pair: Pair) -> Int? {
   if has_grown(pair.there, was.there) { none } else { was.back }
 }
 
-pub fn earlier_drive(earlier: StreetMap, pair: Pair) -> Int? {
+pub fn earlier_longer_drive(earlier: StreetMap, pair: Pair) -> Int? {
   from = try earlier.pickups.first_where(each => each.name == pair.from.name)
   to = try earlier.pickups.first_where(each => each.name == pair.to.name)
   if traps_pickup(earlier, from.name) or traps_pickup(earlier, to.name) { return none }

@@ -67,7 +67,7 @@ pub fn expected_review(map_text: Str, earlier_text: Str, limits: Limits, chosen:
     }
 
     var text = "Detour {index + 1}: {detour_text(map, limits, pair, chosen[index])}"
-    if model_comparison.earlier_drive(earlier, pair) is some(drive) {
+    if model_comparison.earlier_longer_drive(earlier, pair) is some(drive) {
       text.add("  longer drive before: {rounded(drive)}\n")
     }
 

@@ -1,13 +1,14 @@
 // Tells a new detour from one that's standing, by its points' drives on an earlier map.
 import ./detours { Detour }
 import ./findings { Findings }
+import ./network { Place }
 import ./routes { Drives, Router }
 import ./street_map { StreetMap }
 
 pub data NewDetour {
   index: Size,
   allowed: Drives,  // Drives that are no longer would make a standing detour, or none at all.
-  earlier_drive: Int? = none,  // the longer one, unless either point was missing or trapped
+  earlier_longer_drive: Int?,  // It's none if either point was missing or trapped.
   earlier_shorter_drive: Int? = none,  // It's only given if the longer drive alone would stand.
 }
 
@@ -82,10 +83,11 @@ spec fn DetoursByName.allow(self, drives: Drives, detour: Detour, max_drive: Int
     and is_little_worse(drives.back, was.back, max_drive)
 }
 
-// Returns the new detours, without their earlier longer drives, and the indexes of the others.
+// Returns the new detours, and the indexes of the others.
 pub fn sort_detours(
   detours: [Detour],
   before: DetoursByName,
+  edit earlier: PickupRouter,
   max_drive: Int,
 ) -> (List<NewDetour>, List<Size>) {
   claim every new in result.0 {
@@ -98,7 +100,7 @@ pub fn sort_detours(
 
   var new = List<NewDetour>(), standing = List<Size>()
   for index, detour in detours {
-    match newly_long(index, detour, before, max_drive) {
+    match newly_long(index, detour, before, edit earlier, max_drive) {
       some(grown) => new.push(grown)
       none => standing.push(index)
     }
@@ -108,38 +110,46 @@ pub fn sort_detours(
 }
 
 // Returns none if the detour is standing.
-fn newly_long(index: Size, detour: Detour, before: DetoursByName, max_drive: Int) -> NewDetour? {
-  was = before.drives_of(detour)
-    else return NewDetour { index, allowed: Drives { there: max_drive, back: max_drive } }
+fn newly_long(
+  index: Size,
+  detour: Detour,
+  before: DetoursByName,
+  edit earlier: PickupRouter,
+  max_drive: Int,
+) -> NewDetour? {
+  was = before.drives_of(detour) else return NewDetour {
+    index,
+    allowed: Drives { there: max_drive, back: max_drive },
+    earlier_longer_drive: earlier.longer_drive(detour.from.name, detour.to.name),
+  }
+
   allowed = Drives {
     there: max(plus_a_tenth(was.there), max_drive),
     back: max(plus_a_tenth(was.back), max_drive),
   }
 
   if detour.drives.are_within(allowed) { return none }
-  if detour.drives.there > plus_a_tenth(was.longer()) { return NewDetour { index, allowed } }
-  NewDetour { index, allowed, earlier_shorter_drive: min(was.there, was.back) }
+  has_longer_grown = detour.drives.longer() > plus_a_tenth(was.longer())
+  NewDetour {
+    index,
+    allowed,
+    earlier_longer_drive: was.longer(),
+    earlier_shorter_drive: if has_longer_grown { none } else { was.shorter() },
+  }
 }
 
 fn plus_a_tenth(length: Int) -> Int { length + length.floor_div(10) }
 
-// The points may have been any distance apart, so each drive is searched for afresh.
-pub fn with_earlier_drives(
-  new: [NewDetour],
-  detours: [Detour],
-  earlier: StreetMap,
-  found_earlier: Findings,
-) -> List<NewDetour> {
-  claim result.size == new.size and every position, each in result {
-    each.index == new[position].index and each.allowed == new[position].allowed
-  }
+// Measures the drives between a map's pickup points, by name, for those that made no detour on it.
+pub type PickupRouter { fine_places: Map<Text, Place>, router: Router }
 
-  fine = earlier.pickups.filter(pickup => not found_earlier.access.is_trapped(pickup.place.segment))
-  places = Map.of(fine, pickup => (pickup.name, pickup.place))
-  var router = Router(found_earlier.roads)
-  new.map(each => {
-    from = places.get(detours[each.index].from.name) else return each
-    to = places.get(detours[each.index].to.name) else return each
-    NewDetour { ..each, earlier_drive: router.longer_drive(from, to) }
-  })
+pub fn PickupRouter.new(map: StreetMap, found: Findings) -> PickupRouter {
+  fine = map.pickups.filter(pickup => not found.access.is_trapped(pickup.place.segment))
+  fine_places = Map.of(fine, pickup => (pickup.name, pickup.place))
+  PickupRouter { fine_places, router: Router(found.roads) }
+}
+
+// Returns none if either point is missing or trapped.
+fn PickupRouter.longer_drive(edit self, from: Str, to: Str) -> Int? {
+  @router.longer_drive(try @fine_places.get(from), try @fine_places.get(to))
 }

@@ -70,7 +70,7 @@ fn pocket_lines(map: StreetMap, new: NewPocket) -> List<Text> {
 }
 
 fn detour_lines(new: NewDetour) -> List<Text> {
-  drives = [("longer", new.earlier_drive), ("shorter", new.earlier_shorter_drive)]
+  drives = [("longer", new.earlier_longer_drive), ("shorter", new.earlier_shorter_drive)]
   drives.filter_map(((which, drive)) => "{which} drive before: {metres_text(try drive)}")
 }
 

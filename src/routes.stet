@@ -11,6 +11,8 @@ pub data Drives { there: Int, back: Int }
 
 pub fn Drives.longer(self) -> Int { max(@there, @back) }
 
+pub fn Drives.shorter(self) -> Int { min(@there, @back) }
+
 pub fn Drives.reversed(self) -> Drives { Drives { there: @back, back: @there } }
 
 pub fn Drives.are_within(self, limits: Drives) -> Bool {
