@@ -1,7 +1,7 @@
 // Finds how each segment stands to the main network.
 import ./circuits { MainNetwork, find_main, has_entrance, has_exit, is_trapped_in }
 import ./network { Network, SegmentId }
-import ./reach { lanes_after, lanes_before }
+import ./reachability { lanes_after, lanes_before }
 import ./roads { Roads, lanes_of }
 
 pub table Trap   | label: Str {

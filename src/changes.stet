@@ -1,5 +1,5 @@
 // The single changes to a map that might repair it.
-import ./edits { cut_at, cuts_of, is_cut, is_joined, is_made, makes_junction }
+import ./edits { cut_at, cuts_of, is_cut, is_made, makes_junction }
 import ./joins { Join }
 import ./network { Ban, JunctionId, Network, Place, Segment, SegmentId, Spot }
 import ./opening { Opening }

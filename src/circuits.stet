@@ -1,7 +1,7 @@
 // Says what the main network is, and finds it.
 import ./groups { are_linked, group_lanes, labels_groups }
 import ./network { Network }
-import ./reach { goes_on, is_there_already, leads_to }
+import ./reachability { goes_on, leads_to }
 import ./roads { Lane, Roads, is_legal_turn }
 
 // Whether no trip from the main network and back can use the segment, in either direction. Like the

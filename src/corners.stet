@@ -1,6 +1,6 @@
 // Tells a missing join from one that would only cut a corner between roads that already meet.
 import ./changes { Change }
-import ./network { Network, Spot }
+import ./network { Network }
 import ./roads { Roads, is_dead_end_in }
 import ./ways { Ways, has_way_within }
 

@@ -23,7 +23,7 @@ spec fn is_reversed(before: Network, id: Int, after: Network) -> Bool {
 }
 
 // A join makes a junction at each of its spots in turn, and adds a two-way link between those.
-pub spec fn is_joined(
+spec fn is_joined(
   before: Network,
   join: Join,
   middle: Network,

@@ -2,7 +2,7 @@
 // components. The library's version isn't proved, and checking its answer made each trial take
 // half as long again.
 import ./network { Network }
-import ./reach { goes_on, is_there_already, joins_up, leads_to, never_rises }
+import ./reachability { goes_on, is_there_already, joins_up, leads_to, never_rises }
 import ./roads { Roads }
 
 pub spec fn are_linked(network: Network, one: Int, other: Int) -> Bool {

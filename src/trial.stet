@@ -3,7 +3,7 @@ import ./access { Access, is_outside }
 import ./changes { Change, Changed }
 import ./circuits { find_main, is_trapped_in }
 import ./edits { is_made, is_same_place, origin_of }
-import ./network { Network, Place, SegmentId }
+import ./network { Network, Place }
 import ./roads { Roads }
 
 // A change that has been made, and trapped nothing. Only this module can build one.
