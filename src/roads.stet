@@ -221,6 +221,7 @@ fn has_one_segment(network: Network, starting: Graph, at: JunctionId) -> Bool {
   lanes = starting.successors(at)
   proof finds_both_ends(starting, network, at)
   only = segment_of(lanes.first() else return false)
+  prove only < network.segments.size and network.segments[only].ends_at(at)
   lanes.all(lane => segment_of(lane) == only)
 }
 
