@@ -1,6 +1,6 @@
 import ./model
 import ./network { Network }
-import ./samples { Layout, high_street_with, random_town }
+import ./samples { Layout, short_street_with, random_town }
 
 fn verdicts(network: Network) -> List<Text> {
   access = Access(Roads(network))
@@ -9,8 +9,8 @@ fn verdicts(network: Network) -> List<Text> {
   })
 }
 
-// Returns the verdicts on the segments that the lines add to the high street.
-fn added(lines: [Str]) -> Text { verdicts(high_street_with(lines).network)[4..].join(", ") }
+// Returns the verdicts on the segments that the lines add to the short street.
+fn added(lines: [Str]) -> Text { verdicts(short_street_with(lines).network)[4..].join(", ") }
 
 test "one-way streets are respected" {
   expect added(["segment bd B D two-way"]) == "fine"
@@ -33,7 +33,7 @@ test "a car turns round only at a dead end, and not if that's banned" {
 }
 
 test "the main network is the largest circuit, or else the first, and there may be none" {
-  stub = high_street_with(["segment de D E one-way"]).network
+  stub = short_street_with(["segment de D E one-way"]).network
   expect verdicts(Network { ..stub, segments: [stub.segments[4]] }) == ["no entrance or exit"]
   expect verdicts(Network { ..stub, segments: [stub.segments[0], stub.segments[2]] })
     == ["fine", "no entrance or exit"]

@@ -2,7 +2,7 @@ import random
 import ./map_file { read_map }
 import ./model { touches }
 import ./network { Segment }
-import ./samples { Layout, high_street_with, random_town }
+import ./samples { Layout, short_street_with, random_town }
 
 fn joins_in(map: StreetMap, max_gap: Int) -> Joins {
   find_joins(JoinRules(map, Roads(map.network), max_gap))
@@ -13,7 +13,7 @@ fn joins_in(map: StreetMap, max_gap: Int) -> Joins {
 fn joins_with_end_at(position: Str, more: [Str] = []) -> Text {
   lines: List<Str> = ["segment ex E X two-way"]
   junction = "junction X {position}"
-  map = high_street_with(lines + more + [junction[..]])
+  map = short_street_with(lines + more + [junction[..]])
   joins = joins_in(map, 5_00)
   preferred = join_list(map, joins.preferred)
   if joins.fallbacks.is_empty() {
@@ -54,7 +54,7 @@ test "a street that stops short of another, or overshoots it, is joined at its e
 
 test "a street that touches a slanting one is joined to it even with no gap allowed" {
   step = each(1..10)
-  map = high_street_with([
+  map = short_street_with([
     "junction Y 110 -70",
     "segment slant A Y two-way",
     "junction X {11 * step} {-7 * step}",
@@ -84,7 +84,7 @@ test "streets on one level are joined even if they meet just short of a bridge" 
     == "bc+5098 ex+11136 0"
 }
 
-// Lists the joins when the high street goes on from H over a 6 m bridge, to a junction I.
+// Lists the joins when the short street goes on from H over a 6 m bridge, to a junction I.
 fn joins_by_bridge(lines: [Str]) -> Text {
   bridge: List<Str> = [
     "junction foot 406 0",

@@ -1,7 +1,8 @@
-import ./samples { high_street_with }
+import ./samples { short_street_with }
 
 fn lost_names(lines: [Str], earlier_lines: [Str]) -> List<Text> {
-  find_lost_pickups(high_street_with(lines), high_street_with(earlier_lines)).map(lost => lost.name)
+  find_lost_pickups(short_street_with(lines), short_street_with(earlier_lines))
+    .map(lost => lost.name)
 }
 
 test "a point is lost once it's over 25 m further from its segment than it was" {

@@ -1,7 +1,7 @@
 import ./findings { Limits, check }
 import ./map_file { read_map }
 import ./model
-import ./samples { Layout, high_street_with, random_town, random_town_text, usual_limits }
+import ./samples { Layout, short_street_with, random_town, random_town_text, usual_limits }
 import ./street_map { StreetMap }
 
 fn repairs_in(map: StreetMap, limits: Limits = usual_limits) -> List<List<(Change, Int)>> {
@@ -10,12 +10,12 @@ fn repairs_in(map: StreetMap, limits: Limits = usual_limits) -> List<List<(Chang
 }
 
 test "either of two one-way streets that meet head on can be reversed" {
-  map = high_street_with(["segment bd B D one-way", "segment cd C D one-way"])
+  map = short_street_with(["segment bd B D one-way", "segment cd C D one-way"])
   expect repairs_in(map) == [[(Change.reverse(4), 2), (Change.reverse(5), 2)]]
 }
 
 test "a reversal isn't suggested if it would need a banned turn" {
-  map = high_street_with([
+  map = short_street_with([
     "segment bd B D one-way",
     "segment cd C D one-way",
     "ban cd onto bd at D",
@@ -25,7 +25,7 @@ test "a reversal isn't suggested if it would need a banned turn" {
 
 test "a reversal isn't suggested if it would trap another street" {
   // Reversing dc would give db a way in, but leave bd with no way out.
-  map = high_street_with([
+  map = short_street_with([
     "segment bd B D one-way",
     "segment dc D C one-way",
     "segment db D B one-way",
@@ -67,7 +67,7 @@ test "a repair is found even if it only serves the other direction of a ring roa
 }
 
 fn freed_counts(lines: [Str]) -> List<List<Int>> {
-  repairs_in(high_street_with(lines)).map(repairs => repairs.map(repair => repair.1))
+  repairs_in(short_street_with(lines)).map(repairs => repairs.map(repair => repair.1))
 }
 
 test "a crossing is a repair on the same level, and never on another" {

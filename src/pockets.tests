@@ -1,6 +1,6 @@
 import ./model
 import ./network { Network }
-import ./samples { Layout, high_street_with, random_town }
+import ./samples { Layout, short_street_with, random_town }
 
 fn pockets_in(network: Network) -> List<Pocket> {
   roads = Roads(network)
@@ -8,7 +8,7 @@ fn pockets_in(network: Network) -> List<Pocket> {
 }
 
 test "one reversed segment in a one-way street makes one pocket" {
-  map = high_street_with([
+  map = short_street_with([
     "segment bd B D one-way",
     "segment ed E D one-way",
     "segment ec E C one-way",
@@ -22,7 +22,7 @@ test "one reversed segment in a one-way street makes one pocket" {
 }
 
 test "traps that meet only on the main network are separate pockets" {
-  map = high_street_with(["segment bd B D one-way", "segment eb E B one-way"])
+  map = short_street_with(["segment bd B D one-way", "segment eb E B one-way"])
   expect pockets_in(map.network).map(pocket => pocket.trap) == [Trap.no_exit, Trap.no_entrance]
 }
 

@@ -1,9 +1,9 @@
 import ./findings { check }
 import ./map_file { read_map }
-import ./samples { hairpin_with, high_street_with, usual_limits }
+import ./samples { hairpin_with, short_street_with, usual_limits }
 
 fn report_on(lines: [Str]) -> Text {
-  map = high_street_with(lines)
+  map = short_street_with(lines)
   describe(map, check(map, usual_limits)).trim_end()
 }
 

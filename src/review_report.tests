@@ -4,7 +4,7 @@ import ./findings { Limits }
 import ./map_file { read_map }
 import ./model_report { expected_review }
 import ./review { review }
-import ./samples { usual_limits }
+import ./samples { long_street, usual_limits }
 
 // Returns the report, and whether anything is new.
 fn reviewed(text: Str, earlier_text: Str, max_drive: Int = usual_limits.max_drive) -> (Text, Bool) {
@@ -13,19 +13,9 @@ fn reviewed(text: Str, earlier_text: Str, max_drive: Int = usual_limits.max_driv
   (describe(map, earlier, result), result.comparison.has_new())
 }
 
-const high_street = """
-  junction west 0 0
-  junction market 200 0
-  junction church 400 0
-  junction east 1000 0
-  segment high-1 west market two-way
-  segment high-2 market church two-way
-  segment high-3 church east two-way
-  """
-
-// The same, with a quay that faces it across the river.
+// The long street, with a quay that faces it across the river.
 const both_banks = """
-  {high_street}
+  {long_street}
   junction quay-west 0 120
   junction quay-mid 200 120
   junction quay-east 1000 120
@@ -38,7 +28,7 @@ const both_banks = """
 
 test "a street that was drawn backward is restored whole, and an old stub only stands" {
   earlier = """
-    {high_street}
+    {long_street}
     junction edge 400 90
     segment stub church edge one-way
     junction mill 200 -150
@@ -52,21 +42,10 @@ test "a street that was drawn backward is restored whole, and an old stub only s
     segment forge-3 forge church one-way
     pickup clinic 120 -150 on yard
     """
-  map = """
-    {high_street}
-    junction edge 400 90
-    segment stub church edge one-way
-    junction mill 200 -150
-    junction yard-end 100 -150
-    junction bend 300 -200
-    junction forge 400 -150
-    segment mill-1 market mill one-way
-    segment yard mill yard-end two-way
-    segment forge-1 bend mill one-way
-    segment forge-2 forge bend one-way
-    segment forge-3 church forge one-way
-    pickup clinic 120 -150 on yard
-    """
+  map = earlier
+    .replace("forge-1 mill bend", "forge-1 bend mill")
+    .replace("forge-2 bend forge", "forge-2 forge bend")
+    .replace("forge-3 forge church", "forge-3 church forge")
   report = """
     Standing pocket 1: stub
 
@@ -89,24 +68,19 @@ test "a street that was drawn backward is restored whole, and an old stub only s
 
 test "each new ban that frees a pocket when it's lifted is named" {
   earlier = """
-    {high_street}
+    {long_street}
     junction close-end 200 -150
     junction court-end 400 -150
     segment close market close-end two-way
     segment court church court-end two-way
     pickup school 200 -100 on close
     """
-  map = """
-    {high_street}
-    junction close-end 200 -150
-    junction court-end 400 -150
-    segment close market close-end two-way
-    segment court church court-end one-way
-    pickup school 200 -100 on close
+  bans = """
     ban high-2 onto close at market
     ban close onto high-1 at market
     ban high-1 onto close at market
     """
+  map = "{earlier}\n{bans}".replace("court-end two-way", "court-end one-way")
   report = """
     Pocket 1: no entrance
       segments: close
@@ -145,14 +119,10 @@ test "standing and gone findings get a line each, and nothing is new" {
     segment orchard orchard-top orchard-end two-way
     pickup kiosk 100 120 on quay-1
     """
-  map = """
-    {both_banks}
-    junction edge 400 60
-    segment stub church edge one-way
-    junction orchard-end 400 -200
-    segment orchard church orchard-end two-way
-    pickup kiosk 180 120 on quay-1
-    """
+  map = earlier
+    .replace("junction orchard-top 400 -1.5\n", "")
+    .replace("segment orchard orchard-top", "segment orchard church")
+    .replace("kiosk 100 120", "kiosk 180 120")
   report = """
     Standing pocket 1: stub
     Standing detour 1: ferry to station
@@ -209,7 +179,7 @@ test "a deleted bridge is restored with its ramp, but not one whose bans would c
 
 test "a pocket is new if it has grown, or a pickup point has moved into it" {
   earlier = """
-    {high_street}
+    {long_street}
     junction lane-mid 200 -100
     junction lane-end 200 -200
     junction edge 400 90
@@ -221,19 +191,9 @@ test "a pocket is new if it has grown, or a pickup point has moved into it" {
     pickup depot 200 -150 on lane-2
     pickup hotel 410 0 on high-3
     """
-  map = """
-    {high_street}
-    junction lane-mid 200 -100
-    junction lane-end 200 -200
-    junction edge 400 90
-    segment lane-1 market lane-mid one-way
-    segment lane-2 lane-mid lane-end one-way
-    segment stub church edge one-way
-    junction mews-end 100 -100
-    segment mews lane-mid mews-end two-way
-    pickup depot 200 -150 on lane-2
-    pickup hotel 400 20 on stub
-    """
+  map = earlier
+    .replace("lane-1 market lane-mid two-way", "lane-1 market lane-mid one-way")
+    .replace("hotel 410 0 on high-3", "hotel 400 20 on stub")
   report = """
     Pocket 1: no exit
       segments: lane-1, lane-2, mews

@@ -1,10 +1,10 @@
 import ./model { Move }
 import ./roads { end_of, start_of }
-import ./samples { Layout, high_street_with, random_town }
+import ./samples { Layout, short_street_with, random_town }
 
 // Returns the drive from pickup point p to pickup point q.
 fn drive(lines: [Str]) -> Text {
-  map = high_street_with(lines)
+  map = short_street_with(lines)
   roads = Roads(map.network)
   var router = Router(roads)
   route = router.shortest(map.pickups[0].place, map.pickups[1].place) else return "none"
@@ -34,7 +34,7 @@ test "a car drives on to a dead end to get round a banned turn" {
 }
 
 test "a way round is taken if rounding makes it shorter than the straight way" {
-  map = high_street_with([
+  map = short_street_with([
     "junction X 2 2",
     "junction Y 5 5",
     "segment straight A Y two-way",
@@ -73,7 +73,7 @@ test "every route is legal, and as short as the model's" (seed: u64) {
 }
 
 test "the check on a route refuses one that breaks a sign, or has the wrong ends or length" {
-  map = high_street_with(["segment db D B one-way", "ban ab onto bc at B"])
+  map = short_street_with(["segment db D B one-way", "ban ab onto bc at B"])
   roads = Roads(map.network)
   [on_ab, on_bc, on_db] =
     [0, 1, 4].map(segment => Place { segment, offset: 10_00 }) else panic("there are three")

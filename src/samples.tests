@@ -31,7 +31,7 @@ pub fn repair_lines(map_text: Str, max_gap: Int = usual_limits.max_gap) -> List<
 //          D      E      F
 //
 //   A ==== B ==== C ==== G ==== H
-const high_street = """
+const short_street = """
   junction A 0 0
   junction B 100 0
   junction C 200 0
@@ -46,9 +46,11 @@ const high_street = """
   segment gh G H two-way
   """
 
-pub fn high_street_with(lines: [Str]) -> StreetMap { read_map("{high_street}\n{lines.join("\n")}") }
+pub fn short_street_with(lines: [Str]) -> StreetMap {
+  read_map("{short_street}\n{lines.join("\n")}")
+}
 
-// The high street of README.md's example, which runs along y = 0.
+// A kilometre of two-way street along y = 0, as in README.md's example.
 pub const long_street = """
   junction west 0 0
   junction market 200 0

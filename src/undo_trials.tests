@@ -3,7 +3,7 @@ import ./findings { Limits }
 import ./map_file { read_map }
 import ./review { review }
 import ./review_report { describe }
-import ./samples { Layout, hairpin, hairpin_with, high_street_with, usual_limits }
+import ./samples { Layout, hairpin, hairpin_with, short_street_with, usual_limits }
 
 const no_undo = "no single undo mends it"
 
@@ -15,25 +15,25 @@ fn undo_lines(map: StreetMap, earlier: StreetMap, limits: Limits = usual_limits)
 }
 
 test "an undo isn't named if it would trap something that's fine" {
-  earlier = high_street_with(["segment out B D one-way", "segment link D C one-way"])
+  earlier = short_street_with(["segment out B D one-way", "segment link D C one-way"])
   moved: List<Str> = ["segment out B D one-way", "segment link G E one-way"]
-  expect undo_lines(high_street_with(moved), earlier)
+  expect undo_lines(short_street_with(moved), earlier)
     == ["undo: restore link", "undo: restore link"]
 
   // Now the link is the only way into another street.
-  expect undo_lines(high_street_with(moved + ["segment back E C one-way"]), earlier) == [no_undo]
+  expect undo_lines(short_street_with(moved + ["segment back E C one-way"]), earlier) == [no_undo]
 }
 
 test "an undo has to free all that's newly trapped in the pocket, but not the rest" {
-  earlier = high_street_with([
+  earlier = short_street_with([
     "segment bd B D two-way",
     "segment de D E two-way",
     "segment stub D F one-way",
   ])
   inward: List<Str> = ["segment bd B D one-way", "segment stub D F one-way"]
-  expect undo_lines(high_street_with(inward + ["segment de D E two-way"]), earlier)
+  expect undo_lines(short_street_with(inward + ["segment de D E two-way"]), earlier)
     == ["undo: restore bd"]
-  expect undo_lines(high_street_with(inward + ["segment de D E one-way"]), earlier) == [no_undo]
+  expect undo_lines(short_street_with(inward + ["segment de D E one-way"]), earlier) == [no_undo]
 }
 
 test "streets come before bans, and may be bridges" {
@@ -64,8 +64,8 @@ test "an undo mends a detour if it takes the points apart" {
 
 test "an undo can free a street by leaving it a dead end to turn round at" {
   close = "segment close B D two-way"
-  earlier = high_street_with([close, "segment stub G F one-way"])
-  map = high_street_with([close, "segment stub E D one-way"])
+  earlier = short_street_with([close, "segment stub G F one-way"])
+  map = short_street_with([close, "segment stub E D one-way"])
   expect undo_lines(map, earlier) == ["undo: restore stub"]
 }
 

@@ -1,11 +1,11 @@
 import ./edited_towns { lines_of, random_edited_town, text_of }
 import ./map_file { read_map }
 import ./model_undos
-import ./samples { Layout, high_street_with }
+import ./samples { Layout, short_street_with }
 
 // Returns the names of the segments of each street that could be restored.
 fn streets(lines: [Str], earlier_lines: [Str]) -> List<Text> {
-  (map, earlier) = (high_street_with(lines), high_street_with(earlier_lines))
+  (map, earlier) = (short_street_with(lines), short_street_with(earlier_lines))
   History(map, earlier)
     .changed_streets()
     .map(street => street.map(id => earlier.segment_names[id]).join(" "))
@@ -29,8 +29,8 @@ test "altered segments are one street, except where a third one met them" {
 }
 
 test "a pickup point on a restored segment stands nearest to where the map puts it" {
-  earlier = high_street_with(["segment s B D two-way"])
-  map = high_street_with(["segment s B E two-way", "pickup school 100 80 on s"])
+  earlier = short_street_with(["segment s B D two-way"])
+  map = short_street_with(["segment s B E two-way", "pickup school 100 80 on s"])
   expect History(map, earlier).undone(:restore([4])).pickups[0].place.offset == 80_00
 }
 
