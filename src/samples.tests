@@ -21,9 +21,13 @@ pub fn report_of(map_text: Str, max_gap: Int = usual_limits.max_gap) -> Text {
 
 // Returns the lines of the report that name a repair, or say that there's none.
 pub fn repair_lines(map_text: Str, max_gap: Int = usual_limits.max_gap) -> List<Text> {
-  report = report_of(map_text, max_gap)
+  advice_in(report_of(map_text, max_gap), "repair: ", no_repair)
+}
+
+// Returns, without their indents, the lines of a report that have the label or are `no_advice`.
+pub fn advice_in(report: Str, label: Str, no_advice: Str) -> List<Text> {
   lines: List<Text> = report.lines().map(line => Text(line.trim()))
-  lines.filter(line => line.contains("repair: ") or line == no_repair)
+  lines.filter(line => line.contains(label) or line == no_advice)
 }
 
 // A two-way street, and junctions around it for tests to build on.
@@ -31,7 +35,7 @@ pub fn repair_lines(map_text: Str, max_gap: Int = usual_limits.max_gap) -> List<
 //          D      E      F
 //
 //   A ==== B ==== C ==== G ==== H
-const short_street = """
+pub const short_street = """
   junction A 0 0
   junction B 100 0
   junction C 200 0

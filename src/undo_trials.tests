@@ -3,15 +3,13 @@ import ./findings { Limits }
 import ./map_file { read_map }
 import ./review { review }
 import ./review_report { describe }
-import ./samples { Layout, hairpin, hairpin_with, short_street_with, usual_limits }
+import ./samples { Layout, advice_in, hairpin, hairpin_with, short_street_with, usual_limits }
 
 const no_undo = "no single undo mends it"
 
 // Returns the lines of the report that name an undo, or say that there's none.
 fn undo_lines(map: StreetMap, earlier: StreetMap, limits: Limits = usual_limits) -> List<Text> {
-  report = describe(map, earlier, review(map, earlier, limits))
-  lines: List<Text> = report.lines().map(line => Text(line.trim()))
-  lines.filter(line => line.starts_with("undo: ") or line == no_undo)
+  advice_in(describe(map, earlier, review(map, earlier, limits)), "undo: ", no_undo)
 }
 
 test "an undo isn't named if it would trap something that's fine" {
