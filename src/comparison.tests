@@ -3,6 +3,7 @@ import ./findings { Limits, survey }
 import ./map_file { read_map }
 import ./model
 import ./model_comparison
+import ./model_geometry
 import ./routes { Drives }
 import ./samples { Layout, hairpin, hairpin_with, usual_limits }
 
@@ -122,7 +123,7 @@ test "if nothing is new, no long drive between nearby points has grown by over a
   if compared(map, earlier, limits).has_new() { return }
   for from in map.pickups {
     for to in map.pickups {
-      if model.distance(from.address, to.address) > limits.max_distance { continue }
+      if model_geometry.distance(from.address, to.address) > limits.max_distance { continue }
       drive = model.drive(map.network, from.place, to.place) else panic("a bridge stays")
       was = model.drive(earlier.network, from.place, to.place) else panic("a bridge stays")
       expect drive <= limits.max_drive or 10 * drive <= 11 * was

@@ -3,8 +3,8 @@
 import ./changes { Change }
 import ./detours { Obstacle }
 import ./findings { Limits }
-import ./geometry { Point }
 import ./joins { Join }
+import ./model_geometry { beside, crossing, distance, is_within, nearest, position, squared }
 import ./network { Ban, Network, Place, Segment, Spot }
 import ./pockets { Boundary }
 import ./street_map { Pickup, StreetMap }
@@ -212,14 +212,6 @@ fn overpass_places(map: StreetMap) -> List<(Place, Place)> {
   places
 }
 
-// Returns how far along the segment it comes closest to a junction.
-fn nearest(map: StreetMap, junction: Size, segment: Segment) -> Int {
-  if beside(map, junction, segment) is some((offset, _)) { return offset }
-  [point, start, end] = [junction, segment.from, segment.to].map(id => map.junctions[id].position)
-    else panic("there are three")
-  if squared(point, start) <= squared(point, end) { 0 } else { segment.length }
-}
-
 pub fn has_loose_end_near(map: StreetMap, join: Join, max_gap: Int) -> Bool {
   points = [join.first, join.second].map(spot => match spot {
     :junction(at) => map.junctions[at].position
@@ -369,12 +361,6 @@ pub fn overpasses(map: StreetMap, max_gap: Int) -> Set<(Size, Size)> {
   found
 }
 
-fn is_within(map: StreetMap, junction: Size, segment: Segment, limit: Int) -> Bool {
-  point = map.junctions[junction].position
-  (beside(map, junction, segment) is some((_, gap)) and gap <= limit)
-    or [segment.from, segment.to].any(end => distance(point, map.junctions[end].position) <= limit)
-}
-
 // Returns none for a junction that has no roads, or where the level changes.
 pub fn level_at(network: Network, junction: Size) -> Int? {
   here = network.segments.filter(segment => segment.from == junction or segment.to == junction)
@@ -389,47 +375,6 @@ fn is_by_an_end(map: StreetMap, junction: Size, segment: Segment, max_gap: Int) 
       and level_at(map.network, end) is not none
   })
 }
-
-// Returns how far along the segment a junction stands, and how far to its side. They come from the
-// sides of the triangle that it makes with the segment's ends.
-fn beside(map: StreetMap, junction: Size, segment: Segment) -> (Int, Int)? {
-  point_beside(map, map.junctions[junction].position, segment)
-}
-
-fn point_beside(map: StreetMap, point: Point, segment: Segment) -> (Int, Int)? {
-  (start, end) = (map.junctions[segment.from].position, map.junctions[segment.to].position)
-  (base, near, far) = (squared(start, end), squared(start, point), squared(end, point))
-  if far >= base + near or near >= base + far { return none }
-  along = (base + near - far) / 2
-  along_squared = along.mul_div(along, base, :ceiling) else panic("the base has a length")
-  (min(along / segment.length, segment.length), (near - along_squared).isqrt())
-}
-
-// Returns how far a pickup point's coordinates are from its segment.
-pub fn distance_off(map: StreetMap, pickup: Pickup) -> Int {
-  (point, segment) = (pickup.address, map.network.segments[pickup.place.segment])
-  if point_beside(map, point, segment) is some((_, gap)) { return gap }
-  (start, end) = (map.junctions[segment.from].position, map.junctions[segment.to].position)
-  min(distance(point, start), distance(point, end))
-}
-
-// Returns how far along the segment the other crosses it.
-fn crossing(map: StreetMap, segment: Segment, other: Segment) -> Int? {
-  [a, b, c, d] = [segment.from, segment.to, other.from, other.to].map(
-    id => map.junctions[id].position
-  ) else panic("there are four")
-
-  // This solves a + t (b - a) = c + u (d - c), where t and u are fractions of `whole`.
-  whole = (b.x - a.x) * (d.y - c.y) - (b.y - a.y) * (d.x - c.x)
-  t = whole.sign() * ((c.x - a.x) * (d.y - c.y) - (c.y - a.y) * (d.x - c.x))
-  u = whole.sign() * ((c.x - a.x) * (b.y - a.y) - (c.y - a.y) * (b.x - a.x))
-  if not (0 < t < whole.abs() and 0 < u < whole.abs()) { return none }
-  segment.length.mul_div(t, whole.abs(), :half_even) else panic("t is a fraction")
-}
-
-fn squared(a: Point, b: Point) -> Int { (a.x - b.x).pow(2) + (a.y - b.y).pow(2) }
-
-pub fn distance(a: Point, b: Point) -> Int { squared(a, b).isqrt() }
 
 fn ids_below(count: Size) -> List<Size> { List.filled_by(count, id => Size(id)) }
 
@@ -719,17 +664,6 @@ pub fn detours(map: StreetMap, max_distance: Int, max_drive: Int) -> List<Pair> 
   }
 
   pairs.sorted_by(pair => -pair.there)
-}
-
-pub fn position(map: StreetMap, place: Place) -> Point {
-  segment = map.network.segments[place.segment]
-  (start, end) = (map.junctions[segment.from].position, map.junctions[segment.to].position)
-  if segment.length == 0 { return start }
-  [dx, dy] = [end.x - start.x, end.y - start.y].map(whole => {
-    whole.mul_div(place.offset, segment.length, :half_even) else panic("it's a fraction")
-  }) else panic("there are two")
-
-  Point { x: start.x + dx, y: start.y + dy }
 }
 
 // Returns the usual changes that remove the detour, or if there are none, any others that do.

@@ -1,6 +1,7 @@
 // A slow, plain model of what's new, standing and gone since an earlier map.
 import ./findings { Limits }
 import ./model { Pair }
+import ./model_geometry
 import ./street_map { Pickup, StreetMap }
 
 // Whether the map has a segment of that name, and it's trapped.
@@ -71,7 +72,7 @@ pub fn earlier_longer_drive(earlier: StreetMap, pair: Pair) -> Int? {
 
 pub fn is_lost(map: StreetMap, earlier: StreetMap, was: Pickup) -> Bool {
   now = map.pickups.first_where(each => each.name == was.name) else return true
-  model.distance_off(map, now) > model.distance_off(earlier, was) + 25_00
+  model_geometry.distance_off(map, now) > model_geometry.distance_off(earlier, was) + 25_00
 }
 
 pub fn gone_pockets(map: StreetMap, earlier: StreetMap) -> List<List<Size>> {

@@ -6,6 +6,7 @@ import ./findings { Limits }
 import ./map_file { read_map }
 import ./model { Pair }
 import ./model_comparison
+import ./model_geometry
 import ./model_undos
 import ./network { Ban, Spot }
 import ./street_map { StreetMap }
@@ -100,7 +101,8 @@ fn lost_lines(map: StreetMap, earlier: StreetMap) -> List<Text> {
   earlier.pickups.filter(was => model_comparison.is_lost(map, earlier, was)).map(was => {
     now = map.pickups.first_where(each => each.name == was.name)
       else return "Lost pickup point: {was.name} is missing\n"
-    (distance, segment) = (model.distance_off(map, now), map.segment_names[now.place.segment])
+    (distance, segment) =
+      (model_geometry.distance_off(map, now), map.segment_names[now.place.segment])
     "Lost pickup point: {was.name} is {rounded(distance)} from {segment}\n"
   })
 }
@@ -222,7 +224,7 @@ fn spot_words(map: StreetMap, spot: Spot) -> Text {
       "{names(map, here).join("/")} at {map.junctions[at].name}"
     }
     :along(place) => {
-      point = model.position(map, place)
+      point = model_geometry.position(map, place)
       "{map.segment_names[place.segment]} at ({metres(point.x)}, {metres(point.y)})"
     }
   }
