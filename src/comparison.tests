@@ -3,6 +3,7 @@ import ./findings { Limits, survey }
 import ./map_file { read_map }
 import ./model
 import ./model_comparison
+import ./model_drives
 import ./model_geometry
 import ./routes { Drives }
 import ./samples { Layout, hairpin, hairpin_with, usual_limits }
@@ -124,8 +125,8 @@ test "if nothing is new, no long drive between nearby points has grown by over a
   for from in map.pickups {
     for to in map.pickups {
       if model_geometry.distance(from.address, to.address) > limits.max_distance { continue }
-      drive = model.drive(map.network, from.place, to.place) else panic("a bridge stays")
-      was = model.drive(earlier.network, from.place, to.place) else panic("a bridge stays")
+      drive = model_drives.drive(map.network, from.place, to.place) else panic("a bridge stays")
+      was = model_drives.drive(earlier.network, from.place, to.place) else panic("a bridge stays")
       expect drive <= limits.max_drive or 10 * drive <= 11 * was
     }
   }

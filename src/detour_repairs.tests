@@ -1,5 +1,6 @@
 import ./findings { check }
 import ./model
+import ./model_drives
 import ./samples { Layout, hairpin_with, random_town, usual_limits }
 
 // Returns the length of the drive, in metres, after each repair of the one detour.
@@ -56,6 +57,6 @@ test "finds all that the model does by trying every change" (seed: u64) {
   limits = layout.limits
   found = check(map, limits).detour_repairs
     .map(shortcuts => shortcuts.map(shortcut => (shortcut.change, shortcut.length)))
-  pairs = model.detours(map, limits.max_distance, limits.max_drive)
+  pairs = model_drives.detours(map, limits.max_distance, limits.max_drive)
   expect found == pairs.map(pair => model.detour_repairs(map, limits, pair))
 }

@@ -1,4 +1,4 @@
-import ./model
+import ./model_drives
 import ./samples { Layout, hairpin_with, random_town }
 
 fn detours_in(
@@ -39,7 +39,7 @@ test "reports the same pairs as trying them all in the model" (seed: u64) {
     (layout.limits.max_distance, layout.limits.max_drive)
   }
 
-  found = detours_in(map, max_distance, max_drive).map(detour => model.Pair {
+  found = detours_in(map, max_distance, max_drive).map(detour => model_drives.Pair {
     from: detour.from,
     to: detour.to,
     distance: detour.distance,
@@ -47,7 +47,7 @@ test "reports the same pairs as trying them all in the model" (seed: u64) {
     back: detour.drives.back,
   })
 
-  expect found == model.detours(map, max_distance, max_drive)
+  expect found == model_drives.detours(map, max_distance, max_drive)
 }
 
 test "the signs that are named are all that close a shortest way" (seed: u64) {
@@ -56,11 +56,12 @@ test "the signs that are named are all that close a shortest way" (seed: u64) {
   max_drive = layout.limits.max_drive
   for detour in detours_in(map, layout.limits.max_distance, max_drive) {
     (from, to) = (detour.from.place, detour.to.place)
-    shortest = model.drive(model.without_signs(map.network), from, to) else panic("there's a way")
+    shortest = model_drives.drive(model_drives.without_signs(map.network), from, to)
+      else panic("there's a way")
     if shortest > max_drive {
       expect detour.obstacles.is_empty()
     } else {
-      expect model.drive_breaking(map.network, from, to, detour.obstacles) == shortest
+      expect model_drives.drive_breaking(map.network, from, to, detour.obstacles) == shortest
     }
   }
 }

@@ -1,6 +1,7 @@
 // A slow, plain model of what's new, standing and gone since an earlier map.
 import ./findings { Limits }
-import ./model { Pair }
+import ./model
+import ./model_drives { Pair }
 import ./model_geometry
 import ./street_map { Pickup, StreetMap }
 
@@ -65,8 +66,8 @@ pub fn earlier_longer_drive(earlier: StreetMap, pair: Pair) -> Int? {
   from = try earlier.pickups.first_where(each => each.name == pair.from.name)
   to = try earlier.pickups.first_where(each => each.name == pair.to.name)
   if traps_pickup(earlier, from.name) or traps_pickup(earlier, to.name) { return none }
-  there = model.drive(earlier.network, from.place, to.place) else panic("both are fine")
-  back = model.drive(earlier.network, to.place, from.place) else panic("both are fine")
+  there = model_drives.drive(earlier.network, from.place, to.place) else panic("both are fine")
+  back = model_drives.drive(earlier.network, to.place, from.place) else panic("both are fine")
   max(there, back)
 }
 
@@ -92,5 +93,5 @@ pub fn gone_detours(map: StreetMap, earlier: StreetMap, limits: Limits) -> List<
 }
 
 pub fn detours(map: StreetMap, limits: Limits) -> List<Pair> {
-  model.detours(map, limits.max_distance, limits.max_drive)
+  model_drives.detours(map, limits.max_distance, limits.max_drive)
 }

@@ -4,8 +4,9 @@ import ./detours { Detour }
 import ./edited_towns { lines_of }
 import ./findings { Limits }
 import ./map_file { read_map }
-import ./model { Pair }
+import ./model
 import ./model_comparison
+import ./model_drives { Pair }
 import ./model_geometry
 import ./model_undos
 import ./network { Ban, Spot }
@@ -19,7 +20,7 @@ pub fn expected_report(map: StreetMap, limits: Limits, chosen: [Detour]) -> Text
   network = map.network
   pockets = model.pockets(network)
   repairs = model.pocket_repairs(map, limits)
-  pairs = model.detours(map, limits.max_distance, limits.max_drive)
+  pairs = model_drives.detours(map, limits.max_distance, limits.max_drive)
   var text = ""
   for index, pocket in pockets {
     text.add("Pocket {index + 1}: {pocket_text(map, pocket, repairs[index])}\n")

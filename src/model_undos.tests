@@ -2,8 +2,9 @@
 import ./edited_towns { Lines, fits, line_for, text_of }
 import ./findings { Limits }
 import ./map_file { read_map }
-import ./model { Pair }
+import ./model
 import ./model_comparison { detours, is_standing, same_pair, traps_pickup, traps_segment }
+import ./model_drives { Pair }
 import ./street_map { StreetMap }
 
 // An undo as the report words it, and the map's lines once it's made.

@@ -1,4 +1,5 @@
 import ./model { Move }
+import ./model_drives
 import ./roads { end_of, start_of }
 import ./samples { Layout, short_street_with, random_town }
 
@@ -45,7 +46,7 @@ test "a way round is taken if rounding makes it shorter than the straight way" {
   ])
   (roads, from, to) = (Roads(map.network), map.pickups[0].place, map.pickups[1].place)
   var router = Router(roads)
-  expect router.shortest(from, to)?.length == model.drive(map.network, from, to)
+  expect router.shortest(from, to)?.length == model_drives.drive(map.network, from, to)
   expect router.shortest(from, to)?.length == 7_06
 }
 
@@ -57,7 +58,7 @@ test "every route is legal, and as short as the model's" (seed: u64) {
   for from in map.pickups {
     for to in map.pickups {
       found = router.shortest(from.place, to.place)
-      expect found?.length == model.drive(network, from.place, to.place)
+      expect found?.length == model_drives.drive(network, from.place, to.place)
       route = found else continue
       moves = route.lanes.map(lane => {
         Move { segment: segment_of(lane), from: start_of(network, lane), to: end_of(network, lane) }
