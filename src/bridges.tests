@@ -1,6 +1,6 @@
 import random
 import ./map_file { read_map }
-import ./model
+import ./model_joins
 import ./model_report { metres }
 import ./samples {
   Layout, lone_road, long_street, no_repair, random_split_town_text, repair_lines, report_of,
@@ -117,11 +117,11 @@ test "rules out just the joins that the model does" (seed: u64) {
   roads = Roads(map.network)
   loose_ends = LooseEnds(map, roads)
   max_gap = each(0, 25, 1_00, 5_00)
-  for join in model.all_joins(map, 5_00) {
+  for join in model_joins.all_joins(map, 5_00) {
     expect loose_ends.are_near(map, :join(join), max_gap)
-      == model.has_loose_end_near(map, join, max_gap)
+      == model_joins.has_loose_end_near(map, join, max_gap)
     expect has_short_way_over(map, roads, :join(join), max_gap)
-      == model.has_way_over(map, join, 20 * max_gap)
+      == model_joins.has_way_over(map, join, 20 * max_gap)
   }
 }
 
@@ -281,7 +281,7 @@ test "around one of two towns, finds the model's overpasses between them" (seed:
   own = ids.filter(id => map.segment_names[id].starts_with("t"))
   index = LineIndex(ids.map(id => map.line(id)))
   found = Overpasses.around(map, Roads(map.network), index, own, max_gap)
-  expected = model.overpasses(map, max_gap)
+  expected = model_joins.overpasses(map, max_gap)
   for one in own {
     for other in ids.filter(id => not own.has(id)) {
       expect found.separate([one], [other]) == expected.has((one, other))

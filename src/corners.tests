@@ -1,5 +1,5 @@
 import random
-import ./model
+import ./model_joins
 import ./samples { Layout, no_repair, random_town, repair_lines, report_of }
 
 // A close that can't be turned into. It and the high street each have a junction 3 m from the
@@ -146,9 +146,9 @@ test "takes the same joins for corners as the model does" (seed: u64) {
   map = random_town(seed, each(Layout.all))
   roads = Roads(map.network)
   max_gap = each(0, 25, 1_00, 5_00)
-  for join in model.all_joins(map, 5_00) {
+  for join in model_joins.all_joins(map, 5_00) {
     expect cuts_corner(roads, :join(join), max_gap)
-      == model.is_closely_linked(map.network, join, max_gap)
+      == model_joins.is_closely_linked(map.network, join, max_gap)
   }
 }
 

@@ -2,6 +2,7 @@ import ./access { Access }
 import ./findings { Limits, check }
 import ./map_file { read_map }
 import ./model
+import ./model_joins
 import ./model_report { expected_report }
 import ./pockets { find_pockets }
 import ./report { describe }
@@ -191,7 +192,7 @@ test "looking further only gives one join to a pocket that had nothing" (seed: u
     // One that's within the gap would have been named already, unless it's a partial fallback.
     is_partial = repair.freed_count < now.pockets[index].segments.size
     expect join.gap > limits.max_gap
-      or (is_partial and not model.joins(map, limits.max_gap).has(join))
+      or (is_partial and not model_joins.preferred_joins(map, limits.max_gap).has(join))
     expect (map.position(join.first).distance_to(map.position(join.second)) - join.gap).abs() <= 3
   }
 }

@@ -1,6 +1,6 @@
 import random
 import ./map_file { read_map }
-import ./model { touches }
+import ./model_joins { touches }
 import ./network { Segment }
 import ./samples { Layout, short_street_with, random_town }
 
@@ -130,8 +130,8 @@ test "junctions that are already linked, or have no roads, aren't joined" {
 test "finds the same joins as the model, in the same places" (seed: u64) {
   map = random_town(seed, each(Layout.all))
   max_gap = each(0, 1_00, 5_00)
-  preferred = model.joins(map, max_gap)
-  fallbacks = model.all_joins(map, max_gap).filter(join => not preferred.has(join))
+  preferred = model_joins.preferred_joins(map, max_gap)
+  fallbacks = model_joins.all_joins(map, max_gap).filter(join => not preferred.has(join))
   expect joins_in(map, max_gap) == Joins { preferred, fallbacks }
 }
 
@@ -190,7 +190,7 @@ test "two roads on one level that come close are joined, or have a reason not to
   map = random_town(seed, each(Layout.all))
   network = map.network
   joins = joins_in(map, 2_00).preferred
-  passing = model.overpasses(map, 2_00)
+  passing = model_joins.overpasses(map, 2_00)
   for id, one in network.segments {
     for other_id, other in network.segments[..id] {
       is_joined = joins.any(join => {
@@ -209,7 +209,7 @@ test "two roads on one level that come close are joined, or have a reason not to
       expect space > 200.0 or [(one, other), (other, one)].any(((own, facing)) => {
         [own.from, own.to].any(end => {
           point = junction_vector(map, end)
-          model.level_at(network, end) is none
+          model_joins.level_at(network, end) is none
             and least(along => part_way(map, facing, along).distance_to(point)) < space + 1.0
         })
       })
