@@ -1,6 +1,6 @@
 import ./findings { check }
-import ./model
 import ./model_drives
+import ./model_repairs
 import ./samples { Layout, hairpin_with, random_town, usual_limits }
 
 // Returns the length of the drive, in metres, after each repair of the one detour.
@@ -58,5 +58,5 @@ test "finds all that the model does by trying every change" (seed: u64) {
   found = check(map, limits).detour_repairs
     .map(shortcuts => shortcuts.map(shortcut => (shortcut.change, shortcut.length)))
   pairs = model_drives.detours(map, limits.max_distance, limits.max_drive)
-  expect found == pairs.map(pair => model.detour_repairs(map, limits, pair))
+  expect found == pairs.map(pair => model_repairs.detour_repairs(map, limits, pair))
 }

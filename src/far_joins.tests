@@ -1,8 +1,8 @@
 import ./access { Access }
 import ./findings { Limits, check }
 import ./map_file { read_map }
-import ./model
 import ./model_joins
+import ./model_repairs
 import ./model_report { expected_report }
 import ./pockets { find_pockets }
 import ./report { describe }
@@ -206,5 +206,7 @@ test "chooses the join that the model does by trying them all" (seed: u64) {
   access = Access(roads)
   pockets = find_pockets(roads, access).filter(pocket => pocket.boundary.is_empty())
   expect find_far_joins(RepairSearch(map, roads, access, max_gap), pockets, max_reach)
-    == pockets.filter_map(pocket => model.far_repair(map, pocket.segments, max_gap, max_reach)?.0)
+    == pockets.filter_map(
+      pocket => model_repairs.far_repair(map, pocket.segments, max_gap, max_reach)?.0
+    )
 }

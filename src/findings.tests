@@ -1,5 +1,5 @@
 // Tests of which repairs a finding gets, and mostly of the joins that are tried only as fallbacks.
-import ./model
+import ./model_repairs
 import ./model_report { expected_report }
 import ./report { describe }
 import ./samples {
@@ -117,8 +117,8 @@ test "gives the model's whole report on a side road" (seed: u64) {
 test "if any one change frees a whole pocket, a repair that does is named" (seed: u64) {
   (map, limits) = (random_side_road(seed), side_road_limits)
   found = check(map, limits)
-  for change in model.all_changes(map, limits.max_gap) {
-    freed = model.freed_by(map.network, change) else continue
+  for change in model_repairs.all_changes(map, limits.max_gap) {
+    freed = model_repairs.freed_by(map.network, change) else continue
     for index, pocket in found.pockets {
       if not pocket.segments.all(id => freed.has(id)) { continue }
       expect found.pocket_repairs[index].any(repair => repair.freed_count == pocket.segments.size)
@@ -129,12 +129,12 @@ test "if any one change frees a whole pocket, a repair that does is named" (seed
 test "if any one change mends a detour, a repair is named" (seed: u64) {
   (map, limits) = (random_side_road(seed), side_road_limits)
   found = check(map, limits)
-  changes = model.all_changes(map, limits.max_gap)
+  changes = model_repairs.all_changes(map, limits.max_gap)
   for index, detour in found.detours {
     if not found.detour_repairs[index].is_empty() { continue }
     for change in changes {
-      length =
-        model.drive_after(map.network, change, detour.from.place, detour.to.place) else continue
+      length = model_repairs.drive_after(map.network, change, detour.from.place, detour.to.place)
+        else continue
       expect length > limits.max_drive or 2 * length > detour.drives.there
     }
   }

@@ -1,8 +1,9 @@
 // The slow model's missing joins, and the limits on them. model.tests says what the model may use.
 import ./changes { Change }
 import ./joins { Join }
-import ./model { changed, ends, ids_below }
+import ./model { ends, ids_below }
 import ./model_geometry { beside, crossing, distance, is_within, nearest, position, squared }
+import ./model_repairs { changed }
 import ./network { Network, Place, Segment, Spot }
 import ./street_map { StreetMap }
 

@@ -8,6 +8,7 @@ import ./model
 import ./model_comparison
 import ./model_drives { Pair }
 import ./model_geometry
+import ./model_repairs
 import ./model_undos
 import ./network { Ban, Spot }
 import ./street_map { StreetMap }
@@ -19,7 +20,7 @@ const no_repair = "  no single reversed direction or missing join mends it\n"
 pub fn expected_report(map: StreetMap, limits: Limits, chosen: [Detour]) -> Text {
   network = map.network
   pockets = model.pockets(network)
-  repairs = model.pocket_repairs(map, limits)
+  repairs = model_repairs.pocket_repairs(map, limits)
   pairs = model_drives.detours(map, limits.max_distance, limits.max_drive)
   var text = ""
   for index, pocket in pockets {
@@ -38,7 +39,7 @@ pub fn expected_review(map_text: Str, earlier_text: Str, limits: Limits, chosen:
   (map, earlier) = (read_map(map_text), read_map(earlier_text))
   undone = model_undos.harmless(map, lines_of(map_text), lines_of(earlier_text))
   pockets = model.pockets(map.network)
-  repairs = model.pocket_repairs(map, limits)
+  repairs = model_repairs.pocket_repairs(map, limits)
   pairs = model_comparison.detours(map, limits)
   earlier_pairs = model_comparison.detours(earlier, limits)
   var new = List<Text>(), standing = List<Text>(), gone = List<Text>()
@@ -191,7 +192,7 @@ fn detour_text(map: StreetMap, limits: Limits, pair: Pair, chosen: Detour) -> Te
     text.add("  boundary: no short road links {ends[0]} to {ends[1]}\n")
   }
 
-  repairs = model.detour_repairs(map, limits, pair)
+  repairs = model_repairs.detour_repairs(map, limits, pair)
   for (change, length) in repairs {
     text.add("  repair: {change_words(map, change)} (the longer drive becomes {rounded(length)})\n")
   }
@@ -203,7 +204,7 @@ fn detour_text(map: StreetMap, limits: Limits, pair: Pair, chosen: Detour) -> Te
 fn change_words(map: StreetMap, change: Change) -> Text {
   match change {
     :reverse(id) => {
-      made = model.changed(map.network, change).network.segments[id]
+      made = model_repairs.changed(map.network, change).network.segments[id]
       (start, end) = (map.junctions[made.from].name, map.junctions[made.to].name)
       "reverse {map.segment_names[id]}, to run from {start} to {end}"
     }

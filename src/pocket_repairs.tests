@@ -1,6 +1,7 @@
 import ./findings { Limits, check }
 import ./map_file { read_map }
 import ./model
+import ./model_repairs
 import ./samples { Layout, short_street_with, random_town, random_town_text, usual_limits }
 import ./street_map { StreetMap }
 
@@ -32,7 +33,7 @@ test "a reversal isn't suggested if it would trap another street" {
     "ban bd onto db at D",
   ])
   expect repairs_in(map) == [[(Change.reverse(6), 1)]]
-  expect model.verdicts(model.changed(map.network, :reverse(5)).network)[4..]
+  expect model.verdicts(model_repairs.changed(map.network, :reverse(5)).network)[4..]
     == ["no exit", "fine", "fine"]
 }
 
@@ -101,12 +102,12 @@ test "a ban still holds on a segment that a join cuts" {
 test "finds all that the model does by trying every change" (seed: u64) {
   layout = each(Layout.all)
   map = random_town(seed, layout)
-  expect repairs_in(map, layout.limits) == model.pocket_repairs(map, layout.limits)
+  expect repairs_in(map, layout.limits) == model_repairs.pocket_repairs(map, layout.limits)
 }
 
 test "finds all that the model does when every street is one-way" (seed: u64) {
   // Many of these maps have no main network.
   layout = each(Layout.all)
   map = read_map(random_town_text(seed, layout).replace("two-way", "one-way"))
-  expect repairs_in(map, layout.limits) == model.pocket_repairs(map, layout.limits)
+  expect repairs_in(map, layout.limits) == model_repairs.pocket_repairs(map, layout.limits)
 }
