@@ -4,13 +4,9 @@
 Each has a gap by a junction, and so has fallbacks. Every trial checks the whole map, so this also
 prints the time, which should be about a second.
 """
-import os
-import re
-import subprocess
-import time
+from program import NO_REPAIR, repair_lines, report_of
 
 SIDE = 225
-NO_REPAIR = "no single reversed direction or missing join mends it"
 
 lines, expected = [], []
 
@@ -57,10 +53,5 @@ for number in range(30):
     lines.append(f"segment lane{number} start{number} end{number} one-way")
     expected.append(NO_REPAIR)
 
-started = time.time()
-result = subprocess.run(
-    [os.environ["PROGRAM"], "-"], input="\n".join(lines), capture_output=True, text=True, timeout=60
-)
-print(f"{time.time() - started:.1f} s: {result.stdout.splitlines()[-1]}")
-assert result.returncode == 1, result.stderr
-assert re.findall(rf"^  (.*repair: .*|{NO_REPAIR})$", result.stdout, re.M) == expected, result.stdout
+report = report_of("awkward gaps", ["-"], "\n".join(lines))
+assert repair_lines(report) == expected, report

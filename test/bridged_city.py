@@ -4,14 +4,9 @@
 Each is a loose end beside a road that stops short, so it rules out every join that's within --reach
 of that road. A join mustn't be compared with all of them. Each run should take a few seconds.
 """
-import os
-import re
-import subprocess
-import time
+from program import NO_REPAIR, repair_lines, report_of
 
 SIDE = 200
-TIME_LIMIT = 60
-NO_REPAIR = "no single reversed direction or missing join mends it"
 
 lines, expected = [], []
 
@@ -48,11 +43,5 @@ for x in range(0, SIDE - 1, 2):
     expected.append(f"repair: join lane{x}_1 at lane{x}_0 to {place}, 8 m away")
 
 for options in [[], ["--reach", "300"]]:
-    started = time.time()
-    result = subprocess.run(
-        [os.environ["PROGRAM"], "-", *options],
-        input="\n".join(lines), capture_output=True, text=True, timeout=TIME_LIMIT,
-    )
-    print(f"{time.time() - started:.1f} s with {options}: {result.stdout.splitlines()[-1]}")
-    assert result.returncode == 1, result.stderr
-    assert re.findall(rf"^  (.*repair: .*|{NO_REPAIR})$", result.stdout, re.M) == expected
+    report = report_of(f"with {options}", ["-", *options], "\n".join(lines))
+    assert repair_lines(report) == expected

@@ -4,12 +4,9 @@
 Such a mistake is in every line of the map. So work that's done on the whole map for each street,
 each gap or each pocket takes minutes here, though city.py wouldn't notice it.
 """
-import os
-import subprocess
-import time
+from program import report_of
 
 SIDE = 224
-TIME_LIMIT = 60
 
 
 def streets(blocks):
@@ -35,31 +32,17 @@ def export(direction, blocks, is_joined, addresses):
 
 def check(mistake, direction, blocks=1, is_joined=False, addresses=0):
     lines, count = export(direction, blocks, is_joined, addresses)
-    started = time.time()
-    try:
-        result = subprocess.run(
-            [os.environ["PROGRAM"], "-"],
-            input="\n".join(lines), capture_output=True, text=True, timeout=TIME_LIMIT,
-        )
-    except subprocess.TimeoutExpired:
-        print(f"no answer in {TIME_LIMIT} s: {mistake}")
-        return False
-
-    print(f"{time.time() - started:.1f} s: {mistake}")
-    assert result.returncode == 1, result.stderr
+    report = report_of(mistake, ["-"], "\n".join(lines))
 
     # A two-way street that meets no other is a circuit, and the first one is the main network.
     trapped = count - (direction == "two-way")
-    assert result.stdout.count("\n  segments: ") == (1 if is_joined else trapped)
-    assert result.stdout.count("\n  pickup point: ") == addresses * trapped
-    return True
+    assert report.count("\n  segments: ") == (1 if is_joined else trapped)
+    assert report.count("\n  pickup point: ") == addresses * trapped
 
 
-assert all([
-    check("no street meets another", "two-way"),
-    check("no street meets another, and each has many addresses", "two-way", addresses=4),
-    check("long streets cross without meeting", "two-way", blocks=2),
-    check("every street runs east or north", "one-way", is_joined=True),
-    check("every street is one-way, and meets no other", "one-way"),
-    check("long one-way streets cross without meeting", "one-way", blocks=2),
-])
+check("no street meets another", "two-way")
+check("no street meets another, and each has many addresses", "two-way", addresses=4)
+check("long streets cross without meeting", "two-way", blocks=2)
+check("every street runs east or north", "one-way", is_joined=True)
+check("every street is one-way, and meets no other", "one-way")
+check("long one-way streets cross without meeting", "one-way", blocks=2)

@@ -4,12 +4,11 @@
 Then it makes the suggested repairs in the map's text, and checks that the map comes out clean.
 Usage: city.py [JUNCTIONS ALONG A SIDE] [MISTAKES OF EACH KIND]
 """
-import os
 import random
 import re
-import subprocess
 import sys
-import time
+
+from program import report_of
 
 SIDE = int(sys.argv[1]) if len(sys.argv) > 1 else 225
 MISTAKES = int(sys.argv[2]) if len(sys.argv) > 2 else 10
@@ -50,18 +49,13 @@ def plant(kind, name, x, y):
         segments[name] = [a, b, "two-way level 1"]
 
 
-def run():
+def check(label, exit_code):
+    """Returns the paragraph of each finding."""
     with open("city.map", "w") as out:
         out.writelines(f"junction {name} {x} {y}\n" for name, (x, y) in junctions.items())
         out.writelines(f"segment {name} {' '.join(rest)}\n" for name, rest in segments.items())
         out.writelines(f"{line}\n" for line in other_lines)
-    started = time.time()
-    result = subprocess.run([os.environ["PROGRAM"], "city.map"], capture_output=True, text=True)
-    # A development build says that it skips slow checks, which isn't the program's own output.
-    assert re.sub(r"note: Testing a `require`.*\n", "", result.stderr) == "", result.stderr
-    *findings, summary = result.stdout.split("\n\n")
-    print(f"{time.time() - started:.1f} s: {summary}", end="")
-    return result.returncode, findings
+    return report_of(label, ["city.map"], exit_code=exit_code).split("\n\n")[:-1]
 
 
 build_grid()
@@ -72,8 +66,8 @@ for number, (x, y) in enumerate(random.Random(1).sample(blocks, 3 * MISTAKES)):
     plant(kind, f"{kind}{number}", x, y)
     planted.append((kind, f"{kind}{number}"))
 
-code, findings = run()
-assert code == 1 and len(findings) == len(planted), findings
+findings = check("with mistakes", exit_code=1)
+assert len(findings) == len(planted), findings
 for (kind, name), finding in zip(planted, findings):
     repairs = re.findall(r"repair: (.*)", finding)
     if kind == "reversed":
@@ -94,4 +88,4 @@ for (kind, name), finding in zip(planted, findings):
         assert f"segments: {name}\n" in finding and repairs == [], finding
         del segments[name]
 
-assert run() == (0, [])
+assert check("repaired", exit_code=0) == []

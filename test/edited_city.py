@@ -5,15 +5,13 @@ The city has many old faults, which mustn't slow the comparison down. A river ru
 that taking bridges away makes detours.
 """
 import copy
-import os
 import random
 import re
-import subprocess
-import time
+
+from program import report_of
 
 SIDE = 225
 RIVER = 112  # It runs between this row and the next.
-TIME_LIMIT = 60
 
 
 class City:
@@ -48,19 +46,13 @@ class City:
             out.writelines(f"{line}\n" for line in self.other_lines)
 
 
-def compare(label, city):
-    """Returns the exit code, the undos of each new finding by its title, and the last line."""
+def compare(label, city, exit_code=1):
+    """Returns the undos of each new finding by its title, and the last line."""
     city.save("city.map")
-    started = time.time()
-    result = subprocess.run(
-        [os.environ["PROGRAM"], "city.map", "--before", "earlier.map"],
-        capture_output=True, text=True, timeout=TIME_LIMIT,
-    )
-    counts = result.stdout.splitlines()[-1]
-    print(f"{time.time() - started:.1f} s: {label}. {counts}")
-    new = [each for each in result.stdout.split("\n\n") if each.startswith(("Pocket", "Detour"))]
+    report = report_of(label, ["city.map", "--before", "earlier.map"], exit_code=exit_code)
+    new = [each for each in report.split("\n\n") if each.startswith(("Pocket", "Detour"))]
     undos = {each.split("\n")[0]: re.findall(r"undo: (.*)", each) for each in new}
-    return result.returncode, undos, counts
+    return undos, report.splitlines()[-1]
 
 
 earlier = City()
@@ -72,7 +64,8 @@ for number, (x, y) in enumerate(blocks):
         earlier.segments[f"loop{number}"][:2] = [f"loop{number}b", f"loop{number}a"]
 earlier.save("earlier.map")
 
-assert compare("no edits", earlier) == (0, {}, "Since the earlier map: 0 new, 900 standing, 0 gone.")
+undos, counts = compare("no edits", earlier, exit_code=0)
+assert undos == {} and counts == "Since the earlier map: 0 new, 900 standing, 0 gone."
 
 city, expected = copy.deepcopy(earlier), []
 for number, (x, y) in enumerate(blocks[:80]):
@@ -93,8 +86,8 @@ def check_without(label, bridges):
     for x in bridges:
         del edited.segments[f"n{x}_{RIVER}"]
 
-    code, undos, _ = compare(label, edited)
-    assert code == 1 and [each for title, each in undos.items() if "Pocket" in title] == expected
+    undos, _ = compare(label, edited)
+    assert [each for title, each in undos.items() if "Pocket" in title] == expected
     detours = {title: each for title, each in undos.items() if "Detour" in title}
     assert len(detours) > 300
     for title, named in detours.items():
@@ -111,4 +104,4 @@ earlier, city = City(), City()
 earlier.save("earlier.map")
 for segment in city.segments.values():
     segment[2] = "one-way"
-assert compare("every street one-way", city)[:2] == (1, {"Pocket 1: no entrance or exit": []})
+assert compare("every street one-way", city)[0] == {"Pocket 1: no entrance or exit": []}

@@ -4,14 +4,9 @@
 Every trial checks the whole map. So a pocket mustn't cost more than one, however many dead ends it
 has and however many streets are within --reach. Each run should take a few seconds.
 """
-import os
-import re
-import subprocess
-import time
+from program import NO_REPAIR, repair_lines, report_of
 
 SIDE = 225
-TIME_LIMIT = 60
-NO_REPAIR = "no single reversed direction or missing join mends it"
 
 lines, expected = [], []
 
@@ -60,11 +55,5 @@ expected.append(
 )
 
 for options in [[], ["--reach", "2000"]]:
-    started = time.time()
-    result = subprocess.run(
-        [os.environ["PROGRAM"], "-", *options],
-        input="\n".join(lines), capture_output=True, text=True, timeout=TIME_LIMIT,
-    )
-    print(f"{time.time() - started:.1f} s with {options}: {result.stdout.splitlines()[-1]}")
-    assert result.returncode == 1, result.stderr
-    assert re.findall(rf"^  (.*repair: .*|{NO_REPAIR})$", result.stdout, re.M) == expected
+    report = report_of(f"with {options}", ["-", *options], "\n".join(lines))
+    assert repair_lines(report) == expected
