@@ -5,36 +5,21 @@ Each has a gap by a junction, and so has fallbacks. Every trial checks the whole
 prints the time, which should be about a second.
 """
 from program import NO_REPAIR, repair_lines, report_of
+from street_map import StreetMap
 
 SIDE = 225
 
-lines, expected = [], []
-
-
-def build_grid():
-    """Blocks of 100 m, with two-way streets."""
-    for x in range(SIDE):
-        for y in range(SIDE):
-            lines.append(f"junction j{x}_{y} {100 * x} {100 * y}")
-            if x + 1 < SIDE:
-                lines.append(f"segment e{x}_{y} j{x}_{y} j{x + 1}_{y} two-way")
-            if y + 1 < SIDE:
-                lines.append(f"segment n{x}_{y} j{x}_{y} j{x}_{y + 1} two-way")
+city, expected = StreetMap(), []
 
 
 def add_close(name, x, y, bends):
-    """Adds a close that can't be turned into. Its bends are measured from the junction at (x, y)."""
-    previous = f"j{x}_{y}"
+    """Adds a close that can't be turned into, from the junction at (x, y)."""
+    city.add_road(name, x, y, bends, start=f"j{x}_{y}")
     for street in [f"e{x}_{y}", f"n{x}_{y}", f"e{x - 1}_{y}", f"n{x}_{y - 1}"]:
-        lines.append(f"ban {street} onto {name}_0 at {previous}")
-    for number, (east, north) in enumerate(bends):
-        part = f"{name}_{number}"
-        lines.append(f"junction {part} {100 * x + east} {100 * y + north}")
-        lines.append(f"segment {part} {previous} {part} two-way")
-        previous = part
+        city.other_lines.append(f"ban {street} onto {name}_0 at j{x}_{y}")
 
 
-build_grid()
+city.add_grid(SIDE, SIDE)
 for number in range(30):
     x = 5 + 7 * number
 
@@ -48,10 +33,8 @@ for number in range(30):
     expected.append(f"repair: join e{x}_100 at {place} to crossing{number}_2 at {place}, 0 m away")
 
     # This one-way street has a second mistake, as it leads nowhere.
-    lines.append(f"junction start{number} {100 * x + 3} 15002")
-    lines.append(f"junction end{number} {100 * x + 50} 15050")
-    lines.append(f"segment lane{number} start{number} end{number} one-way")
+    city.add_road(f"lane{number}", x, 150, [(3, 2), (50, 50)], kind="one-way")
     expected.append(NO_REPAIR)
 
-report = report_of("awkward gaps", ["-"], "\n".join(lines))
+report = report_of("awkward gaps", ["-"], city.text())
 assert repair_lines(report) == expected, report

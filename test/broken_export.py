@@ -5,6 +5,7 @@ Such a mistake is in every line of the map. So work that's done on the whole map
 each gap or each pocket takes minutes here, though city.py wouldn't notice it.
 """
 from program import report_of
+from street_map import StreetMap
 
 SIDE = 224
 
@@ -19,23 +20,22 @@ def streets(blocks):
 
 
 def export(direction, blocks, is_joined, addresses):
-    """Returns the map's lines, and how many segments it has."""
-    junctions, segments, pickups = {}, [], []
+    city = StreetMap()
     for name, start, end in streets(blocks):
         ends = ["j%d_%d" % start, "j%d_%d" % end] if is_joined else [f"{name}a", f"{name}b"]
-        junctions.update(zip(ends, [start, end]))
-        segments.append(f"segment {name} {ends[0]} {ends[1]} {direction}")
-        pickups += [f"pickup {name}_{number} {end[0]} {end[1]} on {name}" for number in range(addresses)]
-    lines = [f"junction {name} {x} {y}" for name, (x, y) in junctions.items()]
-    return lines + segments + pickups, len(segments)
+        city.junctions.update(zip(ends, [start, end]))
+        city.segments[name] = [*ends, direction]
+        for number in range(addresses):
+            city.other_lines.append(f"pickup {name}_{number} {end[0]} {end[1]} on {name}")
+    return city
 
 
 def check(mistake, direction, blocks=1, is_joined=False, addresses=0):
-    lines, count = export(direction, blocks, is_joined, addresses)
-    report = report_of(mistake, ["-"], "\n".join(lines))
+    city = export(direction, blocks, is_joined, addresses)
+    report = report_of(mistake, ["-"], city.text())
 
     # A two-way street that meets no other is a circuit, and the first one is the main network.
-    trapped = count - (direction == "two-way")
+    trapped = len(city.segments) - (direction == "two-way")
     assert report.count("\n  segments: ") == (1 if is_joined else trapped)
     assert report.count("\n  pickup point: ") == addresses * trapped
 

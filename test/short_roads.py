@@ -5,49 +5,33 @@ Every trial checks the whole map. So a pocket mustn't cost more than one, howeve
 has and however many streets are within --reach. Each run should take a few seconds.
 """
 from program import NO_REPAIR, repair_lines, report_of
+from street_map import StreetMap
 
 SIDE = 225
 
-lines, expected = [], []
+# A road with these bends stops 8 m short of the street that runs east from its junction.
+STOPS_SHORT = [(50, 8), (50, 50)]
 
-
-def add_grid(prefix, rows, bottom):
-    """Blocks of 100 m, with two-way streets."""
-    for x in range(SIDE):
-        for y in range(rows):
-            here = f"{prefix}j{x}_{y}"
-            lines.append(f"junction {here} {100 * x} {bottom + 100 * y}")
-            if x + 1 < SIDE:
-                lines.append(f"segment {prefix}e{x}_{y} {here} {prefix}j{x + 1}_{y} two-way")
-            if y + 1 < rows:
-                lines.append(f"segment {prefix}n{x}_{y} {here} {prefix}j{x}_{y + 1} two-way")
-
-
-def add_road(name, x, y, ending):
-    """Adds a road that stops 8 m short of the street that runs east from the junction at (x, y)."""
-    lines.append(f"junction {name}a {100 * x + 50} {100 * y + 8}")
-    lines.append(f"junction {name}b {100 * x + 50} {100 * y + 50}")
-    lines.append(f"segment {name} {name}a {name}b {ending}")
-
-
-add_grid("", 150, 0)
+city, expected = StreetMap(), []
+city.add_grid(SIDE, 150)
 for number in range(30):
     x = 5 + 7 * number
-    add_road(f"close{number}", x, 5, "two-way")
+    city.add_road(f"close{number}", x, 5, STOPS_SHORT)
     place = f"e{x}_5 at ({100 * x + 50}, 500)"
-    expected.append(f"repair: join close{number} at close{number}a to {place}, 8 m away")
+    expected.append(f"repair: join close{number}_1 at close{number}_0 to {place}, 8 m away")
     for y in range(10, 150, 10):
-        add_road(f"lane{number}_{y}", x, y, "one-way")
-        add_road(f"bridge{number}_{y}", x, y + 1, "two-way level 1")
+        city.add_road(f"lane{number}_{y}", x, y, STOPS_SHORT, kind="one-way")
+        city.add_road(f"bridge{number}_{y}", x, y + 1, STOPS_SHORT, kind="two-way level 1")
         expected += [NO_REPAIR, NO_REPAIR]
 
 # A suburb whose streets all stop 12 m short of the city. It has a second mistake, so no join frees
 # all of it.
-add_grid("s", 74, -7400)
+city.add_grid(SIDE, 74, prefix="s", bottom=-7400)
 for x in range(SIDE):
-    lines.append(f"junction kerb{x} {100 * x} -12")
-    lines.append(f"segment stub{x} sj{x}_73 kerb{x} two-way")
-lines += ["junction yard -50 -7400", "segment drive sj0_0 yard one-way"]
+    city.junctions[f"kerb{x}"] = (100 * x, -12)
+    city.segments[f"stub{x}"] = [f"sj{x}_73", f"kerb{x}", "two-way"]
+city.junctions["yard"] = (-50, -7400)
+city.segments["drive"] = ["sj0_0", "yard", "one-way"]
 total = 74 * (SIDE - 1) + 74 * SIDE + 1
 expected.append(
     "partial repair: join e0_0/n0_0 at j0_0 to stub0 at kerb0, 12 m away"
@@ -55,5 +39,5 @@ expected.append(
 )
 
 for options in [[], ["--reach", "2000"]]:
-    report = report_of(f"with {options}", ["-", *options], "\n".join(lines))
+    report = report_of(f"with {options}", ["-", *options], city.text())
     assert repair_lines(report) == expected
