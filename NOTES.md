@@ -21,7 +21,7 @@ These add to what SPEC.md and README.md say.
 - A pickup point is never refused for being far from the segment that it names.
 
 ### Findings
-- In a tie for the main network, the one that comes first in the file wins. If no car can drive in a circuit, there's none, and every segment is trapped. Its size is its number of segments.
+- In a tie for the main network, the one that comes first in the file wins. If no car can drive in a circuit, there's none, and every segment is trapped.
 - A pickup point can be served from either side of a two-way street. Distances between points are measured from their places on their segments, and as seen from above, whatever the levels.
 - Each segment's length, each gap, and each pickup point's distance from its segment is rounded down to the centimetre before it's added or compared.
 - Pockets are listed in the order of the file, and detours with the longest first.
@@ -29,7 +29,6 @@ These add to what SPEC.md and README.md say.
 ### Repairs
 - Making a one-way segment two-way isn't a repair, and junctions that a segment already links aren't joined, even if they're 0 m apart. So a cul-de-sac whose only entrance was marked one-way gets no repair, however short that segment is.
 - A segment that a join cuts in two counts as freed only if both parts are.
-- A repair may cause a new detour between other points, with no warning. The next run reports it.
 - *Bridges.* A junction where the level changes is never joined, so a side street that ends exactly at a bridge's foot gets no repair. Roads on one level may be joined right beside the foot, but not on the stretch where they stay close after one passes over the other, however long it is. With a `--gap` as wide as a block, that stretch can take in all the streets that are connected to them. For the limit on ways that change level, a way may double back, and may change anywhere that two segments run together. Going up to a bridge and down to a third road is two changes, even if all three cross at one point.
 - *Fallbacks.* A gap's preferred join is the first kind, in README.md's order, that's within `--gap` and uses no junction where the level changes. It stays so even if it cuts a corner or breaks a limit beside a bridge, and the gap's other joins are its fallbacks. Those that are named come in the usual order, in place of any partial repairs. A fallback is never a partial repair, unless it's also a pocket's far join.
 - *Far joins.* If the nearest place on a segment is a junction where the level changes, or a join to it breaks a limit beside a bridge, no other place on that segment is tried.

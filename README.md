@@ -1,9 +1,16 @@
 # Street Map Trap Finder
 
-Finds pickup points that cars can't reach or leave because of mistaken one-way streets, turn bans
-and roads that almost join.
+This command checks a street map for pickup points that cars can't reach or leave, because of mistaken
+one-way streets, turn bans and roads that almost join. It's for dispatchers who see absurd arrival
+estimates after their map has been edited.
 
-## Running it
+It reports *pockets*, which are streets that a car can't get into and out of, and *detours*, which are
+nearby pickup points that are a long drive apart. For each, it names any single repair that it has
+tried and found to work.
+
+## Checking a map
+
+From the top of this project, build the command and give it a map:
 
     stet build -o tmp/trapfinder
     tmp/trapfinder examples/riverside.map
@@ -37,9 +44,43 @@ That prints:
 
     Checked 12 segments and 4 pickup points, and found 3 pockets and 1 detour.
 
-Give `-` as the map to read standard input. It exits with 0 if the map is clean, 1 if it found
-something, 2 for a bad map or option, and 3 if the report couldn't be written. A closed pipe, as
-with `| head`, ends it with 141.
+Make one of the repairs in the map, and then run the check again.
+
+## Checking an edit
+
+After each edit, give the earlier map too. The report then shows what the edit broke and how to undo
+it, and gives just a line to each fault that was there already.
+
+    tmp/trapfinder examples/riverside-edited.map --before examples/riverside.map
+
+That prints:
+
+    Standing pocket 2: orchard
+    Standing pocket 3: flyover
+    Gone pocket: mill-1, mill-2, mill-3
+
+    Pocket 1: no way through
+      segments: high-1, high-3, quay, new-bridge, old-bridge-1, old-bridge-2
+      pickup point: ferry, on high-1 (no way through)
+      pickup point: station, on quay (no exit)
+      boundary at market: inside high-1; outside high-2, mill-1
+      boundary at church: inside high-3; outside high-2, mill-3
+      banned turn: new-bridge onto high-3 at east
+      repair: reverse old-bridge-1, to run from quay-west to west
+      repair: reverse old-bridge-2, to run from quay-west to west
+      newly trapped segments: high-1, high-3, quay, new-bridge, old-bridge-1, old-bridge-2
+      newly trapped pickup points: ferry, station
+      undo: lift the ban new-bridge onto high-3 at east
+
+    Checked 12 segments and 4 pickup points, and found 3 pockets and 0 detours.
+    Since the earlier map: 1 new, 2 standing, 1 gone.
+
+Here one edit mended Mill Lane, but a new ban trapped much of the town, so that ban should be lifted.
+
+## Options and exit codes
+
+The command is `trapfinder MAP`, with any of these options. Give `-` as MAP or as EARLIER, but not
+both, to read that map from standard input.
 
 | Option | Default | Meaning |
 |-|-|-|
@@ -49,11 +90,11 @@ with `| head`, ends it with 141.
 | `--near METRES` | 150 | Pickup points this close are nearby. |
 | `--detour METRES` | 1500 | A longer drive between nearby points is a detour. |
 
-A clean map of 100,000 segments takes about half a second. Each repair that's tried checks the whole
-map again, so on four cores that map takes about 1 s with 90 pockets, and 15 s with 900. Each detour
-is searched for by itself, and 10,000 of them along a river take about half a minute.
+It exits with 0 if the map is clean, and with 1 if it found something. With `--before`, it exits with 1
+if anything is new, and else with 0, whatever is still wrong. It exits with 2 for a bad map or option,
+and with 3 if the report couldn't be written. A closed pipe, as with `| head`, ends it with 141.
 
-## Maps
+## Writing a map
 
 A map is a text file with one thing on each line, in any order. `#` starts a comment.
 
@@ -70,7 +111,99 @@ A map is a text file with one thing on each line, in any order. `#` starts a com
   foot of a bridge.
 - A pickup point stands at the nearest place on its segment.
 
-## What it finds
+## What to watch for
+
+- A road that stops well short of the others may get a *far join*, of up to `--reach` metres. One
+  distant flyover can take that join away, even at the default `--reach`. A smaller `--reach` may
+  find it.
+- A far join can run over another pocket.
+- The main network's size counts segments, so a finely traced close can outweigh a small town. The town
+  is then reported as the pocket.
+- A repair can cause a new detour between other points, which only the next run reports.
+- A city can take from half a minute to two minutes if thousands of its roads stop short, it was
+  imported twice, or its one-way streets point at random.
+
+## What's proved
+
+These rules are proved for every map, once it has been read. The proofs are about runs that finish, so
+they don't rule out a crash, and they trust the claims of Stet's own libraries. They also rest on the
+reading and measuring that the next section lists.
+
+- *Turns.* A car is allowed every legal turn, and no other. It never goes against a one-way street,
+  takes a banned turn or turns round away from a dead end.
+- *Pockets.* Each trapped segment is in exactly one pocket, and no other segment is in any. "Trapped"
+  and "main network" are defined under [How a map is checked](#how-a-map-is-checked), as are the limits
+  on joins.
+- *Boundaries.* A pocket has the right label for its entrances and exits. Its boundary is just the
+  junctions where it meets a segment that's fine, with all the segments inside and outside at each.
+- *A pocket's repairs.* Making one, and no other change, traps nothing that was fine, and frees just
+  as many of that pocket's segments as it says.
+- *Levels.* No suggested repair joins segments that are on different levels.
+- *Bridges.* No suggested join breaks the limit on loose ends, or the one on ways that change level.
+- *Corners.* No suggested join that's over 0 m long breaks the limits on cutting a corner.
+- *Lengths.* A suggested join is within `--gap`, or within `--reach` if its pocket meets the main
+  network nowhere.
+- *Far joins.* None is added if `--reach` is no more than `--gap`, or to a pocket that meets the main
+  network or has a repair already.
+- *The report,* without `--before`. Each finding has one paragraph, with one line for each of its own
+  repairs. A pocket's paragraph names all of its segments, and a repair that leaves any of them
+  trapped isn't called a plain `repair`.
+- *The exit code.* Apart from `--help`, it's 0 or 1 only after the report has been printed to its end.
+  It's 0 only if nothing was found, or with `--before`, if nothing that was found is new.
+- *What's new.* There's a new pocket exactly when some segment or pickup point is newly trapped, and a
+  new pocket lists just what's newly trapped in it. If nothing is new, each detour that was found was
+  one in EARLIER too, and each of its two drives is within `--detour`, or has grown by a tenth at most.
+- *Lost pickup points.* If nothing is new, none is lost.
+- *Undos.* Each named undo was tried on a copy of the map, where it trapped nothing that was fine. A
+  pocket's undo freed all that's newly trapped in it.
+
+The search for routes is checked on every run: each route is legal and as long as it says, or else the
+program stops. Given that, these are proved too:
+
+- A detour's route is a legal drive between its two pickup points, and is over `--detour`. A car can
+  drive back in the length that it gives.
+- The signs that a detour names are just those broken by one drive that's within `--detour`.
+- A detour's repair traps nothing, and lets a car drive each way in no more than the length that it
+  gives. That's within `--detour`, and at most half of the detour's route.
+- On the copy for a detour's undo, either the points are no longer nearby, or a car can drive each way
+  within `--detour`, or within a tenth more than their detour's drive that way in EARLIER.
+
+## What's only tested
+
+Reading the map, and where a pickup point stands on its segment, are tested by examples. The rest of
+this list is also compared with a slow, plain model, on generated maps of up to 18 segments.
+
+- *Measuring.* Tests check which gaps and crossings there are, where a join's ends lie and how long it
+  is, and where two segments cross or touch. They also check how far apart two pickup points are, and
+  how far each is from its segment.
+- *Options.* Tests check that the options reach the checks, and that MAP and EARLIER aren't mixed up.
+- *Pockets.* Tests check which trapped segments share a pocket, and which pickup points it lists.
+- *Detours.* Tests check that a route is the shortest, and so which pairs are detours, that none is
+  overlooked, and how long the drive back is. They check that a detour names signs whenever there's a
+  short way.
+- *Repairs.* Tests check that none is missed, and that the partial repairs are the best ones. They
+  check that a gap's other joins are named only for a finding with no plain repair, and that one is a
+  partial repair only as a far join.
+- *Bridges and corners.* Tests check the rule on the stretch where roads stay close, and that no good
+  join is dropped as a corner or for the limits beside a bridge.
+- *Far joins.* Tests check that a pocket gets one if there is one, that it gets just one, and which.
+  They check that `--reach` changes nothing else.
+- *What's new.* Tests check that no standing detour is called new, that no point is wrongly called
+  lost, what's gone, and a detour's earlier drives.
+- *Undos.* Tests check which edits there are, that each copy has just that edit undone, and that no
+  undo is left out. The model undoes each edit in the map's text, and reads that afresh.
+- *The report.* Tests check all the rest of what it prints, and the whole report with `--before`. That
+  includes the streets and places that a repair's line names.
+
+The scripts in test/ run the built command on cities of up to about 100,000 segments. One plants
+mistakes, makes the suggested repairs and checks that the map comes out clean. The others try wrong
+exports, gaps beside junctions, roads that stop short, thousands of loose ends, and 100 edits at once.
+
+To run all of these checks, use `stet prove --thorough` and then `stet test --thorough --scripts`.
+
+## How a map is checked
+
+This section and the next give the exact rules. NOTES.md has a few finer ones.
 
 A car obeys one-way streets and banned turns, and turns round only at a dead end, where
 `ban X onto X at J` can forbid that too. The *main network* is the largest set of segments that a
@@ -94,11 +227,11 @@ free the most of it are listed as *partial repairs*. A detour's repair brings bo
 `--detour`, and to half of the longer one or less. Repairs are tested one at a time, so make one and run
 the check again.
 
-A repair either reverses a one-way segment or makes a *missing join*: a short two-way link between
-roads on the same level that cross, or come within `--gap` metres of each other. Roads that cross or
-touch on different levels aren't joined on the stretch from there where they stay within `--gap` of
-each other. A map can't always say what's a bridge's approach, so every join, even one that's 0 m
-long, also has to keep two limits:
+**Missing joins.** A repair either reverses a one-way segment or makes a *missing join*: a short
+two-way link between roads on the same level that cross, or come within `--gap` metres of each other.
+Roads that cross or touch on different levels aren't joined on the stretch from there where they stay
+within `--gap` of each other. A map can't always say what's a bridge's approach, so every join, even
+one that's 0 m long, also has to keep two limits:
 - A *loose end* is a dead end of a segment whose level isn't 0. No join is suggested if a loose end on
   another level is within `--gap` of either of its ends, or within the join's own length if that's
   more.
@@ -146,34 +279,9 @@ Keep `--reach` below the width of a block. A wider one can rule out every join f
 passes over or under another road, and one of many kilometres can run out of memory if that pocket
 is a whole district.
 
-## Checking an edit
+## How an edit is checked
 
-    tmp/trapfinder examples/riverside-edited.map --before examples/riverside.map
-
-That prints:
-
-    Standing pocket 2: orchard
-    Standing pocket 3: flyover
-    Gone pocket: mill-1, mill-2, mill-3
-
-    Pocket 1: no way through
-      segments: high-1, high-3, quay, new-bridge, old-bridge-1, old-bridge-2
-      pickup point: ferry, on high-1 (no way through)
-      pickup point: station, on quay (no exit)
-      boundary at market: inside high-1; outside high-2, mill-1
-      boundary at church: inside high-3; outside high-2, mill-3
-      banned turn: new-bridge onto high-3 at east
-      repair: reverse old-bridge-1, to run from quay-west to west
-      repair: reverse old-bridge-2, to run from quay-west to west
-      newly trapped segments: high-1, high-3, quay, new-bridge, old-bridge-1, old-bridge-2
-      newly trapped pickup points: ferry, station
-      undo: lift the ban new-bridge onto high-3 at east
-
-    Checked 12 segments and 4 pickup points, and found 3 pockets and 0 detours.
-    Since the earlier map: 1 new, 2 standing, 1 gone.
-
-Both maps are checked with the same options, and their parts are matched by name. Either may be `-`,
-but not both. It exits with 1 if anything is new, and else with 0, whatever is still wrong.
+Both maps are checked with the same options, and their parts are matched by name.
 
 | Finding | Is *new* | Is *gone* |
 |-|-|-|
@@ -210,83 +318,12 @@ Added segments, moved junctions and renamings aren't undone. A renamed segment c
 removed and another that was added, so it's newly trapped if it's trapped at all, and restoring it
 puts the old one back beside it.
 
-On four cores, a map of 100,000 segments with 100 edits takes about 4 s, however many pockets are
+## How long it takes
+
+A clean map of 100,000 segments takes about half a second. Each repair that's tried checks the whole
+map again, so on four cores that map takes about 1 s with 90 pockets, and 15 s with 900. Each detour
+is searched for by itself, and 10,000 of them along a river take about half a minute.
+
+With `--before`, a map of that size with 100 edits takes about 4 s, however many pockets are
 standing. Each undo that's tried checks the whole map again, so that grows with the number of edits
 near a new finding. Long detours are as slow to find as ever: with 460 of up to 17 km, it takes 11 s.
-
-## What's proved, and what isn't
-
-**Proved,** for every map once it has been read:
-- *Turns.* A car is allowed every legal turn, and no other. It never goes against a one-way street,
-  takes a banned turn or turns round away from a dead end.
-- *Pockets.* Each trapped segment is in exactly one pocket, and no other segment is in any. "Trapped"
-  and "main network" mean what they do above. Which pickup points a pocket lists is only tested.
-- *Boundaries.* A pocket has the right label for its entrances and exits. Its boundary is just the
-  junctions where it meets a segment that's fine, with all the segments inside and outside at each.
-- *A pocket's repairs.* Making one, and no other change, traps nothing that was fine, and frees just
-  as many of that pocket's segments as it says.
-- *Levels.* No suggested repair joins segments that are on different levels.
-- *Bridges.* No suggested join breaks the limit on loose ends, or the one on ways that change level.
-  Working out where a join's ends lie, and where two segments cross or touch, is only tested. So is
-  that no other join is dropped for those limits, and the rule on the stretch where roads stay close.
-- *Lengths.* A suggested join is within `--gap`, or within `--reach` if its pocket meets the main
-  network nowhere.
-- *Far joins.* None is added if `--reach` is no more than `--gap`, or to a pocket that meets the main
-  network or has a repair already. That `--reach` changes nothing else is only tested.
-- *Corners.* No suggested join that's over 0 m long cuts a corner, by the limits above. That a good
-  join is never dropped as a corner is only tested.
-- *The report,* without `--before`. Each finding has one paragraph, with one line for each of its own
-  repairs. A pocket's paragraph names all of its segments, and a repair that leaves any of them
-  trapped isn't called a plain `repair`.
-- *The exit code.* Apart from `--help`, it's 0 or 1 only after the report has been printed to its end.
-  It's 0 only if nothing was found, or with `--before`, if nothing is new. That no detour is
-  overlooked is only tested.
-- *What's new.* There's a new pocket exactly when some segment or pickup point is newly trapped, and a
-  new pocket lists just what's newly trapped in it. If nothing is new, each detour that was found was
-  one in EARLIER too, and each of its two drives is within `--detour`, or has grown by a tenth at most.
-- *Lost pickup points.* If nothing is new, none is lost. Measuring a point's distance from its segment
-  is only tested, and so is that no other point is called lost.
-- *Undos.* Each named undo was tried on a copy of the map, where it trapped nothing that was fine. A
-  pocket's undo freed all that's newly trapped in it. That the copy has just that edit undone is only
-  tested.
-
-These rules share some gaps. It's only tested that a join's length is measured rightly, that the
-options reach the checks, and that MAP and EARLIER aren't mixed up. So is all that the report prints,
-beyond what's said above. The proofs are about runs that finish, so they don't rule out a crash, and
-they trust the claims of Stet's own libraries.
-
-**Checked on every run:** each route that the search finds is legal and as long as it says, or else
-the program stops. Given that, these are proved too:
-- A detour's route is a legal drive between its two pickup points, and is over `--detour`. A car can
-  drive back in the length that it gives.
-- The signs that a detour names are just those broken by one drive that's within `--detour`.
-- A detour's repair traps nothing, and lets a car drive each way in no more than the length that it
-  gives. That's within `--detour`, and at most half of the detour's route.
-- On the copy for a detour's undo, either the points are no longer nearby, or a car can drive each way
-  within `--detour`, or within a tenth more than their detour's drive that way in EARLIER. Measuring how
-  far apart they are is only tested.
-
-**Only tested,** against a slow, plain model on generated maps of up to 14 segments:
-- That no repair is missed, and that the partial repairs are the best ones. Also that a gap's other
-  joins are named only for a finding with no plain repair, and never as partial repairs.
-- That a pocket gets a far join if there is one, that it gets just one, and which. These maps have up
-  to four more segments, which meet none of the rest.
-- Which gaps and crossings there are, where they are and how wide. These are also compared with
-  plain measurements.
-- Which trapped segments share a pocket.
-- That a route is the shortest, so which pairs are detours, how far apart they are and the length of
-  the drive back. Also that a detour names signs whenever there's a short way.
-- The wording of the report, including the streets and places that a repair's line names, and its
-  lines on pickup points, boundaries, banned turns and routes. The whole output is compared with the
-  model's.
-- With `--before`: which edits there are, the copy that's made for each undo, and that no undo is left
-  out. Also that no standing detour is called new, what's gone, a detour's earlier drives, and the whole
-  printed report. The model undoes each edit in the map's text, and reads that afresh. Some of these
-  maps are rivers of up to 18 segments, whose one-way bridges change.
-
-**Only tested,** by examples: reading the map, and where a pickup point stands on its segment. A script
-also plants mistakes in a city-sized map, makes the suggested repairs and checks that it comes out
-clean. Others time cities that were exported wrongly, with no street joined or all of them one-way,
-and a city whose pockets all have a gap beside a junction. Another makes 100 edits to a city, and
-checks the undos that are named. Two more check the far joins of a city with 871 pockets, and of one
-with 9,900 loose ends.
