@@ -27,11 +27,7 @@ pub fn group_lanes(roads: Roads) -> List<u32> {
     invariant every earlier in 0..lane { search.marks[earlier] is not :unseen }
 
     if search.marks[lane] is :unseen { search.enter(u32(lane)) }
-    while not search.runs.is_empty() {
-      invariant identical(search.roads, roads)
-
-      search.step()
-    }
+    while not search.runs.is_empty() { search.step() }
   }
 
   search.labels()
@@ -198,9 +194,7 @@ fn Search.merge_runs(edit self) {
   proof joins_up(network, last.root, @ahead[@ahead.size - 1], before.root)
 
   // Every open lane leads to the last root, and so through the lane ahead to the root before it.
-  prove every lane in @open { leads_to(network, lane, before.root) } by {
-    joins_up(network, lane, last.root, before.root)
-  }
+  prove every lane in @open { leads_to(network, lane, before.root) }
 
   _ = @runs.pop()
 }
