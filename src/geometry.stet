@@ -52,14 +52,20 @@ pub fn Line.meeting_offsets(self, other: Line) -> List<(Int, Int)> {
   }
 
   for (end, here) in [(@start, 0), (@end, @length())] {
-    if other.distance_to(end) == 0 { offsets.push((here, other.nearest_offset(end))) }
+    if other.touches(end) { offsets.push((here, other.nearest_offset(end))) }
   }
 
   for (end, there) in [(other.start, 0), (other.end, other.length())] {
-    if @distance_to(end) == 0 { offsets.push((@nearest_offset(end), there)) }
+    if @touches(end) { offsets.push((@nearest_offset(end), there)) }
   }
 
   offsets
+}
+
+// Most points are plainly over a centimetre to one side, which is quicker to see than to measure.
+fn Line.touches(self, point: Point) -> Bool {
+  length_at_most = (@end.x - @start.x).abs() + (@end.y - @start.y).abs()
+  @side_of(point).abs() <= length_at_most and @distance_to(point) == 0
 }
 
 pub fn Line.point_at(self, offset: Int) -> Point {
@@ -139,6 +145,13 @@ test "lines meet where they cross or touch, and at both ends of a stretch that t
     == [[(100, 100)], [(100, 100)], []]
   along = Line { start: Point { x: 500, y: 0 }, end: Point { x: 300, y: 0 } }
   expect line.meeting_offsets(along) == [(400, 100), (300, 200)]
+}
+
+test "a point touches a line just if it's under a centimetre from it" (line: Line, towards: Point) {
+  on_line = line.point_at(line.nearest_offset(towards))
+  x = Coordinate.of(on_line.x + each(-2..=2)) else return
+  y = Coordinate.of(on_line.y + each(-2..=2)) else return
+  expect line.touches(Point { x, y }) == (line.distance_to(Point { x, y }) == 0)
 }
 
 test "a line of no length is just its start" {
