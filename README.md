@@ -126,8 +126,8 @@ A map is a text file with one thing on each line, in any order. `#` starts a com
 ## What's proved
 
 These rules are proved for every map, once it has been read. The proofs are about runs that finish, so
-they don't rule out a crash, and they trust the claims of Stet's own libraries. They also rest on the
-reading and measuring that the next section lists.
+they don't rule out a crash, and they trust the claims of Stet's own libraries. They take the map, the
+measurements on it and the options as given.
 
 - *Turns.* A car is allowed every legal turn, and no other. It never goes against a one-way street,
   takes a banned turn or turns round away from a dead end.
@@ -326,4 +326,4 @@ is searched for by itself, and 10,000 of them along a river take about half a mi
 
 With `--before`, a map of that size with 100 edits takes about 4 s, however many pockets are
 standing. Each undo that's tried checks the whole map again, so that grows with the number of edits
-near a new finding. Long detours are as slow to find as ever: with 460 of up to 17 km, it takes 11 s.
+near a new finding. Long detours are slow to find: with 460 of up to 17 km, it takes 11 s.
