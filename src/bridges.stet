@@ -135,7 +135,16 @@ pub fn has_short_way_over(map: StreetMap, roads: Roads, change: Change, max_gap:
 
   :join(join) = change else return false
   limit = short_way_in_gaps * max_gap
-  (first, second) = (Ways(roads, join.first, limit), Ways(roads, join.second, limit))
+  are_linked_over(map, Ways(roads, join.first, limit), Ways(roads, join.second, limit))
+}
+
+// Whether any of the first ways meets any of the second at an overpass, within their limit.
+fn are_linked_over(map: StreetMap, first: Ways, second: Ways) -> Bool {
+  proved require identical(first.roads.network, map.network), first.limit == second.limit
+  proved require identical(second.roads.network, map.network)
+  claim every way: WayOver {
+    if way.links(map, first.from, second.from, first.limit) { result }
+  }
 
   // At least one of the two segments isn't on the ground, and few segments are like that.
   all = second.segments().keys()
